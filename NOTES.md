@@ -1,0 +1,29 @@
+# Notes
+
+## Open questions about the spec
+Each has the answer that the program gives today.
+- **What is a starting point?** For a destination, it's each junction with an arm for it, and each
+  junction that staff mark as a start, such as a station.
+- **What is "straight on"?** The only way onward, however it bends. Where there are several, it's
+  the one with the smallest turn, if that's at most 45° and no other ties with it. Otherwise the
+  stranger stops.
+- **When is a detour long?** When the trail is over 150% of the shortest walk. A request can choose
+  another percentage.
+- **Does a volunteer's report take an arm off the map?** Only when staff confirm it. Until then, a
+  request for trails can ask to see them without the reported arms.
+- **Is "the most starting points" exact?** Finding the best set of arms is NP-hard, so the search
+  has a fixed allowance of work. Each proposal says whether it's known to be the best possible.
+- **Can a junction have several posts, or a server several cities?** No. Staff record a junction's
+  posts as one, with their capacities added up. Another city gets another database.
+
+## Rules that must always hold
+1. A trail is called complete exactly when a stranger who follows it reaches the destination.
+2. A trail's length is the exact sum of its walkways.
+3. No post is overfilled, by a proposal or by staff who work at the same time.
+4. A proposal never breaks a trail that already works.
+5. A proposal rescues every starting point that it says it does.
+6. Only staff change the map and its signs.
+
+## Other rules
+- A walkway can be walked both ways, and joins two different junctions.
+- A post has at most one arm for each destination.
