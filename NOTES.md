@@ -26,4 +26,6 @@ Each has the answer that the program gives today.
 
 ## Other rules
 - A walkway can be walked both ways, and joins two different junctions.
+- A walkway is 0.01 m to 100 km long, in whole centimetres. A finer length is refused, not rounded.
+- Nothing can be deleted while something else on the map refers to it.
 - A post has at most one arm for each destination.

@@ -9,6 +9,7 @@ import server/http { Staff }
 import server/row_ids
 import server/tables
 import ./junctions { Junction }
+import ./walkways { Walkway }
 
 // ## Callers
 
@@ -69,4 +70,19 @@ pub fn all_junctions() -> sql.Rows<Junction> { Junctions.readable() }
 
 pub fn junctions_for_staff(staff: Staff<Text>) -> sql.Writable<Junctions, sql.Everyone> {
   Junctions.whole().for_staff(staff)
+}
+
+// ## Walkways
+
+pub type Walkways {}
+
+Walkways is tables.Unowned {
+  name = "walkway"
+  Public = Walkway
+}
+
+pub fn all_walkways() -> sql.Rows<Walkway> { Walkways.readable() }
+
+pub fn walkways_for_staff(staff: Staff<Text>) -> sql.Writable<Walkways, sql.Everyone> {
+  Walkways.whole().for_staff(staff)
 }

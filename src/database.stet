@@ -31,5 +31,19 @@ pub Migrations is db.Schema {
           is_start boolean not null)
         """,
     ),
+    db.step(
+      "create_walkway",
+      """
+        create table walkway (
+          id bigserial primary key,
+          from_id bigint not null references junction,
+          to_id bigint not null references junction check (to_id <> from_id),
+          metres numeric(8, 2) not null check (metres between 0.01 and 100000),
+          from_bearing integer not null check (from_bearing between 0 and 359),
+          to_bearing integer not null check (to_bearing between 0 and 359));
+        create index on walkway (from_id);
+        create index on walkway (to_id)
+        """,
+    ),
   ]
 }

@@ -1,6 +1,6 @@
 import keys
 import server/scenarios
-import ./scenes { add_volunteer, admin, server_keys, with_server }
+import ./scenes { add_junctions, add_volunteer, admin, server_keys, with_server }
 
 with scenarios
 with Keys, keys.KeyChecks = server_keys()
@@ -11,5 +11,19 @@ test "staff record a junction" {
     expect added.status() == 201 and added.body == `{"id":1,"name":"Station","is_start":true}`
     expect admin().post("/junctions", `{"name":""}`).status() == 400
     expect add_volunteer("ann").post("/junctions", `{"name":"Mine"}`).status() == 403
+  })
+}
+
+test "staff correct and delete junctions, and a volunteer lists them" {
+  with_server(() => {
+    add_junctions(["Sation", "Square", "Bridge"])
+    expect admin().put("/junctions/1", `{"name":"Station","is_start":true}`).status() == 200
+    expect admin().delete("/junctions/2").status() == 204
+    expect admin().delete("/junctions/2").status() == 404
+
+    ann = add_volunteer("ann")
+    first = ann.get("/junctions?limit=1")
+    expect first.json_at("items") == `[{"id":1,"name":"Station","is_start":true}]`
+    expect ann.get("/junctions?after={first.text_at("next")}").text_at("items.0.name") == "Bridge"
   })
 }

@@ -12,10 +12,12 @@ import ./access { Role }
 import ./accounts
 import ./database
 import ./junctions
+import ./walkways
 
 fn add_routes(edit router: http.Router<Text>) {
   accounts.add_routes(edit router)
   junctions.add_routes(edit router)
+  walkways.add_routes(edit router)
   router.health("/healthz", () => true)
 }
 

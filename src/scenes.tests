@@ -27,3 +27,10 @@ pub fn add_volunteer(name: Str) -> TestClient {
   id = admin().post("/accounts", body).int_at("id")
   with_token(name, admin().post("/accounts/{id}/token", "").text_at("token"))
 }
+
+// In an empty database, their ids count from 1.
+pub fn add_junctions(names: [Str]) {
+  for name in names {
+    expect admin().post("/junctions", json.object().put("name", name).finish()).status() == 201
+  }
+}

@@ -1,0 +1,40 @@
+import keys
+import server/scenarios
+import ./scenes { add_junctions, admin, server_keys, with_server }
+
+with scenarios
+with Keys, keys.KeyChecks = server_keys()
+
+const straight: Str = `{"from_id":1,"to_id":2,"metres":12.5,"from_bearing":270}`
+
+test "staff record a walkway, correct it and delete it" {
+  with_server(() => {
+    add_junctions(["Station", "Square"])
+    added = admin().post("/walkways", straight)
+    expect added.status() == 201 and added.int_at("to_bearing") == 90
+
+    curved = `{"from_id":1,"to_id":2,"metres":14.25,"from_bearing":270,"to_bearing":0}`
+    expect admin().put("/walkways/1", curved).status() == 200
+    expect admin().get("/walkways").json_at("items.0")
+      == `{"id":1,"from_id":1,"to_id":2,"metres":14.25,"from_bearing":270,"to_bearing":0}`
+
+    expect admin().delete("/junctions/2").status() == 409
+    expect admin().delete("/walkways/1").status() == 204
+    expect admin().put("/walkways/1", curved).status() == 404
+    expect admin().delete("/junctions/2").status() == 204
+  })
+}
+
+test "a walkway needs two junctions, a length in whole centimetres and a bearing" {
+  with_server(() => {
+    add_junctions(["Station", "Square"])
+    for metres in ["0", "-1", "12.505", "100000.01"] {
+      expect admin().post("/walkways", straight.replace("12.5", metres)).status() == 400
+    }
+
+    expect admin().post("/walkways", straight.replace("270", "360")).status() == 400
+    expect admin().post("/walkways", straight.replace(`"to_id":2`, `"to_id":1`)).status() == 400
+    expect admin().post("/walkways", straight.replace(`"to_id":2`, `"to_id":3`)).status() == 404
+    expect admin().get("/walkways").int_at("items.size") == 0
+  })
+}
