@@ -9,6 +9,7 @@ import server/verbs { Verbs }
 import ./access
 import ./inputs { Paging }
 import ./junctions
+import ./streets { Bearing }
 
 pub fn add_routes(edit router: http.Router<Text>) {
   router.read("GET /walkways", list_walkways)
@@ -20,9 +21,6 @@ pub fn add_routes(edit router: http.Router<Text>) {
 // Lengths are whole centimetres, so that their sums are exact.
 pub type Metres = Decimal(2)
 pub type WalkwayLength = Metres where 0.01 <= it <= 100_000
-
-// Degrees clockwise from north.
-pub type Bearing = Int where 0 <= it < 360
 
 // Each bearing is the way that someone faces as they leave that end along the walkway.
 pub data Walkway is Json, Row {
