@@ -1,3 +1,5 @@
+import ./towns { link }
+
 test turn {
   180, 0   => 0
   0, 180   => 0
@@ -15,14 +17,6 @@ test straightest {
   [90, 46]     => none
   [30, 90, 30] => none
   [31, 90, 30] => 2
-}
-
-fn link(from: Size, bearing: Bearing, to: Size, length: Centimetres = 100) -> Link {
-  Link {
-    from: End { junction: from, bearing },
-    to: End { junction: to, bearing: (bearing + 180) % 360 },
-    length,
-  }
 }
 
 test "people cross a T-junction along its top, and stop if they come up its stem" {
