@@ -28,4 +28,5 @@ Each has the answer that the program gives today.
 - A walkway can be walked both ways, and joins two different junctions.
 - A walkway is 0.01 m to 100 km long, in whole centimetres. A finer length is refused, not rounded.
 - Nothing can be deleted while something else on the map refers to it.
-- A post has at most one arm for each destination.
+- A destination is at one junction, and no two have the same name.
+- A post holds 1 to 1,000 arms, and at most one for each destination.

@@ -8,7 +8,9 @@ import server/auth
 import server/http { Staff }
 import server/row_ids
 import server/tables
+import ./destinations { Destination }
 import ./junctions { Junction }
+import ./posts { Post }
 import ./walkways { Walkway }
 
 // ## Callers
@@ -85,4 +87,39 @@ pub fn all_walkways() -> sql.Rows<Walkway> { Walkways.readable() }
 
 pub fn walkways_for_staff(staff: Staff<Text>) -> sql.Writable<Walkways, sql.Everyone> {
   Walkways.whole().for_staff(staff)
+}
+
+// ## Destinations
+
+pub type Destinations {}
+
+Destinations is tables.Unowned {
+  name = "destination"
+  Public = Destination
+}
+
+pub Destinations is row_ids.Table {
+  Key = Int
+  fn column() -> row_ids.Column { Destinations.whole().ids_in("id") }
+}
+
+pub fn all_destinations() -> sql.Rows<Destination> { Destinations.readable() }
+
+pub fn destinations_for_staff(staff: Staff<Text>) -> sql.Writable<Destinations, sql.Everyone> {
+  Destinations.whole().for_staff(staff)
+}
+
+// ## Posts
+
+pub type Posts {}
+
+Posts is tables.Unowned {
+  name = "post"
+  Public = Post
+}
+
+pub fn all_posts() -> sql.Rows<Post> { Posts.readable() }
+
+pub fn posts_for_staff(staff: Staff<Text>) -> sql.Writable<Posts, sql.Everyone> {
+  Posts.whole().for_staff(staff)
 }

@@ -45,5 +45,23 @@ pub Migrations is db.Schema {
         create index on walkway (to_id)
         """,
     ),
+    db.step(
+      "create_destination",
+      """
+        create table destination (
+          id bigserial primary key,
+          name text not null unique,
+          junction_id bigint not null references junction);
+        create index on destination (junction_id)
+        """,
+    ),
+    db.step(
+      "create_post",
+      """
+        create table post (
+          junction_id bigint primary key references junction,
+          capacity integer not null check (capacity between 1 and 1000))
+        """,
+    ),
   ]
 }

@@ -11,13 +11,17 @@ import server/http
 import ./access { Role }
 import ./accounts
 import ./database
+import ./destinations
 import ./junctions
+import ./posts
 import ./walkways
 
 fn add_routes(edit router: http.Router<Text>) {
   accounts.add_routes(edit router)
   junctions.add_routes(edit router)
   walkways.add_routes(edit router)
+  destinations.add_routes(edit router)
+  posts.add_routes(edit router)
   router.health("/healthz", () => true)
 }
 

@@ -1,0 +1,38 @@
+// Staff record which junctions have a post, and how many arms each can hold.
+import json { Json }
+import sql { Row }
+import server/db { Page, Tx }
+import server/http { SignedIn, Staff }
+import server/row
+import server/verbs { Verbs }
+import ./access
+import ./inputs { Paging }
+import ./junctions
+
+pub fn add_routes(edit router: http.Router<Text>) {
+  router.read("GET /posts", list_posts)
+  router.change("PUT /junctions/:id/post", set_post)
+  router.change("DELETE /junctions/:id/post", delete_post)
+}
+
+pub type Capacity = Int where 1 <= it <= 1000
+
+pub data Post is Json, Row { junction_id: Int, capacity: Capacity }
+
+data PostFields is Json { capacity: Capacity }
+
+fn list_posts(_: SignedIn<Text>, paging: Paging) -> Page<Post> {
+  db.page<Post>(access.all_posts(), "junction_id", paging.page())
+}
+
+fn set_post(staff: Staff<Text>, edit tx: Tx, id: Int, new: PostFields) -> Post {
+  _ = junctions.find(edit tx, id)
+  row.required(tx.execute_one<Post>("""
+    insert into {access.posts_for_staff(staff)} (junction_id, capacity) values ({id}, {new.capacity})
+    on conflict (junction_id) do update set capacity = excluded.capacity returning *
+    """))
+}
+
+fn delete_post(staff: Staff<Text>, edit tx: Tx, id: Int) {
+  tx.must_change("delete from {access.posts_for_staff(staff)} where junction_id = {id}")
+}
