@@ -8,6 +8,7 @@ import server/auth
 import server/http { Staff }
 import server/row_ids
 import server/tables
+import ./arms { Arm }
 import ./destinations { Destination }
 import ./junctions { Junction }
 import ./posts { Post }
@@ -122,4 +123,19 @@ pub fn all_posts() -> sql.Rows<Post> { Posts.readable() }
 
 pub fn posts_for_staff(staff: Staff<Text>) -> sql.Writable<Posts, sql.Everyone> {
   Posts.whole().for_staff(staff)
+}
+
+// ## Arms
+
+pub type Arms {}
+
+Arms is tables.Unowned {
+  name = "arm"
+  Public = Arm
+}
+
+pub fn all_arms() -> sql.Rows<Arm> { Arms.readable() }
+
+pub fn arms_for_staff(staff: Staff<Text>) -> sql.Writable<Arms, sql.Everyone> {
+  Arms.whole().for_staff(staff)
 }

@@ -1,5 +1,6 @@
 // The tables.
 import server/db
+import server/db_rules
 import server/idempotency_sql
 
 pub type Migrations {}
@@ -62,6 +63,35 @@ pub Migrations is db.Schema {
           junction_id bigint primary key references junction,
           capacity integer not null check (capacity between 1 and 1000))
         """,
+    ),
+    db.step(
+      "create_arm",
+      """
+        create table arm (
+          id bigserial primary key,
+          junction_id bigint not null references post,
+          destination_id bigint not null references destination,
+          walkway_id bigint not null references walkway,
+          unique (destination_id, junction_id));
+        create index on arm (junction_id);
+        create index on arm (walkway_id)
+        """,
+    ),
+    db_rules.always(
+      "post_holds_its_arms",
+      "post",
+      "capacity >= (select count(*) from arm where arm.junction_id = post.junction_id)",
+      message: "That post would have more arms than it can hold.",
+    ),
+    db_rules.always(
+      "arm_is_at_an_end_of_its_walkway",
+      "arm",
+      """
+        exists (
+          select 1 from walkway
+          where walkway.id = arm.walkway_id and arm.junction_id in (from_id, to_id))
+        """,
+      message: "An arm would point along a walkway that doesn't leave its junction.",
     ),
   ]
 }

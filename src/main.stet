@@ -10,6 +10,7 @@ import server/db { Db, Tx }
 import server/http
 import ./access { Role }
 import ./accounts
+import ./arms
 import ./database
 import ./destinations
 import ./junctions
@@ -22,6 +23,7 @@ fn add_routes(edit router: http.Router<Text>) {
   walkways.add_routes(edit router)
   destinations.add_routes(edit router)
   posts.add_routes(edit router)
+  arms.add_routes(edit router)
   router.health("/healthz", () => true)
 }
 

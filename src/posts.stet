@@ -1,4 +1,5 @@
 // Staff record which junctions have a post, and how many arms each can hold.
+import error
 import json { Json }
 import sql { Row }
 import server/db { Page, Tx }
@@ -21,10 +22,16 @@ pub data Post is Json, Row { junction_id: Int, capacity: Capacity }
 
 data PostFields is Json { capacity: Capacity }
 
+pub fn find(edit tx: Tx, junction_id: Int) -> Post {
+  tx.one<Post>("select * from {access.all_posts()} where junction_id = {junction_id}")
+    else fail error.not_found("That junction has no post.")
+}
+
 fn list_posts(_: SignedIn<Text>, paging: Paging) -> Page<Post> {
   db.page<Post>(access.all_posts(), "junction_id", paging.page())
 }
 
+// The database refuses, with 409, a capacity that's too small for the post's arms.
 fn set_post(staff: Staff<Text>, edit tx: Tx, id: Int, new: PostFields) -> Post {
   _ = junctions.find(edit tx, id)
   row.required(tx.execute_one<Post>("""

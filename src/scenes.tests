@@ -2,7 +2,7 @@
 import json
 import keys { FakeKeys }
 import server/db { Schema }
-import server/scenarios { TestClient, as_user }
+import server/scenarios { Reply, TestClient, as_user }
 import server/test_db
 import ./database
 import ./main
@@ -33,4 +33,46 @@ pub fn add_junctions(names: [Str]) {
   for name in names {
     expect admin().post("/junctions", json.object().put("name", name).finish()).status() == 201
   }
+}
+
+// The numbers in brackets are the walkways. Visitors start at the station. Destination 1 is the
+// castle, and 2 is the quay. There are no posts.
+//
+//                  6 Park ---(6)--- 5 Castle
+//                     |                |
+//                    (5)              (4)
+//                     |                |
+// 1 Station --(1)-- 2 Market --(2)-- 3 Bridge --(3)-- 4 Quay
+pub fn add_old_town() {
+  expect admin().post("/junctions", `{"name":"Station","is_start":true}`).status() == 201
+  add_junctions(["Market", "Bridge", "Quay", "Castle", "Park"])
+  for walkway in [
+    `{"from_id":1,"to_id":2,"metres":100.1,"from_bearing":90}`,
+    `{"from_id":2,"to_id":3,"metres":200.2,"from_bearing":90}`,
+    `{"from_id":4,"to_id":3,"metres":50,"from_bearing":270}`,
+    `{"from_id":3,"to_id":5,"metres":80.05,"from_bearing":0}`,
+    `{"from_id":2,"to_id":6,"metres":300,"from_bearing":0}`,
+    `{"from_id":6,"to_id":5,"metres":400,"from_bearing":90}`,
+  ] {
+    expect admin().post("/walkways", walkway).status() == 201
+  }
+
+  expect admin().post("/destinations", `{"name":"Castle","junction_id":5}`).status() == 201
+  expect admin().post("/destinations", `{"name":"Quay","junction_id":4}`).status() == 201
+}
+
+pub fn record_post(junction_id: Int, capacity: Int) -> Reply {
+  admin().put("/junctions/{junction_id}/post", json.object().put("capacity", capacity).finish())
+}
+
+pub fn arm_json(junction_id: Int, destination_id: Int, walkway_id: Int) -> Text {
+  json.object()
+    .put("junction_id", junction_id)
+    .put("destination_id", destination_id)
+    .put("walkway_id", walkway_id)
+    .finish()
+}
+
+pub fn record_arm(junction_id: Int, destination_id: Int, walkway_id: Int) -> Reply {
+  admin().post("/arms", arm_json(junction_id, destination_id, walkway_id))
 }

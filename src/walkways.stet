@@ -49,6 +49,10 @@ fn WalkwayFields.check_ends(self, edit tx: Tx) {
   _ = junctions.find(edit tx, @to_id)
 }
 
+pub fn find(edit tx: Tx, id: Int) -> Walkway {
+  tx.find<Walkway>(access.all_walkways(), id) else fail error.not_found("There's no such walkway.")
+}
+
 fn list_walkways(_: SignedIn<Text>, paging: Paging) -> Page<Walkway> {
   db.page<Walkway>(access.all_walkways(), "id", paging.page())
 }
