@@ -30,3 +30,5 @@ Each has the answer that the program gives today.
 - Nothing can be deleted while something else on the map refers to it.
 - A destination is at one junction, and no two have the same name.
 - A post holds 1 to 1,000 arms, and at most one for each destination.
+- Someone who sets out where there's no arm has no heading, so they only move if there's one way.
+- Nobody turns back unless an arm says so. An arm at its own destination is ignored, but takes a place.

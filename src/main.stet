@@ -15,6 +15,7 @@ import ./database
 import ./destinations
 import ./junctions
 import ./posts
+import ./surveys
 import ./walkways
 
 fn add_routes(edit router: http.Router<Text>) {
@@ -24,6 +25,7 @@ fn add_routes(edit router: http.Router<Text>) {
   destinations.add_routes(edit router)
   posts.add_routes(edit router)
   arms.add_routes(edit router)
+  surveys.add_routes(edit router)
   router.health("/healthz", () => true)
 }
 

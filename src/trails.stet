@@ -8,6 +8,13 @@ pub data Signs { goal: Size, arms: Map<Size, Size> }
 // where the stranger stops, or one on the loop that they walk forever.
 pub type Fate = arrives(Int) | stops(Size) | circles(Size)
 
+// Where visitors set out for the destination: the marked starts, and each junction with an arm.
+pub fn starting_points(signs: Signs, marked: [Size]) -> List<Size> {
+  var starts = Set.of(marked)
+  for junction, _ in signs.arms { starts.add(junction) }
+  starts.keys().filter(junction => junction != signs.goal).sorted()
+}
+
 // The leg that a stranger takes when they set out from a junction, if they take any.
 pub fn first_leg(streets: Streets, signs: Signs, start: Size) -> Size? {
   if start == signs.goal { return none }

@@ -10,6 +10,11 @@ fn crossroads() -> Streets {
   Streets(5, [link(0, 90, 1, 10), link(1, 90, 2, 20), link(1, 0, 3, 40), link(1, 180, 4, 80)])
 }
 
+test "each starting point is listed once, and the goal isn't one" {
+  signs = Signs { goal: 3, arms: Map.of_pairs([(1, 4), (3, 5), (4, 7)]) }
+  expect starting_points(signs, [4, 0, 3]) == [0, 1, 4]
+}
+
 test "with no advice, a stranger crosses straight over" {
   expect fates(crossroads(), Signs { goal: 2, arms: Map() }, [0, 1, 2, 3])
     == [:arrives(30), :stops(1), :arrives(0), :stops(4)]

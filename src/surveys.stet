@@ -1,0 +1,90 @@
+// Reports where each trail leads: which are broken, and which are long detours.
+import json { Json }
+import server/db
+import server/http { SignedIn }
+import server/verbs { Verbs }
+import ./city { City }
+import ./destinations
+import ./trails { Fate }
+import ./walkways { Metres }
+
+// These read the rows first and walk afterward, so that a long walk holds no connection.
+pub fn add_routes(edit router: http.Router<Text>) {
+  router.read("GET /destinations/:id/trails", list_trails)
+}
+
+type DetourPercent = Int where 100 <= it <= 100_000
+
+// A trail is a long detour if it's more than `detour_percent` of the shortest walk.
+data Assumptions is http.Query { detour_percent: DetourPercent = 150 }
+
+type Outcome = complete | stops | circles
+
+data Trail is Json {
+  start_id: Int,
+  outcome: Outcome,
+  metres: Metres?,           // if it's complete
+  shortest_metres: Metres?,  // if the walkways lead there at all
+  is_long_detour: Bool,
+  trouble_id: Int?,  // the junction where it stops, or one on its loop
+}
+
+fn Trail.new(
+  junction_ids: [Int],
+  start: Size,
+  fate: Fate,
+  shortest: Int?,
+  percent: DetourPercent,
+) -> Trail {
+  (outcome, length, trouble): (Outcome, Int?, Size?) = match fate {
+    :arrives(length) => (:complete, length, none)
+    :stops(junction) => (:stops, none, junction)
+    :circles(junction) => (:circles, none, junction)
+  }
+
+  Trail {
+    start_id: junction_ids[start],
+    outcome,
+    metres: length.map(centimetres => Metres.units(centimetres)),
+    shortest_metres: shortest.map(centimetres => Metres.units(centimetres)),
+    is_long_detour: length is some(walked)
+      and shortest is some(least)
+      and walked * 100 > least * percent,
+    trouble_id: trouble.map(junction => junction_ids[junction]),
+  }
+}
+
+fn follow(town: City, destination: Size, starts: [Size], assumed: Assumptions) -> List<Trail> {
+  signs = town.signs[destination]
+  fates = trails.fates(town.streets, signs, starts)
+  shortest = town.streets.shortest_walks(signs.goal)
+  List.filled_by(starts.size, at => {
+    Trail(town.junctions.ids, starts[at], fates[at], shortest[starts[at]], assumed.detour_percent)
+  })
+}
+
+fn follow_all(town: City, destination: Size, assumed: Assumptions) -> List<Trail> {
+  starts = trails.starting_points(town.signs[destination], town.marked_starts)
+  follow(town, destination, starts, assumed)
+}
+
+data Filter is http.Query { only_problems: Bool = false }
+data Trails is Json { trails: List<Trail> }
+
+fn list_trails(
+  _: SignedIn<Text>,
+  request: http.Request,
+  id: Int,
+  assumed: Assumptions,
+  filter: Filter,
+) -> Trails {
+  records = db.snapshot(tx => city.read_records(edit tx, [destinations.find(edit tx, id)]))
+  request.compute(() => {
+    var found = follow_all(City(records), 0, assumed)
+    if filter.only_problems {
+      found.retain(trail => trail.outcome != :complete or trail.is_long_detour)
+    }
+
+    Trails { trails: found }
+  })
+}
