@@ -28,6 +28,10 @@ pub fn find(edit tx: Tx, id: Int) -> Destination {
     else fail error.not_found("There's no such destination.")
 }
 
+pub fn all(edit tx: Tx) -> List<Destination> {
+  tx.all<Destination>("select * from {access.all_destinations()} order by id")
+}
+
 fn list_destinations(_: SignedIn<Text>, paging: Paging) -> Page<Destination> {
   db.page<Destination>(access.all_destinations(), "id", paging.page())
 }

@@ -5,12 +5,15 @@ import server/http { SignedIn }
 import server/verbs { Verbs }
 import ./city { City }
 import ./destinations
+import ./junctions
 import ./trails { Fate }
 import ./walkways { Metres }
 
 // These read the rows first and walk afterward, so that a long walk holds no connection.
 pub fn add_routes(edit router: http.Router<Text>) {
   router.read("GET /destinations/:id/trails", list_trails)
+  router.read("GET /destinations/:id/trails/:start_id", show_trail)
+  router.read("GET /survey", survey_city)
 }
 
 type DetourPercent = Int where 100 <= it <= 100_000
@@ -86,5 +89,73 @@ fn list_trails(
     }
 
     Trails { trails: found }
+  })
+}
+
+// `by_arm` says whether an arm sent the stranger this way, or they just kept going.
+data Step is Json { from_id: Int, to_id: Int, walkway_id: Int, metres: Metres, by_arm: Bool }
+data Walk is Json { trail: Trail, steps: List<Step> }
+
+// This sets out from any junction, even one that isn't a starting point.
+fn show_trail(
+  _: SignedIn<Text>,
+  request: http.Request,
+  id: Int,
+  start_id: Int,
+  assumed: Assumptions,
+) -> Walk {
+  records = db.snapshot(tx => {
+    _ = junctions.find(edit tx, start_id)
+    city.read_records(edit tx, [destinations.find(edit tx, id)])
+  })
+
+  request.compute(() => {
+    town = City(records)
+    start = town.junctions.number(start_id)
+    steps = trails.route(town.streets, town.signs[0], start).map(number => {
+      leg = town.streets.legs[number]
+      Step {
+        from_id: town.junctions.ids[leg.from],
+        to_id: town.junctions.ids[leg.to],
+        walkway_id: town.walkway_id(number),
+        metres: Metres.units(leg.length),
+        by_arm: town.signs[0].arms.has(leg.from),
+      }
+    })
+
+    Walk { trail: follow(town, 0, [start], assumed)[0], steps }
+  })
+}
+
+// How many of a destination's trails end each way. The long detours are among the complete ones.
+data Tally is Json {
+  id: Int,
+  name: Text,
+  complete: Int,
+  stops: Int,
+  circles: Int,
+  long_detours: Int,
+}
+
+data Survey is Json { destinations: List<Tally> }
+
+fn survey_city(_: SignedIn<Text>, request: http.Request, assumed: Assumptions) -> Survey {
+  records = db.snapshot(tx => city.read_records(edit tx, destinations.all(edit tx)))
+  request.compute(() => {
+    town = City(records)
+    var tallies = List<Tally>()
+    for number, destination in records.destinations {
+      found = follow_all(town, number, assumed)
+      tallies.push(Tally {
+        id: destination.id.value,
+        name: destination.name,
+        complete: found.count(trail => trail.outcome == :complete),
+        stops: found.count(trail => trail.outcome == :stops),
+        circles: found.count(trail => trail.outcome == :circles),
+        long_detours: found.count(trail => trail.is_long_detour),
+      })
+    }
+
+    Survey { destinations: tallies }
   })
 }

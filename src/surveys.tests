@@ -65,3 +65,39 @@ test "a detour is only long once it's over the percentage" {
   expect not Trail([1], 0, :arrives(1500), 1000, 150).is_long_detour
   expect Trail([1], 0, :arrives(1501), 1000, 150).is_long_detour
 }
+
+test "a trail's steps add up to its length, and say which arms were followed" {
+  with_server(() => {
+    add_old_town()
+    sign(3, 1, 4)
+    found = admin().get("/destinations/1/trails/1")
+    expect found.json_at("trail.metres") == "380.35" and found.int_at("steps.size") == 3
+    for at, step in [
+      `{"from_id":1,"to_id":2,"walkway_id":1,"metres":100.10,"by_arm":false}`,
+      `{"from_id":2,"to_id":3,"walkway_id":2,"metres":200.20,"by_arm":false}`,
+      `{"from_id":3,"to_id":5,"walkway_id":4,"metres":80.05,"by_arm":true}`,
+    ] {
+      expect found.json_at("steps.{at}") == step
+    }
+
+    expect admin().get("/destinations/1/trails/2").int_at("trail.trouble_id") == 2
+    expect admin().get("/destinations/1/trails/5").json_at("trail.metres") == "0.00"
+    expect admin().get("/destinations/1/trails/7").status() == 404
+  })
+}
+
+test "the survey counts each destination's trails" {
+  with_server(() => {
+    expect admin().get("/survey").body == `{"destinations":[]}`
+    add_old_town()
+    sign(2, 1, 5)
+    sign(3, 1, 3)
+    sign(4, 1, 3)
+    sign(6, 2, 5)
+    found = admin().get("/survey")
+    expect found.json_at("destinations.0")
+      == `{"id":1,"name":"Castle","complete":2,"stops":0,"circles":2,"long_detours":2}`
+    expect found.json_at("destinations.1")
+      == `{"id":2,"name":"Quay","complete":1,"stops":1,"circles":0,"long_detours":0}`
+  })
+}
