@@ -27,8 +27,10 @@ Each has the answer that the program gives today.
 ## Other rules
 - A walkway can be walked both ways, and joins two different junctions.
 - A walkway is 0.01 m to 100 km long, in whole centimetres. A finer length is refused, not rounded.
-- Nothing can be deleted while something else on the map refers to it.
+- Nothing can be deleted while something else on the map refers to it. Settled reports go with
+  their junction or destination.
 - A destination is at one junction, and no two have the same name.
 - A post holds 1 to 1,000 arms, and at most one for each destination.
 - Someone who sets out where there's no arm has no heading, so they only move if there's one way.
 - Nobody turns back unless an arm says so. An arm at its own destination is ignored, but takes a place.
+- A person has one open report for an arm at most. Deleting an arm confirms its open reports.

@@ -5,7 +5,7 @@ import json { Json }
 import keys
 import sql { Row }
 import server/auth
-import server/http { Staff }
+import server/http { MaybeStaff, SignedIn, Staff }
 import server/row_ids
 import server/tables
 import ./arms { Arm }
@@ -138,4 +138,36 @@ pub fn all_arms() -> sql.Rows<Arm> { Arms.readable() }
 
 pub fn arms_for_staff(staff: Staff<Text>) -> sql.Writable<Arms, sql.Everyone> {
   Arms.whole().for_staff(staff)
+}
+
+// Any signed-in caller may learn which arms have an open report, though not whose it is.
+pub fn unreported_arms() -> sql.Rows<Arm> {
+  reports = Reports.whole().shared()
+  all_arms().where("id not in (select report.arm_id from {reports} where report.status = 'open')")
+}
+
+// ## Reports
+
+pub type Reports {}
+
+Reports is tables.OfMember {
+  name = "report"
+  member_column = "reporter_id"
+}
+
+pub Reports is row_ids.Table {
+  Key = Int
+  fn column() -> row_ids.Column { Reports.whole().ids_in("id") }
+}
+
+pub fn own_reports(user: SignedIn<Text>) -> sql.Writable<Reports> { Reports.writable(user.owner()) }
+
+pub fn reports_for_staff(staff: Staff<Text>) -> sql.Writable<Reports, sql.Everyone> {
+  Reports.whole().for_staff(staff)
+}
+
+// Staff see everyone's reports, and a volunteer only their own.
+pub fn visible_reports(user: MaybeStaff<Text>) -> sql.Rows<Reports> {
+  if user.staff is some(staff) { return reports_for_staff(staff).read_only() }
+  Reports.readable(user.caller.owner())
 }

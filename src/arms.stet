@@ -15,13 +15,17 @@ import ./walkways
 pub fn add_routes(edit router: http.Router<Text>) {
   router.read("GET /arms", list_arms)
   router.change("POST /arms", add_arm)
-  router.change("DELETE /arms/:id", delete_arm)
+  router.change("DELETE /arms/:id", take_down)
 }
 
 // An arm on the post at a junction, which sends visitors to a destination along a walkway.
 pub data Arm is Json, Row { id: Int, junction_id: Int, destination_id: Int, walkway_id: Int }
 
 pub data NewArm is Json { junction_id: Int, destination_id: Int, walkway_id: Int }
+
+pub fn find(edit tx: Tx, id: Int) -> Arm {
+  tx.find<Arm>(access.all_arms(), id) else fail error.not_found("There's no such arm.")
+}
 
 data Filter is http.Query { junction_id: Int? = none, destination_id: Int? = none }
 
@@ -56,6 +60,11 @@ fn add_arm(staff: Staff<Text>, edit tx: Tx, new: NewArm) -> Created<Arm> {
   Created(put_up(staff, edit tx, new))
 }
 
-fn delete_arm(staff: Staff<Text>, edit tx: Tx, id: Int) {
+// The arm is gone, so each open report that says so is right.
+pub fn take_down(staff: Staff<Text>, edit tx: Tx, id: Int) {
+  tx.execute("""
+    update {access.reports_for_staff(staff)} set status = 'confirmed'
+    where arm_id = {id} and status = 'open'
+    """)
   tx.must_change("delete from {access.arms_for_staff(staff)} where id = {id}")
 }

@@ -16,13 +16,19 @@ pub data Records {
   arms: List<Arm>,
 }
 
-pub fn read_records(edit tx: Tx, take chosen: List<Destination>) -> Records {
+// With `trust_reports`, this leaves out the arms that have an open report.
+pub fn read_records(
+  edit tx: Tx,
+  take chosen: List<Destination>,
+  trust_reports: Bool = false,
+) -> Records {
+  standing = if trust_reports { access.unreported_arms() } else { access.all_arms() }
   ids = chosen.map(destination => destination.id.value)
   Records {
     junctions: tx.all<Junction>("select * from {access.all_junctions()} order by id"),
     walkways: tx.all<Walkway>("select * from {access.all_walkways()} order by id"),
     destinations: chosen,
-    arms: tx.all<Arm>("select * from {access.all_arms()} where destination_id = any({ids})"),
+    arms: tx.all<Arm>("select * from {standing} where destination_id = any({ids})"),
   }
 }
 

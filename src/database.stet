@@ -93,5 +93,25 @@ pub Migrations is db.Schema {
         """,
       message: "An arm would point along a walkway that doesn't leave its junction.",
     ),
+    db.step(
+      "create_report",
+      """
+        create table report (
+          id bigserial primary key,
+          arm_id bigint references arm on delete set null,
+          junction_id bigint not null references junction on delete cascade,
+          destination_id bigint not null references destination on delete cascade,
+          reporter_id bigint not null references account,
+          note text not null,
+          status text not null default 'open' check (status in ('open', 'confirmed', 'dismissed')),
+          reported_at timestamptz not null default now(),
+          constraint open_report_has_an_arm check (status <> 'open' or arm_id is not null));
+        create unique index on report (arm_id, reporter_id) where status = 'open';
+        create index on report (arm_id);
+        create index on report (junction_id);
+        create index on report (destination_id);
+        create index on report (reporter_id, id)
+        """,
+    ),
   ]
 }

@@ -15,6 +15,7 @@ import ./database
 import ./destinations
 import ./junctions
 import ./posts
+import ./reports
 import ./surveys
 import ./walkways
 
@@ -26,6 +27,7 @@ fn add_routes(edit router: http.Router<Text>) {
   posts.add_routes(edit router)
   arms.add_routes(edit router)
   surveys.add_routes(edit router)
+  reports.add_routes(edit router)
   router.health("/healthz", () => true)
 }
 

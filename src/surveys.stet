@@ -18,8 +18,10 @@ pub fn add_routes(edit router: http.Router<Text>) {
 
 type DetourPercent = Int where 100 <= it <= 100_000
 
-// A trail is a long detour if it's more than `detour_percent` of the shortest walk.
-data Assumptions is http.Query { detour_percent: DetourPercent = 150 }
+data Assumptions is http.Query {
+  detour_percent: DetourPercent = 150,  // A long detour is more than this of the shortest walk.
+  trust_reports: Bool = false,          // Takes each arm with an open report to be missing.
+}
 
 type Outcome = complete | stops | circles
 
@@ -81,7 +83,9 @@ fn list_trails(
   assumed: Assumptions,
   filter: Filter,
 ) -> Trails {
-  records = db.snapshot(tx => city.read_records(edit tx, [destinations.find(edit tx, id)]))
+  records = db.snapshot(
+    tx => city.read_records(edit tx, [destinations.find(edit tx, id)], assumed.trust_reports)
+  )
   request.compute(() => {
     var found = follow_all(City(records), 0, assumed)
     if filter.only_problems {
@@ -106,7 +110,7 @@ fn show_trail(
 ) -> Walk {
   records = db.snapshot(tx => {
     _ = junctions.find(edit tx, start_id)
-    city.read_records(edit tx, [destinations.find(edit tx, id)])
+    city.read_records(edit tx, [destinations.find(edit tx, id)], assumed.trust_reports)
   })
 
   request.compute(() => {
@@ -140,7 +144,8 @@ data Tally is Json {
 data Survey is Json { destinations: List<Tally> }
 
 fn survey_city(_: SignedIn<Text>, request: http.Request, assumed: Assumptions) -> Survey {
-  records = db.snapshot(tx => city.read_records(edit tx, destinations.all(edit tx)))
+  records =
+    db.snapshot(tx => city.read_records(edit tx, destinations.all(edit tx), assumed.trust_reports))
   request.compute(() => {
     town = City(records)
     var tallies = List<Tally>()

@@ -1,0 +1,79 @@
+import keys
+import tasks
+import server/scenarios { Reply, TestClient }
+import ./scenes {
+  add_old_town, add_volunteer, admin, record_arm, record_post, server_keys, with_server,
+}
+
+with scenarios
+with Keys, keys.KeyChecks = server_keys()
+
+// Arm 1, on the bridge, completes the trail from the station to the castle.
+fn with_signed_bridge(scene: fn()) {
+  with_server(() => {
+    add_old_town()
+    _ = record_post(3, 1)
+    _ = record_arm(3, 1, 4)
+    scene()
+  })
+}
+
+fn report(volunteer: TestClient) -> Reply {
+  volunteer.post("/reports", `{"arm_id":1,"note":"Only the bracket is left."}`)
+}
+
+fn outcome(query: Str = "") -> Text {
+  admin().get("/destinations/1/trails{query}").text_at("trails.0.outcome")
+}
+
+test "a confirmed report takes the arm off the map, and settles the others about it" {
+  with_signed_bridge(() => {
+    (ann, bo) = (add_volunteer("ann"), add_volunteer("bo"))
+    expect report(ann).status() == 201 and report(bo).status() == 201
+    expect outcome() == "complete" and outcome("?trust_reports=true") == "stops"
+
+    expect ann.post("/reports/1/confirm", "").status() == 403
+    expect admin().post("/reports/1/confirm", "").status() == 204
+    expect outcome() == "stops" and report(ann).status() == 404
+    expect bo.get("/reports").text_at("items.0.status") == "confirmed"
+    expect admin().post("/reports/2/dismiss", "").contains("already_settled")
+    expect record_arm(3, 2, 3).status() == 201
+  })
+}
+
+test "a dismissed report leaves the arm up, and it can be reported again" {
+  with_signed_bridge(() => {
+    ann = add_volunteer("ann")
+    expect report(ann).status() == 201 and report(ann).contains("already_reported")
+    expect admin().post("/reports/1/dismiss", "").status() == 204
+    expect admin().post("/reports/1/confirm", "").status() == 409
+    expect outcome("?trust_reports=true") == "complete" and report(ann).status() == 201
+
+    expect admin().delete("/arms/1").status() == 204
+    expect admin().get("/reports?status=dismissed").int_at("items.size") == 1
+    expect admin().get("/reports?status=confirmed").int_at("items.size") == 1
+  })
+}
+
+test "staff see every report, and a volunteer only their own" {
+  with_signed_bridge(() => {
+    (ann, bo) = (add_volunteer("ann"), add_volunteer("bo"))
+    _ = report(ann)
+    expect ann.get("/reports").text_at("items.0.note") == "Only the bracket is left."
+    expect admin().get("/reports").int_at("items.size") == 1
+    expect bo.get("/reports").int_at("items.size") == 0
+  })
+}
+
+test "when a report is confirmed and dismissed at once, only one happens" {
+  with_signed_bridge(() => {
+    _ = report(add_volunteer("ann"))
+    actions = ["confirm", "dismiss"]
+    statuses = simulate(only: [], () => {
+      tasks.map_index(2, i => admin().post("/reports/1/{actions[i]}", "").status())
+    })
+
+    expect statuses.sorted() == [204, 409]
+    expect outcome() == if statuses[0] == 204 { "stops" } else { "complete" }
+  })
+}
