@@ -5,7 +5,7 @@ import ./arms { Arm }
 import ./destinations { Destination }
 import ./junctions { Junction }
 import ./streets { End, Link, Streets }
-import ./trails { Signs }
+import ./trails { Signage, Signs }
 import ./walkways { Walkway }
 
 // The whole map, with some of the destinations and their arms, as they were at one moment.
@@ -50,9 +50,7 @@ pub data City {
   junctions: Numbering,
   walkways: Numbering,
   destinations: Numbering,
-  streets: Streets,
-  marked_starts: List<Size>,
-  signs: List<Signs>,  // for each destination
+  signage: Signage,
 }
 
 pub fn City.new(records: Records) -> City {
@@ -63,7 +61,7 @@ pub fn City.new(records: Records) -> City {
     length: walkway.metres.units,
   })
 
-  var city = City {
+  signage = Signage {
     streets: Streets(records.junctions.size, links),
     marked_starts: records.junctions
       .filter(junction => junction.is_start)
@@ -72,6 +70,10 @@ pub fn City.new(records: Records) -> City {
       goal: junctions.number(destination.junction_id),
       arms: Map(),
     }),
+  }
+
+  var city = City {
+    signage,
     junctions,
     walkways: Numbering(records.walkways.map(walkway => walkway.id)),
     destinations: Numbering(records.destinations.map(destination => destination.id.value)),
@@ -80,14 +82,14 @@ pub fn City.new(records: Records) -> City {
   for arm in records.arms {
     junction = city.junctions.number(arm.junction_id)
     leg = city.leg_from(junction, arm.walkway_id)
-    city.signs[city.destinations.number(arm.destination_id)].arms[junction] = leg
+    city.signage.signs[city.destinations.number(arm.destination_id)].arms[junction] = leg
   }
 
   city
 }
 
 pub fn City.leg_from(self, junction: Size, walkway_id: Int) -> Size {
-  @streets.exit_by(junction, @walkways.number(walkway_id))
+  @signage.streets.exit_by(junction, @walkways.number(walkway_id))
     else panic("an arm is at an end of its walkway")
 }
 

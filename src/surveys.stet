@@ -60,16 +60,16 @@ fn Trail.new(
 }
 
 fn follow(town: City, destination: Size, starts: [Size], assumed: Assumptions) -> List<Trail> {
-  signs = town.signs[destination]
-  fates = trails.fates(town.streets, signs, starts)
-  shortest = town.streets.shortest_walks(signs.goal)
+  signs = town.signage.signs[destination]
+  fates = trails.fates(town.signage.streets, signs, starts)
+  shortest = town.signage.streets.shortest_walks(signs.goal)
   List.filled_by(starts.size, at => {
     Trail(town.junctions.ids, starts[at], fates[at], shortest[starts[at]], assumed.detour_percent)
   })
 }
 
 fn follow_all(town: City, destination: Size, assumed: Assumptions) -> List<Trail> {
-  starts = trails.starting_points(town.signs[destination], town.marked_starts)
+  starts = trails.starting_points(town.signage.signs[destination], town.signage.marked_starts)
   follow(town, destination, starts, assumed)
 }
 
@@ -116,14 +116,14 @@ fn show_trail(
   request.compute(() => {
     town = City(records)
     start = town.junctions.number(start_id)
-    steps = trails.route(town.streets, town.signs[0], start).map(number => {
-      leg = town.streets.legs[number]
+    steps = trails.route(town.signage.streets, town.signage.signs[0], start).map(number => {
+      leg = town.signage.streets.legs[number]
       Step {
         from_id: town.junctions.ids[leg.from],
         to_id: town.junctions.ids[leg.to],
         walkway_id: town.walkway_id(number),
         metres: Metres.units(leg.length),
-        by_arm: town.signs[0].arms.has(leg.from),
+        by_arm: town.signage.signs[0].arms.has(leg.from),
       }
     })
 

@@ -4,6 +4,9 @@ import ./streets { Streets }
 // The destination's junction, and the leg that its arm points along at each junction that has one.
 pub data Signs { goal: Size, arms: Map<Size, Size> }
 
+// The streets, the junctions that staff have marked as starts, and each destination's signs.
+pub data Signage { streets: Streets, marked_starts: List<Size>, signs: List<Signs> }
+
 // How a trail ends. One that arrives has its length in centimetres. The others have the junction
 // where the stranger stops, or one on the loop that they walk forever.
 pub type Fate = arrives(Int) | stops(Size) | circles(Size)

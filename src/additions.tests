@@ -1,0 +1,37 @@
+import ./streets { Streets }
+import ./towns { link }
+
+// Visitors start at 0. Destination 0 is at junction 3, and 1 is at junction 2.
+//
+//     3
+//     |
+// 0 - 1 - 2
+fn fork() -> Signage {
+  Signage {
+    streets: Streets(4, [link(0, 90, 1), link(1, 90, 2), link(1, 0, 3, 50)]),
+    marked_starts: [0],
+    signs: [Signs { goal: 3, arms: Map() }, Signs { goal: 2, arms: Map() }],
+  }
+}
+
+fn east(destination: Size) -> Addition { Addition { destination, junction: 1, leg: 2 } }
+fn north(destination: Size) -> Addition { Addition { destination, junction: 1, leg: 4 } }
+
+test "an arm at the fork rescues the start, and isn't itself counted" {
+  expect assess(fork(), [0, 2, 0, 0], [north(0), east(1)])
+    == [Rescue { destination: 0, start: 0, length: 150 }]
+  expect assess(fork(), [0, 0, 0, 0], []).is_empty()
+}
+
+test "destinations share a post's places" {
+  expect assess(fork(), [9, 1, 9, 9], [north(0), east(1)]) fails Harm.overfills_post
+  expect assess(fork(), [9, 0, 9, 9], [north(0)]) fails Harm.overfills_post
+}
+
+test "an arm mustn't turn away people who get there by keeping straight on" {
+  expect assess(fork(), [0, 2, 0, 0], [north(0), north(1)]) fails Harm.breaks_trail
+}
+
+test "an arm mustn't begin a broken trail" {
+  expect assess(fork(), [0, 2, 0, 0], [east(0)]) fails Harm.leads_nowhere
+}
