@@ -1,0 +1,76 @@
+// Finds the cheapest ways to a destination, if new arms may go up at some junctions. A way is
+// cheaper if it needs fewer new arms, or as many and is shorter.
+import ./streets { Streets }
+import ./trails { Signs }
+
+// Whether a junction may get a new arm for the destination. One that's `chosen` gets an arm anyway,
+// so that costs nothing more, and may point wherever is best.
+pub type Slot = closed | open | chosen
+
+// A way to the destination that begins with `leg`. It needs `arms` more arms at open junctions,
+// and the one that a stranger would meet last is at `last_arm`.
+pub data Way { leg: Size, arms: Size, length: Int, last_arm: Size? }
+
+fn Way.is_before(self, other: Way) -> Bool {
+  (@arms, @length, @leg) < (other.arms, other.length, other.leg)
+}
+
+pub data Ways {
+  by_leg: List<Way?>,
+  by_new_arm: List<Way?>,  // For each junction, the way that a new arm there should point.
+}
+
+// Dijkstra's algorithm, backward from the goal. Its nodes are legs and not junctions, because what
+// is straight on depends on where someone came from.
+pub fn Ways.new(map: Streets, signs: Signs, slots: [Slot]) -> Ways {
+  var ways = Ways {
+    by_leg: List<Way?>.filled(map.legs.size, none),
+    by_new_arm: List<Way?>.filled(map.junction_count(), none),
+  }
+
+  var queue = Heap<Way>()
+  for exit in map.exits[signs.goal] {
+    leg = streets.opposite(exit)
+    queue.push(Way { leg, arms: 0, length: map.legs[leg].length, last_arm: none }, Way.is_before)
+  }
+
+  while queue.pop(Way.is_before) is some(way) {
+    if ways.by_leg[way.leg] is not none { continue }
+    ways.by_leg[way.leg] = way
+    junction = map.legs[way.leg].from
+    if junction == signs.goal { continue }
+
+    // The first way that's found from a junction is its cheapest, so a new arm would point along
+    // it.
+    arm = signs.arms.get(junction)
+    is_first = arm is none and ways.by_new_arm[junction] is none
+    signed = if is_first { way.after_new_arm(junction, slots[junction]) } else { none }
+    if signed is not none { ways.by_new_arm[junction] = signed }
+
+    for exit in map.exits[junction] {
+      leg = streets.opposite(exit)
+      if ways.by_leg[leg] is not none { continue }
+      takes_it_anyway = (arm else map.legs[leg].straight_on) == way.leg
+      rest = if takes_it_anyway { way } else { signed else continue }
+      queue.push(Way { ..rest, leg, length: map.legs[leg].length + rest.length }, Way.is_before)
+    }
+  }
+
+  ways
+}
+
+// The same way, for someone whom a new arm has to send along it.
+fn Way.after_new_arm(self, junction: Size, slot: Slot) -> Way? {
+  match slot {
+    :closed => none
+    :open => Way { ..self, arms: @arms + 1, last_arm: @last_arm else junction }
+    :chosen => self
+  }
+}
+
+// The fewest new arms that complete the trail from a start, or none if no number would.
+pub fn Ways.arms_needed(self, map: Streets, signs: Signs, start: Size) -> Size? {
+  if start == signs.goal { return 0 }
+  as_signed = if trails.first_leg(map, signs, start) is some(leg) { @by_leg[leg] } else { none }
+  [as_signed, @by_new_arm[start]].filter_map(way => way?.arms).min()
+}
