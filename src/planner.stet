@@ -1,0 +1,176 @@
+// Searches for the new arms that rescue the most starting points, across all the destinations that
+// compete for places on the posts.
+//
+// It only chooses where arms go. A new arm can always point along the best way from its junction,
+// so choosing one more place never rescues fewer. The search is branch and bound: take the last arm
+// of the best chain, see what follows, and then rule that arm out and look again. Its first descent
+// is the greedy answer, and it improves on that for as long as its allowance of work lasts.
+import ./additions { Addition }
+import ./outlook { Outlook }
+import ./trails { Signage }
+import ./ways { Slot, Ways }
+
+// This counts legs and not seconds, so that the same city always gets the same plan.
+pub const usual_allowance = 5_000_000
+
+pub data Plan { additions: List<Addition>, is_best_possible: Bool }
+
+// `room` has the free places on each junction's post.
+pub fn plan(
+  signage: Signage,
+  room: [Size],
+  max_arms: Size,
+  allowance: Size = usual_allowance,
+) -> Plan {
+  var search = Search {
+    signage,
+    room,
+    max_arms,
+    allowance,
+    broken: signage.signs.map(signs => broken_starts(signage, signs)),
+  }
+
+  var root = Branch {}
+  for destination in 0..signage.signs.size { root.prospects.push(search.look(root, destination)) }
+  is_best_possible = search.explore(root)
+
+  var found = List<Addition>()
+  for destination in 0..signage.signs.size { found.append(search.aim(destination)) }
+  Plan { additions: found, is_best_possible }
+}
+
+fn broken_starts(signage: Signage, signs: trails.Signs) -> List<Size> {
+  starts = trails.starting_points(signs, signage.marked_starts)
+  var broken = List<Size>()
+  for at, fate in trails.fates(signage.streets, signs, starts) {
+    if fate is not :arrives(_) { broken.push(starts[at]) }
+  }
+
+  broken
+}
+
+// A place for one destination's arm.
+data Place { destination: Size, junction: Size }
+
+// A destination's outlook, from when `as_of` places had been chosen. Later choices for other
+// destinations only use up arms and room, so a stale one is too hopeful, but never too gloomy.
+data Prospect { outlook: Frozen<Outlook>, as_of: Size }
+
+// All the plans that have the chosen places, and none of those that are ruled out.
+data Branch {
+  chosen: List<Place> = [],
+  ruled_out: List<Place> = [],
+  prospects: List<Prospect> = [],
+}
+
+fn Branch.rescued(self) -> Int { @prospects.sum(prospect => prospect.outlook.rescued) }
+
+// No plan in the branch rescues more than this.
+fn Branch.ceiling(self, max_arms: Size) -> Int {
+  gains = @prospects.flat_map(prospect => prospect.outlook.gains).sorted()
+  @rescued() + gains.last_items(max_arms - @chosen.size).sum()
+}
+
+// The last arm of the best chain. That one already has a complete trail ahead of it.
+fn Branch.most_promising(self) -> Place? {
+  var best: (Size, outlook.Chain)? = none
+  for destination, prospect in @prospects {
+    chain = prospect.outlook.best_chain else continue
+    if best is not some((_, other)) or chain.is_better(other) { best = (destination, chain) }
+  }
+
+  best.map(((destination, chain)) => Place { destination, junction: chain.last_arm })
+}
+
+data Search {
+  signage: read Signage,
+  room: [Size],
+  max_arms: Size,
+  allowance: Size,
+  broken: List<List<Size>>,  // for each destination
+  work: Size = 0,
+  best: List<Place> = [],
+  most_rescued: Int = 0,
+}
+
+// Returns whether the branch is settled: it has no plan that beats the best one found.
+fn Search.explore(edit self, take branch: Branch) -> Bool {
+  if branch.rescued() > @most_rescued {
+    @most_rescued = branch.rescued()
+    @best = branch.chosen
+  }
+
+  loop {
+    ceiling = branch.ceiling(@max_arms)
+    if ceiling <= @most_rescued { return true }
+    place = branch.most_promising() else panic("only a chain raises the ceiling")
+
+    if branch.prospects[place.destination].as_of == branch.chosen.size {
+      var with_place = copy branch
+      with_place.chosen.push(place)
+      with_place.prospects[place.destination] = @look(with_place, place.destination)
+      is_settled = @explore(with_place)
+
+      if ceiling <= @most_rescued { return true }
+      if not is_settled or @work > @allowance { return false }
+      branch.ruled_out.push(place)
+    }
+
+    branch.prospects[place.destination] = @look(branch, place.destination)
+  }
+}
+
+fn Search.look(edit self, branch: Branch, destination: Size) -> Prospect {
+  var room = copy @room
+  for place in branch.chosen { room[place.junction] -= 1 }
+
+  var slots = room.map(free => if free > 0 { Slot.open } else { :closed })
+  for junction in junctions_for(destination, branch.ruled_out) { slots[junction] = :closed }
+  for junction in junctions_for(destination, branch.chosen) { slots[junction] = :chosen }
+
+  found = Outlook(
+    @signage.streets,
+    @signage.signs[destination],
+    @broken[destination],
+    slots,
+    @max_arms - branch.chosen.size,
+  )
+  @work += found.work + branch.prospects.size + branch.ruled_out.size
+  Prospect { outlook: Frozen.of(found), as_of: branch.chosen.size }
+}
+
+fn junctions_for(destination: Size, places: [Place]) -> List<Size> {
+  places.filter(place => place.destination == destination).map(place => place.junction)
+}
+
+// Points the best plan's arms for a destination, and leaves out any that later ones made needless.
+fn Search.aim(self, destination: Size) -> List<Addition> {
+  var junctions = junctions_for(destination, @best).sorted()
+  if junctions.is_empty() { return [] }
+
+  var found = @ways_with(destination, junctions)
+  for at in reverse 0..junctions.size {
+    fewer = junctions.filter(junction => junction != junctions[at])
+    without = @ways_with(destination, fewer)
+    if @count_rescued(destination, without) == @count_rescued(destination, found) {
+      junctions = fewer
+      found = without
+    }
+  }
+
+  junctions.map(junction => {
+    way = found.by_new_arm[junction] else panic("an arm that's needed leads to the goal")
+    Addition { destination, junction, leg: way.leg }
+  })
+}
+
+fn Search.ways_with(self, destination: Size, junctions: [Size]) -> Ways {
+  var slots = List.filled(@room.size, Slot.closed)
+  for junction in junctions { slots[junction] = :chosen }
+  Ways(@signage.streets, @signage.signs[destination], slots)
+}
+
+fn Search.count_rescued(self, destination: Size, found: Ways) -> Size {
+  signs = @signage.signs[destination]
+  @broken[destination].count(start => found.arms_needed(@signage.streets, signs, start) == 0)
+}

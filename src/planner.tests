@@ -1,0 +1,175 @@
+import random
+import ./streets { Streets }
+import ./towns { Town, link, random_signs, random_town }
+import ./trails { Signs }
+
+data Puzzle { town: Town, marked: List<Size>, signs: List<Signs>, room: List<Size> }
+
+fn Puzzle.signage(self) -> Signage {
+  Signage {
+    streets: Streets(@town.junction_count, @town.links),
+    marked_starts: @marked,
+    signs: @signs,
+  }
+}
+
+fn random_puzzle(seed: u64, max_junctions: Size) -> Puzzle {
+  var rng = random.new(seed)
+  town = random_town(edit rng, max_junctions)
+  var marked = List<Size>(), room = List<Size>()
+  for junction in 0..town.junction_count {
+    if rng.below(3) > 0 { marked.push(junction) }
+    room.push([0, 1, 1, 1, 2][rng.below(5)])
+  }
+
+  signs: List<Signs> = [random_signs(edit rng, town), random_signs(edit rng, town)]
+  Puzzle { town, marked, signs, room }
+}
+
+// By the model: how many starting points the arms rescue, or none if they can't go up, break a
+// trail or lead nowhere.
+fn Puzzle.score(self, arms: [Addition]) -> Int? {
+  var after = copy @signs, room = copy @room, rescued = 0
+  for arm in arms {
+    if room[arm.junction] == 0 or after[arm.destination].arms.has(arm.junction) { return none }
+    if not @town.ways_from(arm.junction).any(way => way.leg == arm.leg) { return none }
+    room[arm.junction] -= 1
+    after[arm.destination].arms[arm.junction] = arm.leg
+  }
+
+  if arms.any(arm => @town.distance(after[arm.destination], arm.junction) is none) { return none }
+  for destination, before in @signs {
+    for start in 0..@town.junction_count {
+      worked = @town.distance(before, start) is not none
+      works = @town.distance(after[destination], start) is not none
+      if worked and not works { return none }
+      if works and not worked and (@marked.has(start) or before.arms.has(start)) { rescued += 1 }
+    }
+  }
+
+  rescued
+}
+
+// The best score of `arms` together with at most `most` of the candidates.
+fn Puzzle.best_score(self, edit arms: List<Addition>, candidates: [Addition], most: Int) -> Int {
+  var best = @score(arms) else 0
+  if most == 0 { return best }
+  for at, arm in candidates {
+    arms.push(arm)
+    best = max(best, @best_score(edit arms, candidates[at + 1..], most - 1))
+    _ = arms.pop()
+  }
+
+  best
+}
+
+fn Puzzle.candidates(self) -> List<Addition> {
+  var found = List<Addition>()
+  for destination, signs in @signs {
+    for junction, free in @room {
+      if free == 0 or signs.arms.has(junction) { continue }
+      for way in @town.ways_from(junction) {
+        found.push(Addition { destination, junction, leg: way.leg })
+      }
+    }
+  }
+
+  found
+}
+
+test "in a small town, no other set of arms rescues more" (seed: u64) {
+  puzzle = random_puzzle(seed, 7)
+  for max_arms in 0..=3 {
+    found = plan(puzzle.signage(), puzzle.room, max_arms)
+    var arms = List<Addition>()
+    expect found.is_best_possible and found.additions.size <= max_arms
+    expect puzzle.score(found.additions)
+      == puzzle.best_score(edit arms, puzzle.candidates(), max_arms)
+  }
+}
+
+test "a plan rescues whom it says, lengthens no trail and has no needless arm" (
+  seed: u64,
+  is_hurried: Bool,
+) {
+  puzzle = random_puzzle(seed, 30)
+  found = plan(puzzle.signage(), puzzle.room, 6, if is_hurried { 0 } else { 100_000 }).additions
+  rescues = additions.assess(puzzle.signage(), puzzle.room, found)
+  expect puzzle.score(found) == rescues.size
+
+  for destination, before in puzzle.signs {
+    after = additions.with_additions(before, destination, found)
+    for start in 0..puzzle.town.junction_count {
+      if puzzle.town.distance(before, start) is some(was) {
+        expect puzzle.town.distance(after, start) is some(now) and now <= was
+      }
+    }
+
+    for rescue in rescues.filter(rescue => rescue.destination == destination) {
+      expect puzzle.town.distance(after, rescue.start) == rescue.length
+    }
+  }
+
+  for arm in found {
+    expect (puzzle.score(found.filter(other => other != arm)) else 0) < rescues.size
+  }
+}
+
+test "a hurried plan only says that it's the best if a full search agrees" (seed: u64) {
+  puzzle = random_puzzle(seed, 14)
+  hurried = plan(puzzle.signage(), puzzle.room, 3, allowance: 0)
+  full = plan(puzzle.signage(), puzzle.room, 3)
+  expect full.is_best_possible
+  if hurried.is_best_possible {
+    expect puzzle.score(hurried.additions) == puzzle.score(full.additions)
+  }
+}
+
+// Visitors start at 0 and 3. The post at 1 has one place, which would help either destination. But
+// the one at 5 can also be reached from the post at 2, by a longer walk.
+//
+//     4
+//     |
+// 0 - 1 - 2 - 3
+//       \ |
+//         5
+fn contested_post() -> Puzzle {
+  links: List<streets.Link> = [
+    link(0, 90, 1),
+    link(1, 90, 2),
+    link(2, 90, 3),
+    link(1, 0, 4, 50),
+    link(1, 120, 5, 10),
+    link(2, 180, 5, 500),
+  ]
+  Puzzle {
+    town: Town { junction_count: 6, links },
+    marked: [0, 3],
+    signs: [Signs { goal: 5, arms: Map() }, Signs { goal: 4, arms: Map() }],
+    room: [0, 1, 1, 0, 0, 0],
+  }
+}
+
+test "the search gives up a greedy choice that took another destination's only place" {
+  puzzle = contested_post()
+  hurried = plan(puzzle.signage(), puzzle.room, 2, allowance: 0)
+  expect puzzle.score(hurried.additions) == 2 and not hurried.is_best_possible
+
+  full = plan(puzzle.signage(), puzzle.room, 2)
+  expect puzzle.score(full.additions) == 4 and full.is_best_possible
+}
+
+test "of two arms that rescue the same trails, only one is kept" {
+  puzzle = contested_post()
+  signage = puzzle.signage()
+  search = Search {
+    signage,
+    room: puzzle.room,
+    max_arms: 2,
+    allowance: 0,
+    broken: [[0, 3], [0, 3]],
+    best: [Place { destination: 0, junction: 1 }, Place { destination: 0, junction: 2 }],
+  }
+
+  expect search.aim(0) == [Addition { destination: 0, junction: 1, leg: 8 }]
+}
