@@ -34,3 +34,9 @@ Each has the answer that the program gives today.
 - Someone who sets out where there's no arm has no heading, so they only move if there's one way.
 - Nobody turns back unless an arm says so. An arm at its own destination is ignored, but takes a place.
 - A person has one open report for an arm at most. Deleting an arm confirms its open reports.
+- A proposal only adds arms, to posts that exist. It never moves a wrong arm, and doesn't set out to
+  shorten a detour. It lengthens no working trail, and has no arm that it could do without.
+- A starting point counts once for each destination that it's rescued for. New arms don't count as
+  rescued starting points, but each has to lead to its destination.
+- Accepted arms are assessed again, and saved all or none. An arm that staff record by itself is
+  only checked for fit, since it describes what's in the street.

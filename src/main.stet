@@ -15,6 +15,7 @@ import ./database
 import ./destinations
 import ./junctions
 import ./posts
+import ./proposals
 import ./reports
 import ./surveys
 import ./walkways
@@ -28,6 +29,7 @@ fn add_routes(edit router: http.Router<Text>) {
   arms.add_routes(edit router)
   surveys.add_routes(edit router)
   reports.add_routes(edit router)
+  proposals.add_routes(edit router)
   router.health("/healthz", () => true)
 }
 

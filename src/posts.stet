@@ -27,6 +27,17 @@ pub fn find(edit tx: Tx, junction_id: Int) -> Post {
     else fail error.not_found("That junction has no post.")
 }
 
+// How many more arms a post can take.
+pub data Room is Row { junction_id: Int, free: Size }
+
+pub fn rooms(edit tx: Tx) -> List<Room> {
+  tx.all<Room>("""
+    select post.junction_id, post.capacity - count(arm.id) as free
+    from {access.all_posts()} left join {access.all_arms()} on arm.junction_id = post.junction_id
+    group by post.junction_id, post.capacity
+    """)
+}
+
 fn list_posts(_: SignedIn<Text>, paging: Paging) -> Page<Post> {
   db.page<Post>(access.all_posts(), "junction_id", paging.page())
 }

@@ -1,0 +1,88 @@
+import keys
+import tasks
+import server/scenarios { Reply }
+import ./scenes {
+  add_old_town, add_volunteer, admin, arm_json, record_arm, record_post, server_keys, with_server,
+}
+
+with scenarios
+with Keys, keys.KeyChecks = server_keys()
+
+fn accept_arms(list: Str) -> Reply { admin().post("/proposal/accept", "\{\"arms\":{list}}") }
+
+fn arm_count() -> Int { admin().get("/arms").int_at("items.size") }
+
+test "a proposal rescues the station by the short way, and staff accept it" {
+  with_server(() => {
+    add_old_town()
+    expect admin().get("/proposal").body == `{"arms":[],"rescued":[],"is_best_possible":true}`
+
+    for junction_id in [2, 3] { _ = record_post(junction_id, 1) }
+    proposal = admin().get("/proposal")
+    expect proposal.json_at("arms") == "[{arm_json(3, 1, 4)}]"
+    expect proposal.json_at("rescued") == `[{"destination_id":1,"start_id":1,"metres":380.35}]`
+    expect admin().get("/proposal?destination_id=2").int_at("arms.size") == 0
+    expect arm_count() == 0
+
+    accepted = accept_arms(proposal.json_at("arms"))
+    expect accepted.status() == 201 and accepted.json_at("rescued") == proposal.json_at("rescued")
+    expect admin().get("/survey").int_at("destinations.0.stops") == 0
+    expect admin().get("/proposal").int_at("arms.size") == 0
+  })
+}
+
+test "a proposal goes round a post that another destination has filled" {
+  with_server(() => {
+    add_old_town()
+    for junction_id in [2, 3] { _ = record_post(junction_id, 1) }
+    _ = record_arm(3, 2, 3)
+    expect admin().get("/proposal?destination_id=1").json_at("arms") == "[{arm_json(2, 1, 5)}]"
+  })
+}
+
+test "arms that would do harm are refused, and none of them is saved" {
+  with_server(() => {
+    add_old_town()
+    for junction_id in [2, 3] { _ = record_post(junction_id, 1) }
+    good = arm_json(3, 1, 4)
+    expect accept_arms("[{good},{arm_json(3, 2, 3)}]").contains("overfills_post")
+    expect accept_arms("[{good},{arm_json(2, 2, 5)}]").contains("breaks_trail")
+    expect accept_arms("[{arm_json(2, 1, 2)}]").contains("leads_nowhere")
+    expect accept_arms("[{good},{good}]").contains("already_signed")
+    expect accept_arms("[{good},{arm_json(9, 1, 4)}]").status() == 404
+    expect accept_arms("[]").status() == 400 and arm_count() == 0
+  })
+}
+
+// People on this street keep straight on past 2 and 3, and either end bends round to the tower. So
+// an arm at 2 may point to 3, or one at 3 to 2, but together they would make a circle.
+test "when staff race to accept arms that are only safe apart, one is refused" {
+  with_server(() => {
+    scenes.add_junctions(["West", "Inn", "Bank", "East", "Tower"])
+    for (from, bearing, to) in [(1, 90, 2), (2, 90, 3), (3, 90, 4), (1, 45, 5), (4, 315, 5)] {
+      walkway = json.object()
+        .put("from_id", from)
+        .put("to_id", to)
+        .put("metres", 10)
+        .put("from_bearing", bearing)
+      expect admin().post("/walkways", walkway.finish()).status() == 201
+    }
+
+    _ = admin().post("/destinations", `{"name":"Tower","junction_id":5}`)
+    for junction_id in [2, 3] { _ = record_post(junction_id, 1) }
+    statuses = simulate(only: [], () => {
+      tasks.map_index(2, i => accept_arms("[{arm_json(2 + i, 1, 2)}]").status())
+    })
+
+    expect statuses.sorted() == [201, 409] and arm_count() == 1
+  })
+}
+
+test "proposals are for staff, and have from 1 to 100 arms" {
+  with_server(() => {
+    expect add_volunteer("ann").get("/proposal").status() == 403
+    expect admin().get("/proposal?max_arms=0").status() == 400
+    expect admin().get("/proposal?max_arms=101").status() == 400
+    expect admin().get("/proposal?destination_id=1").status() == 404
+  })
+}
