@@ -13,8 +13,11 @@ import ./posts { Room }
 import ./walkways { Metres }
 
 pub fn add_routes(edit router: http.Router<Text>) {
-  router.read("GET /proposal", propose)
-  router.change("POST /proposal/accept", accept)
+  // The search takes seconds in a large city, but shares its core with other requests.
+  router.with(http.Options { time_limit: 5m }, group => group.read("GET /proposal", propose))
+
+  // This walks inside its transaction, where it can't share its core.
+  router.with(http.Options { cpu: 10s }, group => group.change("POST /proposal/accept", accept))
 }
 
 const most_arms = 100

@@ -84,6 +84,8 @@ pub fn Streets.exit_by(self, junction: Size, walkway: Size) -> Size? {
 pub fn Streets.shortest_walks(self, goal: Size) -> List<Int?> {
   network = graph.Network.from_edges(@junction_count(), @legs.map(leg => (leg.from, leg.to)))
     else panic("legs join the streets' own junctions")
+
+  // allow(slow-guard): there is only one start to check.
   paths = network.shortest_paths([goal], @legs.map(leg => u32(leg.length)))
   List.filled_by(@junction_count(), junction => paths.cost(junction))
 }

@@ -13,7 +13,7 @@ import ./walkways { Metres }
 pub fn add_routes(edit router: http.Router<Text>) {
   router.read("GET /destinations/:id/trails", list_trails)
   router.read("GET /destinations/:id/trails/:start_id", show_trail)
-  router.read("GET /survey", survey_city)
+  router.with(http.Options { slow: :cut }, group => group.read("GET /survey", survey_city))
 }
 
 type DetourPercent = Int where 100 <= it <= 100_000

@@ -1,0 +1,108 @@
+#!/usr/bin/env python3
+"""Runs the built server on a large city, and times each route that reads the whole map.
+
+The city is a square grid with a tenth of its walkways left out. SIDE sets its size.
+"""
+import json, os, random, subprocess, time, urllib.error, urllib.request
+from decimal import Decimal
+
+SIDE = int(os.environ.get("SIDE", 100))
+DESTINATIONS, CAPACITY = 100, 6
+TOKEN = "a token for the large city"
+
+
+def call(path, body=None):
+    request = urllib.request.Request(
+        os.environ["URL"] + path,
+        data=body and json.dumps(body).encode(),
+        headers={"authorization": f"Bearer {TOKEN}", "content-type": "application/json"},
+    )
+    began = time.monotonic()
+    with urllib.request.urlopen(request, timeout=120) as reply:
+        answer = json.load(reply, parse_float=Decimal)
+    print(f"{time.monotonic() - began:6.2f} s  {path}")
+    return answer
+
+
+def wait_until_up():
+    for _ in range(600):
+        try:
+            return urllib.request.urlopen(os.environ["URL"] + "/healthz").close()
+        except urllib.error.URLError:
+            time.sleep(0.1)
+    raise SystemExit("the server didn't start")
+
+
+def copy(table, rows):
+    lines = "".join("\t".join(map(str, row)) + "\n" for row in rows)
+    return f"copy {table} from stdin;\n{lines}\\.\n"
+
+
+def city_sql():
+    rng = random.Random(1)
+    junctions = range(1, SIDE * SIDE + 1)
+    walkways, exits = [], {junction: [] for junction in junctions}
+    for here in junctions:
+        for there, bearing, is_inside in [
+            (here + 1, 90, here % SIDE != 0),
+            (here + SIDE, 180, here + SIDE in junctions),
+        ]:
+            if is_inside and rng.random() < 0.9:
+                metres = Decimal(rng.randrange(4000, 12000)) / 100
+                walkways.append((here, there, metres, bearing, (bearing + 180) % 360))
+                exits[here].append((len(walkways), there))
+                exits[there].append((len(walkways), here))
+
+    def blocks_between(a, b):
+        return abs((a - 1) // SIDE - (b - 1) // SIDE) + abs((a - 1) % SIDE - (b - 1) % SIDE)
+
+    # Most junctions have a post. Each arm points roughly the right way, but nobody joined them up.
+    goals = rng.sample(junctions, DESTINATIONS)
+    posts = [junction for junction in junctions if exits[junction] and rng.random() < 0.8]
+    arms = []
+    for post in posts:
+        for at in rng.sample(range(DESTINATIONS), rng.randint(2, CAPACITY)):
+            walkway, _ = min(exits[post], key=lambda exit: blocks_between(exit[1], goals[at]))
+            arms.append((post, at + 1, walkway))
+
+    print(f"{len(junctions)} junctions, {len(walkways)} walkways, {len(arms)} arms")
+    return "".join([
+        copy("junction (name, is_start)", ((f"J{j}", rng.random() < 0.02) for j in junctions)),
+        copy("walkway (from_id, to_id, metres, from_bearing, to_bearing)", walkways),
+        copy("destination (name, junction_id)", ((f"D{goal}", goal) for goal in goals)),
+        copy("post (junction_id, capacity)", ((post, CAPACITY) for post in posts)),
+        copy("arm (junction_id, destination_id, walkway_id)", arms),
+        "analyze junction, walkway, destination, post, arm;",
+    ])
+
+
+def count_broken():
+    return sum(tally["stops"] + tally["circles"] for tally in call("/survey")["destinations"])
+
+
+def check_city():
+    broken = count_broken()
+    assert len(call("/destinations/1/trails?trust_reports=true")["trails"]) > SIDE
+
+    assert call("/proposal?max_arms=1")["is_best_possible"]
+    proposal = call("/proposal?max_arms=100")
+    arms, rescued = proposal["arms"], proposal["rescued"]
+    print(f"{len(arms)} arms rescue {len(rescued)} of {broken} broken trails")
+    assert len(arms) <= 100 <= len(rescued)
+    assert call("/proposal/accept", {"arms": arms})["rescued"] == rescued
+    assert count_broken() == broken - len(rescued)
+
+    longest = max(rescued, key=lambda rescue: rescue["metres"])
+    walk = call(f"/destinations/{longest['destination_id']}/trails/{longest['start_id']}")
+    assert walk["trail"]["metres"] == longest["metres"] == sum(step["metres"] for step in walk["steps"])
+
+
+server = subprocess.Popen([os.environ["PROGRAM"]], env={**os.environ, "ADMIN_TOKEN": TOKEN})
+try:
+    wait_until_up()
+    psql = ["psql", "--quiet", "--set=ON_ERROR_STOP=1", os.environ["DATABASE_URL"]]
+    subprocess.run(psql, input=city_sql(), text=True, check=True)
+    check_city()
+finally:
+    server.terminate()
+    server.wait()
