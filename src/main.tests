@@ -1,5 +1,9 @@
-import server/scenarios { anonymous }
-import ./scenes { add_volunteer, admin, server_keys, with_server }
+import json
+import server/access_test { Customer }
+import server/scenarios { TestClient, anonymous, kill, start }
+import ./scenes {
+  add_old_town, add_volunteer, admin, arm_json, record_arm, record_post, server_keys, with_server,
+}
 
 with scenarios
 with Keys, KeyChecks = server_keys()
@@ -12,4 +16,69 @@ test "only staff hand out tokens, and a new token ends the last one" {
     expect admin().post("/accounts/2/token", "").status() == 201
     expect ann.post("/accounts/2/token", "").status() == 401
   })
+}
+
+test "a retry doesn't accept arms twice, even if a reply is lost, and they outlast a restart" {
+  with_server(() => {
+    add_old_town()
+    _ = record_post(3, 2)
+    staff = admin().with_header("idempotency-key", "k")
+    body = "\{\"arms\":[{arm_json(3, 1, 4)},{arm_json(3, 2, 3)}]}"
+    _ = simulate(only: [:lost_reply], () => staff.post("/proposal/accept", body))
+    expect staff.post("/proposal/accept", body).status() == 201
+
+    kill()
+    start([])
+    expect admin().get("/arms").int_at("items.size") == 2
+  })
+}
+
+fn with_signed_town(scene: fn()) {
+  with_server(() => {
+    add_old_town()
+    for junction_id in [2, 3] { _ = record_post(junction_id, 9) }
+    _ = record_arm(3, 1, 4)
+    scene()
+  })
+}
+
+// The search for a working request can't guess these, so the set-up sends one of each.
+fn use_staff_routes(name: Str, volunteer: TestClient) {
+  landmark = json.object().put("name", name).put("junction_id", 5).finish()
+  id = admin().post("/destinations", landmark).int_at("id")
+  arms = "[{arm_json(2, id, 2)},{arm_json(3, id, 4)}]"
+  arm_id = admin().post("/proposal/accept", "\{\"arms\":{arms}}").int_at("arms.0.id")
+
+  report = volunteer.post("/reports", json.object().put("arm_id", arm_id).finish())
+  expect admin().post("/reports/{report.int_at("id")}/confirm", "").status() == 204
+
+  walkway = admin().post("/walkways", `{"from_id":4,"to_id":5,"metres":95,"from_bearing":315}`)
+  expect admin().delete("/walkways/{walkway.int_at("id")}").status() == 204
+}
+
+fn set_up_volunteer(name: Str) -> Customer {
+  volunteer = add_volunteer(name)
+  use_staff_routes(name, volunteer)
+  report = json.object().put("arm_id", 1).put("note", "seen by {name}").finish()
+  _ = volunteer.post("/reports", report)
+  Customer {
+    people: [volunteer],
+    staff: [admin()],
+    staff_only: ["/accounts/*", "/proposal/*", "POST /reports/:id/*"],
+    refused: [(volunteer, "POST PUT DELETE /* except /reports")],
+  }
+}
+
+// This finds each route by itself, including any that are added later.
+test "volunteers change nothing but their own reports, and don't see each other's" {
+  set_time_limit(5m)
+  access_test.run(with_signed_town, set_up_volunteer, [
+    :shared("/junctions/*"),
+    :shared("/walkways/*"),
+    :shared("/destinations/*"),
+    :shared("/posts"),
+    :shared("/arms/*"),
+    :shared("/survey"),
+    :shared_input("POST /reports", "arm_id"),
+  ])
 }
