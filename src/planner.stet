@@ -94,6 +94,7 @@ data Search {
 }
 
 // Returns whether the branch is settled: it has no plan that beats the best one found.
+// allow(may-not-terminate): each call chooses one more place, and there are at most `max_arms`.
 fn Search.explore(edit self, take branch: Branch) -> Bool {
   if branch.rescued() > @most_rescued {
     @most_rescued = branch.rescued()

@@ -33,17 +33,50 @@ pub fn opposite(leg: Size) -> Size {
 }
 
 pub fn Streets.new(junction_count: Size, links: [Link]) -> Streets {
+  // Each walkway is there in both directions, with its own length.
+  claim result.legs.size == 2 * links.size
+  claim every number, leg in result.legs {
+    link = links[number / 2]
+    (near, far) = if number % 2 == 0 { (link.from, link.to) } else { (link.to, link.from) }
+    leg.from == near.junction and leg.to == far.junction and leg.length == link.length
+  }
+
+  // Nobody jumps: each way on begins at the junction where they are.
+  claim every leg in result.legs {
+    if leg.straight_on is some(next) {
+      next < result.legs.size and result.legs[next].from == leg.to
+    }
+  }
+
+  claim every junction, exits in result.exits {
+    every exit in exits {
+      exit < result.legs.size and result.legs[exit].from == junction
+    }
+  }
+
   var ends = List<End>()  // where each leg begins
   for link in links { ends.extend([link.from, link.to]) }
 
   var exits = List.filled(junction_count, List<Size>())
-  for leg, end in ends { exits[end.junction].push(leg) }
+  for leg, end in ends {
+    invariant every junction, found in exits {
+      every exit in found { exit < ends.size and ends[exit].junction == junction }
+    }
+
+    exits[end.junction].push(leg)
+  }
 
   var legs = List<Leg>()
   for leg, end in ends {
+    invariant legs.size == leg and every number, done in legs { done.from == ends[number].junction }
+    invariant every done in legs {
+      if done.straight_on is some(next) { next < ends.size and ends[next].junction == done.to }
+    }
+
     back = opposite(leg)
     to = ends[back].junction
     onward = exits[to].filter(exit => exit != back)
+    prove every exit in onward { exit < ends.size and ends[exit].junction == to }
     turns = onward.map(exit => turn(ends[back].bearing, ends[exit].bearing))
     legs.push(Leg {
       from: end.junction,
@@ -77,6 +110,8 @@ pub fn Streets.only_exit(self, junction: Size) -> Size? {
 
 // The leg that leaves a junction by a walkway, or none if that walkway doesn't end there.
 pub fn Streets.exit_by(self, junction: Size, walkway: Size) -> Size? {
+  claim if result is some(leg) { leg / 2 == walkway and @legs[leg].from == junction }
+
   [2 * walkway, 2 * walkway + 1].first_where(leg => @legs[leg].from == junction)
 }
 

@@ -41,6 +41,9 @@ fn Trail.new(
   shortest: Int?,
   percent: DetourPercent,
 ) -> Trail {
+  claim (result.outcome == :complete) == (fate is :arrives(_))
+  claim if fate is :arrives(length) { result.metres is some(metres) and metres.units == length }
+
   (outcome, length, trouble): (Outcome, Int?, Size?) = match fate {
     :arrives(length) => (:complete, length, none)
     :stops(junction) => (:stops, none, junction)
@@ -60,6 +63,17 @@ fn Trail.new(
 }
 
 fn follow(town: City, destination: Size, starts: [Size], assumed: Assumptions) -> List<Trail> {
+  claim result.size == starts.size
+  claim every at, trail in result {
+    (map, signs, start) = (town.signage.streets, town.signage.signs[destination], starts[at])
+    trail.start_id == town.junctions.ids[start]
+      and if trail.outcome == :complete {
+        trail.metres is some(metres) and trails.arrives_after(map, signs, start, metres.units)
+      } else {
+        trails.never_arrives(map, signs, start)
+      }
+  }
+
   signs = town.signage.signs[destination]
   fates = trails.fates(town.signage.streets, signs, starts)
   shortest = town.signage.streets.shortest_walks(signs.goal)

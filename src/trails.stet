@@ -1,4 +1,6 @@
 // Follows the signs for one destination, as a stranger would.
+part proofs/trails
+
 import ./streets { Streets }
 
 // The destination's junction, and the leg that its arm points along at each junction that has one.
@@ -11,11 +13,59 @@ pub data Signage { streets: Streets, marked_starts: List<Size>, signs: List<Sign
 // where the stranger stops, or one on the loop that they walk forever.
 pub type Fate = arrives(Int) | stops(Size) | circles(Size)
 
+// What a trail is, for the claims: the sum of the walkways that take a stranger from `leg` to the
+// goal, or none if they aren't there after `limit` legs.
+pub spec fn distance_by(streets: Streets, signs: Signs, leg: Int, limit: Int) -> Int? {
+  if limit <= 0 { return none }
+  walked = try streets.legs.get(leg)
+  if walked.to == signs.goal { return walked.length }
+  next = try (signs.arms.get(walked.to) else walked.straight_on)
+  walked.length + try distance_by(streets, signs, next, limit - 1)
+}
+
+// The same, for someone who sets out from a junction.
+pub spec fn distance_from(streets: Streets, signs: Signs, start: Int, limit: Int) -> Int? {
+  if start == signs.goal { return 0 }
+  if signs.arms.get(start) is some(leg) { return distance_by(streets, signs, leg, limit) }
+  exits = try streets.exits.get(start)
+  if exits.size == 1 { distance_by(streets, signs, exits[0], limit) } else { none }
+}
+
+// A trail of n centimetres has at most n legs, so that limit is enough.
+pub spec fn arrives_after(streets: Streets, signs: Signs, start: Int, length: Int) -> Bool {
+  distance_from(streets, signs, start, length) == length
+}
+
+pub spec fn never_arrives(streets: Streets, signs: Signs, start: Int) -> Bool {
+  every limit: Int { distance_from(streets, signs, start, limit) is none }
+}
+
+pub spec fn is_true_fate(streets: Streets, signs: Signs, start: Int, fate: Fate) -> Bool {
+  match fate {
+    :arrives(length) => arrives_after(streets, signs, start, length)
+    :stops(_) | :circles(_) => never_arrives(streets, signs, start)
+  }
+}
+
 // Where visitors set out for the destination: the marked starts, and each junction with an arm.
 pub fn starting_points(signs: Signs, marked: [Size]) -> List<Size> {
+  claim every junction: Size {
+    result.has(junction)
+      == (junction != signs.goal and (marked.has(junction) or signs.arms.has(junction)))
+  }
+
   var starts = Set.of(marked)
-  for junction, _ in signs.arms { starts.add(junction) }
-  starts.keys().filter(junction => junction != signs.goal).sorted()
+  starts.extend(signs.arms.keys())
+  prove every junction: Size {
+    starts.has(junction) == (marked.has(junction) or signs.arms.has(junction))
+  }
+
+  found = starts.keys().filter(junction => junction != signs.goal)
+  prove every junction: Size {
+    found.has(junction) == (junction != signs.goal and starts.has(junction))
+  }
+
+  found.sorted()
 }
 
 // The leg that a stranger takes when they set out from a junction, if they take any.
@@ -45,8 +95,14 @@ pub fn route(streets: Streets, signs: Signs, start: Size) -> List<Size> {
 // The fate of the trail from each start. Trails that meet share the rest of the way, so no leg is
 // walked twice.
 pub fn fates(streets: Streets, signs: Signs, starts: [Size]) -> List<Fate> {
+  claim result.size == starts.size
+  claim every at, fate in result { is_true_fate(streets, signs, starts[at], fate) }
+
   var known = List<Fate?>.filled(streets.legs.size, none), found = List<Fate>()
   for start in starts {
+    invariant is_right_except(streets, signs, known, [])
+    invariant every at, fate in found { is_true_fate(streets, signs, starts[at], fate) }
+
     found.push(match first_leg(streets, signs, start) {
       some(leg) => follow(streets, signs, leg, edit known)
       none => halt(signs, start)
@@ -63,10 +119,19 @@ fn halt(signs: Signs, junction: Size) -> Fate {
 
 // Returns the fate of someone who walks `first`, and records it for each leg on their way.
 fn follow(streets: Streets, signs: Signs, first: Size, edit known: List<Fate?>) -> Fate {
+  proved require is_right_except(streets, signs, known, [])
+  claim is_right_except(streets, signs, known, []), is_right(streets, signs, first, result)
+
   (path, end) = walk_new_legs(streets, signs, first, edit known)
   var fate = end
-  for leg in reverse path {
+  for at, leg in reverse path {
+    invariant is_right_except(streets, signs, known, path[..at])
+    invariant if at > 0 { is_right_after(streets, signs, path[at - 1], fate) }
+    invariant if at == 0 { is_right(streets, signs, first, fate) }
+
+    spec rest_of_it = fate
     if fate is :arrives(rest) { fate = :arrives(streets.legs[leg].length + rest) }
+    proof step_back(streets, signs, leg, rest_of_it, fate)
     known[leg] = fate
   }
 
@@ -81,9 +146,32 @@ fn walk_new_legs(
   first: Size,
   edit known: List<Fate?>,
 ) -> (List<Size>, Fate) {
+  proved require is_right_except(streets, signs, known, [])
+  claim is_right_except(streets, signs, known, result.0), is_path(streets, signs, first, result.0)
+  claim match result.0.last() {
+    some(last) => is_right_after(streets, signs, last, result.1)
+    none => is_right(streets, signs, first, result.1)
+  }
+
   var path = List<Size>(), leg = first
   loop {
-    if known[leg] is some(fate) { return (path, fate) }
+    invariant is_right_except(streets, signs, known, path), is_path(streets, signs, first, path)
+    invariant every walked in path { walked < known.size and known[walked] is some(:circles(_)) }
+    invariant if path.size == 0 {
+      leg == first
+    } else {
+      leads_to(streets, signs, path[path.size - 1], leg)
+    }
+
+    if known[leg] is some(fate) {
+      prove if path.has(leg) { is_right(streets, signs, leg, fate) } by {
+        prove every limit: Int { distance_by(streets, signs, leg, limit) is none } by {
+          loop_never_arrives(streets, signs, first, path, leg, leg, limit)
+        }
+      }
+
+      return (path, fate)
+    }
 
     // This is only read if the walk comes round to the leg again, and then it's true.
     known[leg] = :circles(streets.legs[leg].from)

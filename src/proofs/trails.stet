@@ -1,0 +1,71 @@
+// Why `fates` is right: each fate that it records for a leg is true, apart from those on the path
+// that it's still walking.
+part of trails
+
+spec fn leads_to(streets: Streets, signs: Signs, leg: Int, next: Int) -> Bool {
+  streets.legs.get(leg) is some(walked)
+    and walked.to != signs.goal
+    and (signs.arms.get(walked.to) else walked.straight_on) == next
+}
+
+spec fn is_path(streets: Streets, signs: Signs, first: Int, path: [Size]) -> Bool {
+  (path.size == 0 or path[0] == first)
+    and every at in 1..path.size { leads_to(streets, signs, path[at - 1], path[at]) }
+}
+
+// Whether this is the fate of someone who is about to walk the leg.
+spec fn is_right(streets: Streets, signs: Signs, leg: Int, fate: Fate) -> Bool {
+  if fate is :arrives(length) {
+    length > 0 and every limit: Int {
+      if limit >= length { distance_by(streets, signs, leg, limit) == length }
+    }
+  } else {
+    every limit: Int { distance_by(streets, signs, leg, limit) is none }
+  }
+}
+
+// Whether it's the fate of someone who has just walked it.
+spec fn is_right_after(streets: Streets, signs: Signs, leg: Int, fate: Fate) -> Bool {
+  walked = streets.legs.get(leg) else return false
+  if walked.to == signs.goal { return fate is :arrives(0) }
+  next = (signs.arms.get(walked.to) else walked.straight_on) else return fate is not :arrives(_)
+  is_right(streets, signs, next, fate)
+}
+
+spec fn is_right_except(streets: Streets, signs: Signs, known: [Fate?], path: [Size]) -> Bool {
+  every leg, entry in known {
+    if entry is some(fate) and not path.has(leg) { is_right(streets, signs, leg, fate) }
+  }
+}
+
+proof fn step_back(streets: Streets, signs: Signs, leg: Size, after: Fate, before: Fate) {
+  require leg < streets.legs.size, is_right_after(streets, signs, leg, after)
+  require if after is :arrives(rest) {
+    before is :arrives(length) and length == streets.legs[leg].length + rest
+  } else {
+    before == after
+  }
+
+  claim is_right(streets, signs, leg, before)
+}
+
+// If a path's last leg leads back to one of its own, nobody who is on it ever leaves it.
+proof fn loop_never_arrives(
+  streets: Streets,
+  signs: Signs,
+  first: Size,
+  path: [Size],
+  again: Size,
+  leg: Size,
+  limit: Int,
+) {
+  require is_path(streets, signs, first, path), path.has(again), path.has(leg)
+  require leads_to(streets, signs, path[path.size - 1], again)
+  claim distance_by(streets, signs, leg, limit) is none
+  decreases limit
+
+  if limit > 0 and path.find(leg) is some(at) {
+    next = if at + 1 < path.size { path[at + 1] } else { again }
+    loop_never_arrives(streets, signs, first, path, again, next, limit - 1)
+  }
+}
