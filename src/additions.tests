@@ -1,4 +1,3 @@
-import ./streets { Streets }
 import ./towns { link }
 
 // Visitors start at 0. Destination 0 is at junction 3, and 1 is at junction 2.
