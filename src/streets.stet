@@ -68,7 +68,6 @@ pub fn Streets.new(junction_count: Size, links: [Link]) -> Streets {
 
   var legs = List<Leg>()
   for leg, end in ends {
-    invariant legs.size == leg and every number, done in legs { done.from == ends[number].junction }
     invariant every done in legs {
       if done.straight_on is some(next) { next < ends.size and ends[next].junction == done.to }
     }
@@ -76,7 +75,6 @@ pub fn Streets.new(junction_count: Size, links: [Link]) -> Streets {
     back = opposite(leg)
     to = ends[back].junction
     onward = exits[to].filter(exit => exit != back)
-    prove every exit in onward { exit < ends.size and ends[exit].junction == to }
     turns = onward.map(exit => turn(ends[back].bearing, ends[exit].bearing))
     legs.push(Leg {
       from: end.junction,

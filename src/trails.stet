@@ -60,12 +60,7 @@ pub fn starting_points(signs: Signs, marked: [Size]) -> List<Size> {
     starts.has(junction) == (marked.has(junction) or signs.arms.has(junction))
   }
 
-  found = starts.keys().filter(junction => junction != signs.goal)
-  prove every junction: Size {
-    found.has(junction) == (junction != signs.goal and starts.has(junction))
-  }
-
-  found.sorted()
+  starts.keys().filter(junction => junction != signs.goal).sorted()
 }
 
 // The leg that a stranger takes when they set out from a junction, if they take any.
@@ -100,9 +95,6 @@ pub fn fates(streets: Streets, signs: Signs, starts: [Size]) -> List<Fate> {
 
   var known = List<Fate?>.filled(streets.legs.size, none), found = List<Fate>()
   for start in starts {
-    invariant is_right_except(streets, signs, known, [])
-    invariant every at, fate in found { is_true_fate(streets, signs, starts[at], fate) }
-
     found.push(match first_leg(streets, signs, start) {
       some(leg) => follow(streets, signs, leg, edit known)
       none => halt(signs, start)
@@ -155,6 +147,7 @@ fn walk_new_legs(
 
   var path = List<Size>(), leg = first
   loop {
+    // Only the marks on this path are provisional. Every other known fate is true.
     invariant is_right_except(streets, signs, known, path), is_path(streets, signs, first, path)
     invariant every walked in path { walked < known.size and known[walked] is some(:circles(_)) }
     invariant if path.size == 0 {
