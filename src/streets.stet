@@ -12,7 +12,7 @@ const max_straight_turn = 45
 // One end of a walkway, and the way that someone faces as they leave it along the walkway.
 pub data End { junction: Size, bearing: Bearing }
 
-pub data Link { from: End, to: End, length: Centimetres }
+pub data Link { from: End, to: End, length: Centimetres } where from.junction != to.junction
 
 // A walkway, walked in one direction. Walkway n has the legs 2n and 2n + 1.
 pub data Leg {
@@ -32,6 +32,46 @@ pub fn opposite(leg: Size) -> Size {
   if leg % 2 == 0 { leg + 1 } else { leg - 1 }
 }
 
+// ## What straight on is, for the claims
+// These follow NOTES.md, and share no code with `Streets.new`.
+
+// The end of its walkway where a leg begins, and the one where it finishes.
+pub spec fn near_end(link: Link, leg: Int) -> End {
+  if leg % 2 == 0 { link.from } else { link.to }
+}
+
+pub spec fn far_end(link: Link, leg: Int) -> End {
+  if leg % 2 == 0 { link.to } else { link.from }
+}
+
+// Whether `next` leaves the junction that `leg` comes to, by another walkway.
+spec fn is_onward(links: [Link], leg: Int, next: Int) -> Bool {
+  0 <= leg < 2 * links.size
+    and 0 <= next < 2 * links.size
+    and next / 2 != leg / 2
+    and near_end(links[next / 2], next).junction == far_end(links[leg / 2], leg).junction
+}
+
+// The angle between the way that someone faces as they finish `leg`, and as they begin `next`.
+spec fn degrees_turned(links: [Link], leg: Int, next: Int) -> Int {
+  if not (0 <= leg < 2 * links.size and 0 <= next < 2 * links.size) { return 0 }
+  heading = far_end(links[leg / 2], leg).bearing + 180
+  leftward = (heading - near_end(links[next / 2], next).bearing).floor_mod(360)
+  min(leftward, 360 - leftward)
+}
+
+// It's the only way onward, or else it turns at most 45°, and less than each of the others.
+spec fn is_straight_on(links: [Link], leg: Int, next: Int) -> Bool {
+  is_onward(links, leg, next) and every other in 0..2 * links.size {
+    if other != next and is_onward(links, leg, other) {
+      degrees_turned(links, leg, next) <= 45
+        and degrees_turned(links, leg, next) < degrees_turned(links, leg, other)
+    }
+  }
+}
+
+// ## The streets
+
 pub fn Streets.new(junction_count: Size, links: [Link]) -> Streets {
   // Each walkway is there in both directions, with its own length.
   claim result.legs.size == 2 * links.size
@@ -41,50 +81,111 @@ pub fn Streets.new(junction_count: Size, links: [Link]) -> Streets {
     leg.from == near.junction and leg.to == far.junction and leg.length == link.length
   }
 
-  // Nobody jumps: each way on begins at the junction where they are.
-  claim every leg in result.legs {
+  // Nobody jumps or turns back: each way on begins where they are, and is another walkway.
+  claim every number, leg in result.legs {
     if leg.straight_on is some(next) {
-      next < result.legs.size and result.legs[next].from == leg.to
+      next < result.legs.size and result.legs[next].from == leg.to and next / 2 != number / 2
     }
   }
 
+  // A junction's exits are all the legs that begin there, each once.
+  claim result.exits.size == junction_count
   claim every junction, exits in result.exits {
     every exit in exits {
       exit < result.legs.size and result.legs[exit].from == junction
     }
   }
 
-  var ends = List<End>()  // where each leg begins
-  for link in links { ends.extend([link.from, link.to]) }
+  claim every number, leg in result.legs {
+    leg.from < junction_count and result.exits[leg.from].has(number)
+  }
+
+  claim every exits in result.exits { is_rising(exits) }
+
+  // A stranger with no advice takes a way exactly when it's straight on.
+  claim every number, leg in result.legs {
+    every next in 0..result.legs.size {
+      (leg.straight_on == next) == is_straight_on(links, number, next)
+    }
+  }
+
+  ends = List.filled_by(2 * links.size, leg => {
+    link = links[walkway_of(leg)]
+    if leg % 2 == 0 { link.from } else { link.to }
+  })
+
+  exits = exits_of(junction_count, ends)
+  legs = List.filled_by(ends.size, leg => {
+    to = ends[opposite(leg)].junction
+    Leg {
+      from: ends[leg].junction,
+      to,
+      length: links[walkway_of(leg)].length,
+      straight_on: way_on(links, ends, leg, exits[to]),
+    }
+  })
+
+  Streets { legs, exits }
+}
+
+spec fn is_rising(legs: [Size]) -> Bool {
+  every later in 0..legs.size {
+    every earlier in 0..later { legs[earlier] < legs[later] }
+  }
+}
+
+// `ends` has where each leg begins.
+spec fn are_exits(exits: [Size], ends: [End], junction: Int) -> Bool {
+  is_rising(exits)
+    and every exit in exits { exit < ends.size and ends[exit].junction == junction }
+    and every leg, end in ends {
+      if end.junction == junction { exits.has(leg) }
+    }
+}
+
+fn exits_of(junction_count: Size, ends: [End]) -> List<List<Size>> {
+  claim result.size == junction_count, every end in ends { end.junction < junction_count }
+  claim every junction, exits in result { are_exits(exits, ends, junction) }
 
   var exits = List.filled(junction_count, List<Size>())
   for leg, end in ends {
+    invariant exits.size == junction_count
     invariant every junction, found in exits {
-      every exit in found { exit < ends.size and ends[exit].junction == junction }
+      is_rising(found) and every exit in found { exit < leg and ends[exit].junction == junction }
+    }
+
+    invariant every done in 0..leg {
+      ends[done].junction < junction_count and exits[ends[done].junction].has(done)
     }
 
     exits[end.junction].push(leg)
   }
 
-  var legs = List<Leg>()
-  for leg, end in ends {
-    invariant every done in legs {
-      if done.straight_on is some(next) { next < ends.size and ends[next].junction == done.to }
-    }
+  exits
+}
 
-    back = opposite(leg)
-    to = ends[back].junction
-    onward = exits[to].filter(exit => exit != back)
-    turns = onward.map(exit => turn(ends[back].bearing, ends[exit].bearing))
-    legs.push(Leg {
-      from: end.junction,
-      to,
-      length: links[walkway_of(leg)].length,
-      straight_on: straightest(turns).map(choice => onward[choice]),
-    })
+// The leg that's straight on from this one, among the exits of the junction that it comes to.
+// Only the claims read `links`.
+fn way_on(links: [Link], ends: [End], leg: Size, exits: [Size]) -> Size? {
+  proved require ends.size == 2 * links.size, leg < ends.size
+  proved require every number, end in ends { end == near_end(links[number / 2], number) }
+  proved require are_exits(exits, ends, far_end(links[leg / 2], leg).junction)
+  claim if result is some(next) { is_straight_on(links, leg, next) }
+  claim every next in 0..ends.size {
+    if is_straight_on(links, leg, next) { result == next }
   }
 
-  Streets { legs, exits }
+  back = opposite(leg)
+  onward = exits.filter(exit => exit != back)
+  turns = onward.map(exit => turn(ends[back].bearing, ends[exit].bearing))
+  prove is_rising(onward)
+  prove every exit in onward { is_onward(links, leg, exit) }
+  prove every next in 0..ends.size {
+    if is_onward(links, leg, next) { onward.has(next) }
+  }
+
+  prove every at, exit in onward { turns[at] == degrees_turned(links, leg, exit) }
+  straightest(turns).map(choice => onward[choice])
 }
 
 // How many degrees someone turns, if they come in by one of a junction's ways and leave by another.
@@ -92,6 +193,13 @@ fn turn(came_by: Bearing, leaves_by: Bearing) -> Int { ((came_by - leaves_by).ab
 
 // Which way onward people take with no advice, given how far each turns.
 fn straightest(turns: [Int]) -> Size? {
+  claim if result is some(choice) { choice < turns.size }
+  claim every choice in 0..turns.size {
+    (result == choice) == every other in 0..turns.size {
+      other == choice or (turns[choice] <= 45 and turns[choice] < turns[other])
+    }
+  }
+
   if turns.size == 1 { return 0 }
   best = try turns.find_min_by(degrees => degrees)
   is_tied = turns.count(degrees => degrees == turns[best]) > 1
@@ -109,6 +217,9 @@ pub fn Streets.only_exit(self, junction: Size) -> Size? {
 // The leg that leaves a junction by a walkway, or none if that walkway doesn't end there.
 pub fn Streets.exit_by(self, junction: Size, walkway: Size) -> Size? {
   claim if result is some(leg) { leg / 2 == walkway and @legs[leg].from == junction }
+  claim if result is none {
+    every number, leg in @legs { number / 2 != walkway or leg.from != junction }
+  }
 
   [2 * walkway, 2 * walkway + 1].first_where(leg => @legs[leg].from == junction)
 }
