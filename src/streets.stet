@@ -1,4 +1,6 @@
 // The walkways as a stranger meets them. Junctions and walkways are numbered from 0 here.
+part proofs/streets
+
 import graph
 
 pub type Centimetres = Int where 1 <= it <= 10_000_000
@@ -224,12 +226,59 @@ pub fn Streets.exit_by(self, junction: Size, walkway: Size) -> Size? {
   [2 * walkway, 2 * walkway + 1].first_where(leg => @legs[leg].from == junction)
 }
 
+// ## Shortest walks
+
+// Whether some walk of exactly this length leads from a junction to the goal, whatever the signs
+// say.
+pub spec fn can_walk(legs: [Leg], start: Int, goal: Int, length: Int) -> Bool {
+  decreases length
+
+  if length <= 0 { return length == 0 and start == goal }
+  any leg in legs {
+    leg.from == start and can_walk(legs, leg.to, goal, length - leg.length)
+  }
+}
+
+// There's a walk of that length and none that's shorter. Or if it's none, there's no walk at all.
+pub spec fn is_shortest(legs: [Leg], start: Int, goal: Int, shortest: Int?) -> Bool {
+  match shortest {
+    some(least) => can_walk(legs, start, goal, least) and every length: Int {
+      if can_walk(legs, start, goal, length) { least <= length }
+    }
+    none => every length: Int { not can_walk(legs, start, goal, length) }
+  }
+}
+
 // The shortest walk from each junction to the goal, in centimetres, or none if there's no way.
 pub fn Streets.shortest_walks(self, goal: Size) -> List<Int?> {
-  network = graph.Network.from_edges(@junction_count(), @legs.map(leg => (leg.from, leg.to)))
+  claim result.size == @exits.size
+  claim every start, shortest in result { is_shortest(@legs, start, goal, shortest) }
+
+  // The search spreads out from the goal, so it takes each leg backward.
+  edges: List<(Int, Int)> = @legs.map(leg => (leg.to, leg.from))
+  network = graph.Network.from_edges(@junction_count(), edges)
     else panic("legs join the streets' own junctions")
 
   // allow(slow-guard): there is only one start to check.
   paths = network.shortest_paths([goal], @legs.map(leg => u32(leg.length)))
-  List.filled_by(@junction_count(), junction => paths.cost(junction))
+  walks = List.filled_by(@junction_count(), junction => paths.cost(junction))
+
+  prove every leg in @legs { leg.from < walks.size and leg.to < walks.size }
+  prove goal < walks.size and walks[goal] == 0
+  prove has_first_legs(@legs, goal, walks)
+
+  // So no length is anywhere near the one that the library takes to mean "no way".
+  prove every start, walk in walks {
+    if walk is some(whole) { whole <= 10_000_000 * walks.size }
+  } by {
+    each_walk_is_real(@legs, goal, walks, start, walk else 0)
+  }
+
+  prove every number, leg in @legs { network.has_numbered_edge(leg.to, leg.from, number) }
+  prove has_no_shortcut(@legs, walks)
+  prove every start, shortest in walks { is_shortest(@legs, start, goal, shortest) } by {
+    settled_walks_are_shortest(@legs, goal, walks, start)
+  }
+
+  walks
 }

@@ -1,4 +1,5 @@
-import ./towns { link }
+import random
+import ./towns { link, random_signs, random_town }
 
 test turn {
   180, 0   => 0
@@ -35,4 +36,22 @@ test "straight on goes by the end of a curved walkway, and not by its start" {
 test "the shortest walk may take more walkways, and there's none from an island" {
   streets = Streets(4, [link(0, 90, 2, 500), link(0, 45, 1, 200), link(2, 315, 1, 299)])
   expect streets.shortest_walks(2) == [499, 299, 0, none]
+}
+
+test "shortest walks agree with a plain search, and no trail beats them" (seed: u64) {
+  var rng = random.new(seed)
+  town = random_town(edit rng, 12)
+  signs = random_signs(edit rng, town)
+  walks = Streets(town.junction_count, town.links).shortest_walks(signs.goal)
+  expect walks == town.shortest_walks(signs.goal)
+  for start, shortest in walks {
+    if town.distance(signs, start) is some(walked) {
+      expect shortest is some(least) and least <= walked
+    }
+  }
+}
+
+test "a walk along the longest walkways doesn't overflow 32 bits" {
+  links = List.filled_by(500, at => link(at, 90, at + 1, 10_000_000))
+  expect Streets(501, links).shortest_walks(500)[0] == 5_000_000_000
 }

@@ -6,6 +6,7 @@ import server/verbs { Verbs }
 import ./city { City }
 import ./destinations
 import ./junctions
+import ./streets
 import ./trails { Fate }
 import ./walkways { Metres }
 
@@ -72,6 +73,26 @@ fn follow(town: City, destination: Size, starts: [Size], assumed: Assumptions) -
       } else {
         trails.never_arrives(map, signs, start)
       }
+  }
+
+  claim every at, trail in result {
+    (map, goal) = (town.signage.streets, town.signage.signs[destination].goal)
+    streets.is_shortest(map.legs, starts[at], goal, trail.shortest_metres?.units)
+  }
+
+  claim every trail in result {
+    trail.is_long_detour
+      == (trail.outcome == :complete
+        and trail.metres is some(walked)
+        and trail.shortest_metres is some(least)
+        and 100 * walked.units > assumed.detour_percent * least.units)
+  }
+
+  // Staff are never sent to shorten a trail that's already as short as it can be.
+  claim every trail in result {
+    if trail.is_long_detour {
+      trail.metres is some(walked) and trail.shortest_metres is some(least) and least < walked
+    }
   }
 
   signs = town.signage.signs[destination]

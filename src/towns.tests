@@ -95,3 +95,19 @@ pub fn Town.distance(self, signs: Signs, start: Size) -> Int? {
   walk = @walk(signs, start)
   if walk.end == signs.goal { walk.ways.sum(way => way.length) } else { none }
 }
+
+// The shortest walk from each junction, found by trying every way again until it must have settled.
+pub fn Town.shortest_walks(self, goal: Size) -> List<Int?> {
+  var best = List<Int?>.filled(@junction_count, none)
+  best[goal] = 0
+  for _ in 0..@junction_count {
+    for each in @links {
+      for (near, far) in [(each.from, each.to), (each.to, each.from)] {
+        whole = each.length + (best[far.junction] else continue)
+        best[near.junction] = min(whole, best[near.junction] else whole)
+      }
+    }
+  }
+
+  best
+}
