@@ -9,7 +9,29 @@ pub data Addition { destination: Size, junction: Size, leg: Size }
 // A starting point whose broken trail would be complete, and how long it would then be.
 pub data Rescue { destination: Size, start: Size, length: Int }
 
-pub type Harm = overfills_post | breaks_trail | leads_nowhere
+pub type Harm = wrong_walkway | already_signed | overfills_post | breaks_trail | leads_nowhere
+
+// Each arm points along a leg that leaves its own junction.
+pub spec fn point_along_exits(map: Streets, additions: [Addition]) -> Bool {
+  every arm in additions {
+    map.legs.get(arm.leg) is some(leg) and leg.from == arm.junction
+  }
+}
+
+// No arm takes the place of one that's up, or of another addition.
+pub spec fn replace_nothing(all_signs: [Signs], additions: [Addition]) -> Bool {
+  every at, arm in additions {
+    all_signs.get(arm.destination) is some(signs)
+      and not signs.arms.has(arm.junction)
+      and every other in additions[..at] {
+        other.destination != arm.destination or other.junction != arm.junction
+      }
+  }
+}
+
+pub spec fn fit(room: [Size], additions: [Addition]) -> Bool {
+  every junction, free in room { additions.count(arm => arm.junction == junction) <= free }
+}
 
 // Whoever reached the goal by the old signs, from any junction, also does by the new ones.
 pub spec fn breaks_nothing(map: Streets, before: Signs, after: Signs) -> Bool {
@@ -23,29 +45,151 @@ pub spec fn is_real(rescue: Rescue, map: Streets, before: Signs, after: Signs) -
     and trails.arrives_after(map, after, rescue.start, rescue.length)
 }
 
+// A stranger who sets out from any of the destination's new arms gets there.
+pub spec fn lead_there(
+  map: Streets,
+  after: Signs,
+  destination: Int,
+  additions: [Addition],
+) -> Bool {
+  every arm in additions {
+    if arm.destination == destination { not trails.never_arrives(map, after, arm.junction) }
+  }
+}
+
+// Whether it's a starting point whose trail was broken, and now isn't.
+pub spec fn is_rescued(signage: Signage, before: Signs, after: Signs, start: Int) -> Bool {
+  (signage.marked_starts.has(start) or before.arms.has(start))
+    and trails.never_arrives(signage.streets, before, start)
+    and not trails.never_arrives(signage.streets, after, start)
+}
+
+// The rescues that are listed for a destination are all of its real ones, and no others.
+pub spec fn lists_its_rescues(
+  rescues: [Rescue],
+  signage: Signage,
+  destination: Int,
+  before: Signs,
+  after: Signs,
+) -> Bool {
+  every rescue in rescues {
+    if rescue.destination == destination {
+      is_rescued(signage, before, after, rescue.start)
+        and is_real(rescue, signage.streets, before, after)
+    }
+  }
+    and every start: Size {
+      if is_rescued(signage, before, after, start) {
+        any rescue in rescues { rescue.destination == destination and rescue.start == start }
+      }
+    }
+}
+
+// So none is listed twice.
+pub spec fn are_in_order(rescues: [Rescue]) -> Bool {
+  every later, second in rescues {
+    every first in rescues[..later] {
+      first.destination < second.destination
+        or (first.destination == second.destination and first.start < second.start)
+    }
+  }
+}
+
 // `room` has the free places on each junction's post, which is 0 where there's no post.
 pub fn assess(signage: Signage, room: [Size], additions: [Addition]) -> List<Rescue> {
+  spec map = signage.streets
+
+  // Arms that pass do no harm.
   claim if succeeds {
-    every junction, free in room { additions.count(arm => arm.junction == junction) <= free }
+    point_along_exits(map, additions)
+      and replace_nothing(signage.signs, additions)
+      and fit(room, additions)
   }
 
   claim if succeeds {
     every destination, signs in signage.signs {
       if with_additions(signs, destination, additions) returns after {
-        breaks_nothing(signage.streets, signs, after)
+        breaks_nothing(map, signs, after) and lead_there(map, after, destination, additions)
       }
     }
   }
 
+  // Arms are only refused for a harm that they would really do.
+  claim if fails harm {
+    match harm {
+      :wrong_walkway => not point_along_exits(map, additions)
+      :already_signed => not replace_nothing(signage.signs, additions)
+      :overfills_post => not fit(room, additions)
+      :breaks_trail => any destination, signs in signage.signs {
+        not breaks_nothing(map, signs, with_additions(signs, destination, additions))
+      }
+      :leads_nowhere => any destination, signs in signage.signs {
+        not lead_there(map, with_additions(signs, destination, additions), destination, additions)
+      }
+    }
+  }
+
+  // Each starting point that they rescue is listed once, with its exact length, and no other is.
   claim if succeeds {
-    every rescue in result {
-      rescue.destination < signage.signs.size
-        and is_real(
-          rescue,
-          signage.streets,
-          signage.signs[rescue.destination],
-          with_additions(signage.signs[rescue.destination], rescue.destination, additions),
-        )
+    are_in_order(result) and every rescue in result { rescue.destination < signage.signs.size }
+  }
+
+  claim if succeeds {
+    every destination, signs in signage.signs {
+      if with_additions(signs, destination, additions) returns after {
+        lists_its_rescues(result, signage, destination, signs, after)
+      }
+    }
+  }
+
+  check_places(signage, room, additions)
+
+  var rescues = List<Rescue>()
+  for destination in 0..signage.signs.size {
+    invariant are_in_order(rescues), every rescue in rescues { rescue.destination < destination }
+    invariant every done in 0..destination {
+      if with_additions(signage.signs[done], done, additions) returns after {
+        breaks_nothing(map, signage.signs[done], after) and lead_there(map, after, done, additions)
+      }
+    }
+
+    invariant every done in 0..destination {
+      if with_additions(signage.signs[done], done, additions) returns after {
+        lists_its_rescues(rescues, signage, done, signage.signs[done], after)
+      }
+    }
+
+    if additions.any(arm => arm.destination == destination) {
+      rescues.append(assess_destination(signage, destination, additions))
+    }
+  }
+
+  rescues
+}
+
+// Fails unless each arm could go up, wherever its trail would lead.
+fn check_places(signage: Signage, room: [Size], additions: [Addition]) fails Harm {
+  claim if succeeds {
+    point_along_exits(signage.streets, additions)
+      and replace_nothing(signage.signs, additions)
+      and fit(room, additions)
+  }
+
+  claim if fails Harm.wrong_walkway { not point_along_exits(signage.streets, additions) }
+  claim if fails Harm.already_signed { not replace_nothing(signage.signs, additions) }
+  claim if fails Harm.overfills_post { not fit(room, additions) }
+  claim not (fails Harm.breaks_trail), not (fails Harm.leads_nowhere)
+
+  if additions.any(arm => signage.streets.legs[arm.leg].from != arm.junction) {
+    fail Harm.wrong_walkway
+  }
+
+  for at, arm in additions {
+    is_repeat = additions[..at].any(
+      other => other.destination == arm.destination and other.junction == arm.junction
+    )
+    if is_repeat or signage.signs[arm.destination].arms.has(arm.junction) {
+      fail Harm.already_signed
     }
   }
 
@@ -54,15 +198,6 @@ pub fn assess(signage: Signage, room: [Size], additions: [Addition]) -> List<Res
   ) {
     fail Harm.overfills_post
   }
-
-  var rescues = List<Rescue>()
-  for destination in 0..signage.signs.size {
-    if additions.any(arm => arm.destination == destination) {
-      rescues.append(assess_destination(signage, destination, additions))
-    }
-  }
-
-  rescues
 }
 
 // A destination's signs, once the additions are up.
@@ -86,21 +221,22 @@ pub fn with_additions(signs: Signs, destination: Size, additions: [Addition]) ->
 // This protects the trail from every junction, and not only those from starting points.
 fn assess_destination(signage: Signage, destination: Size, additions: [Addition]) -> List<Rescue> {
   require destination < signage.signs.size
+  spec map = signage.streets
   spec old_signs = signage.signs[destination]
+  spec new_signs = with_additions(old_signs, destination, additions)
   claim if succeeds {
-    breaks_nothing(signage.streets, old_signs, with_additions(old_signs, destination, additions))
+    breaks_nothing(map, old_signs, new_signs) and lead_there(map, new_signs, destination, additions)
+  }
+
+  claim if fails Harm.breaks_trail { not breaks_nothing(map, old_signs, new_signs) }
+  claim if fails Harm.leads_nowhere { not lead_there(map, new_signs, destination, additions) }
+  claim succeeds or fails Harm.breaks_trail or fails Harm.leads_nowhere
+  claim if succeeds {
+    are_in_order(result) and every rescue in result { rescue.destination == destination }
   }
 
   claim if succeeds {
-    every rescue in result {
-      rescue.destination == destination
-        and is_real(
-          rescue,
-          signage.streets,
-          old_signs,
-          with_additions(old_signs, destination, additions),
-        )
-    }
+    lists_its_rescues(result, signage, destination, old_signs, new_signs)
   }
 
   signs = signage.signs[destination]
@@ -120,7 +256,22 @@ fn assess_destination(signage: Signage, destination: Size, additions: [Addition]
   }
 
   var rescues = List<Rescue>()
-  for start in trails.starting_points(signs, signage.marked_starts) {
+  starts = trails.starting_points(signs, signage.marked_starts)
+  for at, start in starts {
+    invariant are_in_order(rescues)
+    invariant every rescue in rescues {
+      rescue.destination == destination
+        and starts[..at].has(rescue.start)
+        and is_rescued(signage, old_signs, new_signs, rescue.start)
+        and is_real(rescue, map, old_signs, new_signs)
+    }
+
+    invariant every done in starts[..at] {
+      if is_rescued(signage, old_signs, new_signs, done) {
+        any rescue in rescues { rescue.start == done }
+      }
+    }
+
     if before[start] is not :arrives(_) and after[start] is :arrives(length) {
       rescues.push(Rescue { destination, start, length })
     }

@@ -1,3 +1,5 @@
+import random
+import ./puzzles { random_puzzle }
 import ./towns { link }
 
 // Visitors start at 0. Destination 0 is at junction 3, and 1 is at junction 2.
@@ -33,4 +35,36 @@ test "an arm mustn't turn away people who get there by keeping straight on" {
 
 test "an arm mustn't begin a broken trail" {
   expect assess(fork(), [0, 2, 0, 0], [east(0)]) fails Harm.leads_nowhere
+}
+
+test "an arm mustn't point along a walkway that's somewhere else" {
+  elsewhere = Addition { ..north(0), junction: 0 }
+  expect assess(fork(), [9, 9, 9, 9], [elsewhere]) fails Harm.wrong_walkway
+}
+
+test "an arm mustn't replace one that's up, or another new one" {
+  expect assess(fork(), [9, 9, 9, 9], [east(0), north(0)]) fails Harm.already_signed
+
+  var signed = fork()
+  signed.signs[0].arms[1] = 2
+  expect assess(signed, [9, 9, 9, 9], [north(0)]) fails Harm.already_signed
+}
+
+test "any arms at all are passed or refused as the model says" (seed: u64) {
+  puzzle = random_puzzle(seed, 7)
+  var rng = random.new(seed +% 1)
+  for _ in 0..30 {
+    var arms = List<Addition>()
+    for _ in 0..=rng.below(3) {
+      leg = rng.below(2 * puzzle.town.links.size)
+      near = puzzle.signage().streets.legs[leg].from
+      junction = if rng.below(10) == 0 { rng.below(puzzle.town.junction_count) } else { near }
+      arms.push(Addition { destination: rng.below(2), junction, leg })
+    }
+
+    match puzzle.score(arms) {
+      some(rescued) => expect assess(puzzle.signage(), puzzle.room, arms).size == rescued
+      none => expect assess(puzzle.signage(), puzzle.room, arms) fails _
+    }
+  }
 }

@@ -42,7 +42,7 @@ pub fn put_up(staff: Staff<Text>, edit tx: Tx, new: NewArm) -> Arm {
   _ = destinations.find(edit tx, new.destination_id)
   walkway = walkways.find(edit tx, new.walkway_id)
   if new.junction_id != walkway.from_id and new.junction_id != walkway.to_id {
-    fail error.conflict("That walkway doesn't leave that junction.", code: "wrong_walkway")
+    fail wrong_walkway()
   }
 
   tx.execute_one<Arm>("""
@@ -50,10 +50,15 @@ pub fn put_up(staff: Staff<Text>, edit tx: Tx, new: NewArm) -> Arm {
     values ({new.junction_id}, {new.destination_id}, {new.walkway_id})
     on conflict (destination_id, junction_id) do nothing returning *
     """)
-    else fail error.conflict(
-      "That post already has an arm for that destination.",
-      code: "already_signed",
-    )
+    else fail already_signed()
+}
+
+pub fn wrong_walkway() -> error.Error {
+  error.conflict("That walkway doesn't leave that junction.", code: "wrong_walkway")
+}
+
+pub fn already_signed() -> error.Error {
+  error.conflict("That post already has an arm for that destination.", code: "already_signed")
 }
 
 fn add_arm(staff: Staff<Text>, edit tx: Tx, new: NewArm) -> Created<Arm> {

@@ -1,81 +1,7 @@
-import random
-import ./streets { Streets }
-import ./towns { Town, link, random_signs, random_town }
+import ./puzzles { Puzzle, random_puzzle }
+import ./towns { Town, link }
 import ./trails { Signs }
-
-data Puzzle { town: Town, marked: List<Size>, signs: List<Signs>, room: List<Size> }
-
-fn Puzzle.signage(self) -> Signage {
-  Signage {
-    streets: Streets(@town.junction_count, @town.links),
-    marked_starts: @marked,
-    signs: @signs,
-  }
-}
-
-fn random_puzzle(seed: u64, max_junctions: Size) -> Puzzle {
-  var rng = random.new(seed)
-  town = random_town(edit rng, max_junctions)
-  var marked = List<Size>(), room = List<Size>()
-  for junction in 0..town.junction_count {
-    if rng.below(3) > 0 { marked.push(junction) }
-    room.push([0, 1, 1, 1, 2][rng.below(5)])
-  }
-
-  signs: List<Signs> = [random_signs(edit rng, town), random_signs(edit rng, town)]
-  Puzzle { town, marked, signs, room }
-}
-
-// By the model: how many starting points the arms rescue, or none if they can't go up, break a
-// trail or lead nowhere.
-fn Puzzle.score(self, arms: [Addition]) -> Int? {
-  var after = copy @signs, room = copy @room, rescued = 0
-  for arm in arms {
-    if room[arm.junction] == 0 or after[arm.destination].arms.has(arm.junction) { return none }
-    if not @town.ways_from(arm.junction).any(way => way.leg == arm.leg) { return none }
-    room[arm.junction] -= 1
-    after[arm.destination].arms[arm.junction] = arm.leg
-  }
-
-  if arms.any(arm => @town.distance(after[arm.destination], arm.junction) is none) { return none }
-  for destination, before in @signs {
-    for start in 0..@town.junction_count {
-      worked = @town.distance(before, start) is not none
-      works = @town.distance(after[destination], start) is not none
-      if worked and not works { return none }
-      if works and not worked and (@marked.has(start) or before.arms.has(start)) { rescued += 1 }
-    }
-  }
-
-  rescued
-}
-
-// The best score of `arms` together with at most `most` of the candidates.
-fn Puzzle.best_score(self, edit arms: List<Addition>, candidates: [Addition], most: Int) -> Int {
-  var best = @score(arms) else 0
-  if most == 0 { return best }
-  for at, arm in candidates {
-    arms.push(arm)
-    best = max(best, @best_score(edit arms, candidates[at + 1..], most - 1))
-    _ = arms.pop()
-  }
-
-  best
-}
-
-fn Puzzle.candidates(self) -> List<Addition> {
-  var found = List<Addition>()
-  for destination, signs in @signs {
-    for junction, free in @room {
-      if free == 0 or signs.arms.has(junction) { continue }
-      for way in @town.ways_from(junction) {
-        found.push(Addition { destination, junction, leg: way.leg })
-      }
-    }
-  }
-
-  found
-}
+import ./streets
 
 test "in a small town, no other set of arms rescues more" (seed: u64) {
   puzzle = random_puzzle(seed, 7)

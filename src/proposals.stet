@@ -98,6 +98,8 @@ fn accept(staff: Staff<Text>, edit tx: Tx, accepted: Acceptance) -> Created<Acce
 
 fn refusal(harm: Harm) -> error.Error {
   match harm {
+    :wrong_walkway => arms.wrong_walkway()
+    :already_signed => arms.already_signed()
     :overfills_post => error.conflict("A post has no room for these arms.", code: "overfills_post")
     :breaks_trail => error.conflict("These arms would break a trail.", code: "breaks_trail")
     :leads_nowhere =>

@@ -130,9 +130,10 @@ pub fn Streets.new(junction_count: Size, links: [Link]) -> Streets {
   Streets { legs, exits }
 }
 
-spec fn is_rising(legs: [Size]) -> Bool {
-  every later in 0..legs.size {
-    every earlier in 0..later { legs[earlier] < legs[later] }
+// So none is there twice.
+pub spec fn is_rising(numbers: [Size]) -> Bool {
+  every later in 0..numbers.size {
+    every earlier in 0..later { numbers[earlier] < numbers[later] }
   }
 }
 

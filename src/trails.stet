@@ -54,6 +54,8 @@ pub fn starting_points(signs: Signs, marked: [Size]) -> List<Size> {
       == (junction != signs.goal and (marked.has(junction) or signs.arms.has(junction)))
   }
 
+  claim streets.is_rising(result)
+
   var starts = Set.of(marked)
   starts.extend(signs.arms.keys())
   prove every junction: Size {
