@@ -15,7 +15,7 @@ pub fn Puzzle.signage(self) -> Signage {
   }
 }
 
-pub fn random_puzzle(seed: u64, max_junctions: Size) -> Puzzle {
+pub fn random_puzzle(seed: u64, max_junctions: Size, destination_count: Size = 2) -> Puzzle {
   var rng = random.new(seed)
   town = random_town(edit rng, max_junctions)
   var marked = List<Size>(), room = List<Size>()
@@ -24,7 +24,8 @@ pub fn random_puzzle(seed: u64, max_junctions: Size) -> Puzzle {
     room.push([0, 1, 1, 1, 2][rng.below(5)])
   }
 
-  signs: List<Signs> = [random_signs(edit rng, town), random_signs(edit rng, town)]
+  var signs = List<Signs>()
+  for _ in 0..destination_count { signs.push(random_signs(edit rng, town)) }
   Puzzle { town, marked, signs, room }
 }
 

@@ -1,0 +1,134 @@
+// Records a drawn town through the routes, and says what the plain model expects them to answer.
+// The records here are the API as a client sees it, and share nothing with the program's own.
+import json { Json }
+import random
+import server/scenarios { Reply }
+import ./puzzles { Puzzle }
+import ./scenes { admin, record_arm, record_post }
+import ./trails { Signs }
+
+pub type Metres = Decimal(2)
+
+// A puzzle, and the ids that the server gave its rows. The arms' are by destination and junction.
+pub data Recorded {
+  puzzle: Puzzle,
+  junction_ids: List<Int>,
+  walkway_ids: List<Int>,
+  destination_ids: List<Int>,
+  arm_ids: Map<(Size, Size), Int>,
+}
+
+pub fn id_of(reply: Reply) -> Int {
+  expect reply.status() == 201
+  reply.int_at("id")
+}
+
+// Deleted rows leave gaps in the ids. Some rows are then written again, so that Postgres doesn't
+// keep them in the order of their ids.
+fn add_rows(edit rng: random.Rng, path: Str, bodies: [Text]) -> List<Int> {
+  var ids = List<Int>()
+  for body in bodies {
+    while rng.below(3) == 0 {
+      expect admin().delete("{path}/{id_of(admin().post(path, body))}").status() == 204
+    }
+
+    ids.push(id_of(admin().post(path, body)))
+  }
+
+  at = rng.below(ids.size)
+  expect admin().put("{path}/{ids[at]}", bodies[at]).status() == 200
+  ids
+}
+
+pub fn record(edit rng: random.Rng, take puzzle: Puzzle) -> Recorded {
+  junction_ids = add_rows(edit rng, "/junctions", List.filled_by(puzzle.room.size, junction => {
+    json.object().put("name", "J{junction}").put("is_start", puzzle.marked.has(junction)).finish()
+  }))
+
+  walkway_ids = add_rows(edit rng, "/walkways", puzzle.town.links.map(link => {
+    json.object()
+      .put("from_id", junction_ids[link.from.junction])
+      .put("to_id", junction_ids[link.to.junction])
+      .put("metres", Metres.units(link.length))
+      .put("from_bearing", link.from.bearing)
+      .put("to_bearing", link.to.bearing)
+      .finish()
+  }))
+
+  destination_ids = add_rows(edit rng, "/destinations", List.filled_by(puzzle.signs.size, at => {
+    json.object()
+      .put("name", "D{at}")
+      .put("junction_id", junction_ids[puzzle.signs[at].goal])
+      .finish()
+  }))
+
+  var arm_ids = Map<(Size, Size), Int>()
+  for junction, free in reverse puzzle.room {
+    capacity = free + puzzle.signs.count(signs => signs.arms.has(junction))
+    if capacity > 0 {
+      expect record_post(junction_ids[junction], capacity).status() == 200
+    }
+
+    for destination, signs in puzzle.signs {
+      leg = signs.arms.get(junction) else continue
+      added = record_arm(junction_ids[junction], destination_ids[destination], walkway_ids[leg / 2])
+      arm_ids[(destination, junction)] = id_of(added)
+    }
+  }
+
+  Recorded { puzzle, junction_ids, walkway_ids, destination_ids, arm_ids }
+}
+
+pub data Trail is Json {
+  start_id: Int,
+  outcome: Text,
+  metres: Metres?,
+  shortest_metres: Metres?,
+  is_long_detour: Bool,
+  trouble_id: Int?,
+}
+
+pub data Step is Json { from_id: Int, to_id: Int, walkway_id: Int, metres: Metres, by_arm: Bool }
+
+pub fn Recorded.starts(self, signs: Signs) -> List<Size> {
+  List<Size>
+    .filled_by(@junction_ids.size, junction => junction)
+    .filter(start => start != signs.goal and (@puzzle.marked.has(start) or signs.arms.has(start)))
+}
+
+pub fn Recorded.expect_trail(self, found: Trail, signs: Signs, start: Size, percent: Int) {
+  town = @puzzle.town
+  walk = town.walk(signs, start)
+  length = town.distance(signs, start)
+  shortest = town.shortest_walks(signs.goal)[start]
+
+  expect found.start_id == @junction_ids[start]
+  expect found.metres?.units == length and found.shortest_metres?.units == shortest
+  if length is some(walked) {
+    expect found.outcome == "complete" and found.trouble_id is none
+    expect shortest is some(least) and found.is_long_detour == (100 * walked > percent * least)
+  } else if walk.gave_up {
+    on_loop = walk.ways.last_items(2 * town.links.size).map(way => @junction_ids[way.near.junction])
+    expect found.outcome == "circles" and not found.is_long_detour
+    expect found.trouble_id is some(id) and on_loop.has(id)
+  } else {
+    expect found.outcome == "stops" and not found.is_long_detour
+    expect found.trouble_id == @junction_ids[walk.end]
+  }
+}
+
+// A trail that circles is shown until it would repeat a step.
+pub fn Recorded.steps(self, signs: Signs, start: Size) -> List<Step> {
+  var steps = List<Step>()
+  for way in @puzzle.town.walk(signs, start).ways {
+    steps.push_unique(Step {
+      from_id: @junction_ids[way.near.junction],
+      to_id: @junction_ids[way.far.junction],
+      walkway_id: @walkway_ids[way.walkway],
+      metres: Metres.units(way.length),
+      by_arm: signs.arms.has(way.near.junction),
+    })
+  }
+
+  steps
+}
