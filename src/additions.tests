@@ -40,6 +40,9 @@ test "an arm mustn't begin a broken trail" {
 test "an arm mustn't point along a walkway that's somewhere else" {
   elsewhere = Addition { ..north(0), junction: 0 }
   expect assess(fork(), [9, 9, 9, 9], [elsewhere]) fails Harm.wrong_walkway
+
+  inward = Addition { ..north(0), leg: 5 }
+  expect assess(fork(), [9, 9, 9, 9], [inward]) fails Harm.wrong_walkway
 }
 
 test "an arm mustn't replace one that's up, or another new one" {
@@ -54,14 +57,7 @@ test "any arms at all are passed or refused as the model says" (seed: u64) {
   puzzle = random_puzzle(seed, 7)
   var rng = random.new(seed +% 1)
   for _ in 0..30 {
-    var arms = List<Addition>()
-    for _ in 0..=rng.below(3) {
-      leg = rng.below(2 * puzzle.town.links.size)
-      near = puzzle.signage().streets.legs[leg].from
-      junction = if rng.below(10) == 0 { rng.below(puzzle.town.junction_count) } else { near }
-      arms.push(Addition { destination: rng.below(2), junction, leg })
-    }
-
+    arms = puzzle.random_arms(edit rng)
     match puzzle.score(arms) {
       some(rescued) => expect assess(puzzle.signage(), puzzle.room, arms).size == rescued
       none => expect assess(puzzle.signage(), puzzle.room, arms) fails _

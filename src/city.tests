@@ -3,7 +3,8 @@ import json
 import keys
 import random
 import server/scenarios
-import ./drawn { Recorded, Step, Trail }
+import ./additions { Addition }
+import ./drawn { ArmIds, Recorded, Rescued, Step, Trail }
 import ./puzzles { random_puzzle }
 import ./trails { Signs }
 import ./scenes { add_volunteer, admin, server_keys, with_server }
@@ -79,5 +80,60 @@ test "a drawn town's trails are the model's, with and without its reported arms"
       "trust_reports=true&detour_percent={percent}",
       percent,
     )
+  })
+}
+
+// Sends the arms, which have to be saved exactly if the model finds no harm in them.
+fn try_accepting(edit town: Recorded, arms: [Addition]) {
+  sent = arms.map(arm => town.arm_with_ids(arm))
+  reply = admin().post("/proposal/accept", json.object().put("arms", sent).finish())
+  if town.puzzle.score(arms) is not none {
+    expect reply.status() == 201
+    expect json.decode<List<ArmIds>>(reply.json_at("arms")) == sent
+    expect json.decode<List<Rescued>>(reply.json_at("rescued")) == town.rescued_by(arms)
+    town.puzzle.put_up(arms)
+  } else {
+    // A junction with no post is a 404, unless an earlier arm has already been refused.
+    no_post = arms.find_where(arm => not town.puzzle.has_post(arm.junction))
+    is_missing = no_post is some(at) and town.puzzle.can_record(arms[..at])
+    expect reply.status() == if is_missing { 404 } else { 409 }
+  }
+
+  saved = json.decode<List<ArmIds>>(admin().get("/arms?limit=1000").json_at("items"))
+  expect saved.sorted_by(arm => (arm.destination_id, arm.junction_id)) == town.standing_arms()
+}
+
+// Asks for two arms, which have to be the best two of the candidates.
+fn propose(town: Recorded, query: Str, candidates: [Addition]) -> List<Addition> {
+  reply = admin().get("/proposal?max_arms=2{query}")
+  arms = json.decode<List<ArmIds>>(reply.json_at("arms")).map(arm => {
+    candidates.first_where(candidate => town.arm_with_ids(candidate) == arm)
+      else panic("a proposed arm can't go up")
+  })
+
+  var tried = List<Addition>()
+  expect arms.size <= 2 and reply.json_at("is_best_possible") == "true"
+  expect town.puzzle.score(arms) == town.puzzle.best_score(edit tried, candidates, 2)
+  expect json.decode<List<Rescued>>(reply.json_at("rescued")) == town.rescued_by(arms)
+  arms
+}
+
+test "a drawn town's proposals are the best, and just the harmless arms are saved" (seed: u64) {
+  set_time_limit(5m)
+  with_server(() => {
+    var rng = random.new(seed +% 1)
+    var town = drawn.record(edit rng, random_puzzle(seed, 8, 3))
+
+    only = rng.below(3)
+    candidates = town.puzzle.candidates().filter(arm => arm.destination == only)
+    _ = propose(town, "&destination_id={town.destination_ids[only]}", candidates)
+
+    for _ in 0..2 {
+      proposed = propose(town, "", town.puzzle.candidates())
+      if not proposed.is_empty() { try_accepting(edit town, proposed.reversed()) }
+      for _ in 0..3 { try_accepting(edit town, town.puzzle.random_arms(edit rng)) }
+    }
+
+    expect_surveys(edit rng, town, town.puzzle.signs, "", 150)
   })
 }

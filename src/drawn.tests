@@ -3,6 +3,7 @@
 import json { Json }
 import random
 import server/scenarios { Reply }
+import ./additions { Addition }
 import ./puzzles { Puzzle }
 import ./scenes { admin, record_arm, record_post }
 import ./trails { Signs }
@@ -131,4 +132,45 @@ pub fn Recorded.steps(self, signs: Signs, start: Size) -> List<Step> {
   }
 
   steps
+}
+
+pub data ArmIds is Json { junction_id: Int, destination_id: Int, walkway_id: Int }
+pub data Rescued is Json { destination_id: Int, start_id: Int, metres: Metres }
+
+pub fn Recorded.arm_with_ids(self, arm: Addition) -> ArmIds {
+  ArmIds {
+    junction_id: @junction_ids[arm.junction],
+    destination_id: @destination_ids[arm.destination],
+    walkway_id: @walkway_ids[arm.leg / 2],
+  }
+}
+
+// Every arm that should be on record, by destination and then junction.
+pub fn Recorded.standing_arms(self) -> List<ArmIds> {
+  var found = List<ArmIds>()
+  for destination, signs in @puzzle.signs {
+    for junction in signs.arms.keys().sorted() {
+      found.push(@arm_with_ids(Addition { destination, junction, leg: signs.arms[junction] }))
+    }
+  }
+
+  found
+}
+
+pub fn Recorded.rescued_by(self, arms: [Addition]) -> List<Rescued> {
+  var after = copy @puzzle, found = List<Rescued>()
+  after.put_up(arms)
+  for destination, before in @puzzle.signs {
+    for start in @starts(before) {
+      if @puzzle.town.distance(before, start) is not none { continue }
+      length = @puzzle.town.distance(after.signs[destination], start) else continue
+      found.push(Rescued {
+        destination_id: @destination_ids[destination],
+        start_id: @junction_ids[start],
+        metres: Metres.units(length),
+      })
+    }
+  }
+
+  found
 }

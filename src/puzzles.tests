@@ -84,3 +84,40 @@ pub fn Puzzle.candidates(self) -> List<Addition> {
 
   found
 }
+
+// A few arms that may well do harm. Now and then, one is for a walkway that's somewhere else.
+pub fn Puzzle.random_arms(self, edit rng: random.Rng) -> List<Addition> {
+  var arms = List<Addition>()
+  for _ in 0..=rng.below(3) {
+    leg = rng.below(2 * @town.links.size)
+    link = @town.links[leg / 2]
+    (near, far) = if leg % 2 == 0 { (link.from, link.to) } else { (link.to, link.from) }
+    stray = rng.below(@town.junction_count)
+    junction = if rng.below(10) == 0 and stray != far.junction { stray } else { near.junction }
+    arms.push(Addition { destination: rng.below(@signs.size), junction, leg })
+  }
+
+  arms
+}
+
+pub fn Puzzle.put_up(edit self, arms: [Addition]) {
+  for arm in arms {
+    @signs[arm.destination].arms[arm.junction] = arm.leg
+    @room[arm.junction] -= 1
+  }
+}
+
+pub fn Puzzle.has_post(self, junction: Size) -> Bool {
+  @room[junction] > 0 or @signs.any(signs => signs.arms.has(junction))
+}
+
+// Whether each arm is along one of its junction's ways, and is its destination's only one there.
+pub fn Puzzle.can_record(self, arms: [Addition]) -> Bool {
+  arms.all(arm => {
+    @town.ways_from(arm.junction).any(way => way.leg == arm.leg)
+      and not @signs[arm.destination].arms.has(arm.junction)
+      and arms.count(
+        other => (other.destination, other.junction) == (arm.destination, arm.junction)
+      ) == 1
+  })
+}
