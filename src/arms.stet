@@ -23,6 +23,15 @@ pub data Arm is Json, Row { id: Int, junction_id: Int, destination_id: Int, walk
 
 pub data NewArm is Json { junction_id: Int, destination_id: Int, walkway_id: Int }
 
+// The arm without its own id.
+pub fn Arm.place(self) -> NewArm {
+  claim result.junction_id == @junction_id
+    and result.destination_id == @destination_id
+    and result.walkway_id == @walkway_id
+
+  NewArm { junction_id: @junction_id, destination_id: @destination_id, walkway_id: @walkway_id }
+}
+
 pub fn find(edit tx: Tx, id: Int) -> Arm {
   tx.find<Arm>(access.all_arms(), id) else fail error.not_found("There's no such arm.")
 }

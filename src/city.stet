@@ -1,7 +1,8 @@
 // Turns the database's rows, which have ids, into streets and signs, which are numbered from 0.
 import server/db { Tx }
 import ./access
-import ./arms { Arm }
+import ./additions { Addition }
+import ./arms { Arm, NewArm }
 import ./destinations { Destination }
 import ./junctions { Junction }
 import ./streets { End, Link, Streets }
@@ -34,14 +35,28 @@ pub fn read_records(
 
 // Numbers some rows in order.
 pub type Numbering { pub readonly ids: List<Int>, numbers: Map<Int, Size> }
+  claim every number, id in @ids { @numbers.get(id) == number }
+  claim every id, number in @numbers { @ids.get(number) == id }
 
 fn Numbering.new(take ids: List<Int>) -> Numbering {
+  claim result.ids == old ids
+
   var numbers = Map<Int, Size>()
-  for number, id in ids { numbers[id] = number }
+  for number, id in ids {
+    invariant every done in 0..number { numbers.get(ids[done]) == done }
+    invariant every known, at in numbers { ids.get(at) == known }
+
+    if numbers.has(id) { panic("an id is a primary key") }
+    numbers[id] = number
+  }
+
   Numbering { ids, numbers }
 }
 
 pub fn Numbering.number(self, id: Int) -> Size {
+  claim every number, each in @ids { (each == id) == (number == result) }
+  claim result < @ids.size
+
   @numbers.get(id)
     else panic("an id is checked, by a foreign key or its route, before it's numbered")
 }
@@ -53,19 +68,56 @@ pub data City {
   signage: Signage,
 }
 
-pub fn City.new(records: Records) -> City {
-  junctions = Numbering(records.junctions.map(junction => junction.id.value))
-  links = records.walkways.map(walkway => Link {
-    from: End { junction: junctions.number(walkway.from_id), bearing: walkway.from_bearing },
-    to: End { junction: junctions.number(walkway.to_id), bearing: walkway.to_bearing },
-    length: walkway.metres.units,
-  })
+// Whether an arm with these ids is that destination's, at that junction, and points along that leg.
+pub spec fn City.is_arm(self, ids: NewArm, destination: Int, junction: Int, leg: Int) -> Bool {
+  @destinations.ids.get(destination) == ids.destination_id
+    and @junctions.ids.get(junction) == ids.junction_id
+    and @walkways.ids.get(leg / 2) == ids.walkway_id
+    and @signage.streets.legs.get(leg) is some(way)
+    and way.from == junction
+}
 
+spec fn City.is_signed(self, destination_id: Int, junction_id: Int) -> Bool {
+  @destinations.numbers.get(destination_id) is some(destination)
+    and @junctions.numbers.get(junction_id) is some(junction)
+    and @signage.signs.get(destination) is some(signs)
+    and signs.arms.has(junction)
+}
+
+pub fn City.new(records: Records) -> City {
+  // Each row's number is its place in the records.
+  claim result.junctions.ids == records.junctions.map(junction => junction.id.value)
+  claim result.walkways.ids == records.walkways.map(walkway => walkway.id)
+  claim result.destinations.ids == records.destinations.map(destination => destination.id.value)
+
+  claim identical(
+    result.signage.streets,
+    Streets(records.junctions.size, links_of(result.junctions, records.walkways)),
+  )
+
+  claim every junction: Size {
+    result.signage.marked_starts.has(junction)
+      == (records.junctions.get(junction) is some(row) and row.is_start)
+  }
+
+  claim result.signage.signs.size == records.destinations.size
+  claim every destination, signs in result.signage.signs {
+    result.junctions.ids.get(signs.goal) == records.destinations[destination].junction_id
+  }
+
+  // No arm is made up, and none is lost.
+  claim every destination, signs in result.signage.signs {
+    every junction, leg in signs.arms {
+      any arm in records.arms { result.is_arm(arm.place(), destination, junction, leg) }
+    }
+  }
+
+  claim every arm in records.arms { result.is_signed(arm.destination_id, arm.junction_id) }
+
+  junctions = Numbering(records.junctions.map(junction => junction.id.value))
   signage = Signage {
-    streets: Streets(records.junctions.size, links),
-    marked_starts: records.junctions
-      .filter(junction => junction.is_start)
-      .map(junction => junctions.number(junction.id.value)),
+    streets: Streets(records.junctions.size, links_of(junctions, records.walkways)),
+    marked_starts: marked_starts(records.junctions),
     signs: records.destinations.map(destination => Signs {
       goal: junctions.number(destination.junction_id),
       arms: Map(),
@@ -79,18 +131,63 @@ pub fn City.new(records: Records) -> City {
     destinations: Numbering(records.destinations.map(destination => destination.id.value)),
   }
 
-  for arm in records.arms {
-    junction = city.junctions.number(arm.junction_id)
-    leg = city.leg_from(junction, arm.walkway_id)
-    city.signage.signs[city.destinations.number(arm.destination_id)].arms[junction] = leg
-  }
-
+  standing = records.arms.map(row => city.numbered(row.place()))
+  hang(edit city.signage.signs, standing)
   city
 }
 
-pub fn City.leg_from(self, junction: Size, walkway_id: Int) -> Size {
-  @signage.streets.exit_by(junction, @walkways.number(walkway_id))
+fn hang(edit all_signs: [Signs], standing: [Addition]) {
+  proved require every signs in all_signs { signs.arms.is_empty() }
+  claim every destination, signs in all_signs { signs.goal == (old all_signs)[destination].goal }
+  claim every arm in standing {
+    all_signs.get(arm.destination) is some(signs) and signs.arms.has(arm.junction)
+  }
+
+  claim every destination, signs in all_signs {
+    every junction, leg in signs.arms {
+      any arm in standing {
+        arm.destination == destination and arm.junction == junction and arm.leg == leg
+      }
+    }
+  }
+
+  for arm in standing { all_signs[arm.destination].arms[arm.junction] = arm.leg }
+}
+
+fn links_of(junctions: Numbering, rows: [Walkway]) -> List<Link> {
+  claim result.size == rows.size
+  claim every number, link in result {
+    row = rows[number]
+    junctions.ids.get(link.from.junction) == row.from_id
+      and junctions.ids.get(link.to.junction) == row.to_id
+      and link.from.bearing == row.from_bearing
+      and link.to.bearing == row.to_bearing
+      and link.length == row.metres.units
+  }
+
+  rows.map(walkway => Link {
+    from: End { junction: junctions.number(walkway.from_id), bearing: walkway.from_bearing },
+    to: End { junction: junctions.number(walkway.to_id), bearing: walkway.to_bearing },
+    length: walkway.metres.units,
+  })
+}
+
+fn marked_starts(rows: [Junction]) -> List<Size> {
+  var starts = List<Size>()
+  for junction, row in rows {
+    if row.is_start { starts.push(junction) }
+  }
+
+  starts
+}
+
+pub fn City.numbered(self, ids: NewArm) -> Addition {
+  claim @is_arm(ids, result.destination, result.junction, result.leg)
+
+  junction = @junctions.number(ids.junction_id)
+  leg = @signage.streets.exit_by(junction, @walkways.number(ids.walkway_id))
     else panic("an arm is at an end of its walkway")
+  Addition { destination: @destinations.number(ids.destination_id), junction, leg }
 }
 
 pub fn City.walkway_id(self, leg: Size) -> Int { @walkways.ids[streets.walkway_of(leg)] }

@@ -86,12 +86,7 @@ fn accept(staff: Staff<Text>, edit tx: Tx, accepted: Acceptance) -> Created<Acce
 
   // This checks their ids too. A refusal below rolls it back.
   saved = accepted.arms.map(arm => arms.put_up(staff, edit tx, arm))
-  new_arms = saved.map(arm => {
-    junction = town.junctions.number(arm.junction_id)
-    destination = town.destinations.number(arm.destination_id)
-    Addition { destination, junction, leg: town.leg_from(junction, arm.walkway_id) }
-  })
-
+  new_arms = saved.map(arm => town.numbered(arm.place()))
   rescues = additions.assess(town.signage, room, new_arms) catch harm { fail refusal(harm) }
   Created(Accepted { arms: saved, rescued: describe(town, rescues) })
 }
