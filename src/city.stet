@@ -131,7 +131,7 @@ pub fn City.new(records: Records) -> City {
     destinations: Numbering(records.destinations.map(destination => destination.id.value)),
   }
 
-  standing = records.arms.map(row => city.numbered(row.place()))
+  standing = city.all_numbered(records.arms.map(row => row.place()))
   hang(edit city.signage.signs, standing)
   city
 }
@@ -181,13 +181,32 @@ fn marked_starts(rows: [Junction]) -> List<Size> {
   starts
 }
 
-pub fn City.numbered(self, ids: NewArm) -> Addition {
+pub fn City.all_numbered(self, all_ids: [NewArm]) -> List<Addition> {
+  claim result.size == all_ids.size
+  claim every at, arm in result { @is_arm(all_ids[at], arm.destination, arm.junction, arm.leg) }
+
+  all_ids.map(ids => @numbered(ids))
+}
+
+fn City.numbered(self, ids: NewArm) -> Addition {
   claim @is_arm(ids, result.destination, result.junction, result.leg)
 
   junction = @junctions.number(ids.junction_id)
   leg = @signage.streets.exit_by(junction, @walkways.number(ids.walkway_id))
     else panic("an arm is at an end of its walkway")
   Addition { destination: @destinations.number(ids.destination_id), junction, leg }
+}
+
+pub fn City.with_ids(self, arm: Addition) -> NewArm {
+  claim if @signage.streets.legs.get(arm.leg) is some(leg) and leg.from == arm.junction {
+    @is_arm(result, arm.destination, arm.junction, arm.leg)
+  }
+
+  NewArm {
+    junction_id: @junctions.ids[arm.junction],
+    destination_id: @destinations.ids[arm.destination],
+    walkway_id: @walkway_id(arm.leg),
+  }
 }
 
 pub fn City.walkway_id(self, leg: Size) -> Int { @walkways.ids[streets.walkway_of(leg)] }

@@ -4,7 +4,7 @@ import json { Json }
 import server/db { Tx }
 import server/http { Created, Staff }
 import server/verbs { Verbs }
-import ./additions { Addition, Harm, Rescue }
+import ./additions { Harm, Rescue }
 import ./arms { Arm, NewArm }
 import ./city { City }
 import ./destinations
@@ -29,6 +29,13 @@ data Rescued is Json { destination_id: Int, start_id: Int, metres: Metres }
 data Proposal is Json { arms: List<NewArm>, rescued: List<Rescued>, is_best_possible: Bool }
 
 fn propose(_: Staff<Text>, request: http.Request, wanted: Wanted) -> Proposal {
+  // What's sent is what passed the check.
+  claim if succeeds {
+    any assess_arms(_, _, checked) returned rescued {
+      checked == result.arms and rescued == result.rescued
+    }
+  }
+
   (records, rooms) = db.snapshot(tx => {
     chosen: List<destinations.Destination> = match wanted.destination_id {
       some(id) => [destinations.find(edit tx, id)]
@@ -40,31 +47,54 @@ fn propose(_: Staff<Text>, request: http.Request, wanted: Wanted) -> Proposal {
 
   request.compute(() => {
     town = City(records)
-    room = room_by_junction(town, rooms)
-    plan = planner.plan(town.signage, room, wanted.max_arms)
-    rescues = additions.assess(town.signage, room, plan.additions) catch _ {
+    plan = planner.plan(town.signage, room_by_junction(town, rooms), wanted.max_arms)
+    proposed = plan.additions.map(arm => town.with_ids(arm))
+    rescued = assess_arms(town, rooms, proposed) catch _ {
       panic("the planner only proposes arms that are safe")
     }
 
-    Proposal {
-      arms: plan.additions.map(arm => NewArm {
-        junction_id: town.junctions.ids[arm.junction],
-        destination_id: town.destinations.ids[arm.destination],
-        walkway_id: town.walkway_id(arm.leg),
-      }),
-      rescued: describe(town, rescues),
-      is_best_possible: plan.is_best_possible,
-    }
+    Proposal { arms: proposed, rescued, is_best_possible: plan.is_best_possible }
   })
 }
 
+// This takes the very ids that are sent or saved, so that a slip in making them can't get past it.
+fn assess_arms(town: City, rooms: [Room], new_arms: [NewArm]) -> List<Rescued> {
+  spec room = room_by_junction(town, rooms)
+  spec numbered = town.all_numbered(new_arms)
+  claim if succeeds {
+    result == describe(town, additions.assess(town.signage, room, numbered))
+  }
+
+  claim if fails harm {
+    additions.assess(town.signage, room, numbered) fails same and same == harm
+  }
+
+  describe(
+    town,
+    additions.assess(town.signage, room_by_junction(town, rooms), town.all_numbered(new_arms)),
+  )
+}
+
 fn room_by_junction(town: City, rooms: [Room]) -> List<Size> {
+  claim result.size == town.junctions.ids.size
+  claim every junction, free in result {
+    posts = rooms.filter(post => post.junction_id == town.junctions.ids[junction])
+    free == if posts.last() is some(post) { post.free } else { 0 }
+  }
+
   var room = List<Size>.filled(town.junctions.ids.size, 0)
   for post in rooms { room[town.junctions.number(post.junction_id)] = post.free }
   room
 }
 
 fn describe(town: City, rescues: [Rescue]) -> List<Rescued> {
+  claim result.size == rescues.size
+  claim every at, rescued in result {
+    town.destinations.ids.get(rescues[at].destination) == rescued.destination_id
+      and town.junctions.ids.get(rescues[at].start) == rescued.start_id
+      and rescued.metres.units == rescues[at].length
+  }
+
   rescues.map(rescue => Rescued {
     destination_id: town.destinations.ids[rescue.destination],
     start_id: town.junctions.ids[rescue.start],
@@ -79,16 +109,30 @@ data Accepted is Json { arms: List<Arm>, rescued: List<Rescued> }
 // The map may have changed since the proposal was made, or staff may have left some of its arms
 // out. So the arms are assessed again, in the transaction that saves them.
 fn accept(staff: Staff<Text>, edit tx: Tx, accepted: Acceptance) -> Created<Accepted> {
+  // Every arm that it puts up is among those that passed the check, or else it fails and rolls
+  // back.
+  claim if succeeds {
+    any assess_arms(_, _, checked) returned rescued {
+      checked == result.value.arms.map(arm => arm.place()) and rescued == result.value.rescued
+    }
+  }
+
+  claim if succeeds {
+    every arms.put_up(_, _, _) returned arm { result.value.arms.has(arm) }
+  }
+
   ids = Set.of(accepted.arms.map(arm => arm.destination_id)).keys().sorted()
   chosen = ids.map(id => destinations.find(edit tx, id))
   town = City(city.read_records(edit tx, chosen))
-  room = room_by_junction(town, posts.rooms(edit tx))
+  rooms = posts.rooms(edit tx)
 
   // This checks their ids too. A refusal below rolls it back.
   saved = accepted.arms.map(arm => arms.put_up(staff, edit tx, arm))
-  new_arms = saved.map(arm => town.numbered(arm.place()))
-  rescues = additions.assess(town.signage, room, new_arms) catch harm { fail refusal(harm) }
-  Created(Accepted { arms: saved, rescued: describe(town, rescues) })
+  rescued = assess_arms(town, rooms, saved.map(arm => arm.place())) catch harm {
+    fail refusal(harm)
+  }
+
+  Created(Accepted { arms: saved, rescued })
 }
 
 fn refusal(harm: Harm) -> error.Error {
