@@ -150,20 +150,30 @@ fn show_trail(
 
   request.compute(() => {
     town = City(records)
-    start = town.junctions.number(start_id)
-    steps = trails.route(town.signage.streets, town.signage.signs[0], start).map(number => {
-      leg = town.signage.streets.legs[number]
-      Step {
-        from_id: town.junctions.ids[leg.from],
-        to_id: town.junctions.ids[leg.to],
-        walkway_id: town.walkway_id(number),
-        metres: Metres.units(leg.length),
-        by_arm: town.signage.signs[0].arms.has(leg.from),
-      }
-    })
-
-    Walk { trail: follow(town, 0, [start], assumed)[0], steps }
+    walk_from(town, town.junctions.number(start_id), assumed)
   })
+}
+
+// The trail to the town's first destination.
+fn walk_from(town: City, start: Size, assumed: Assumptions) -> Walk {
+  claim result.trail == follow(town, 0, [start], assumed)[0]
+  claim if result.trail.outcome == :complete {
+    result.trail.metres is some(metres)
+      and metres.units == result.steps.sum(step => step.metres.units)
+  }
+
+  steps = trails.route(town.signage.streets, town.signage.signs[0], start).map(number => {
+    leg = town.signage.streets.legs[number]
+    Step {
+      from_id: town.junctions.ids[leg.from],
+      to_id: town.junctions.ids[leg.to],
+      walkway_id: town.walkway_id(number),
+      metres: Metres.units(leg.length),
+      by_arm: town.signage.signs[0].arms.has(leg.from),
+    }
+  })
+
+  Walk { trail: follow(town, 0, [start], assumed)[0], steps }
 }
 
 // How many of a destination's trails end each way. The long detours are among the complete ones.

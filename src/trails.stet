@@ -47,6 +47,10 @@ pub spec fn is_true_fate(streets: Streets, signs: Signs, start: Int, fate: Fate)
   }
 }
 
+pub spec fn total_length(streets: Streets, legs: [Size]) -> Int {
+  legs.sum(leg => streets.legs.get(leg)?.length else 0)
+}
+
 // Where visitors set out for the destination: the marked starts, and each junction with an arm.
 pub fn starting_points(signs: Signs, marked: [Size]) -> List<Size> {
   claim every junction: Size {
@@ -80,10 +84,24 @@ pub fn next_leg(streets: Streets, signs: Signs, leg: Size) -> Size? {
 
 // The legs of the trail from a junction. One that circles ends before it would repeat a leg.
 pub fn route(streets: Streets, signs: Signs, start: Size) -> List<Size> {
+  claim every length: Int {
+    if arrives_after(streets, signs, start, length) { total_length(streets, result) == length }
+  }
+
   var walked = Set<Size>(), next = first_leg(streets, signs, start)
   while next is some(leg) and not walked.has(leg) {
+    invariant is_route_so_far(streets, signs, start, walked.keys(), next)
+
     walked.add(leg)
     next = next_leg(streets, signs, leg)
+  }
+
+  prove every length: Int {
+    if arrives_after(streets, signs, start, length) {
+      total_length(streets, walked.keys()) == length
+    }
+  } by {
+    route_adds_up(streets, signs, start, walked.keys(), next, length)
   }
 
   walked.keys()

@@ -69,3 +69,69 @@ proof fn loop_never_arrives(
     loop_never_arrives(streets, signs, first, path, again, next, limit - 1)
   }
 }
+
+// If a trail that arrives has no leg after this path, then the path is all of it.
+proof fn path_adds_up(streets: Streets, signs: Signs, path: [Size], limit: Int, length: Int) {
+  require path.size > 0, is_path(streets, signs, path[0], path)
+  require every leg in path { leg < streets.legs.size }
+
+  spec last = streets.legs[path[path.size - 1]]
+
+  require last.to == signs.goal or (signs.arms.get(last.to) else last.straight_on) is none
+  require distance_by(streets, signs, path[0], limit) == length
+
+  claim total_length(streets, path) == length
+
+  decreases path.size
+
+  if path.size > 1 {
+    path_adds_up(streets, signs, path[1..], limit - 1, length - streets.legs[path[0]].length)
+  }
+}
+
+spec fn sets_out_by(streets: Streets, signs: Signs, start: Size, first: Size?) -> Bool {
+  if start == signs.goal { return first is none }
+  if signs.arms.get(start) is some(arm) { return first == arm }
+  if streets.exits.get(start) is some([only]) { first == only } else { first is none }
+}
+
+// Whether someone who sets out from `start` walks this path, and then `next` if it isn't none.
+spec fn is_route_so_far(
+  streets: Streets,
+  signs: Signs,
+  start: Size,
+  path: [Size],
+  next: Size?,
+) -> Bool {
+  last = path.last() else return sets_out_by(streets, signs, start, next)
+  sets_out_by(streets, signs, start, path[0])
+    and is_path(streets, signs, path[0], path)
+    and every leg in path { leg < streets.legs.size }
+    and streets.legs.get(last) is some(walked)
+    and next
+      == if walked.to == signs.goal {
+        none
+      } else {
+        signs.arms.get(walked.to) else walked.straight_on
+      }
+}
+
+proof fn route_adds_up(
+  streets: Streets,
+  signs: Signs,
+  start: Size,
+  path: [Size],
+  next: Size?,
+  length: Int,
+) {
+  require is_route_so_far(streets, signs, start, path, next),
+    arrives_after(streets, signs, start, length)
+  require if next is some(again) { path.has(again) }
+  claim total_length(streets, path) == length
+
+  if next is some(again) {
+    loop_never_arrives(streets, signs, path[0], path, again, path[0], length)
+  } else if path.size > 0 {
+    path_adds_up(streets, signs, path, length, length)
+  }
+}
