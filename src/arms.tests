@@ -73,3 +73,17 @@ test "when one shrinks a post as another fills it, only one succeeds" {
     expect statuses == [201, 409] or statuses == [409, 200]
   })
 }
+
+test "when one moves a walkway as another points an arm along it, only one succeeds" {
+  with_server(() => {
+    add_old_town()
+    _ = record_post(3, 1)
+    moved = `{"from_id":4,"to_id":5,"metres":90,"from_bearing":315}`
+    statuses = simulate(only: [], () => tasks.map_index(2, i => {
+      if i == 0 { record_arm(3, 1, 4).status() } else { admin().put("/walkways/4", moved).status() }
+    }))
+
+    expect statuses == [201, 409] or statuses == [409, 200]
+    expect admin().get("/survey").status() == 200
+  })
+}

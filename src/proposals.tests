@@ -86,3 +86,16 @@ test "proposals are for staff, and have from 1 to 100 arms" {
     expect admin().get("/proposal?destination_id=1").status() == 404
   })
 }
+
+test "when one accepts arms as another takes a post's last place, the loser saves nothing" {
+  with_server(() => {
+    add_old_town()
+    for junction_id in [2, 3] { _ = record_post(junction_id, 1) }
+    statuses = simulate(only: [], () => tasks.map_index(2, i => {
+      if i == 0 { return record_arm(3, 2, 3).status() }
+      accept_arms("[{arm_json(2, 1, 2)},{arm_json(3, 1, 4)}]").status()
+    }))
+
+    expect statuses.sorted() == [201, 409] and arm_count() == if statuses[0] == 201 { 1 } else { 2 }
+  })
+}

@@ -77,3 +77,24 @@ test "when a report is confirmed and dismissed at once, only one happens" {
     expect outcome() == if statuses[0] == 204 { "stops" } else { "complete" }
   })
 }
+
+test "when someone reports an arm twice at once, only one report is opened" {
+  with_signed_bridge(() => {
+    ann = add_volunteer("ann")
+    statuses = simulate(only: [], () => tasks.map_index(2, _ => report(ann).status()))
+    expect statuses.sorted() == [201, 409] and ann.get("/reports").int_at("items.size") == 1
+  })
+}
+
+test "when an arm is reported as it's taken down, no report stays open" {
+  with_signed_bridge(() => {
+    ann = add_volunteer("ann")
+    statuses = simulate(only: [], () => tasks.map_index(2, i => {
+      if i == 0 { report(ann).status() } else { admin().delete("/arms/1").status() }
+    }))
+
+    expect statuses == [201, 204] or statuses == [404, 204]
+    expect admin().get("/reports?status=open").int_at("items.size") == 0
+    expect admin().get("/reports?status=confirmed").int_at("items.size") == Int(statuses[0] == 201)
+  })
+}
