@@ -27,3 +27,9 @@ test "staff correct and delete junctions, and a volunteer lists them" {
     expect ann.get("/junctions?after={first.text_at("next")}").text_at("items.0.name") == "Bridge"
   })
 }
+
+test "a name that Postgres can't store is the caller's mistake" {
+  with_server(() => {
+    expect admin().post("/junctions", `{"name":"a\u0000b"}`).status() == 400
+  })
+}

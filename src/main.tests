@@ -82,3 +82,13 @@ test "volunteers change nothing but their own reports, and don't see each other'
     :shared_input("POST /reports", "arm_id"),
   ])
 }
+
+test "a staff account that isn't the admin's may change the map" {
+  with_server(() => {
+    id = admin().post("/accounts", `{"name":"Cy","role":"staff"}`).int_at("id")
+    token = admin().post("/accounts/{id}/token", "").text_at("token")
+    cy = scenes.with_token("cy", token)
+    expect cy.post("/junctions", `{"name":"Station"}`).status() == 201
+    expect cy.get("/proposal").status() == 200
+  })
+}

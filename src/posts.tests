@@ -17,3 +17,12 @@ test "staff put up a post, enlarge it and take it down" {
     expect admin().delete("/junctions/1/post").status() == 404
   })
 }
+
+test "a post holds up to 1,000 arms, and keeps its junction on the map" {
+  with_server(() => {
+    add_junctions(["Square"])
+    expect admin().put("/junctions/1/post", `{"capacity":1001}`).status() == 400
+    expect admin().put("/junctions/1/post", `{"capacity":1000}`).status() == 200
+    expect admin().delete("/junctions/1").status() == 409
+  })
+}

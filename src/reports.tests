@@ -1,6 +1,7 @@
 import keys
 import tasks
-import server/scenarios { Reply, TestClient }
+import server/scenarios { Reply, TestClient, anonymous }
+import server/two_worlds
 import ./scenes {
   add_old_town, add_volunteer, admin, record_arm, record_post, server_keys, with_server,
 }
@@ -96,5 +97,44 @@ test "when an arm is reported as it's taken down, no report stays open" {
     expect statuses == [201, 204] or statuses == [404, 204]
     expect admin().get("/reports?status=open").int_at("items.size") == 0
     expect admin().get("/reports?status=confirmed").int_at("items.size") == Int(statuses[0] == 201)
+  })
+}
+
+test "a settled report goes with its destination or its junction" {
+  with_server(() => {
+    scenes.add_junctions(["Square", "Gate"])
+    _ = admin().post("/walkways", `{"from_id":1,"to_id":2,"metres":10,"from_bearing":0}`)
+    _ = record_post(1, 2)
+    for id, name in ["Keep", "Moat"] {
+      _ = admin()
+        .post("/destinations", json.object().put("name", name).put("junction_id", 2).finish())
+      _ = record_arm(1, id + 1, 1)
+      expect admin().post("/reports", json.object().put("arm_id", id + 1).finish()).status() == 201
+      expect admin().post("/reports/{id + 1}/confirm", "").status() == 204
+    }
+
+    expect admin().delete("/destinations/1").status() == 204
+    expect admin().get("/reports").int_at("items.size") == 1
+    for path in ["/junctions/1/post", "/walkways/1", "/junctions/1"] {
+      expect admin().delete(path).status() == 204
+    }
+
+    expect admin().get("/reports").int_at("items.size") == 0
+  })
+}
+
+// That an arm was reported isn't secret, since `trust_reports` shows it.
+test "nothing that another volunteer is sent depends on a report's note" {
+  set_time_limit(5m)
+  two_worlds.run(with_signed_bridge, worlds => {
+    (ann, bo) = (add_volunteer("ann"), add_volunteer("bo"))
+    _ = worlds.secretly_either(
+      owner: ann,
+      outsiders: [bo, anonymous()],
+      () => ann.post("/reports", `{"arm_id":1,"note":"My neighbour took it."}`),
+      () => ann.post("/reports", `{"arm_id":1}`),
+    )
+    _ = report(bo)
+    worlds.also_get(["/reports?status=open&limit=1", "/survey?trust_reports=true"])
   })
 }

@@ -38,3 +38,14 @@ test "a walkway needs two junctions, a length in whole centimetres and a bearing
     expect admin().get("/walkways").int_at("items.size") == 0
   })
 }
+
+test "the shortest and longest walkways are kept exactly, and add up exactly" {
+  with_server(() => {
+    add_junctions(["Station", "Square", "Quay"])
+    shortest = `{"from_id":1,"to_id":2,"metres":0.01,"from_bearing":359}`
+    longest = `{"from_id":2,"to_id":3,"metres":100000,"from_bearing":0}`
+    for walkway in [shortest, longest] { expect admin().post("/walkways", walkway).status() == 201 }
+    _ = admin().post("/destinations", `{"name":"Quay","junction_id":3}`)
+    expect admin().get("/destinations/1/trails/1").json_at("trail.metres") == "100000.01"
+  })
+}
