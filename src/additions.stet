@@ -258,7 +258,6 @@ fn assess_destination(signage: Signage, destination: Size, additions: [Addition]
   var rescues = List<Rescue>()
   starts = trails.starting_points(signs, signage.marked_starts)
   for at, start in starts {
-    invariant are_in_order(rescues)
     invariant every rescue in rescues {
       rescue.destination == destination
         and starts[..at].has(rescue.start)

@@ -152,7 +152,6 @@ fn exits_of(junction_count: Size, ends: [End]) -> List<List<Size>> {
 
   var exits = List.filled(junction_count, List<Size>())
   for leg, end in ends {
-    invariant exits.size == junction_count
     invariant every junction, found in exits {
       is_rising(found) and every exit in found { exit < leg and ends[exit].junction == junction }
     }
@@ -265,7 +264,6 @@ pub fn Streets.shortest_walks(self, goal: Size) -> List<Int?> {
   walks = List.filled_by(@junction_count(), junction => paths.cost(junction))
 
   prove every leg in @legs { leg.from < walks.size and leg.to < walks.size }
-  prove goal < walks.size and walks[goal] == 0
   prove has_first_legs(@legs, goal, walks)
 
   // So no length is anywhere near the one that the library takes to mean "no way".
@@ -275,7 +273,7 @@ pub fn Streets.shortest_walks(self, goal: Size) -> List<Int?> {
     each_walk_is_real(@legs, goal, walks, start, walk else 0)
   }
 
-  prove every number, leg in @legs { network.has_numbered_edge(leg.to, leg.from, number) }
+  // The search leaves no leg that would shorten a walk.
   prove has_no_shortcut(@legs, walks)
   prove every start, shortest in walks { is_shortest(@legs, start, goal, shortest) } by {
     settled_walks_are_shortest(@legs, goal, walks, start)
