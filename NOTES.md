@@ -21,14 +21,16 @@ Each has the answer that the program gives today.
 2. A trail's length is the exact sum of its walkways.
 3. No post is overfilled, by a proposal or by staff who work at the same time.
 4. A proposal never breaks a trail that already works.
-5. A proposal rescues every starting point that it says it does.
+5. A proposal rescues every starting point that it says it does, and lists each that it rescues.
 6. Only staff change the map and its signs.
+7. Only staff and its author see a report's note.
 
 ## Other rules
 - A walkway can be walked both ways, and joins two different junctions.
 - A walkway is 0.01 m to 100 km long, in whole centimetres. A finer length is refused, not rounded.
 - Nothing can be deleted while something else on the map refers to it. Settled reports go with
   their junction or destination.
+- A name can't have a NUL character, since Postgres can't store one.
 - A destination is at one junction, and no two have the same name.
 - A post holds 1 to 1,000 arms, and at most one for each destination.
 - Someone who sets out where there's no arm has no heading, so they only move if there's one way.
