@@ -1,6 +1,6 @@
 import keys
 import server/scenarios
-import ./scenes { admin, server_keys, with_server }
+import ./scenes { admin, admin_token, server_keys, with_server, with_token }
 
 with scenarios
 with Keys, keys.KeyChecks = server_keys()
@@ -10,5 +10,34 @@ test "the admin's token can't be replaced by a request, since that wouldn't end 
     refused = admin().post("/accounts/1/token", "")
     expect refused.status() == 409 and refused.contains("ADMIN_TOKEN")
     expect admin().get("/proposal").status() == 200
+  })
+}
+
+// The admin, one more of the staff, and a volunteer.
+type AccountId = Int where 1 <= it <= 3
+type Replacements = List<AccountId> where it.size <= 6
+
+test "only an account's latest token works" (replacements: Replacements) {
+  set_time_limit(120s)
+  with_server(() => {
+    expect admin().post("/accounts", `{"name":"Cy","role":"staff"}`).int_at("id") == 2
+    expect admin().post("/accounts", `{"name":"Ann","role":"volunteer"}`).int_at("id") == 3
+
+    var issued = List<Text>(), latest = Map<Int, Text>()
+    issued.push(admin_token)
+    latest[1] = admin_token
+    for id in replacements {
+      reply = with_token("admin", latest[1]).post("/accounts/{id}/token", "")
+      if id != 1 { expect reply.status() == 201 }
+      if reply.status() == 201 {
+        issued.push(reply.text_at("token"))
+        latest[id] = reply.text_at("token")
+      }
+
+      for token in issued {
+        status = with_token("holder", token).get("/posts").status()
+        expect status == if latest.values().has(token) { 200 } else { 401 }
+      }
+    }
   })
 }
