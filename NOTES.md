@@ -24,6 +24,7 @@ Each has the answer that the program gives today.
 5. A proposal rescues every starting point that it says it does, and lists each that it rescues.
 6. Only staff change the map and its signs.
 7. Only staff and its author see a report's note.
+8. Only an account's latest token works.
 
 ## Other rules
 - A walkway can be walked both ways, and joins two different junctions.

@@ -1,5 +1,8 @@
 import keys
 import server/scenarios
+import server/test_db
+import ./database
+import ./main
 import ./scenes { admin, admin_token, server_keys, with_server, with_token }
 
 with scenarios
@@ -11,6 +14,25 @@ test "the admin's token can't be replaced by a request, since that wouldn't end 
     expect refused.status() == 409 and refused.contains("ADMIN_TOKEN")
     expect admin().get("/proposal").status() == 200
   })
+}
+
+test "a token that an older build stored for the admin stops working, and others don't" {
+  steps = database.Migrations.steps
+  test_db.run(
+    main.main,
+    steps[..11],
+    inserts: [
+      "update account set token_hash = sha256('0123456789abcdef0123456789abcdef')",
+      """
+        insert into account (name, role, token_hash)
+        values ('Cy', 'staff', sha256('fedcba9876543210fedcba9876543210'))
+        """,
+    ],
+    () => {
+      expect with_token("old", "0123456789abcdef0123456789abcdef").get("/posts").status() == 401
+      expect with_token("cy", "fedcba9876543210fedcba9876543210").get("/posts").status() == 200
+    },
+  )
 }
 
 // The admin, one more of the staff, and a volunteer.

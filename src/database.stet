@@ -113,5 +113,15 @@ pub Migrations is db.Schema {
         create index on report (reporter_id, id)
         """,
     ),
+
+    // A stored token would go on working after ADMIN_TOKEN was changed.
+    db.step(
+      "admin_has_no_stored_token",
+      """
+        update account set token_hash = null where id = 1;
+        alter table account
+          add constraint admin_has_no_stored_token check (id <> 1 or token_hash is null)
+        """,
+    ).ignorable(),
   ]
 }

@@ -49,3 +49,9 @@ test "no statement makes a walkway a loop, or gives a post two arms for one dest
     )
   })
 }
+
+test "no statement stores a token for the admin" {
+  with_server(() => {
+    expect is_refused("update account set token_hash = 'x'", "admin_has_no_stored_token")
+  })
+}
