@@ -99,3 +99,20 @@ test "of two arms that rescue the same trails, only one is kept" {
 
   expect search.aim(0) == [Addition { destination: 0, junction: 1, leg: 8 }]
 }
+
+// Adds junctions with no walkways, and destinations there that nobody can reach.
+fn with_outskirts(take puzzle: Puzzle, junctions: Size, destinations: Size) -> Puzzle {
+  for _ in 0..destinations {
+    puzzle.signs.push(Signs { goal: puzzle.town.junction_count, arms: Map() })
+  }
+
+  puzzle.town.junction_count += junctions
+  puzzle.room.grow_by(junctions, 0)
+  puzzle
+}
+
+test "the search gives up a greedy choice in a city of the size that README.md describes" {
+  city = with_outskirts(contested_post(), 62_500, 98)
+  found = plan(city.signage(), city.room, 2)
+  expect contested_post().score(found.additions) == 4
+}
