@@ -116,3 +116,14 @@ test "the search gives up a greedy choice in a city of the size that README.md d
   found = plan(city.signage(), city.room, 2)
   expect contested_post().score(found.additions) == 4
 }
+
+// It takes more than the allowance just to look at each destination once.
+test "a town gets its best plan, however much it takes to look at the city around it" (seed: u64) {
+  puzzle = random_puzzle(seed, 7)
+  city = with_outskirts(puzzle, 500, 500)
+  found = plan(city.signage(), city.room, 2, allowance: 350_000)
+
+  var arms = List<Addition>()
+  expect puzzle.score(found.additions) == puzzle.best_score(edit arms, puzzle.candidates(), 2)
+  expect found.is_best_possible
+}
