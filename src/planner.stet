@@ -10,7 +10,8 @@ import ./outlook { Outlook }
 import ./trails { Signage }
 import ./ways { Slot, Ways }
 
-// This counts legs and not seconds, so that the same city always gets the same plan.
+// This counts legs and not seconds, so that the same city always gets the same plan. The greedy
+// answer isn't charged to it, since in a large city that alone would use it up.
 pub const usual_allowance = 5_000_000
 
 pub data Plan { additions: List<Addition>, is_best_possible: Bool }
@@ -88,7 +89,8 @@ data Search {
   max_arms: Size,
   allowance: Size,
   broken: List<List<Size>>,  // for each destination
-  work: Size = 0,
+  has_greedy_answer: Bool = false,
+  work: Size = 0,  // since the greedy answer
   best: List<Place> = [],
   most_rescued: Int = 0,
 }
@@ -111,9 +113,10 @@ fn Search.explore(edit self, take branch: Branch) -> Bool {
       with_place.chosen.push(place)
       with_place.prospects[place.destination] = @look(with_place, place.destination)
       is_settled = @explore(with_place)
+      @has_greedy_answer = true
 
       if ceiling <= @most_rescued { return true }
-      if not is_settled or @work > @allowance { return false }
+      if not is_settled or @work >= @allowance { return false }
       branch.ruled_out.push(place)
     }
 
@@ -136,7 +139,10 @@ fn Search.look(edit self, branch: Branch, destination: Size) -> Prospect {
     slots,
     @max_arms - branch.chosen.size,
   )
-  @work += found.work + branch.prospects.size + branch.ruled_out.size
+  if @has_greedy_answer {
+    @work += found.work + branch.prospects.size + branch.ruled_out.size
+  }
+
   Prospect { outlook: Frozen.of(found), as_of: branch.chosen.size }
 }
 
