@@ -99,3 +99,16 @@ test "when one accepts arms as another takes a post's last place, the loser save
     expect statuses.sorted() == [201, 409] and arm_count() == if statuses[0] == 201 { 1 } else { 2 }
   })
 }
+
+test "a proposed arm is refused once its destination has moved to that very junction" {
+  with_server(() => {
+    add_old_town()
+    _ = record_post(3, 1)
+    proposed = admin().get("/proposal").json_at("arms")
+    expect proposed == "[{arm_json(3, 1, 4)}]"
+
+    expect admin().put("/destinations/1", `{"name":"Castle","junction_id":3}`).status() == 200
+    refused = accept_arms(proposed)
+    expect refused.status() == 409 and refused.contains("leads_nowhere") and arm_count() == 0
+  })
+}
