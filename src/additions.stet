@@ -45,7 +45,7 @@ pub spec fn is_real(rescue: Rescue, map: Streets, before: Signs, after: Signs) -
     and trails.arrives_after(map, after, rescue.start, rescue.length)
 }
 
-// A stranger who sets out from any of the destination's new arms gets there.
+// A stranger who sets out from any of the destination's new arms walks somewhere, and gets there.
 pub spec fn lead_there(
   map: Streets,
   after: Signs,
@@ -53,7 +53,10 @@ pub spec fn lead_there(
   additions: [Addition],
 ) -> Bool {
   every arm in additions {
-    if arm.destination == destination { not trails.never_arrives(map, after, arm.junction) }
+    if arm.destination == destination {
+      not trails.never_arrives(map, after, arm.junction)
+        and not trails.arrives_after(map, after, arm.junction, 0)
+    }
   }
 }
 

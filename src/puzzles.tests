@@ -40,7 +40,11 @@ pub fn Puzzle.score(self, arms: [Addition]) -> Int? {
     after[arm.destination].arms[arm.junction] = arm.leg
   }
 
-  if arms.any(arm => @town.distance(after[arm.destination], arm.junction) is none) { return none }
+  for arm in arms {
+    walk = @town.walk(after[arm.destination], arm.junction)
+    if walk.ways.first()?.leg != arm.leg or walk.end != after[arm.destination].goal { return none }
+  }
+
   for destination, before in @signs {
     for start in 0..@town.junction_count {
       worked = @town.distance(before, start) is not none
