@@ -40,6 +40,6 @@ Each has the answer that the program gives today.
 - A proposal only adds arms, to posts that exist. It never moves a wrong arm, and doesn't set out to
   shorten a detour. It lengthens no working trail, and has no arm that it could do without.
 - A starting point counts once for each destination that it's rescued for. New arms don't count as
-  rescued starting points, but each has to lead to its destination.
+  rescued starting points, but each has to lead to its destination, from another junction.
 - Accepted arms are assessed again, and saved all or none. An arm that staff record by itself is
   only checked for fit, since it describes what's in the street.

@@ -251,9 +251,11 @@ fn assess_destination(signage: Signage, destination: Size, additions: [Addition]
     fail Harm.breaks_trail
   }
 
-  // A new arm is a new starting point, and visitors will trust it.
+  // A new arm is a new starting point, and visitors will trust it. One that's at the goal can only
+  // point away from it.
   if additions.any(
-    arm => arm.destination == destination and after[arm.junction] is not :arrives(_)
+    arm => arm.destination == destination
+      and (arm.junction == signs.goal or after[arm.junction] is not :arrives(_))
   ) {
     fail Harm.leads_nowhere
   }
