@@ -8,6 +8,7 @@ from decimal import Decimal
 
 SIDE = int(os.environ.get("SIDE", 100))
 DESTINATIONS, CAPACITY = 100, 6
+VOLUNTEERS, REPORTED_ARMS = 20, 16_000
 TOKEN = "a token for the large city"
 
 
@@ -72,7 +73,12 @@ def city_sql():
         copy("destination (name, junction_id)", ((f"D{goal}", goal) for goal in goals)),
         copy("post (junction_id, capacity)", ((post, CAPACITY) for post in posts)),
         copy("arm (junction_id, destination_id, walkway_id)", arms),
-        "analyze junction, walkway, destination, post, arm;",
+        copy("account (name, role)", ((f"V{at}", "volunteer") for at in range(VOLUNTEERS))),
+        # These are more open reports than Postgres will hash in its default work_mem.
+        f"""insert into report (arm_id, junction_id, destination_id, reporter_id, note)
+            select arm.id, junction_id, destination_id, account.id, '' from arm, account
+            where arm.id <= {REPORTED_ARMS} and account.role = 'volunteer';""",
+        "analyze junction, walkway, destination, post, arm, report;",
     ])
 
 
@@ -83,6 +89,7 @@ def count_broken():
 def check_city():
     broken = count_broken()
     assert len(call("/destinations/1/trails?trust_reports=true")["trails"]) > SIDE
+    assert len(call("/survey?trust_reports=true")["destinations"]) == DESTINATIONS
 
     assert call("/proposal?max_arms=1")["is_best_possible"]
     proposal = call("/proposal?max_arms=100")
