@@ -143,7 +143,11 @@ pub fn arms_for_staff(staff: Staff<Text>) -> sql.Writable<Arms, sql.Everyone> {
 // Any signed-in caller may learn which arms have an open report, though not whose it is.
 pub fn unreported_arms() -> sql.Rows<Arm> {
   reports = Reports.whole().shared()
-  all_arms().where("id not in (select report.arm_id from {reports} where report.status = 'open')")
+
+  // With `not in`, Postgres scans the reports for each arm once they outgrow its work_mem.
+  all_arms().where(
+    "not exists (select 1 from {reports} where report.arm_id = arm.id and report.status = 'open')"
+  )
 }
 
 // ## Reports
