@@ -1,28 +1,7 @@
 # Notes
 
 ## Open questions about the spec
-Each has the answer that the program gives today.
-- **What is a starting point?** For a destination, it's each junction with an arm for it, and each
-  junction that staff mark as a start, such as a station.
-- **What is "straight on"?** The only way onward, however it bends. Where there are several, it's
-  the one with the smallest turn, if that's at most 45° and no other ties with it. Otherwise the
-  stranger stops.
-- **When is a detour long?** When the trail is over 150% of the shortest walk. A request can choose
-  another percentage.
-- **Does a volunteer's report take an arm off the map?** Only when staff confirm it. Until then, a
-  request for trails can ask to see them without the reported arms. A proposal can't, so it may
-  count on an arm that's been reported missing.
-- **Can a volunteer report a fork that has never had an arm?** No, only a recorded arm that's gone.
-- **Is "the most starting points" exact?** Finding the best set of arms is NP-hard, so the search
-  has a fixed allowance of work. Each proposal says whether it's known to be the best possible.
-  One that isn't can fall well short, where it passes over a long chain of arms for quick gains.
-- **May accepted arms make a working trail longer?** Yes, by any amount, as long as it still
-  arrives. A fresh, whole proposal lengthens none, but accepting doesn't check that.
-- **How does someone lose access?** Staff replace their token. Any of the staff can add accounts
-  and replace another's token, and no route lists accounts or changes a role. So someone who leaves
-  could keep a second account that they'd made.
-- **Can a junction have several posts, or a server several cities?** No. Staff record a junction's
-  posts as one, with their capacities added up. Another city gets another database.
+None.
 
 ## Rules that must always hold
 1. A trail is called complete exactly when a stranger who follows it reaches the destination.
@@ -32,9 +11,24 @@ Each has the answer that the program gives today.
 5. A proposal rescues every starting point that it says it does, and lists each that it rescues.
 6. Only staff change the map and its signs.
 7. Only staff and its author see a report's note.
-8. Only an account's latest token works.
+8. Only an account's latest token works, and one that's been ended never works again.
+9. The list of accounts gives no token away.
+10. Arms that are proposed or accepted never make a working trail longer.
+11. A proposal's spare arms couldn't rescue another starting point.
 
 ## Other rules
+- A destination's starting points are each junction with an arm for it, and each junction that staff
+  mark as a start, such as a station.
+- "Straight on" is the only way onward, however it bends. Where there are several, it's the one with
+  the smallest turn, if that's at most 45° and no other ties with it. Otherwise the stranger stops.
+- A detour is long when the trail is over 150% of the shortest walk. A request can choose another
+  percentage.
+- A volunteer can only report a recorded arm, and not a fork that has never had one.
+- A report takes its arm off the map only when staff confirm it.
+- A junction has one post. Staff record several as one, with their capacities added up.
+- A database holds one city. Another city gets another database.
+- An account's role never changes. Staff end someone's access by ending their token. The account and
+  its reports stay, and it can be given a new token.
 - `/healthz` says that the server is up, even while its database is down and requests get 503.
 - A walkway can be walked both ways, and joins two different junctions.
 - A walkway is 0.01 m to 100 km long, in whole centimetres. A finer length is refused, not rounded.
@@ -47,8 +41,18 @@ Each has the answer that the program gives today.
 - Nobody turns back unless an arm says so. An arm at its own destination is ignored, but takes a place.
 - A person has one open report for an arm at most. Deleting an arm confirms its open reports.
 - A proposal only adds arms, to posts that exist. It never moves a wrong arm, and doesn't set out to
-  shorten a detour. It lengthens no working trail, and has no arm that it could do without.
+  shorten a detour. It has no arm that it could do without.
+- Finding the best set of arms is NP-hard, so the search has a fixed allowance of work. Each proposal
+  says whether it's known to be the best possible. One that isn't can fall well short, where it
+  passes over a long chain of arms for quick gains.
+- If a proposal has fewer than `max_arms` arms, then once it's accepted, the same request for the
+  spare ones gets none.
+- With `trust_reports=true`, a proposal is the one that staff would get if they had first confirmed
+  every open report, for any destination. The rules for proposals hold on that map. Accepting goes
+  by the recorded map, so staff confirm the reports first.
 - A starting point counts once for each destination that it's rescued for. New arms don't count as
   rescued starting points, but each has to lead to its destination, from another junction.
 - Accepted arms are assessed again, and saved all or none. An arm that staff record by itself is
   only checked for fit, since it describes what's in the street.
+- Accepting gets 409 `lengthens_trail` if the complete trail from any junction would be even a
+  centimetre longer, and the arms do no other harm.
