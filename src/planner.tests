@@ -127,3 +127,34 @@ test "a town gets its best plan, however much it takes to look at the city aroun
   expect puzzle.score(found.additions) == puzzle.best_score(edit arms, puzzle.candidates(), 2)
   expect found.is_best_possible
 }
+
+// Every destination is at the square, 5. Arms at the market, 1, and the church, 3, rescue four of
+// its five starts, and make one at the corner, 2, needless. The pier, 6, needs one there and one at
+// the gate, 7.
+fn market_town(destination_count: Size) -> Puzzle {
+  links: List<streets.Link> = [
+    link(0, 90, 1, 100_00),
+    link(1, 90, 2, 100_00),
+    link(4, 180, 3, 100_00),
+    link(3, 180, 2, 100_00),
+    link(2, 315, 5, 100_00),
+    link(1, 0, 5, 150_00),
+    link(3, 270, 5, 150_00),
+    link(7, 0, 5, 100_00),
+    link(6, 90, 7, 100_00),
+    link(6, 90, 7, 120_00),
+  ]
+  Puzzle {
+    town: Town { junction_count: 8, links },
+    marked: [0, 1, 3, 4, 6],
+    signs: List.filled(destination_count, Signs { goal: 5, arms: Map() }),
+    room: [0, 10, 10, 10, 0, 0, 10, 10],
+  }
+}
+
+test "a plan spends the arms that it saves by leaving out needless ones" {
+  set_time_limit(120s)
+  puzzle = market_town(10)
+  found = plan(puzzle.signage(), puzzle.room, 30).additions
+  expect (found.size, puzzle.score(found)) == (30, some(45))
+}
