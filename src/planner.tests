@@ -1,4 +1,4 @@
-import ./puzzles { Puzzle, random_puzzle }
+import ./puzzles { Puzzle, random_city_centre, random_puzzle }
 import ./towns { Town, link }
 import ./trails { Signs }
 import ./streets
@@ -11,15 +11,12 @@ test "in a small town, no other set of arms rescues more" (seed: u64) {
     expect found.is_best_possible and found.additions.size <= max_arms
     expect puzzle.score(found.additions)
       == puzzle.best_score(edit arms, puzzle.candidates(), max_arms)
+    expect puzzle.can_rescue(max_arms) == not found.additions.is_empty()
   }
 }
 
-test "a plan rescues whom it says, lengthens no trail and has no needless arm" (
-  seed: u64,
-  is_hurried: Bool,
-) {
-  puzzle = random_puzzle(seed, 30)
-  found = plan(puzzle.signage(), puzzle.room, 6, if is_hurried { 0 } else { 100_000 }).additions
+// The arms rescue whom the check says, lengthen no trail, and are each needed.
+fn expect_sound(puzzle: Puzzle, found: [Addition]) {
   rescues = additions.assess(puzzle.signage(), puzzle.room, found)
   expect puzzle.score(found) == rescues.size
 
@@ -39,6 +36,15 @@ test "a plan rescues whom it says, lengthens no trail and has no needless arm" (
   for arm in found {
     expect (puzzle.score(found.filter(other => other != arm)) else 0) < rescues.size
   }
+}
+
+test "a plan rescues whom it says, lengthens no trail and has no needless arm" (
+  seed: u64,
+  is_hurried: Bool,
+) {
+  puzzle = random_puzzle(seed, 30)
+  found = plan(puzzle.signage(), puzzle.room, 6, if is_hurried { 0 } else { 100_000 }).additions
+  expect_sound(puzzle, found)
 }
 
 test "a hurried plan only says that it's the best if a full search agrees" (seed: u64) {
@@ -157,4 +163,24 @@ test "a plan spends the arms that it saves by leaving out needless ones" {
   puzzle = market_town(10)
   found = plan(puzzle.signage(), puzzle.room, 30).additions
   expect (found.size, puzzle.score(found)) == (30, some(45))
+}
+
+test "however soon the search stops, its spare arms are of no use and the others are needed" (
+  seed: u64,
+  is_hurried: Bool,
+) {
+  set_time_limit(120s)
+  puzzle = random_city_centre(seed, 7, 4)
+  for max_arms in [3, 5, 8, 12, 16, 20, 30] {
+    found =
+      plan(puzzle.signage(), puzzle.room, max_arms, if is_hurried { 0 } else { 20_000 }).additions
+    expect found.size <= max_arms
+    expect_sound(puzzle, found)
+
+    var accepted = copy puzzle
+    accepted.put_up(found)
+    spare = max_arms - found.size
+    expect not accepted.can_rescue(spare)
+    expect plan(accepted.signage(), accepted.room, spare).additions.is_empty()
+  }
 }

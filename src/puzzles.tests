@@ -2,7 +2,7 @@
 import random
 import ./additions { Addition }
 import ./streets { Streets }
-import ./towns { Town, random_signs, random_town }
+import ./towns { Town, random_grid, random_signs, random_town }
 import ./trails { Signage, Signs }
 
 pub data Puzzle { town: Town, marked: List<Size>, signs: List<Signs>, room: List<Size> }
@@ -18,6 +18,16 @@ pub fn Puzzle.signage(self) -> Signage {
 pub fn random_puzzle(seed: u64, max_junctions: Size, destination_count: Size = 2) -> Puzzle {
   var rng = random.new(seed)
   town = random_town(edit rng, max_junctions)
+  with_random_signs(edit rng, town, destination_count)
+}
+
+pub fn random_city_centre(seed: u64, side: Size, destination_count: Size) -> Puzzle {
+  var rng = random.new(seed)
+  town = random_grid(edit rng, side)
+  with_random_signs(edit rng, town, destination_count)
+}
+
+fn with_random_signs(edit rng: random.Rng, take town: Town, destination_count: Size) -> Puzzle {
   var marked = List<Size>(), room = List<Size>()
   for junction in 0..town.junction_count {
     if rng.below(3) > 0 { marked.push(junction) }
@@ -87,6 +97,31 @@ pub fn Puzzle.candidates(self) -> List<Addition> {
   }
 
   found
+}
+
+// Whether at most `most` new arms could complete the trail from any starting point that's broken.
+pub fn Puzzle.can_rescue(self, most: Int) -> Bool {
+  @signs.any(signs => {
+    var passed = Set<Size>()  // where a stranger on a broken trail can be led, by the arms so far
+    for start in @marked + signs.arms.keys() {
+      if @town.distance(signs, start) is not none { continue }
+      passed.add(start)
+      passed.extend(@town.walk(signs, start).ways.map(way => way.far.junction))
+    }
+
+    for _ in 0..most {
+      for junction in passed.keys() {
+        if @room[junction] == 0 or signs.arms.has(junction) { continue }
+        for way in @town.ways_from(junction) {
+          var more = copy signs
+          more.arms[junction] = way.leg
+          passed.extend(@town.walk(more, junction).ways.map(next => next.far.junction))
+        }
+      }
+    }
+
+    passed.has(signs.goal)
+  })
 }
 
 // A few arms that may well do harm. Now and then, one is for a walkway that's somewhere else.

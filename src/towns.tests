@@ -32,6 +32,22 @@ pub fn random_town(edit rng: random.Rng, max_junctions: Size) -> Town {
   Town { junction_count, links }
 }
 
+// Long straight streets, where many trails share the same few arms. One walkway in six is left out.
+pub fn random_grid(edit rng: random.Rng, side: Size) -> Town {
+  var links = List<Link>()
+  for here in 0..side * side {
+    if here % side < side - 1 and rng.below(6) > 0 {
+      links.push(link(here, 90, here + 1, 1 + rng.below(500)))
+    }
+
+    if here / side < side - 1 and rng.below(6) > 0 {
+      links.push(link(here, 180, here + side, 1 + rng.below(500)))
+    }
+  }
+
+  Town { junction_count: side * side, links }
+}
+
 // About one junction in three has an arm, which points any way at all.
 pub fn random_signs(edit rng: random.Rng, town: Town) -> Signs {
   var arms = Map<Size, Size>()
