@@ -4,7 +4,8 @@
 // It only chooses where arms go. A new arm can always point along the best way from its junction,
 // so choosing one more place never rescues fewer. The search is branch and bound: take the last arm
 // of the best chain, see what follows, and then rule that arm out and look again. Its first descent
-// is the greedy answer, and it improves on that for as long as its allowance of work lasts.
+// is the greedy answer, and it improves on that for as long as its allowance of work lasts. Any
+// arms that are then spare are spent greedily.
 import ./additions { Addition }
 import ./outlook { Outlook }
 import ./trails { Signage }
@@ -35,8 +36,12 @@ pub fn plan(
   for destination in 0..signage.signs.size { root.prospects.push(search.look(root, destination)) }
   is_best_possible = search.explore(root)
 
-  var found = List<Addition>()
-  for destination in 0..signage.signs.size { found.append(search.aim(destination)) }
+  // Aiming frees the arms that turned out to be needless. Spending those may free others in turn.
+  var found = search.aim_all()
+  while not is_best_possible and found.size < max_arms and search.spend_spare_arms(root, found) {
+    found = search.aim_all()
+  }
+
   Plan { additions: found, is_best_possible }
 }
 
@@ -124,6 +129,25 @@ fn Search.explore(edit self, take branch: Branch) -> Bool {
   }
 }
 
+// Goes on from the arms that were kept, with no place ruled out, and returns whether that rescued
+// more. The allowance is used up by now, so this is one greedy descent, which rescues someone if
+// any plan in its branch does.
+fn Search.spend_spare_arms(edit self, root: Branch, kept: [Addition]) -> Bool {
+  // Only the root's prospects are sure not to be too gloomy, now that places have been freed.
+  var branch = Branch {
+    chosen: kept.map(arm => Place { destination: arm.destination, junction: arm.junction }),
+    prospects: root.prospects,
+  }
+
+  for destination in Set.of(kept.map(arm => arm.destination)) {
+    branch.prospects[destination] = @look(branch, destination)
+  }
+
+  rescued_before = @most_rescued
+  _ = @explore(branch)
+  @most_rescued > rescued_before
+}
+
 fn Search.look(edit self, branch: Branch, destination: Size) -> Prospect {
   var room = copy @room
   for place in branch.chosen { room[place.junction] -= 1 }
@@ -148,6 +172,12 @@ fn Search.look(edit self, branch: Branch, destination: Size) -> Prospect {
 
 fn junctions_for(destination: Size, places: [Place]) -> List<Size> {
   places.filter(place => place.destination == destination).map(place => place.junction)
+}
+
+fn Search.aim_all(self) -> List<Addition> {
+  var found = List<Addition>()
+  for destination in 0..@signage.signs.size { found.append(@aim(destination)) }
+  found
 }
 
 // Points the best plan's arms for a destination, and leaves out any that later ones made needless.
