@@ -109,8 +109,10 @@ pub fn Puzzle.can_rescue(self, most: Int) -> Bool {
       passed.extend(@town.walk(signs, start).ways.map(way => way.far.junction))
     }
 
+    var tried = Set<Size>()
     for _ in 0..most {
-      for junction in passed.keys() {
+      for junction in passed.difference(tried) {
+        tried.add(junction)
         if @room[junction] == 0 or signs.arms.has(junction) { continue }
         for way in @town.ways_from(junction) {
           var more = copy signs

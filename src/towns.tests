@@ -64,6 +64,7 @@ pub data Way { leg: Size, walkway: Size, near: End, far: End, length: Int }
 pub fn Town.ways_from(self, junction: Size) -> List<Way> {
   var ways = List<Way>()
   for walkway, each in @links {
+    if each.from.junction != junction and each.to.junction != junction { continue }
     length = each.length
     ways.push(Way { leg: 2 * walkway, walkway, near: each.from, far: each.to, length })
     ways.push(Way { leg: 2 * walkway + 1, walkway, near: each.to, far: each.from, length })
