@@ -1,5 +1,7 @@
 // Decides whether some new arms are safe to put up, and whom they would rescue. Nothing here
 // depends on how they were chosen.
+part proofs/additions
+
 import ./streets { Streets }
 import ./trails { Signage, Signs }
 
@@ -9,7 +11,13 @@ pub data Addition { destination: Size, junction: Size, leg: Size }
 // A starting point whose broken trail would be complete, and how long it would then be.
 pub data Rescue { destination: Size, start: Size, length: Int }
 
-pub type Harm = wrong_walkway | already_signed | overfills_post | breaks_trail | leads_nowhere
+pub type Harm =
+  | wrong_walkway
+  | already_signed
+  | overfills_post
+  | breaks_trail
+  | leads_nowhere
+  | lengthens_trail
 
 // Each arm points along a leg that leaves its own junction.
 pub spec fn point_along_exits(map: Streets, additions: [Addition]) -> Bool {
@@ -37,6 +45,18 @@ pub spec fn fit(room: [Size], additions: [Addition]) -> Bool {
 pub spec fn breaks_nothing(map: Streets, before: Signs, after: Signs) -> Bool {
   every start in 0..map.exits.size {
     if trails.never_arrives(map, after, start) { trails.never_arrives(map, before, start) }
+  }
+}
+
+// Nobody who reached the goal by the old signs, from any junction, walks further by the new ones.
+pub spec fn lengthens_nothing(map: Streets, before: Signs, after: Signs) -> Bool {
+  every start in 0..map.exits.size {
+    every was: Int, now: Int {
+      if trails.arrives_after(map, before, start, was)
+          and trails.arrives_after(map, after, start, now) {
+        now <= was
+      }
+    }
   }
 }
 
@@ -102,17 +122,25 @@ pub spec fn are_in_order(rescues: [Rescue]) -> Bool {
 pub fn assess(signage: Signage, room: [Size], additions: [Addition]) -> List<Rescue> {
   spec map = signage.streets
 
-  // Arms that pass do no harm.
-  claim if succeeds {
+  // Arms that pass do no harm, and a longer trail is only the reason if they do no other.
+  claim if succeeds or fails Harm.lengthens_trail {
     point_along_exits(map, additions)
       and replace_nothing(signage.signs, additions)
       and fit(room, additions)
   }
 
-  claim if succeeds {
+  claim if succeeds or fails Harm.lengthens_trail {
     every destination, signs in signage.signs {
       if with_additions(signs, destination, additions) returns after {
         breaks_nothing(map, signs, after) and lead_there(map, after, destination, additions)
+      }
+    }
+  }
+
+  claim if succeeds {
+    every destination, signs in signage.signs {
+      if with_additions(signs, destination, additions) returns after {
+        lengthens_nothing(map, signs, after)
       }
     }
   }
@@ -128,6 +156,9 @@ pub fn assess(signage: Signage, room: [Size], additions: [Addition]) -> List<Res
       }
       :leads_nowhere => any destination, signs in signage.signs {
         not lead_there(map, with_additions(signs, destination, additions), destination, additions)
+      }
+      :lengthens_trail => any destination, signs in signage.signs {
+        not lengthens_nothing(map, signs, with_additions(signs, destination, additions))
       }
     }
   }
@@ -147,7 +178,7 @@ pub fn assess(signage: Signage, room: [Size], additions: [Addition]) -> List<Res
 
   check_places(signage, room, additions)
 
-  var rescues = List<Rescue>()
+  var rescues = List<Rescue>(), lengthens_a_trail = false
   for destination in 0..signage.signs.size {
     invariant are_in_order(rescues), every rescue in rescues { rescue.destination < destination }
     invariant every done in 0..destination {
@@ -162,11 +193,32 @@ pub fn assess(signage: Signage, room: [Size], additions: [Addition]) -> List<Res
       }
     }
 
+    invariant every done in 0..destination {
+      if with_additions(signage.signs[done], done, additions) returns after {
+        lengthens_a_trail or lengthens_nothing(map, signage.signs[done], after)
+      }
+    }
+
+    invariant if lengthens_a_trail {
+      any done in 0..destination {
+        not lengthens_nothing(
+          map,
+          signage.signs[done],
+          with_additions(signage.signs[done], done, additions),
+        )
+      }
+    }
+
+    proof same_signs_lengthen_nothing(map, signage.signs[destination])
     if additions.any(arm => arm.destination == destination) {
-      rescues.append(assess_destination(signage, destination, additions))
+      effect = assess_destination(signage, destination, additions)
+      rescues.append(effect.rescues)
+      if effect.lengthens_a_trail { lengthens_a_trail = true }
     }
   }
 
+  // This comes last, so that it never hides a worse harm to a later destination.
+  if lengthens_a_trail { fail Harm.lengthens_trail }
   rescues
 }
 
@@ -181,7 +233,9 @@ fn check_places(signage: Signage, room: [Size], additions: [Addition]) fails Har
   claim if fails Harm.wrong_walkway { not point_along_exits(signage.streets, additions) }
   claim if fails Harm.already_signed { not replace_nothing(signage.signs, additions) }
   claim if fails Harm.overfills_post { not fit(room, additions) }
-  claim not (fails Harm.breaks_trail), not (fails Harm.leads_nowhere)
+  claim not (fails Harm.breaks_trail),
+    not (fails Harm.leads_nowhere),
+    not (fails Harm.lengthens_trail)
 
   if additions.any(arm => signage.streets.legs[arm.leg].from != arm.junction) {
     fail Harm.wrong_walkway
@@ -221,8 +275,11 @@ pub fn with_additions(signs: Signs, destination: Size, additions: [Addition]) ->
   after
 }
 
+// What new arms would do to one destination's trails.
+data Effect { rescues: List<Rescue>, lengthens_a_trail: Bool }
+
 // This protects the trail from every junction, and not only those from starting points.
-fn assess_destination(signage: Signage, destination: Size, additions: [Addition]) -> List<Rescue> {
+fn assess_destination(signage: Signage, destination: Size, additions: [Addition]) -> Effect {
   require destination < signage.signs.size
   spec map = signage.streets
   spec old_signs = signage.signs[destination]
@@ -235,11 +292,16 @@ fn assess_destination(signage: Signage, destination: Size, additions: [Addition]
   claim if fails Harm.leads_nowhere { not lead_there(map, new_signs, destination, additions) }
   claim succeeds or fails Harm.breaks_trail or fails Harm.leads_nowhere
   claim if succeeds {
-    are_in_order(result) and every rescue in result { rescue.destination == destination }
+    are_in_order(result.rescues)
+      and every rescue in result.rescues { rescue.destination == destination }
   }
 
   claim if succeeds {
-    lists_its_rescues(result, signage, destination, old_signs, new_signs)
+    lists_its_rescues(result.rescues, signage, destination, old_signs, new_signs)
+  }
+
+  claim if succeeds {
+    result.lengthens_a_trail == not lengthens_nothing(map, old_signs, new_signs)
   }
 
   signs = signage.signs[destination]
@@ -281,5 +343,13 @@ fn assess_destination(signage: Signage, destination: Size, additions: [Addition]
     }
   }
 
-  rescues
+  lengthens_a_trail = everywhere.any(
+    start => before[start] is :arrives(was) and after[start] is :arrives(now) and now > was
+  )
+  prove if not lengthens_a_trail { lengthens_nothing(map, old_signs, new_signs) } by {
+    fates_show_lengths(map, old_signs, before)
+    fates_show_lengths(map, new_signs, after)
+  }
+
+  Effect { rescues, lengthens_a_trail }
 }

@@ -53,14 +53,40 @@ test "an arm mustn't replace one that's up, or another new one" {
   expect assess(signed, [9, 9, 9, 9], [north(0)]) fails Harm.already_signed
 }
 
+test "a longer trail is only the reason if the arms do no other harm, to any destination" {
+  // From 3 the way bends round to 2, so an arm that points north only lengthens the walk there.
+  signage = Signage {
+    streets: Streets(5, [
+      link(0, 90, 1),
+      link(1, 90, 2),
+      link(1, 0, 3),
+      link(3, 135, 2),
+      link(1, 180, 4),
+    ]),
+    marked_starts: [],
+    signs: List.filled(2, Signs { goal: 2, arms: Map() }),
+  }
+
+  room: [Size; 5] = [9; 5]
+  (longer, other) = each((0, 1), (1, 0))
+  south = Addition { destination: other, junction: 1, leg: 8 }
+  at_goal = Addition { destination: other, junction: 2, leg: 3 }
+  expect assess(signage, room, [north(longer), east(other)]) fails Harm.lengthens_trail
+  expect assess(signage, room, [north(longer), south]) fails Harm.breaks_trail
+  expect assess(signage, room, [north(longer), at_goal]) fails Harm.leads_nowhere
+}
+
 test "any arms at all are passed or refused as the model says" (seed: u64) {
   puzzle = random_puzzle(seed, 7)
   var rng = random.new(seed +% 1)
   for _ in 0..30 {
     arms = puzzle.random_arms(edit rng)
     match puzzle.score(arms) {
+      some(_) if puzzle.is_lengthened_by(arms) =>
+        expect assess(puzzle.signage(), puzzle.room, arms) fails Harm.lengthens_trail
       some(rescued) => expect assess(puzzle.signage(), puzzle.room, arms).size == rescued
-      none => expect assess(puzzle.signage(), puzzle.room, arms) fails _
+      none =>
+        expect assess(puzzle.signage(), puzzle.room, arms) fails harm and harm != :lengthens_trail
     }
   }
 }

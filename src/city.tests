@@ -87,7 +87,10 @@ test "a drawn town's trails are the model's, with and without its reported arms"
 fn try_accepting(edit town: Recorded, arms: [Addition]) {
   sent = arms.map(arm => town.arm_with_ids(arm))
   reply = admin().post("/proposal/accept", json.object().put("arms", sent).finish())
-  if town.puzzle.score(arms) is not none {
+  is_otherwise_safe = town.puzzle.score(arms) is not none
+  is_longer = is_otherwise_safe and town.puzzle.is_lengthened_by(arms)
+  expect reply.contains("lengthens_trail") == is_longer
+  if is_otherwise_safe and not is_longer {
     expect reply.status() == 201
     expect json.decode<List<ArmIds>>(reply.json_at("arms")) == sent
     expect json.decode<List<Rescued>>(reply.json_at("rescued")) == town.rescued_by(arms)

@@ -143,5 +143,7 @@ fn refusal(harm: Harm) -> error.Error {
     :breaks_trail => error.conflict("These arms would break a trail.", code: "breaks_trail")
     :leads_nowhere =>
       error.conflict("An arm wouldn't lead to its destination.", code: "leads_nowhere")
+    :lengthens_trail =>
+      error.conflict("These arms would make a working trail longer.", code: "lengthens_trail")
   }
 }

@@ -2,7 +2,8 @@ import keys
 import tasks
 import server/scenarios { Reply }
 import ./scenes {
-  add_old_town, add_volunteer, admin, arm_json, record_arm, record_post, server_keys, with_server,
+  add_old_town, add_volunteer, add_walkway, admin, arm_json, record_arm, record_post, server_keys,
+  with_server,
 }
 
 with scenarios
@@ -110,5 +111,43 @@ test "a proposed arm is refused once its destination has moved to that very junc
     expect admin().put("/destinations/1", `{"name":"Castle","junction_id":3}`).status() == 200
     refused = accept_arms(proposed)
     expect refused.status() == 409 and refused.contains("leads_nowhere") and arm_count() == 0
+  })
+}
+
+// From the station, 1, people keep straight on over the bridge, 2, to the castle, 3, which is 200
+// m. Walkway 3 leaves the bridge for the park, 4, and the way on from there leads to the castle
+// too.
+fn add_town_with_park(is_station_marked: Bool, to_park: Str, from_park: Str) {
+  station = json.object().put("name", "Station").put("is_start", is_station_marked)
+  expect admin().post("/junctions", station.finish()).status() == 201
+  scenes.add_junctions(["Bridge", "Castle", "Park"])
+  add_walkway(1, 2, "100", 90)
+  add_walkway(2, 3, "100", 90)
+  add_walkway(2, 4, to_park, 0)
+  add_walkway(4, 3, from_park, 135)
+  expect admin().post("/destinations", `{"name":"Castle","junction_id":3}`).status() == 201
+  _ = record_post(2, 1)
+}
+
+fn metres_from_station() -> Text {
+  admin().get("/destinations/1/trails/1").json_at("trail.metres")
+}
+
+test "an arm that lengthens a working trail isn't accepted, but can be recorded by itself" {
+  with_server(() => {
+    add_town_with_park(is_station_marked: true, "2000", "2000")
+    refused = accept_arms("[{arm_json(2, 1, 3)}]")
+    expect refused.status() == 409 and refused.contains("lengthens_trail")
+    expect arm_count() == 0 and metres_from_station() == "200.00"
+    expect record_arm(2, 1, 3).status() == 201 and metres_from_station() == "4100.00"
+  })
+}
+
+test "a centimetre more from any junction is refused, and an equal or shorter walk isn't" {
+  (from_park, status) = each(("50.01", 409), ("50", 201), ("49.99", 201))
+  with_server(() => {
+    add_town_with_park(is_station_marked: false, "50", from_park)
+    reply = accept_arms("[{arm_json(2, 1, 3)}]")
+    expect reply.status() == status and reply.contains("lengthens_trail") == (status == 409)
   })
 }

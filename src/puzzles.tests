@@ -40,7 +40,7 @@ fn with_random_signs(edit rng: random.Rng, take town: Town, destination_count: S
 }
 
 // By the model: how many starting points the arms rescue, or none if they can't go up, break a
-// trail or lead nowhere.
+// trail or lead nowhere. They may lengthen one.
 pub fn Puzzle.score(self, arms: [Addition]) -> Int? {
   var after = copy @signs, room = copy @room, rescued = 0
   for arm in arms {
@@ -65,6 +65,20 @@ pub fn Puzzle.score(self, arms: [Addition]) -> Int? {
   }
 
   rescued
+}
+
+// Whether the trail from some junction is complete, and would be longer with the arms.
+pub fn Puzzle.is_lengthened_by(self, arms: [Addition]) -> Bool {
+  var after = copy self
+  after.put_up(arms)
+  for destination, before in @signs {
+    for start in 0..@town.junction_count {
+      was = @town.distance(before, start) else continue
+      if @town.distance(after.signs[destination], start) is some(now) and now > was { return true }
+    }
+  }
+
+  false
 }
 
 // The best score of `arms` together with at most `most` of the candidates.

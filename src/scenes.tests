@@ -35,6 +35,12 @@ pub fn add_junctions(names: [Str]) {
   }
 }
 
+pub fn add_walkway(from_id: Int, to_id: Int, metres: Str, bearing: Int) {
+  walkway =
+    "\{\"from_id\":{from_id},\"to_id\":{to_id},\"metres\":{metres},\"from_bearing\":{bearing}}"
+  expect admin().post("/walkways", walkway).status() == 201
+}
+
 // The numbers in brackets are the walkways. Visitors start at the station. Destination 1 is the
 // castle, and 2 is the quay. There are no posts.
 //

@@ -135,3 +135,32 @@ proof fn route_adds_up(
     path_adds_up(streets, signs, path, length, length)
   }
 }
+
+// The limit only decides whether a distance is found, and not what it is.
+proof fn limits_agree(streets: Streets, signs: Signs, leg: Int, limit: Int, other: Int) {
+  claim if distance_by(streets, signs, leg, limit) is some(first)
+      and distance_by(streets, signs, leg, other) is some(second) {
+    first == second
+  }
+
+  decreases limit
+
+  if limit > 0
+      and streets.legs.get(leg) is some(walked)
+      and (signs.arms.get(walked.to) else walked.straight_on) is some(next) {
+    limits_agree(streets, signs, next, limit - 1, other - 1)
+  }
+}
+
+pub proof fn has_one_length(streets: Streets, signs: Signs, start: Int, length: Int, other: Int) {
+  claim if arrives_after(streets, signs, start, length)
+      and arrives_after(streets, signs, start, other) {
+    length == other
+  }
+
+  if signs.arms.get(start) is some(leg) {
+    limits_agree(streets, signs, leg, length, other)
+  } else if streets.exits.get(start) is some([only]) {
+    limits_agree(streets, signs, only, length, other)
+  }
+}
