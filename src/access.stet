@@ -140,8 +140,10 @@ pub fn arms_for_staff(staff: Staff<Text>) -> sql.Writable<Arms, sql.Everyone> {
   Arms.whole().for_staff(staff)
 }
 
-// Any signed-in caller may learn which arms have an open report, though not whose it is.
-pub fn unreported_arms() -> sql.Rows<Arm> {
+// With `trust_reports`, these are the arms that would be left if each open report were confirmed.
+// Any signed-in caller may learn which arms have one, though not whose it is.
+pub fn standing_arms(trust_reports: Bool) -> sql.Rows<Arm> {
+  if not trust_reports { return all_arms() }
   reports = Reports.whole().shared()
 
   // With `not in`, Postgres scans the reports for each arm once they outgrow its work_mem.

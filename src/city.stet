@@ -23,7 +23,7 @@ pub fn read_records(
   take chosen: List<Destination>,
   trust_reports: Bool = false,
 ) -> Records {
-  standing = if trust_reports { access.unreported_arms() } else { access.all_arms() }
+  standing = access.standing_arms(trust_reports)
   ids = chosen.map(destination => destination.id.value)
   Records {
     junctions: tx.all<Junction>("select * from {access.all_junctions()} order by id"),

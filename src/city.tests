@@ -140,3 +140,42 @@ test "a drawn town's proposals are the best, and just the harmless arms are save
     expect_surveys(edit rng, town, town.puzzle.signs, "", 150)
   })
 }
+
+test "a proposal that trusts reports is the one that staff get once they confirm them" (seed: u64) {
+  set_time_limit(5m)
+  with_server(() => {
+    var rng = random.new(seed +% 1)
+    var town = drawn.record(edit rng, random_puzzle(seed, 8, 3))
+
+    // An arm may have no report, dismissed ones, open ones or both.
+    volunteers = [add_volunteer("ann"), add_volunteer("bo")]
+    var to_confirm = Map<(Size, Size), Int>()
+    for place, arm_id in town.arm_ids {
+      for volunteer in volunteers {
+        if rng.below(2) == 0 { continue }
+        id = drawn.id_of(volunteer.post("/reports", json.object().put("arm_id", arm_id).finish()))
+        if rng.below(3) == 0 {
+          expect admin().post("/reports/{id}/dismiss", "").status() == 204
+        } else {
+          to_confirm[place] = id
+        }
+      }
+    }
+
+    // By default the reports change nothing.
+    _ = propose(town, "", town.puzzle.candidates())
+    for (destination, junction), _ in to_confirm {
+      _ = town.puzzle.signs[destination].arms.swap_remove(junction)
+      town.puzzle.room[junction] += 1
+    }
+
+    _ = propose(town, "&trust_reports=true", town.puzzle.candidates())
+    queries = ["max_arms=3", "destination_id={town.destination_ids[rng.below(3)]}"]
+    trusting = queries.map(query => admin().get("/proposal?trust_reports=true&{query}").body)
+    for _, id in to_confirm {
+      expect admin().post("/reports/{id}/confirm", "").status() == 204
+    }
+
+    expect queries.map(query => admin().get("/proposal?{query}").body) == trusting
+  })
+}

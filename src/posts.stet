@@ -30,10 +30,12 @@ pub fn find(edit tx: Tx, junction_id: Int) -> Post {
 // How many more arms a post can take.
 pub data Room is Row { junction_id: Int, free: Size }
 
-pub fn rooms(edit tx: Tx) -> List<Room> {
+// With `trust_reports`, an arm that has an open report takes no place.
+pub fn rooms(edit tx: Tx, trust_reports: Bool = false) -> List<Room> {
+  standing = access.standing_arms(trust_reports)
   tx.all<Room>("""
     select post.junction_id, post.capacity - count(arm.id) as free
-    from {access.all_posts()} left join {access.all_arms()} on arm.junction_id = post.junction_id
+    from {access.all_posts()} left join {standing} on arm.junction_id = post.junction_id
     group by post.junction_id, post.capacity
     """)
 }

@@ -23,7 +23,11 @@ pub fn add_routes(edit router: http.Router<Text>) {
 const most_arms = 100
 type ArmCount = Int where 1 <= it <= most_arms
 
-data Wanted is http.Query { max_arms: ArmCount = 10, destination_id: Int? = none }
+data Wanted is http.Query {
+  max_arms: ArmCount = 10,
+  destination_id: Int? = none,
+  trust_reports: Bool = false,  // Plans as if staff had confirmed every open report.
+}
 
 data Rescued is Json { destination_id: Int, start_id: Int, metres: Metres }
 data Proposal is Json { arms: List<NewArm>, rescued: List<Rescued>, is_best_possible: Bool }
@@ -42,7 +46,10 @@ fn propose(_: Staff<Text>, request: http.Request, wanted: Wanted) -> Proposal {
       none => destinations.all(edit tx)
     }
 
-    (city.read_records(edit tx, chosen), posts.rooms(edit tx))
+    (
+      city.read_records(edit tx, chosen, wanted.trust_reports),
+      posts.rooms(edit tx, wanted.trust_reports),
+    )
   })
 
   request.compute(() => {

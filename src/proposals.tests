@@ -151,3 +151,70 @@ test "a centimetre more from any junction is refused, and an equal or shorter wa
     expect reply.status() == status and reply.contains("lengthens_trail") == (status == 409)
   })
 }
+
+// From the station, 1, people keep straight on over the bridge, 2, to the quay, 3. Walkway 3 turns
+// off to the castle, 4. Destination 1 is the castle, and 2 is the quay. The bridge's post is filled
+// by one arm, which report 1 says is missing.
+fn add_town_with_reported_arm(destination_id: Int, walkway_id: Int) {
+  expect admin().post("/junctions", `{"name":"Station","is_start":true}`).status() == 201
+  scenes.add_junctions(["Bridge", "Quay", "Castle"])
+  add_walkway(1, 2, "300.3", 90)
+  add_walkway(2, 3, "50", 90)
+  add_walkway(2, 4, "80.05", 0)
+  expect admin().post("/destinations", `{"name":"Castle","junction_id":4}`).status() == 201
+  expect admin().post("/destinations", `{"name":"Quay","junction_id":3}`).status() == 201
+  _ = record_post(2, 1)
+  expect record_arm(2, destination_id, walkway_id).status() == 201
+  expect add_volunteer("ann").post("/reports", `{"arm_id":1}`).status() == 201
+}
+
+// Only a proposal that trusts the report has the castle's arm, which is refused with `code` until
+// the report is confirmed.
+fn expect_arm_waits_for_report(query: Str, code: Str) {
+  castle_arm = "[{arm_json(2, 1, 3)}]"
+  expect admin().get("/proposal?{query}").json_at("arms") == "[]"
+  expect admin().get("/proposal?trust_reports=false&{query}").json_at("arms") == "[]"
+
+  trusting = admin().get("/proposal?trust_reports=true&{query}")
+  expect trusting.json_at("arms") == castle_arm
+  expect trusting.json_at("rescued") == `[{"destination_id":1,"start_id":1,"metres":380.35}]`
+  expect admin().get("/reports").text_at("items.0.status") == "open" and arm_count() == 1
+
+  refused = accept_arms(castle_arm)
+  expect refused.status() == 409 and refused.contains(code)
+  expect admin().post("/reports/1/confirm", "").status() == 204
+  expect accept_arms(castle_arm).status() == 201
+}
+
+test "a proposal that trusts reports replaces an arm that's reported missing" {
+  with_server(() => {
+    add_town_with_reported_arm(1, 3)
+    expect_arm_waits_for_report("max_arms=10", "already_signed")
+  })
+}
+
+test "a reported arm's place is free, even if it's for a destination that wasn't asked about" {
+  with_server(() => {
+    add_town_with_reported_arm(2, 2)
+    expect_arm_waits_for_report("destination_id=1", "overfills_post")
+  })
+}
+
+test "a dismissed report changes no proposal" {
+  with_server(() => {
+    add_town_with_reported_arm(1, 3)
+    expect admin().post("/reports/1/dismiss", "").status() == 204
+    expect admin().get("/proposal").json_at("arms") == "[]"
+    expect admin().get("/proposal?trust_reports=true").json_at("arms") == "[]"
+  })
+}
+
+test "a bad trust_reports is refused as it is on the survey" {
+  with_server(() => {
+    for value in ["maybe", "2", ""] {
+      refused = admin().get("/proposal?trust_reports={value}")
+      expect refused.status() == 400
+      expect refused.body == admin().get("/survey?trust_reports={value}").body
+    }
+  })
+}

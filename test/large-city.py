@@ -91,6 +91,7 @@ def check_city():
     assert len(call("/destinations/1/trails?trust_reports=true")["trails"]) > SIDE
     assert len(call("/survey?trust_reports=true")["destinations"]) == DESTINATIONS
 
+    assert len(call("/proposal?max_arms=100&trust_reports=true")["rescued"]) >= 100
     assert call("/proposal?max_arms=1")["is_best_possible"]
     proposal = call("/proposal?max_arms=100")
     arms, rescued = proposal["arms"], proposal["rescued"]
