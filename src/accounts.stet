@@ -1,20 +1,32 @@
-// Staff add accounts, and hand out their tokens.
+// Staff add and list accounts, and hand out their tokens.
 import error
 import json { Json }
 import sql { Row }
 import server/auth
-import server/db { Tx }
+import server/db { Page, Tx }
 import server/http { Created, Staff }
 import server/row
 import server/verbs { Verbs }
 import ./access { Role }
-import ./inputs { Name }
+import ./inputs { Name, Paging }
 
 pub fn add_routes(edit router: http.Router<Text>) {
+  router.read("GET /accounts", list_accounts)
   router.change("POST /accounts", add_account)
 
   // A token is never stored, so a retry can't be sent the same one. It gets a new one.
   router.change("POST /accounts/:id/token", replace_token, key: :ignored)
+}
+
+data Account is Json, Row { id: Int, name: Text, role: Role, has_token: Bool }
+
+// The admin always has a token, though it isn't stored.
+fn list_accounts(staff: Staff<Text>, paging: Paging) -> Page<Account> {
+  rows: sql.Rows<Account> = """
+    select id, name, role, id = {access.admin_id} or token_hash is not null as has_token
+    from {access.accounts_for_staff(staff)}
+    """
+  db.page<Account>(rows, "id", paging.page())
 }
 
 data NewAccount is Json { name: Name, role: Role }

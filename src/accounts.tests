@@ -1,9 +1,9 @@
 import keys
-import server/scenarios
+import server/scenarios { anonymous }
 import server/test_db
 import ./database
 import ./main
-import ./scenes { admin, admin_token, server_keys, with_server, with_token }
+import ./scenes { add_volunteer, admin, admin_token, server_keys, with_server, with_token }
 
 with scenarios
 with Keys, keys.KeyChecks = server_keys()
@@ -61,5 +61,36 @@ test "only an account's latest token works" (replacements: Replacements) {
         expect status == if latest.values().has(token) { 200 } else { 401 }
       }
     }
+  })
+}
+
+fn add_ann_and_bob() {
+  expect admin().post("/accounts", `{"name":"Ann","role":"staff"}`).int_at("id") == 2
+  expect admin().post("/accounts", `{"name":"Bob","role":"volunteer"}`).int_at("id") == 3
+}
+
+fn new_token(id: Int) -> Text { admin().post("/accounts/{id}/token", "").text_at("token") }
+
+test "the list has each account in order, and of its token only whether there is one" {
+  with_server(() => {
+    add_ann_and_bob()
+    ann = with_token("ann", new_token(2))
+    first = ann.get("/accounts?limit=2")
+    expect first.json_at("items")
+      == `[{"id":1,"name":"admin","role":"staff","has_token":true},`
+        + `{"id":2,"name":"Ann","role":"staff","has_token":true}]`
+    expect ann.get("/accounts?limit=2&after={first.text_at("next")}").body
+      == `{"items":[{"id":3,"name":"Bob","role":"volunteer","has_token":false}]}`
+
+    // Nothing in it depends on which token an account has, not even `next`.
+    _ = new_token(2)
+    expect admin().get("/accounts?limit=2").body == first.body
+  })
+}
+
+test "only staff list accounts" {
+  with_server(() => {
+    expect anonymous().get("/accounts").status() == 401
+    expect add_volunteer("bob").get("/accounts").status() == 403
   })
 }
