@@ -1,4 +1,4 @@
-// Staff add and list accounts, and hand out their tokens.
+// Staff add and list accounts, and hand out and end their tokens.
 import error
 import json { Json }
 import sql { Row }
@@ -16,6 +16,7 @@ pub fn add_routes(edit router: http.Router<Text>) {
 
   // A token is never stored, so a retry can't be sent the same one. It gets a new one.
   router.change("POST /accounts/:id/token", replace_token, key: :ignored)
+  router.change("DELETE /accounts/:id/token", end_token)
 }
 
 data Account is Json, Row { id: Int, name: Text, role: Role, has_token: Bool }
@@ -39,8 +40,16 @@ fn add_account(staff: Staff<Text>, edit tx: Tx, new: NewAccount) -> Created<Adde
     """)))
 }
 
-// The account's last token stops working. `must_change` fails with 404 if no row matches.
 fn replace_token(staff: Staff<Text>, edit tx: Tx, id: Int) -> http.Response {
+  token = auth.new_token()
+  set_token_hash(staff, edit tx, id, token.hash)
+  http.json_with_token(201, "token", token)
+}
+
+fn end_token(staff: Staff<Text>, edit tx: Tx, id: Int) { set_token_hash(staff, edit tx, id, none) }
+
+// The account's last token stops working. `must_change` fails with 404 if no row matches.
+fn set_token_hash(staff: Staff<Text>, edit tx: Tx, id: Int, hash: [u8; 32]?) {
   if id == access.admin_id {
     fail error.conflict(
       "To replace the admin's token, restart the server with another ADMIN_TOKEN.",
@@ -48,9 +57,7 @@ fn replace_token(staff: Staff<Text>, edit tx: Tx, id: Int) -> http.Response {
     )
   }
 
-  token = auth.new_token()
   tx.must_change(
-    "update {access.accounts_for_staff(staff)} set token_hash = {token.hash} where id = {id}"
+    "update {access.accounts_for_staff(staff)} set token_hash = {hash} where id = {id}"
   )
-  http.json_with_token(201, "token", token)
 }

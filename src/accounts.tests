@@ -35,11 +35,17 @@ test "a token that an older build stored for the admin stops working, and others
   )
 }
 
+fn has_tokens() -> List<Bool> {
+  list = admin().get("/accounts")
+  List.filled_by(list.int_at("items.size"), at => list.json_at("items.{at}.has_token") == "true")
+}
+
 // The admin, one more of the staff, and a volunteer.
 type AccountId = Int where 1 <= it <= 3
-type Replacements = List<AccountId> where it.size <= 6
+type TokenChange = replace(AccountId) | end(AccountId)
+type TokenChanges = List<TokenChange> where it.size <= 8
 
-test "only an account's latest token works" (replacements: Replacements) {
+test "only an account's latest token works, until it's ended" (changes: TokenChanges) {
   set_time_limit(120s)
   with_server(() => {
     expect admin().post("/accounts", `{"name":"Cy","role":"staff"}`).int_at("id") == 2
@@ -48,14 +54,23 @@ test "only an account's latest token works" (replacements: Replacements) {
     var issued = List<Text>(), latest = Map<Int, Text>()
     issued.push(admin_token)
     latest[1] = admin_token
-    for id in replacements {
-      reply = with_token("admin", latest[1]).post("/accounts/{id}/token", "")
-      if id != 1 { expect reply.status() == 201 }
-      if reply.status() == 201 {
-        issued.push(reply.text_at("token"))
-        latest[id] = reply.text_at("token")
+    for change in changes {
+      match change {
+        :replace(id) => {
+          reply = admin().post("/accounts/{id}/token", "")
+          expect reply.status() == if id == 1 { 409 } else { 201 }
+          if id != 1 {
+            issued.push(reply.text_at("token"))
+            latest[id] = reply.text_at("token")
+          }
+        }
+        :end(id) => {
+          expect admin().delete("/accounts/{id}/token").status() == if id == 1 { 409 } else { 204 }
+          if id != 1 { _ = latest.swap_remove(id) }
+        }
       }
 
+      expect has_tokens() == [1, 2, 3].map(id => latest.has(id))
       for token in issued {
         status = with_token("holder", token).get("/posts").status()
         expect status == if latest.values().has(token) { 200 } else { 401 }
@@ -88,9 +103,41 @@ test "the list has each account in order, and of its token only whether there is
   })
 }
 
-test "only staff list accounts" {
+test "only staff list accounts and end tokens" {
   with_server(() => {
-    expect anonymous().get("/accounts").status() == 401
-    expect add_volunteer("bob").get("/accounts").status() == 403
+    bob = add_volunteer("bob")
+    for (caller, status) in [(anonymous(), 401), (bob, 403)] {
+      expect caller.get("/accounts").status() == status
+      expect caller.delete("/accounts/2/token").status() == status
+    }
+  })
+}
+
+test "staff end a token, and a new one doesn't bring it back" {
+  with_server(() => {
+    add_ann_and_bob()
+    ann = with_token("ann", new_token(2))
+    expect has_tokens() == [true, true, false]
+
+    expect admin().delete("/accounts/2/token").status() == 204
+    expect ann.get("/posts").status() == 401 and has_tokens() == [true, false, false]
+    expect admin().delete("/accounts/2/token").status() == 204
+    expect with_token("ann", new_token(2)).get("/posts").status() == 200
+    expect ann.get("/posts").status() == 401
+
+    refused = admin().delete("/accounts/1/token")
+    expect refused.status() == 409 and refused.contains("token_is_a_setting")
+    expect admin().delete("/accounts/99/token").status() == 404
+  })
+}
+
+test "an account's reports outlast its token" {
+  with_server(() => {
+    scenes.add_old_town()
+    _ = scenes.record_post(3, 1)
+    _ = scenes.record_arm(3, 1, 4)
+    expect add_volunteer("bob").post("/reports", `{"arm_id":1}`).status() == 201
+    expect admin().delete("/accounts/2/token").status() == 204
+    expect with_token("bob", new_token(2)).get("/reports").text_at("items.0.status") == "open"
   })
 }
