@@ -1,4 +1,5 @@
 import keys
+import tasks
 import server/scenarios { anonymous }
 import server/test_db
 import ./database
@@ -139,5 +140,20 @@ test "an account's reports outlast its token" {
     expect add_volunteer("bob").post("/reports", `{"arm_id":1}`).status() == 201
     expect admin().delete("/accounts/2/token").status() == 204
     expect with_token("bob", new_token(2)).get("/reports").text_at("items.0.status") == "open"
+  })
+}
+
+// The library signs a caller in again if their request has waited 3 s, so these take less.
+test "a request that's held open while its token is ended can't get another" {
+  with_server(() => {
+    add_ann_and_bob()
+    ann = with_token("ann", new_token(2)).with_slow_body(2s)
+    statuses = tasks.map_index(2, i => {
+      if i == 0 { return ann.post("/accounts/2/token", "\{}").status() }
+      scenarios.wait(1s)
+      admin().delete("/accounts/2/token").status()
+    })
+
+    expect statuses == [401, 204] and has_tokens() == [true, false, false]
   })
 }
