@@ -157,3 +157,43 @@ test "a request that's held open while its token is ended can't get another" {
     expect statuses == [401, 204] and has_tokens() == [true, false, false]
   })
 }
+
+test "however a token is ended, a request that it had begun changes no account" {
+  ending = each("DELETE", "POST")
+  (method, path) = each(
+    ("POST", "/accounts"),
+    ("POST", "/accounts/2/token"),
+    ("POST", "/accounts/3/token"),
+    ("DELETE", "/accounts/2/token"),
+  )
+
+  with_server(() => {
+    add_ann_and_bob()
+    ann = with_token("ann", new_token(2)).with_slow_body(2s)
+    statuses = tasks.map_index(2, i => {
+      if i == 0 {
+        return ann.call(method, path, `{"name":"Spare","role":"staff"}`).status()
+      }
+
+      scenarios.wait(1s)
+      admin().call(ending, "/accounts/2/token", "").status()
+    })
+
+    expect statuses == [401, if ending == "POST" { 201 } else { 204 }]
+    expect has_tokens() == [true, ending == "POST", false]
+  })
+}
+
+test "when someone replaces their token as staff end it, they're left with none" {
+  with_server(() => {
+    add_ann_and_bob()
+    ann = with_token("ann", new_token(2))
+    statuses = simulate(only: [], () => tasks.map_index(2, i => {
+      if i == 0 { return ann.post("/accounts/2/token", "").status() }
+      admin().delete("/accounts/2/token").status()
+    }))
+
+    expect statuses == [201, 204] or statuses == [401, 204]
+    expect has_tokens() == [true, false, false]
+  })
+}
