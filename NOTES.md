@@ -29,6 +29,8 @@ None.
 - A database holds one city. Another city gets another database.
 - An account's role never changes. Staff end someone's access by ending their token. The account and
   its reports stay, and it can be given a new token.
+- A request that's under way when its token is ended or replaced may still finish, unless it would
+  add an account or change a token. That gets 401.
 - `/healthz` says that the server is up, even while its database is down and requests get 503.
 - A walkway can be walked both ways, and joins two different junctions.
 - A walkway is 0.01 m to 100 km long, in whole centimetres. A finer length is refused, not rounded.

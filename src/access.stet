@@ -1,10 +1,13 @@
 // Who is calling, and which rows they may reach. A statement takes each table from one of these
 // functions. Anyone who is signed in may read the map, but it takes a Staff to change it.
 
+import codec
+import error
 import json { Json }
 import keys
 import sql { Row }
 import server/auth
+import server/db { Tx }
 import server/http { MaybeStaff, SignedIn, Staff }
 import server/row_ids
 import server/tables
@@ -26,7 +29,8 @@ pub const admin_id = 1
 
 data TokenOwner is Row { id: Int, role: Role }
 
-// The admin's token is a setting. Every other is stored, as its hash.
+// The admin's token is a setting. Every other is stored, as its hash. A caller's `id` has that
+// hash after a colon, for `accounts_to_change`, so use their `owner()` to say which account it is.
 pub fn sign_in(request: http.SignInRequest, admin_token: keys.Key) -> auth.SignIn<Text> {
   proof = auth.verify_key("ADMIN_TOKEN", request.bearer(), admin_token) catch e {
     return auth.key_unavailable(e)
@@ -36,10 +40,14 @@ pub fn sign_in(request: http.SignInRequest, admin_token: keys.Key) -> auth.SignI
     return auth.by_proof_lookup(proof, _ => :found("{admin_id}", Int(Role.staff)))
   }
 
-  auth.by_hash(request.bearer(), hash => {
-    owner = Accounts.whole().find_by_token<TokenOwner>("token_hash", hash) else return :unknown
-    :found("{owner.id}", Int(owner.role))
-  })
+  auth.by_hash_with_id<Text>(
+    request.bearer(),
+    hash => {
+      owner = Accounts.whole().find_by_token<TokenOwner>("token_hash", hash) else return :unknown
+      :found("{owner.id}:{codec.hex(hash)}", Int(owner.role))
+    },
+    caller => caller.cut(':').0,
+  )
 }
 
 // ## Accounts
@@ -51,8 +59,21 @@ Accounts is tables.OfMember {
   member_column = "id"
 }
 
-pub fn accounts_for_staff(staff: Staff<Text>) -> sql.Writable<Accounts, sql.Everyone> {
-  Accounts.whole().for_staff(staff)
+pub fn accounts_for_staff(staff: Staff<Text>) -> sql.Rows<Accounts> {
+  Accounts.whole().for_staff(staff).read_only()
+}
+
+// A caller signs in before their transaction begins, and can hold a request open in between. So
+// this looks at their token again, or they could use one that's just been ended to get another.
+pub fn accounts_to_change(staff: Staff<Text>, edit tx: Tx) -> sql.Writable<Accounts, sql.Everyone> {
+  accounts = Accounts.whole().for_staff(staff)
+  if staff.id.cut(':').1 is some(hash)
+      and tx.one<Int>("select id from {accounts} where token_hash = decode({hash}, 'hex')")
+        is none {
+    fail error.new(401, "That token has been ended.", code: "token_ended")
+  }
+
+  accounts
 }
 
 // ## Junctions

@@ -34,8 +34,9 @@ data NewAccount is Json { name: Name, role: Role }
 data Added is Json, Row { id: Int }
 
 fn add_account(staff: Staff<Text>, edit tx: Tx, new: NewAccount) -> Created<Added> {
+  accounts = access.accounts_to_change(staff, edit tx)
   Created(row.required(tx.execute_one<Added>("""
-    insert into {access.accounts_for_staff(staff)} (name, role) values ({new.name}, {new.role})
+    insert into {accounts} (name, role) values ({new.name}, {new.role})
     returning *
     """)))
 }
@@ -50,6 +51,7 @@ fn end_token(staff: Staff<Text>, edit tx: Tx, id: Int) { set_token_hash(staff, e
 
 // The account's last token stops working. `must_change` fails with 404 if no row matches.
 fn set_token_hash(staff: Staff<Text>, edit tx: Tx, id: Int, hash: [u8; 32]?) {
+  accounts = access.accounts_to_change(staff, edit tx)
   if id == access.admin_id {
     fail error.conflict(
       "To replace the admin's token, restart the server with another ADMIN_TOKEN.",
@@ -57,7 +59,5 @@ fn set_token_hash(staff: Staff<Text>, edit tx: Tx, id: Int, hash: [u8; 32]?) {
     )
   }
 
-  tx.must_change(
-    "update {access.accounts_for_staff(staff)} set token_hash = {hash} where id = {id}"
-  )
+  tx.must_change("update {accounts} set token_hash = {hash} where id = {id}")
 }
