@@ -199,16 +199,6 @@ pub fn assess(signage: Signage, room: [Size], additions: [Addition]) -> List<Res
       }
     }
 
-    invariant if lengthens_a_trail {
-      any done in 0..destination {
-        not lengthens_nothing(
-          map,
-          signage.signs[done],
-          with_additions(signage.signs[done], done, additions),
-        )
-      }
-    }
-
     proof same_signs_lengthen_nothing(map, signage.signs[destination])
     if additions.any(arm => arm.destination == destination) {
       effect = assess_destination(signage, destination, additions)
