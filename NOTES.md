@@ -6,15 +6,17 @@ None.
 ## Rules that must always hold
 1. A trail is called complete exactly when a stranger who follows it reaches the destination.
 2. A trail's length is the exact sum of its walkways.
-3. No post is overfilled, by a proposal or by staff who work at the same time.
-4. A proposal never breaks a trail that already works.
+3. No post, old or new, is overfilled, by a proposal or by staff who work at the same time.
+4. Arms, turns and posts that are proposed or accepted never break a trail that already works.
 5. A proposal rescues every starting point that it says it does, and lists each that it rescues.
 6. Only staff change the map and its signs.
 7. Only staff and its author see a report's note.
 8. Only an account's latest token works, and one that's been ended never works again.
 9. The list of accounts gives no token away.
-10. Arms that are proposed or accepted never make a working trail longer.
-11. A proposal's spare arms couldn't rescue another starting point.
+10. Arms, turns and posts that are proposed or accepted never make a working trail longer.
+11. A proposal's spare arms and spare posts couldn't rescue another starting point.
+12. A proposal keeps to `max_arms`, which counts its turns too, and to `max_posts`.
+13. Allowing turns or posts never rescues fewer than the same request with neither.
 
 ## Other rules
 - A destination's starting points are each junction with an arm for it, and each junction that staff
@@ -42,19 +44,33 @@ None.
 - Someone who sets out where there's no arm has no heading, so they only move if there's one way.
 - Nobody turns back unless an arm says so. An arm at its own destination is ignored, but takes a place.
 - A person has one open report for an arm at most. Deleting an arm confirms its open reports.
-- A proposal only adds arms, to posts that exist. It never moves a wrong arm, and doesn't set out to
-  shorten a detour. It has no arm that it could do without.
+- A proposal adds arms, and if it's asked to, turns arms and puts up posts. It takes nothing down,
+  enlarges no post, and doesn't set out to shorten a detour. It has no arm or turn that it could do
+  without.
+- A turn needs no free place. The arm keeps its id and its settled reports. An arm with an open
+  report is never turned.
+- A new post goes at a junction that has none, and carries at least one new arm. Destinations share
+  it, and it counts once.
+- A proposal is the best possible if no plan within its limits rescues more, and none rescues as
+  many with fewer new posts.
 - Finding the best set of arms is NP-hard, so the search has a fixed allowance of work. Each proposal
   says whether it's known to be the best possible. One that isn't can fall well short, where it
   passes over a long chain of arms for quick gains.
-- If a proposal has fewer than `max_arms` arms, then once it's accepted, the same request for the
-  spare ones gets none.
+- If a proposal has fewer than `max_arms` arms and turns, then once it's accepted, the same request
+  for the spare arms and spare posts gets nothing.
 - With `trust_reports=true`, a proposal is the one that staff would get if they had first confirmed
   every open report, for any destination. The rules for proposals hold on that map. Accepting goes
   by the recorded map, so staff confirm the reports first.
 - A starting point counts once for each destination that it's rescued for. New arms don't count as
-  rescued starting points, but each has to lead to its destination, from another junction.
-- Accepted arms are assessed again, and saved all or none. An arm that staff record by itself is
-  only checked for fit, since it describes what's in the street.
+  rescued starting points, but a turned arm's junction does. Each new or turned arm has to lead to
+  its destination, from another junction.
+- Accepted arms, turns and posts are assessed again, together, and saved all or none. Staff may turn
+  a working arm, if that does no harm. An arm that staff record by itself is only checked for fit,
+  since it describes what's in the street.
+- Accepting a turn gets 404 if its arm wasn't recorded before the request, 409 `already_turned` if
+  the arm points that way already or is turned twice, and 409 `arm_is_reported` if it has an open
+  report. A post gets 409 `already_has_post` if its junction has one or is given two, and 409
+  `empty_post` if it would carry no arm. These all come before `breaks_trail`, `leads_nowhere` and
+  `lengthens_trail`.
 - Accepting gets 409 `lengthens_trail` if the complete trail from any junction would be even a
-  centimetre longer, and the arms do no other harm.
+  centimetre longer, and the changes do no other harm.
