@@ -135,7 +135,13 @@ pub fn Recorded.steps(self, signs: Signs, start: Size) -> List<Step> {
 }
 
 pub data ArmIds is Json { junction_id: Int, destination_id: Int, walkway_id: Int }
-pub data Rescued is Json { destination_id: Int, start_id: Int, metres: Metres }
+
+pub data Rescued is Json {
+  destination_id: Int,
+  start_id: Int,
+  metres: Metres,
+  shortest_metres: Metres,
+}
 
 pub fn Recorded.arm_with_ids(self, arm: Addition) -> ArmIds {
   ArmIds {
@@ -164,10 +170,12 @@ pub fn Recorded.rescued_by(self, arms: [Addition]) -> List<Rescued> {
     for start in @starts(before) {
       if @puzzle.town.distance(before, start) is not none { continue }
       length = @puzzle.town.distance(after.signs[destination], start) else continue
+      shortest = @puzzle.town.shortest_walks(before.goal)[start] else panic("it was just walked")
       found.push(Rescued {
         destination_id: @destination_ids[destination],
         start_id: @junction_ids[start],
         metres: Metres.units(length),
+        shortest_metres: Metres.units(shortest),
       })
     }
   }

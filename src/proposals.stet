@@ -10,6 +10,8 @@ import ./city { City }
 import ./destinations
 import ./planner
 import ./posts { Room }
+import ./streets
+import ./trails { Signage }
 import ./walkways { Metres }
 
 pub fn add_routes(edit router: http.Router<Text>) {
@@ -29,7 +31,7 @@ data Wanted is http.Query {
   trust_reports: Bool = false,  // Plans as if staff had confirmed every open report.
 }
 
-data Rescued is Json { destination_id: Int, start_id: Int, metres: Metres }
+data Rescued is Json { destination_id: Int, start_id: Int, metres: Metres, shortest_metres: Metres }
 data Proposal is Json { arms: List<NewArm>, rescued: List<Rescued>, is_best_possible: Bool }
 
 fn propose(_: Staff<Text>, request: http.Request, wanted: Wanted) -> Proposal {
@@ -102,11 +104,40 @@ fn describe(town: City, rescues: [Rescue]) -> List<Rescued> {
       and rescued.metres.units == rescues[at].length
   }
 
-  rescues.map(rescue => Rescued {
-    destination_id: town.destinations.ids[rescue.destination],
-    start_id: town.junctions.ids[rescue.start],
-    metres: Metres.units(rescue.length),
+  claim every at, rescued in result {
+    (map, goal) = (town.signage.streets, town.signage.signs[rescues[at].destination].goal)
+    streets.is_shortest(map.legs, rescues[at].start, goal, rescued.shortest_metres.units)
+  }
+
+  shortest = shortest_walks(town.signage, rescues)
+  List.filled_by(rescues.size, at => Rescued {
+    destination_id: town.destinations.ids[rescues[at].destination],
+    start_id: town.junctions.ids[rescues[at].start],
+    metres: Metres.units(rescues[at].length),
+    shortest_metres: Metres.units(shortest[at] else panic("a rescued trail is itself a walk")),
   })
+}
+
+// A destination's rescues come together, so this searches the map once for each destination.
+fn shortest_walks(signage: Signage, rescues: [Rescue]) -> List<Int?> {
+  claim result.size == rescues.size
+  claim every at, shortest in result {
+    goal = signage.signs[rescues[at].destination].goal
+    streets.is_shortest(signage.streets.legs, rescues[at].start, goal, shortest)
+  }
+
+  var found = List<Int?>(), walks = List<Int?>(), searched_from: Size? = none
+  for rescue in rescues {
+    goal = signage.signs[rescue.destination].goal
+    if searched_from != goal {
+      walks = signage.streets.shortest_walks(goal)
+      searched_from = goal
+    }
+
+    found.push(walks[rescue.start])
+  }
+
+  found
 }
 
 type NewArms = List<NewArm> where 1 <= it.size <= most_arms

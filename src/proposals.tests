@@ -21,7 +21,8 @@ test "a proposal rescues the station by the short way, and staff accept it" {
     for junction_id in [2, 3] { _ = record_post(junction_id, 1) }
     proposal = admin().get("/proposal")
     expect proposal.json_at("arms") == "[{arm_json(3, 1, 4)}]"
-    expect proposal.json_at("rescued") == `[{"destination_id":1,"start_id":1,"metres":380.35}]`
+    expect proposal.json_at("rescued")
+      == `[{"destination_id":1,"start_id":1,"metres":380.35,"shortest_metres":380.35}]`
     expect admin().get("/proposal?destination_id=2").int_at("arms.size") == 0
     expect arm_count() == 0
 
@@ -177,7 +178,8 @@ fn expect_arm_waits_for_report(query: Str, code: Str) {
 
   trusting = admin().get("/proposal?trust_reports=true&{query}")
   expect trusting.json_at("arms") == castle_arm
-  expect trusting.json_at("rescued") == `[{"destination_id":1,"start_id":1,"metres":380.35}]`
+  expect trusting.json_at("rescued")
+    == `[{"destination_id":1,"start_id":1,"metres":380.35,"shortest_metres":380.35}]`
   expect admin().get("/reports").text_at("items.0.status") == "open" and arm_count() == 1
 
   refused = accept_arms(castle_arm)
