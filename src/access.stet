@@ -173,6 +173,13 @@ pub fn standing_arms(trust_reports: Bool) -> sql.Rows<Arm> {
   )
 }
 
+pub fn reported_arms(staff: Staff<Text>) -> sql.Rows<Arm> {
+  reports = reports_for_staff(staff).read_only()
+  all_arms().where(
+    "exists (select 1 from {reports} where report.arm_id = arm.id and report.status = 'open')"
+  )
+}
+
 // ## Reports
 
 pub type Reports {}

@@ -1,18 +1,38 @@
-// Decides whether some new arms are safe to put up, and whom they would rescue. Nothing here
-// depends on how they were chosen.
+// Decides whether some changes to the signs are safe to make, and whom they would rescue. Nothing
+// here depends on how they were chosen.
 part proofs/additions
 
 import ./streets { Streets }
 import ./trails { Signage, Signs }
 
-// A new arm, at a junction, which points along one of the legs that leave it.
+// A new or turned arm, at a junction, which points along one of the legs that leave it.
 pub data Addition { destination: Size, junction: Size, leg: Size }
+
+// Each of `turns` is a recorded arm, with the leg that it should now point along.
+pub data Changes { arms: List<Addition> = [], turns: List<Addition> = [] }
+
+// A stranger can't tell a turned arm from a new one.
+pub fn Changes.additions(self) -> List<Addition> {
+  claim result == @arms + @turns
+
+  @arms + @turns
+}
+
+// What decides where a change can be made.
+pub data Inventory {
+  room: List<Size>,  // the free places on each junction's post, or 0 if it has no post
+  // the destination and junction of each arm with an open report
+  reported: Set<(Size, Size)> = Set(),
+}
 
 // A starting point whose broken trail would be complete, and how long it would then be.
 pub data Rescue { destination: Size, start: Size, length: Int }
 
 pub type Harm =
   | wrong_walkway
+  | no_such_arm
+  | already_turned
+  | arm_is_reported
   | already_signed
   | overfills_post
   | breaks_trail
@@ -34,6 +54,29 @@ pub spec fn replace_nothing(all_signs: [Signs], additions: [Addition]) -> Bool {
       and every other in additions[..at] {
         other.destination != arm.destination or other.junction != arm.junction
       }
+  }
+}
+
+pub spec fn are_recorded(all_signs: [Signs], turns: [Addition]) -> Bool {
+  every turn in turns {
+    all_signs.get(turn.destination) is some(signs) and signs.arms.has(turn.junction)
+  }
+}
+
+// Each arm is turned once, and then points another way.
+pub spec fn turn_once(all_signs: [Signs], turns: [Addition]) -> Bool {
+  every at, turn in turns {
+    all_signs.get(turn.destination) is some(signs)
+      and signs.arms.get(turn.junction) != turn.leg
+      and every other in turns[..at] {
+        other.destination != turn.destination or other.junction != turn.junction
+      }
+  }
+}
+
+pub spec fn are_unreported(inventory: Inventory, turns: [Addition]) -> Bool {
+  every turn in turns {
+    not inventory.reported.has((turn.destination, turn.junction))
   }
 }
 
@@ -118,15 +161,18 @@ pub spec fn are_in_order(rescues: [Rescue]) -> Bool {
   }
 }
 
-// `room` has the free places on each junction's post, which is 0 where there's no post.
-pub fn assess(signage: Signage, room: [Size], additions: [Addition]) -> List<Rescue> {
+pub fn assess(signage: Signage, inventory: Inventory, changes: Changes) -> List<Rescue> {
   spec map = signage.streets
+  spec additions = changes.additions()
 
-  // Arms that pass do no harm, and a longer trail is only the reason if they do no other.
+  // Changes that pass do no harm, and a longer trail is only the reason if they do no other.
   claim if succeeds or fails Harm.lengthens_trail {
     point_along_exits(map, additions)
-      and replace_nothing(signage.signs, additions)
-      and fit(room, additions)
+      and are_recorded(signage.signs, changes.turns)
+      and turn_once(signage.signs, changes.turns)
+      and are_unreported(inventory, changes.turns)
+      and replace_nothing(signage.signs, changes.arms)
+      and fit(inventory.room, changes.arms)
   }
 
   claim if succeeds or fails Harm.lengthens_trail {
@@ -145,12 +191,15 @@ pub fn assess(signage: Signage, room: [Size], additions: [Addition]) -> List<Res
     }
   }
 
-  // Arms are only refused for a harm that they would really do.
+  // Changes are only refused for a harm that they would really do.
   claim if fails harm {
     match harm {
       :wrong_walkway => not point_along_exits(map, additions)
-      :already_signed => not replace_nothing(signage.signs, additions)
-      :overfills_post => not fit(room, additions)
+      :no_such_arm => not are_recorded(signage.signs, changes.turns)
+      :already_turned => not turn_once(signage.signs, changes.turns)
+      :arm_is_reported => not are_unreported(inventory, changes.turns)
+      :already_signed => not replace_nothing(signage.signs, changes.arms)
+      :overfills_post => not fit(inventory.room, changes.arms)
       :breaks_trail => any destination, signs in signage.signs {
         not breaks_nothing(map, signs, with_additions(signs, destination, additions))
       }
@@ -176,7 +225,13 @@ pub fn assess(signage: Signage, room: [Size], additions: [Addition]) -> List<Res
     }
   }
 
-  check_places(signage, room, additions)
+  pointed = changes.additions()
+  if pointed.any(arm => signage.streets.legs[arm.leg].from != arm.junction) {
+    fail Harm.wrong_walkway
+  }
+
+  check_turns(signage.signs, inventory, changes.turns)
+  check_places(signage.signs, inventory.room, changes.arms)
 
   var rescues = List<Rescue>(), lengthens_a_trail = false
   for destination in 0..signage.signs.size {
@@ -200,8 +255,8 @@ pub fn assess(signage: Signage, room: [Size], additions: [Addition]) -> List<Res
     }
 
     proof same_signs_lengthen_nothing(map, signage.signs[destination])
-    if additions.any(arm => arm.destination == destination) {
-      effect = assess_destination(signage, destination, additions)
+    if pointed.any(arm => arm.destination == destination) {
+      effect = assess_destination(signage, destination, pointed)
       rescues.append(effect.rescues)
       if effect.lengthens_a_trail { lengthens_a_trail = true }
     }
@@ -212,30 +267,56 @@ pub fn assess(signage: Signage, room: [Size], additions: [Addition]) -> List<Res
   rescues
 }
 
-// Fails unless each arm could go up, wherever its trail would lead.
-fn check_places(signage: Signage, room: [Size], additions: [Addition]) fails Harm {
+// Whether an earlier arm has the same destination and junction.
+fn is_repeat(arms: [Addition], at: Size) -> Bool {
+  arms[..at].any(
+    other => other.destination == arms[at].destination and other.junction == arms[at].junction
+  )
+}
+
+// Fails unless each arm could be turned, wherever its trail would lead.
+fn check_turns(all_signs: [Signs], inventory: Inventory, turns: [Addition]) fails Harm {
   claim if succeeds {
-    point_along_exits(signage.streets, additions)
-      and replace_nothing(signage.signs, additions)
-      and fit(room, additions)
+    are_recorded(all_signs, turns)
+      and turn_once(all_signs, turns)
+      and are_unreported(inventory, turns)
   }
 
-  claim if fails Harm.wrong_walkway { not point_along_exits(signage.streets, additions) }
-  claim if fails Harm.already_signed { not replace_nothing(signage.signs, additions) }
-  claim if fails Harm.overfills_post { not fit(room, additions) }
-  claim not (fails Harm.breaks_trail),
-    not (fails Harm.leads_nowhere),
-    not (fails Harm.lengthens_trail)
+  claim if fails harm {
+    match harm {
+      :no_such_arm => not are_recorded(all_signs, turns)
+      :already_turned => not turn_once(all_signs, turns)
+      :arm_is_reported => not are_unreported(inventory, turns)
+      else => false
+    }
+  }
 
-  if additions.any(arm => signage.streets.legs[arm.leg].from != arm.junction) {
-    fail Harm.wrong_walkway
+  for at, turn in turns {
+    leg = all_signs[turn.destination].arms.get(turn.junction) else fail Harm.no_such_arm
+    if leg == turn.leg or is_repeat(turns, at) { fail Harm.already_turned }
+  }
+
+  if turns.any(turn => inventory.reported.has((turn.destination, turn.junction))) {
+    fail Harm.arm_is_reported
+  }
+}
+
+// Fails unless each new arm could go up, wherever its trail would lead.
+fn check_places(all_signs: [Signs], room: [Size], additions: [Addition]) fails Harm {
+  claim if succeeds {
+    replace_nothing(all_signs, additions) and fit(room, additions)
+  }
+
+  claim if fails harm {
+    match harm {
+      :already_signed => not replace_nothing(all_signs, additions)
+      :overfills_post => not fit(room, additions)
+      else => false
+    }
   }
 
   for at, arm in additions {
-    is_repeat = additions[..at].any(
-      other => other.destination == arm.destination and other.junction == arm.junction
-    )
-    if is_repeat or signage.signs[arm.destination].arms.has(arm.junction) {
+    if is_repeat(additions, at) or all_signs[arm.destination].arms.has(arm.junction) {
       fail Harm.already_signed
     }
   }
@@ -265,7 +346,7 @@ pub fn with_additions(signs: Signs, destination: Size, additions: [Addition]) ->
   after
 }
 
-// What new arms would do to one destination's trails.
+// What new and turned arms would do to one destination's trails.
 data Effect { rescues: List<Rescue>, lengthens_a_trail: Bool }
 
 // This protects the trail from every junction, and not only those from starting points.

@@ -18,39 +18,43 @@ fn fork() -> Signage {
 fn east(destination: Size) -> Addition { Addition { destination, junction: 1, leg: 2 } }
 fn north(destination: Size) -> Addition { Addition { destination, junction: 1, leg: 4 } }
 
+fn assess_arms(signage: Signage, take room: List<Size>, take arms: List<Addition>) -> List<Rescue> {
+  assess(signage, Inventory { room }, Changes { arms })
+}
+
 test "an arm at the fork rescues the start, and isn't itself counted" {
-  expect assess(fork(), [0, 2, 0, 0], [north(0), east(1)])
+  expect assess_arms(fork(), [0, 2, 0, 0], [north(0), east(1)])
     == [Rescue { destination: 0, start: 0, length: 150 }]
-  expect assess(fork(), [0, 0, 0, 0], []).is_empty()
+  expect assess_arms(fork(), [0, 0, 0, 0], []).is_empty()
 }
 
 test "destinations share a post's places" {
-  expect assess(fork(), [9, 1, 9, 9], [north(0), east(1)]) fails Harm.overfills_post
-  expect assess(fork(), [9, 0, 9, 9], [north(0)]) fails Harm.overfills_post
+  expect assess_arms(fork(), [9, 1, 9, 9], [north(0), east(1)]) fails Harm.overfills_post
+  expect assess_arms(fork(), [9, 0, 9, 9], [north(0)]) fails Harm.overfills_post
 }
 
 test "an arm mustn't turn away people who get there by keeping straight on" {
-  expect assess(fork(), [0, 2, 0, 0], [north(0), north(1)]) fails Harm.breaks_trail
+  expect assess_arms(fork(), [0, 2, 0, 0], [north(0), north(1)]) fails Harm.breaks_trail
 }
 
 test "an arm mustn't begin a broken trail" {
-  expect assess(fork(), [0, 2, 0, 0], [east(0)]) fails Harm.leads_nowhere
+  expect assess_arms(fork(), [0, 2, 0, 0], [east(0)]) fails Harm.leads_nowhere
 }
 
 test "an arm mustn't point along a walkway that's somewhere else" {
   elsewhere = Addition { ..north(0), junction: 0 }
-  expect assess(fork(), [9, 9, 9, 9], [elsewhere]) fails Harm.wrong_walkway
+  expect assess_arms(fork(), [9, 9, 9, 9], [elsewhere]) fails Harm.wrong_walkway
 
   inward = Addition { ..north(0), leg: 5 }
-  expect assess(fork(), [9, 9, 9, 9], [inward]) fails Harm.wrong_walkway
+  expect assess_arms(fork(), [9, 9, 9, 9], [inward]) fails Harm.wrong_walkway
 }
 
 test "an arm mustn't replace one that's up, or another new one" {
-  expect assess(fork(), [9, 9, 9, 9], [east(0), north(0)]) fails Harm.already_signed
+  expect assess_arms(fork(), [9, 9, 9, 9], [east(0), north(0)]) fails Harm.already_signed
 
   var signed = fork()
   signed.signs[0].arms[1] = 2
-  expect assess(signed, [9, 9, 9, 9], [north(0)]) fails Harm.already_signed
+  expect assess_arms(signed, [9, 9, 9, 9], [north(0)]) fails Harm.already_signed
 }
 
 test "a longer trail is only the reason if the arms do no other harm, to any destination" {
@@ -67,26 +71,46 @@ test "a longer trail is only the reason if the arms do no other harm, to any des
     signs: List.filled(2, Signs { goal: 2, arms: Map() }),
   }
 
-  room: [Size; 5] = [9; 5]
+  room = List<Size>.filled(5, 9)
   (longer, other) = each((0, 1), (1, 0))
   south = Addition { destination: other, junction: 1, leg: 8 }
   at_goal = Addition { destination: other, junction: 2, leg: 3 }
-  expect assess(signage, room, [north(longer), east(other)]) fails Harm.lengthens_trail
-  expect assess(signage, room, [north(longer), south]) fails Harm.breaks_trail
-  expect assess(signage, room, [north(longer), at_goal]) fails Harm.leads_nowhere
+  expect assess_arms(signage, room, [north(longer), east(other)]) fails Harm.lengthens_trail
+  expect assess_arms(signage, room, [north(longer), south]) fails Harm.breaks_trail
+  expect assess_arms(signage, room, [north(longer), at_goal]) fails Harm.leads_nowhere
 }
 
-test "any arms at all are passed or refused as the model says" (seed: u64) {
-  puzzle = random_puzzle(seed, 7)
+test "a turn needs a recorded arm with no open report, and no free place" {
+  full = Inventory { room: [0, 0, 0, 0] }
+  turn = Changes { turns: [north(0)] }
+  expect assess(fork(), full, turn) fails Harm.no_such_arm
+
+  var signed = fork()
+  signed.signs[0].arms[1] = 2
+  expect assess(signed, full, turn).map(rescue => rescue.start) == [0, 1]
+  expect assess(signed, full, Changes { turns: [east(0)] }) fails Harm.already_turned
+  expect assess(signed, full, Changes { turns: [north(0), north(0)] }) fails Harm.already_turned
+
+  var doubted = copy full
+  doubted.reported.add((0, 1))
+  expect assess(signed, doubted, turn) fails Harm.arm_is_reported
+}
+
+test "any changes at all are passed or refused as the model says" (seed: u64) {
   var rng = random.new(seed +% 1)
+  puzzle = random_puzzle(seed, 7).with_reports(edit rng)
+  (signage, inventory) = (puzzle.signage(), puzzle.inventory())
   for _ in 0..30 {
-    arms = puzzle.random_arms(edit rng)
-    match puzzle.score(arms) {
-      some(_) if puzzle.is_lengthened_by(arms) =>
-        expect assess(puzzle.signage(), puzzle.room, arms) fails Harm.lengthens_trail
-      some(rescued) => expect assess(puzzle.signage(), puzzle.room, arms).size == rescued
-      none =>
-        expect assess(puzzle.signage(), puzzle.room, arms) fails harm and harm != :lengthens_trail
+    for changes in [
+      Changes { arms: puzzle.random_arms(edit rng) },
+      puzzle.random_changes(edit rng),
+    ] {
+      match puzzle.score(changes) {
+        some(_) if puzzle.is_lengthened_by(changes) =>
+          expect assess(signage, inventory, changes) fails Harm.lengthens_trail
+        some(rescued) => expect assess(signage, inventory, changes).size == rescued
+        none => expect assess(signage, inventory, changes) fails harm and harm != :lengthens_trail
+      }
     }
   }
 }

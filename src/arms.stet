@@ -5,6 +5,7 @@ import json { Json }
 import sql { Row }
 import server/db { Page, Tx }
 import server/http { Created, SignedIn, Staff }
+import server/row
 import server/verbs { Verbs }
 import ./access
 import ./destinations
@@ -33,7 +34,15 @@ pub fn Arm.place(self) -> NewArm {
 }
 
 pub fn find(edit tx: Tx, id: Int) -> Arm {
-  tx.find<Arm>(access.all_arms(), id) else fail error.not_found("There's no such arm.")
+  tx.find<Arm>(access.all_arms(), id) else fail no_such_arm()
+}
+
+pub fn no_such_arm() -> error.Error { error.not_found("There's no such arm.") }
+
+// These destinations' arms that have an open report.
+pub fn reported(staff: Staff<Text>, edit tx: Tx, chosen: [destinations.Destination]) -> List<Arm> {
+  ids = chosen.map(destination => destination.id.value)
+  tx.all<Arm>("select * from {access.reported_arms(staff)} where destination_id = any({ids})")
 }
 
 data Filter is http.Query { junction_id: Int? = none, destination_id: Int? = none }
@@ -49,10 +58,7 @@ fn list_arms(_: SignedIn<Text>, filter: Filter, paging: Paging) -> Page<Arm> {
 pub fn put_up(staff: Staff<Text>, edit tx: Tx, new: NewArm) -> Arm {
   _ = posts.find(edit tx, new.junction_id)
   _ = destinations.find(edit tx, new.destination_id)
-  walkway = walkways.find(edit tx, new.walkway_id)
-  if new.junction_id != walkway.from_id and new.junction_id != walkway.to_id {
-    fail wrong_walkway()
-  }
+  check_walkway(edit tx, new)
 
   tx.execute_one<Arm>("""
     insert into {access.arms_for_staff(staff)} (junction_id, destination_id, walkway_id)
@@ -60,6 +66,33 @@ pub fn put_up(staff: Staff<Text>, edit tx: Tx, new: NewArm) -> Arm {
     on conflict (destination_id, junction_id) do nothing returning *
     """)
     else fail already_signed()
+}
+
+// Points the junction's arm for the destination along another walkway.
+pub fn turn(staff: Staff<Text>, edit tx: Tx, new: NewArm) -> Arm {
+  arm = tx.one<Arm>("""
+    select * from {access.all_arms()}
+    where junction_id = {new.junction_id} and destination_id = {new.destination_id}
+    """)
+    else fail no_such_arm()
+  check_walkway(edit tx, new)
+  if arm.walkway_id == new.walkway_id { fail already_turned() }
+
+  row.required(tx.execute_one<Arm>("""
+    update {access.arms_for_staff(staff)} set walkway_id = {new.walkway_id}
+    where id = {arm.id} returning *
+    """))
+}
+
+fn check_walkway(edit tx: Tx, new: NewArm) {
+  walkway = walkways.find(edit tx, new.walkway_id)
+  if new.junction_id != walkway.from_id and new.junction_id != walkway.to_id {
+    fail wrong_walkway()
+  }
+}
+
+pub fn already_turned() -> error.Error {
+  error.conflict("That arm points that way already, or is turned twice.", code: "already_turned")
 }
 
 pub fn wrong_walkway() -> error.Error {

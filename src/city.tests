@@ -3,7 +3,7 @@ import json
 import keys
 import random
 import server/scenarios
-import ./additions { Addition }
+import ./additions { Addition, Changes }
 import ./drawn { ArmIds, Recorded, Rescued, Step, Trail }
 import ./puzzles { random_puzzle }
 import ./trails { Signs }
@@ -83,23 +83,31 @@ test "a drawn town's trails are the model's, with and without its reported arms"
   })
 }
 
-// Sends the arms, which have to be saved exactly if the model finds no harm in them.
-fn try_accepting(edit town: Recorded, arms: [Addition]) {
-  sent = arms.map(arm => town.arm_with_ids(arm))
-  reply = admin().post("/proposal/accept", json.object().put("arms", sent).finish())
-  is_otherwise_safe = town.puzzle.score(arms) is not none
-  is_longer = is_otherwise_safe and town.puzzle.is_lengthened_by(arms)
+// Sends the changes, which have to be saved exactly if the model finds no harm in them.
+fn try_accepting(edit town: Recorded, changes: Changes) {
+  arms = changes.arms.map(arm => town.arm_with_ids(arm))
+  turns = changes.turns.map(arm => town.arm_with_ids(arm))
+  body = json.object().put("arms", arms).put("turns", turns)
+  reply = admin().post("/proposal/accept", body.finish())
+  is_otherwise_safe = town.puzzle.score(changes) is not none
+  is_longer = is_otherwise_safe and town.puzzle.is_lengthened_by(changes)
   expect reply.contains("lengthens_trail") == is_longer
   if is_otherwise_safe and not is_longer {
     expect reply.status() == 201
-    expect json.decode<List<ArmIds>>(reply.json_at("arms")) == sent
-    expect json.decode<List<Rescued>>(reply.json_at("rescued")) == town.rescued_by(arms)
-    town.puzzle.put_up(arms)
+    expect json.decode<List<ArmIds>>(reply.json_at("arms")) == arms
+    expect json.decode<List<ArmIds>>(reply.json_at("turns")) == turns
+    for at, turn in changes.turns {
+      expect reply.int_at("turns.{at}.id") == town.arm_ids[(turn.destination, turn.junction)]
+    }
+
+    for at, arm in changes.arms {
+      town.arm_ids[(arm.destination, arm.junction)] = reply.int_at("arms.{at}.id")
+    }
+
+    expect json.decode<List<Rescued>>(reply.json_at("rescued")) == town.rescued_by(changes)
+    town.puzzle.make(changes)
   } else {
-    // A junction with no post is a 404, unless an earlier arm has already been refused.
-    no_post = arms.find_where(arm => not town.puzzle.has_post(arm.junction))
-    is_missing = no_post is some(at) and town.puzzle.can_record(arms[..at])
-    expect reply.status() == if is_missing { 404 } else { 409 }
+    expect reply.status() == if town.puzzle.lacks_a_row_for(changes) { 404 } else { 409 }
   }
 
   saved = json.decode<List<ArmIds>>(admin().get("/arms?limit=1000").json_at("items"))
@@ -116,8 +124,8 @@ fn propose(town: Recorded, query: Str, candidates: [Addition]) -> List<Addition>
 
   var tried = List<Addition>()
   expect arms.size <= 2 and reply.json_at("is_best_possible") == "true"
-  expect town.puzzle.score(arms) == town.puzzle.best_score(edit tried, candidates, 2)
-  expect json.decode<List<Rescued>>(reply.json_at("rescued")) == town.rescued_by(arms)
+  expect town.puzzle.score(Changes { arms }) == town.puzzle.best_score(edit tried, candidates, 2)
+  expect json.decode<List<Rescued>>(reply.json_at("rescued")) == town.rescued_by(Changes { arms })
   arms
 }
 
@@ -133,11 +141,33 @@ test "a drawn town's proposals are the best, and just the harmless arms are save
 
     for _ in 0..2 {
       proposed = propose(town, "", town.puzzle.candidates())
-      if not proposed.is_empty() { try_accepting(edit town, proposed.reversed()) }
-      for _ in 0..3 { try_accepting(edit town, town.puzzle.random_arms(edit rng)) }
+      if not proposed.is_empty() {
+        try_accepting(edit town, Changes { arms: proposed.reversed() })
+      }
+
+      for _ in 0..3 {
+        try_accepting(edit town, Changes { arms: town.puzzle.random_arms(edit rng) })
+      }
     }
 
     expect_surveys(edit rng, town, town.puzzle.signs, "", 150)
+  })
+}
+
+test "in a drawn town with reported arms, just the harmless changes are saved" (seed: u64) {
+  set_time_limit(5m)
+  with_server(() => {
+    var rng = random.new(seed +% 1)
+    puzzle = random_puzzle(seed, 8, 3).with_reports(edit rng)
+    var town = drawn.record(edit rng, puzzle)
+
+    // Most drawn changes do harm, so this sends every harmless one and only some of the others.
+    for _ in 0..40 {
+      changes = town.puzzle.random_changes(edit rng)
+      if town.puzzle.score(changes) is not none or rng.below(4) == 0 {
+        try_accepting(edit town, changes)
+      }
+    }
   })
 }
 

@@ -3,7 +3,7 @@
 import json { Json }
 import random
 import server/scenarios { Reply }
-import ./additions { Addition }
+import ./additions { Addition, Changes }
 import ./puzzles { Puzzle }
 import ./scenes { admin, record_arm, record_post }
 import ./trails { Signs }
@@ -75,6 +75,10 @@ pub fn record(edit rng: random.Rng, take puzzle: Puzzle) -> Recorded {
       added = record_arm(junction_ids[junction], destination_ids[destination], walkway_ids[leg / 2])
       arm_ids[(destination, junction)] = id_of(added)
     }
+  }
+
+  for place in puzzle.reported {
+    _ = id_of(admin().post("/reports", json.object().put("arm_id", arm_ids[place]).finish()))
   }
 
   Recorded { puzzle, junction_ids, walkway_ids, destination_ids, arm_ids }
@@ -163,9 +167,9 @@ pub fn Recorded.standing_arms(self) -> List<ArmIds> {
   found
 }
 
-pub fn Recorded.rescued_by(self, arms: [Addition]) -> List<Rescued> {
+pub fn Recorded.rescued_by(self, changes: Changes) -> List<Rescued> {
   var after = copy @puzzle, found = List<Rescued>()
-  after.put_up(arms)
+  after.make(changes)
   for destination, before in @puzzle.signs {
     for start in @starts(before) {
       if @puzzle.town.distance(before, start) is not none { continue }

@@ -52,6 +52,9 @@ fn use_staff_routes(name: Str, volunteer: TestClient) {
   report = volunteer.post("/reports", json.object().put("arm_id", arm_id).finish())
   expect admin().post("/reports/{report.int_at("id")}/confirm", "").status() == 204
 
+  _ = record_arm(2, id, 1)
+  expect admin().post("/proposal/accept", "\{\"turns\":[{arm_json(2, id, 2)}]}").status() == 201
+
   walkway = admin().post("/walkways", `{"from_id":4,"to_id":5,"metres":95,"from_bearing":315}`)
   expect admin().delete("/walkways/{walkway.int_at("id")}").status() == 204
 }

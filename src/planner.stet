@@ -6,7 +6,7 @@
 // of the best chain, see what follows, and then rule that arm out and look again. Its first descent
 // is the greedy answer, and it improves on that for as long as its allowance of work lasts. Any
 // arms that are then spare are spent greedily.
-import ./additions { Addition }
+import ./additions { Addition, Changes }
 import ./outlook { Outlook }
 import ./trails { Signage }
 import ./ways { Slot, Ways }
@@ -15,7 +15,7 @@ import ./ways { Slot, Ways }
 // answer isn't charged to it, since in a large city that alone would use it up.
 pub const usual_allowance = 5_000_000
 
-pub data Plan { additions: List<Addition>, is_best_possible: Bool }
+pub data Plan { changes: Changes, is_best_possible: Bool }
 
 // `room` has the free places on each junction's post.
 pub fn plan(
@@ -42,7 +42,7 @@ pub fn plan(
     found = search.aim_all()
   }
 
-  Plan { additions: found, is_best_possible }
+  Plan { changes: Changes { arms: found }, is_best_possible }
 }
 
 fn broken_starts(signage: Signage, signs: trails.Signs) -> List<Size> {

@@ -8,20 +8,20 @@ test "in a small town, no other set of arms rescues more" (seed: u64) {
   for max_arms in 0..=3 {
     found = plan(puzzle.signage(), puzzle.room, max_arms)
     var arms = List<Addition>()
-    expect found.is_best_possible and found.additions.size <= max_arms
-    expect puzzle.score(found.additions)
+    expect found.is_best_possible and found.changes.arms.size <= max_arms
+    expect puzzle.score(found.changes)
       == puzzle.best_score(edit arms, puzzle.candidates(), max_arms)
-    expect puzzle.can_rescue(max_arms) == not found.additions.is_empty()
+    expect puzzle.can_rescue(max_arms) == not found.changes.arms.is_empty()
   }
 }
 
 // The arms rescue whom the check says, lengthen no trail, and are each needed.
-fn expect_sound(puzzle: Puzzle, found: [Addition]) {
-  rescues = additions.assess(puzzle.signage(), puzzle.room, found)
+fn expect_sound(puzzle: Puzzle, found: Changes) {
+  rescues = additions.assess(puzzle.signage(), puzzle.inventory(), found)
   expect puzzle.score(found) == rescues.size
 
   for destination, before in puzzle.signs {
-    after = additions.with_additions(before, destination, found)
+    after = additions.with_additions(before, destination, found.additions())
     for start in 0..puzzle.town.junction_count {
       if puzzle.town.distance(before, start) is some(was) {
         expect puzzle.town.distance(after, start) is some(now) and now <= was
@@ -33,8 +33,9 @@ fn expect_sound(puzzle: Puzzle, found: [Addition]) {
     }
   }
 
-  for arm in found {
-    expect (puzzle.score(found.filter(other => other != arm)) else 0) < rescues.size
+  for arm in found.arms {
+    fewer = Changes { arms: found.arms.filter(other => other != arm) }
+    expect (puzzle.score(fewer) else 0) < rescues.size
   }
 }
 
@@ -43,7 +44,7 @@ test "a plan rescues whom it says, lengthens no trail and has no needless arm" (
   is_hurried: Bool,
 ) {
   puzzle = random_puzzle(seed, 30)
-  found = plan(puzzle.signage(), puzzle.room, 6, if is_hurried { 0 } else { 100_000 }).additions
+  found = plan(puzzle.signage(), puzzle.room, 6, if is_hurried { 0 } else { 100_000 }).changes
   expect_sound(puzzle, found)
 }
 
@@ -53,7 +54,7 @@ test "a hurried plan only says that it's the best if a full search agrees" (seed
   full = plan(puzzle.signage(), puzzle.room, 3)
   expect full.is_best_possible
   if hurried.is_best_possible {
-    expect puzzle.score(hurried.additions) == puzzle.score(full.additions)
+    expect puzzle.score(hurried.changes) == puzzle.score(full.changes)
   }
 }
 
@@ -85,10 +86,10 @@ fn contested_post() -> Puzzle {
 test "the search gives up a greedy choice that took another destination's only place" {
   puzzle = contested_post()
   hurried = plan(puzzle.signage(), puzzle.room, 2, allowance: 0)
-  expect puzzle.score(hurried.additions) == 2 and not hurried.is_best_possible
+  expect puzzle.score(hurried.changes) == 2 and not hurried.is_best_possible
 
   full = plan(puzzle.signage(), puzzle.room, 2)
-  expect puzzle.score(full.additions) == 4 and full.is_best_possible
+  expect puzzle.score(full.changes) == 4 and full.is_best_possible
 }
 
 test "of two arms that rescue the same trails, only one is kept" {
@@ -120,7 +121,7 @@ fn with_outskirts(take puzzle: Puzzle, junctions: Size, destinations: Size) -> P
 test "the search gives up a greedy choice in a city of the size that README.md describes" {
   city = with_outskirts(contested_post(), 62_500, 98)
   found = plan(city.signage(), city.room, 2)
-  expect contested_post().score(found.additions) == 4
+  expect contested_post().score(found.changes) == 4
 }
 
 // It takes more than the allowance just to look at each destination once.
@@ -130,7 +131,7 @@ test "a town gets its best plan, however much it takes to look at the city aroun
   found = plan(city.signage(), city.room, 2, allowance: 350_000)
 
   var arms = List<Addition>()
-  expect puzzle.score(found.additions) == puzzle.best_score(edit arms, puzzle.candidates(), 2)
+  expect puzzle.score(found.changes) == puzzle.best_score(edit arms, puzzle.candidates(), 2)
   expect found.is_best_possible
 }
 
@@ -161,8 +162,8 @@ fn market_town(destination_count: Size) -> Puzzle {
 test "a plan spends the arms that it saves by leaving out needless ones" {
   set_time_limit(120s)
   puzzle = market_town(10)
-  found = plan(puzzle.signage(), puzzle.room, 30).additions
-  expect (found.size, puzzle.score(found)) == (30, some(45))
+  found = plan(puzzle.signage(), puzzle.room, 30).changes
+  expect (found.arms.size, puzzle.score(found)) == (30, some(45))
 }
 
 test "however soon the search stops, its spare arms are of no use and the others are needed" (
@@ -173,14 +174,14 @@ test "however soon the search stops, its spare arms are of no use and the others
   puzzle = random_city_centre(seed, 7, 4)
   for max_arms in [3, 5, 8, 12, 16, 20, 30] {
     found =
-      plan(puzzle.signage(), puzzle.room, max_arms, if is_hurried { 0 } else { 20_000 }).additions
-    expect found.size <= max_arms
+      plan(puzzle.signage(), puzzle.room, max_arms, if is_hurried { 0 } else { 20_000 }).changes
+    expect found.arms.size <= max_arms
     expect_sound(puzzle, found)
 
     var accepted = copy puzzle
-    accepted.put_up(found)
-    spare = max_arms - found.size
+    accepted.make(found)
+    spare = max_arms - found.arms.size
     expect not accepted.can_rescue(spare)
-    expect plan(accepted.signage(), accepted.room, spare).additions.is_empty()
+    expect plan(accepted.signage(), accepted.room, spare).changes.arms.is_empty()
   }
 }

@@ -4,7 +4,7 @@ import json { Json }
 import server/db { Tx }
 import server/http { Created, Staff }
 import server/verbs { Verbs }
-import ./additions { Harm, Rescue }
+import ./additions { Changes, Harm, Inventory, Rescue }
 import ./arms { Arm, NewArm }
 import ./city { City }
 import ./destinations
@@ -37,8 +37,8 @@ data Proposal is Json { arms: List<NewArm>, rescued: List<Rescued>, is_best_poss
 fn propose(_: Staff<Text>, request: http.Request, wanted: Wanted) -> Proposal {
   // What's sent is what passed the check.
   claim if succeeds {
-    any assess_arms(_, _, checked) returned rescued {
-      checked == result.arms and rescued == result.rescued
+    any assess_work(_, _, _, checked) returned rescued {
+      checked.arms == result.arms and checked.turns.is_empty() and rescued == result.rescued
     }
   }
 
@@ -57,8 +57,8 @@ fn propose(_: Staff<Text>, request: http.Request, wanted: Wanted) -> Proposal {
   request.compute(() => {
     town = City(records)
     plan = planner.plan(town.signage, room_by_junction(town, rooms), wanted.max_arms)
-    proposed = plan.additions.map(arm => town.with_ids(arm))
-    rescued = assess_arms(town, rooms, proposed) catch _ {
+    proposed = plan.changes.arms.map(arm => town.with_ids(arm))
+    rescued = assess_work(town, rooms, [], Work { arms: proposed, turns: [] }) catch _ {
       panic("the planner only proposes arms that are safe")
     }
 
@@ -66,22 +66,41 @@ fn propose(_: Staff<Text>, request: http.Request, wanted: Wanted) -> Proposal {
   })
 }
 
+// Changes to the signs, by their ids.
+data Work { arms: List<NewArm>, turns: List<NewArm> }
+
 // This takes the very ids that are sent or saved, so that a slip in making them can't get past it.
-fn assess_arms(town: City, rooms: [Room], new_arms: [NewArm]) -> List<Rescued> {
-  spec room = room_by_junction(town, rooms)
-  spec numbered = town.all_numbered(new_arms)
+fn assess_work(town: City, rooms: [Room], reported: [Arm], work: Work) -> List<Rescued> {
+  spec inventory = inventory_of(town, rooms, reported)
+  spec changes = work.numbered(town)
   claim if succeeds {
-    result == describe(town, additions.assess(town.signage, room, numbered))
+    result == describe(town, additions.assess(town.signage, inventory, changes))
   }
 
   claim if fails harm {
-    additions.assess(town.signage, room, numbered) fails same and same == harm
+    additions.assess(town.signage, inventory, changes) fails same and same == harm
   }
 
   describe(
     town,
-    additions.assess(town.signage, room_by_junction(town, rooms), town.all_numbered(new_arms)),
+    additions.assess(town.signage, inventory_of(town, rooms, reported), work.numbered(town)),
   )
+}
+
+fn Work.numbered(self, town: City) -> Changes {
+  claim result.arms == town.all_numbered(@arms), result.turns == town.all_numbered(@turns)
+
+  Changes { arms: town.all_numbered(@arms), turns: town.all_numbered(@turns) }
+}
+
+fn inventory_of(town: City, rooms: [Room], reported: [Arm]) -> Inventory {
+  claim result.room == room_by_junction(town, rooms)
+
+  numbered = town.all_numbered(reported.map(arm => arm.place()))
+  Inventory {
+    room: room_by_junction(town, rooms),
+    reported: Set.of(numbered.map(arm => (arm.destination, arm.junction))),
+  }
 }
 
 fn room_by_junction(town: City, rooms: [Room]) -> List<Size> {
@@ -140,18 +159,21 @@ fn shortest_walks(signage: Signage, rescues: [Rescue]) -> List<Int?> {
   found
 }
 
-type NewArms = List<NewArm> where 1 <= it.size <= most_arms
-data Acceptance is Json { arms: NewArms }
-data Accepted is Json { arms: List<Arm>, rescued: List<Rescued> }
+data Acceptance is Json { arms: List<NewArm> = [], turns: List<NewArm> = [] }
+  where 1 <= arms.size + turns.size <= most_arms, "needs 1 to 100 arms and turns together"
 
-// The map may have changed since the proposal was made, or staff may have left some of its arms
-// out. So the arms are assessed again, in the transaction that saves them.
+data Accepted is Json { arms: List<Arm>, turns: List<Arm>, rescued: List<Rescued> }
+
+// The map may have changed since the proposal was made, or staff may have left some of it out. So
+// it's assessed again, in the transaction that saves it.
 fn accept(staff: Staff<Text>, edit tx: Tx, accepted: Acceptance) -> Created<Accepted> {
-  // Every arm that it puts up is among those that passed the check, or else it fails and rolls
+  // Every change that it saves is among those that passed the check, or else it fails and rolls
   // back.
   claim if succeeds {
-    any assess_arms(_, _, checked) returned rescued {
-      checked == result.value.arms.map(arm => arm.place()) and rescued == result.value.rescued
+    any assess_work(_, _, _, checked) returned rescued {
+      checked.arms == result.value.arms.map(arm => arm.place())
+        and checked.turns == result.value.turns.map(arm => arm.place())
+        and rescued == result.value.rescued
     }
   }
 
@@ -159,23 +181,38 @@ fn accept(staff: Staff<Text>, edit tx: Tx, accepted: Acceptance) -> Created<Acce
     every arms.put_up(_, _, _) returned arm { result.value.arms.has(arm) }
   }
 
-  ids = Set.of(accepted.arms.map(arm => arm.destination_id)).keys().sorted()
+  claim if succeeds {
+    every arms.turn(_, _, _) returned arm { result.value.turns.has(arm) }
+  }
+
+  ids = Set.of((accepted.arms + accepted.turns).map(arm => arm.destination_id)).keys().sorted()
   chosen = ids.map(id => destinations.find(edit tx, id))
+  reported = if accepted.turns.is_empty() {
+    List<Arm>()
+  } else {
+    arms.reported(staff, edit tx, chosen)
+  }
+
   town = City(city.read_records(edit tx, chosen))
   rooms = posts.rooms(edit tx)
 
-  // This checks their ids too. A refusal below rolls it back.
-  saved = accepted.arms.map(arm => arms.put_up(staff, edit tx, arm))
-  rescued = assess_arms(town, rooms, saved.map(arm => arm.place())) catch harm {
-    fail refusal(harm)
-  }
+  // These check their ids too, and a refusal below rolls them back. Turns come first, so that they
+  // only find the arms that were recorded before.
+  turned = accepted.turns.map(arm => arms.turn(staff, edit tx, arm))
+  added = accepted.arms.map(arm => arms.put_up(staff, edit tx, arm))
 
-  Created(Accepted { arms: saved, rescued })
+  work = Work { arms: added.map(arm => arm.place()), turns: turned.map(arm => arm.place()) }
+  rescued = assess_work(town, rooms, reported, work) catch harm { fail refusal(harm) }
+  Created(Accepted { arms: added, turns: turned, rescued })
 }
 
 fn refusal(harm: Harm) -> error.Error {
   match harm {
     :wrong_walkway => arms.wrong_walkway()
+    :no_such_arm => arms.no_such_arm()
+    :already_turned => arms.already_turned()
+    :arm_is_reported =>
+      error.conflict("An arm with an open report can't be turned.", code: "arm_is_reported")
     :already_signed => arms.already_signed()
     :overfills_post => error.conflict("A post has no room for these arms.", code: "overfills_post")
     :breaks_trail => error.conflict("These arms would break a trail.", code: "breaks_trail")

@@ -220,3 +220,120 @@ test "a bad trust_reports is refused as it is on the survey" {
     }
   })
 }
+
+// ## Turns and new posts
+
+// The station, 1, is the only start, and `names` follow it. Destination 1 is at the last of them.
+// Each walkway is its ends, its metres and its bearing.
+fn add_town(names: [Str], links: [(Int, Int, Str, Int)]) {
+  expect admin().post("/junctions", `{"name":"Station","is_start":true}`).status() == 201
+  scenes.add_junctions(names)
+  for (from_id, to_id, metres, bearing) in links { add_walkway(from_id, to_id, metres, bearing) }
+  castle = json.object().put("name", "Castle").put("junction_id", names.size + 1)
+  expect admin().post("/destinations", castle.finish()).status() == 201
+}
+
+// A post for one arm, and that arm, which is for the castle.
+fn add_full_post(junction_id: Int, walkway_id: Int) {
+  _ = record_post(junction_id, 1)
+  expect record_arm(junction_id, 1, walkway_id).status() == 201
+}
+
+// Walkway 2 goes straight on from the bridge, 2, to the quay, and walkway 3 turns off to the
+// castle.
+fn add_fork() {
+  add_town(
+    ["Bridge", "Quay", "Castle"],
+    [(1, 2, "300.3", 90), (2, 3, "50", 90), (2, 4, "80.05", 0)],
+  )
+}
+
+// The arms at the bridge, 2, the market, 3, and the church, 4, lead round in a circle.
+fn add_circle() {
+  add_town(
+    ["Bridge", "Market", "Church", "Castle"],
+    [(1, 2, "100", 90), (2, 3, "30", 90), (3, 4, "40", 0), (4, 2, "50", 217), (4, 5, "60", 90)],
+  )
+  for junction_id in 2..=4 { add_full_post(junction_id, junction_id) }
+}
+
+fn accept_turns(list: Str) -> Reply { admin().post("/proposal/accept", "\{\"turns\":{list}}") }
+
+fn is_refused(reply: Reply, code: Str) -> Bool { reply.status() == 409 and reply.contains(code) }
+
+// Each rescued starting point's id and metres.
+fn rescues(reply: Reply) -> Text {
+  json.decode<List<Rescued>>(reply.json_at("rescued"))
+    .map(rescued => "{rescued.start_id} at {rescued.metres}")
+    .join(", ")
+}
+
+test "a reported arm is only turned once the report is dismissed, and keeps its id and that report" {
+  with_server(() => {
+    add_fork()
+    add_full_post(2, 2)
+    expect add_volunteer("ann").post("/reports", `{"arm_id":1}`).status() == 201
+    turn = "[{arm_json(2, 1, 3)}]"
+    expect is_refused(accept_turns(turn), "arm_is_reported")
+
+    expect admin().post("/reports/1/dismiss", "").status() == 204
+    accepted = accept_turns(turn)
+    turned = `[{"id":1,"junction_id":2,"destination_id":1,"walkway_id":3}]`
+    expect accepted.status() == 201 and rescues(accepted) == "1 at 380.35, 2 at 80.05"
+    expect accepted.json_at("turns") == turned and accepted.json_at("arms") == "[]"
+    expect admin().get("/arms").json_at("items") == turned
+    report = admin().get("/reports")
+    expect report.int_at("items.0.arm_id") == 1 and report.text_at("items.0.status") == "dismissed"
+    expect is_refused(accept_turns(turn), "already_turned")
+  })
+}
+
+test "staff may turn a working arm, if that does no harm" {
+  with_server(() => {
+    add_circle()
+    expect accept_turns("[{arm_json(4, 1, 5)}]").status() == 201
+    expect is_refused(accept_turns("[{arm_json(2, 1, 1)}]"), "breaks_trail")
+    expect is_refused(accept_turns("[{arm_json(2, 1, 5)}]"), "wrong_walkway")
+
+    shortcut = accept_turns("[{arm_json(2, 1, 4)}]")
+    expect shortcut.status() == 201 and rescues(shortcut) == ""
+    expect is_refused(accept_turns("[{arm_json(2, 1, 2)}]"), "lengthens_trail")
+    expect metres_from_station() == "210.00"
+    expect accept_turns("[{arm_json(1, 1, 1)}]").status() == 404
+    expect admin().post("/proposal/accept", `{}`).status() == 400
+  })
+}
+
+test "a request can't turn an arm twice, or turn one that it adds, or add one that it turns" {
+  with_server(() => {
+    add_fork()
+    _ = record_post(2, 2)
+    both = "\{\"arms\":[{arm_json(2, 1, 2)}],\"turns\":[{arm_json(2, 1, 3)}]}"
+    expect admin().post("/proposal/accept", both).status() == 404
+
+    expect record_arm(2, 1, 2).status() == 201
+    expect is_refused(admin().post("/proposal/accept", both), "already_signed")
+    for (first, second) in [(3, 3), (1, 3), (3, 2)] {
+      twice = accept_turns("[{arm_json(2, 1, first)},{arm_json(2, 1, second)}]")
+      expect is_refused(twice, "already_turned")
+    }
+
+    expect accept_turns("[{arm_json(2, 1, 9)}]").status() == 404
+    expect accept_turns("[{arm_json(2, 9, 3)}]").status() == 404
+    expect admin().get("/arms").int_at("items.0.walkway_id") == 2
+  })
+}
+
+test "when staff race to turn an arm along a long way and a short one, it ends up on the short one" {
+  with_server(() => {
+    add_town(["Inn", "Castle"], [(1, 2, "10", 90), (2, 3, "30", 0), (2, 3, "20", 180)])
+    add_full_post(2, 1)
+    replies = simulate(only: [], () => {
+      tasks.map_index(2, i => accept_turns("[{arm_json(2, 1, 2 + i)}]"))
+    })
+
+    expect replies[0].status() == 201 or is_refused(replies[0], "lengthens_trail")
+    expect replies[1].status() == 201 and metres_from_station() == "30.00"
+    expect replies.count(reply => reply.status() == 201 and rescues(reply) != "") == 1
+  })
+}

@@ -1,11 +1,19 @@
-// A town with its signs and free places, and a plain model of what new arms would do there.
+// A town with its signs and free places, and a plain model of what changes would do there.
 import random
-import ./additions { Addition }
+import ./additions { Addition, Changes, Inventory }
 import ./streets { Streets }
 import ./towns { Town, random_grid, random_signs, random_town }
 import ./trails { Signage, Signs }
 
-pub data Puzzle { town: Town, marked: List<Size>, signs: List<Signs>, room: List<Size> }
+pub data Puzzle {
+  town: Town,
+  marked: List<Size>,
+  signs: List<Signs>,
+  room: List<Size>,
+  reported: Set<(Size, Size)> = Set(),
+}
+
+pub fn Puzzle.inventory(self) -> Inventory { Inventory { room: @room, reported: @reported } }
 
 pub fn Puzzle.signage(self) -> Signage {
   Signage {
@@ -39,18 +47,36 @@ fn with_random_signs(edit rng: random.Rng, take town: Town, destination_count: S
   Puzzle { town, marked, signs, room }
 }
 
-// By the model: how many starting points the arms rescue, or none if they can't go up, break a
+// One arm in five gets an open report.
+pub fn Puzzle.with_reports(take self, edit rng: random.Rng) -> Puzzle {
+  for destination, signs in @signs {
+    for junction, _ in signs.arms {
+      if rng.below(5) == 0 { @reported.add((destination, junction)) }
+    }
+  }
+
+  self
+}
+
+// By the model: how many starting points the changes rescue, or none if they can't be made, break a
 // trail or lead nowhere. They may lengthen one.
-pub fn Puzzle.score(self, arms: [Addition]) -> Int? {
+pub fn Puzzle.score(self, changes: Changes) -> Int? {
   var after = copy @signs, room = copy @room, rescued = 0
-  for arm in arms {
+  for turn in changes.turns {
+    was = try @signs[turn.destination].arms.get(turn.junction)
+    if was == turn.leg or after[turn.destination].arms[turn.junction] != was { return none }
+    if @reported.has((turn.destination, turn.junction)) { return none }
+    after[turn.destination].arms[turn.junction] = turn.leg
+  }
+
+  for arm in changes.arms {
     if room[arm.junction] == 0 or after[arm.destination].arms.has(arm.junction) { return none }
     if not @town.ways_from(arm.junction).any(way => way.leg == arm.leg) { return none }
     room[arm.junction] -= 1
     after[arm.destination].arms[arm.junction] = arm.leg
   }
 
-  for arm in arms {
+  for arm in changes.arms + changes.turns {
     walk = @town.walk(after[arm.destination], arm.junction)
     if walk.ways.first()?.leg != arm.leg or walk.end != after[arm.destination].goal { return none }
   }
@@ -67,10 +93,10 @@ pub fn Puzzle.score(self, arms: [Addition]) -> Int? {
   rescued
 }
 
-// Whether the trail from some junction is complete, and would be longer with the arms.
-pub fn Puzzle.is_lengthened_by(self, arms: [Addition]) -> Bool {
+// Whether the trail from some junction is complete, and would be longer with the changes.
+pub fn Puzzle.is_lengthened_by(self, changes: Changes) -> Bool {
   var after = copy self
-  after.put_up(arms)
+  after.make(changes)
   for destination, before in @signs {
     for start in 0..@town.junction_count {
       was = @town.distance(before, start) else continue
@@ -88,7 +114,7 @@ pub fn Puzzle.best_score(
   candidates: [Addition],
   most: Int,
 ) -> Int {
-  var best = @score(arms) else 0
+  var best = @score(Changes { arms }) else 0
   if most == 0 { return best }
   for at, arm in candidates {
     arms.push(arm)
@@ -155,8 +181,20 @@ pub fn Puzzle.random_arms(self, edit rng: random.Rng) -> List<Addition> {
   arms
 }
 
-pub fn Puzzle.put_up(edit self, arms: [Addition]) {
-  for arm in arms {
+// Most of the turns are of arms that are there, and most of the new arms are where there's none.
+pub fn Puzzle.random_changes(self, edit rng: random.Rng) -> Changes {
+  var changes = Changes {}
+  for arm in @random_arms(edit rng) {
+    is_turn = @signs[arm.destination].arms.has(arm.junction) != (rng.below(10) == 0)
+    if is_turn { changes.turns.push(arm) } else { changes.arms.push(arm) }
+  }
+
+  changes
+}
+
+pub fn Puzzle.make(edit self, changes: Changes) {
+  for turn in changes.turns { @signs[turn.destination].arms[turn.junction] = turn.leg }
+  for arm in changes.arms {
     @signs[arm.destination].arms[arm.junction] = arm.leg
     @room[arm.junction] -= 1
   }
@@ -167,7 +205,7 @@ pub fn Puzzle.has_post(self, junction: Size) -> Bool {
 }
 
 // Whether each arm is along one of its junction's ways, and is its destination's only one there.
-pub fn Puzzle.can_record(self, arms: [Addition]) -> Bool {
+fn Puzzle.can_record(self, arms: [Addition]) -> Bool {
   arms.all(arm => {
     @town.ways_from(arm.junction).any(way => way.leg == arm.leg)
       and not @signs[arm.destination].arms.has(arm.junction)
@@ -175,4 +213,20 @@ pub fn Puzzle.can_record(self, arms: [Addition]) -> Bool {
         other => (other.destination, other.junction) == (arm.destination, arm.junction)
       ) == 1
   })
+}
+
+// A turn with no arm or an arm with no post is a 404, unless an earlier one can't be recorded.
+pub fn Puzzle.lacks_a_row_for(self, changes: Changes) -> Bool {
+  var turned = copy @signs
+  for turn in changes.turns {
+    was = turned[turn.destination].arms.get(turn.junction) else return true
+    if was == turn.leg or not @town.ways_from(turn.junction).any(way => way.leg == turn.leg) {
+      return false
+    }
+
+    turned[turn.destination].arms[turn.junction] = turn.leg
+  }
+
+  no_post = changes.arms.find_where(arm => not @has_post(arm.junction))
+  no_post is some(at) and @can_record(changes.arms[..at])
 }
