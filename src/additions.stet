@@ -8,8 +8,14 @@ import ./trails { Signage, Signs }
 // A new or turned arm, at a junction, which points along one of the legs that leave it.
 pub data Addition { destination: Size, junction: Size, leg: Size }
 
+pub data NewPost { junction: Size, capacity: Size }
+
 // Each of `turns` is a recorded arm, with the leg that it should now point along.
-pub data Changes { arms: List<Addition> = [], turns: List<Addition> = [] }
+pub data Changes {
+  arms: List<Addition> = [],
+  turns: List<Addition> = [],
+  posts: List<NewPost> = [],
+}
 
 // A stranger can't tell a turned arm from a new one.
 pub fn Changes.additions(self) -> List<Addition> {
@@ -20,9 +26,8 @@ pub fn Changes.additions(self) -> List<Addition> {
 
 // What decides where a change can be made.
 pub data Inventory {
-  room: List<Size>,  // the free places on each junction's post, or 0 if it has no post
-  // the destination and junction of each arm with an open report
-  reported: Set<(Size, Size)> = Set(),
+  room: List<Size?>,                    // the free places on each junction's post, if it has one
+  reported: Set<(Size, Size)> = Set(),  // arms with an open report, by destination and junction
 }
 
 // A starting point whose broken trail would be complete, and how long it would then be.
@@ -33,6 +38,8 @@ pub type Harm =
   | no_such_arm
   | already_turned
   | arm_is_reported
+  | already_has_post
+  | empty_post
   | already_signed
   | overfills_post
   | breaks_trail
@@ -80,8 +87,30 @@ pub spec fn are_unreported(inventory: Inventory, turns: [Addition]) -> Bool {
   }
 }
 
-pub spec fn fit(room: [Size], additions: [Addition]) -> Bool {
-  every junction, free in room { additions.count(arm => arm.junction == junction) <= free }
+// Each post goes where there's none, and no two go to one junction.
+pub spec fn stand_alone(room: [Size?], posts: [NewPost]) -> Bool {
+  every at, post in posts {
+    room.get(post.junction) is some(none)
+      and every other in posts[..at] { other.junction != post.junction }
+  }
+}
+
+// A junction's new arms fit the free places on its post, or if it has none, on a new one.
+pub spec fn fit(room: [Size?], changes: Changes) -> Bool {
+  every junction, places in room {
+    added = changes.arms.count(arm => arm.junction == junction)
+    match places {
+      some(free) => added <= free
+      none => added == 0
+        or any post in changes.posts { post.junction == junction and added <= post.capacity }
+    }
+  }
+}
+
+pub spec fn use_each_post(changes: Changes) -> Bool {
+  every post in changes.posts {
+    any arm in changes.arms { arm.junction == post.junction }
+  }
 }
 
 // Whoever reached the goal by the old signs, from any junction, also does by the new ones.
@@ -171,8 +200,10 @@ pub fn assess(signage: Signage, inventory: Inventory, changes: Changes) -> List<
       and are_recorded(signage.signs, changes.turns)
       and turn_once(signage.signs, changes.turns)
       and are_unreported(inventory, changes.turns)
+      and stand_alone(inventory.room, changes.posts)
+      and use_each_post(changes)
       and replace_nothing(signage.signs, changes.arms)
-      and fit(inventory.room, changes.arms)
+      and fit(inventory.room, changes)
   }
 
   claim if succeeds or fails Harm.lengthens_trail {
@@ -198,8 +229,10 @@ pub fn assess(signage: Signage, inventory: Inventory, changes: Changes) -> List<
       :no_such_arm => not are_recorded(signage.signs, changes.turns)
       :already_turned => not turn_once(signage.signs, changes.turns)
       :arm_is_reported => not are_unreported(inventory, changes.turns)
+      :already_has_post => not stand_alone(inventory.room, changes.posts)
+      :empty_post => not use_each_post(changes)
       :already_signed => not replace_nothing(signage.signs, changes.arms)
-      :overfills_post => not fit(inventory.room, changes.arms)
+      :overfills_post => not fit(inventory.room, changes)
       :breaks_trail => any destination, signs in signage.signs {
         not breaks_nothing(map, signs, with_additions(signs, destination, additions))
       }
@@ -231,7 +264,8 @@ pub fn assess(signage: Signage, inventory: Inventory, changes: Changes) -> List<
   }
 
   check_turns(signage.signs, inventory, changes.turns)
-  check_places(signage.signs, inventory.room, changes.arms)
+  check_posts(inventory.room, changes)
+  check_places(signage.signs, inventory.room, changes)
 
   var rescues = List<Rescue>(), lengthens_a_trail = false
   for destination in 0..signage.signs.size {
@@ -301,30 +335,55 @@ fn check_turns(all_signs: [Signs], inventory: Inventory, turns: [Addition]) fail
   }
 }
 
-// Fails unless each new arm could go up, wherever its trail would lead.
-fn check_places(all_signs: [Signs], room: [Size], additions: [Addition]) fails Harm {
-  claim if succeeds {
-    replace_nothing(all_signs, additions) and fit(room, additions)
-  }
-
+// Fails unless each new post could go up, and would carry an arm.
+fn check_posts(room: [Size?], changes: Changes) fails Harm {
+  claim if succeeds { stand_alone(room, changes.posts) and use_each_post(changes) }
   claim if fails harm {
     match harm {
-      :already_signed => not replace_nothing(all_signs, additions)
-      :overfills_post => not fit(room, additions)
+      :already_has_post => not stand_alone(room, changes.posts)
+      :empty_post => not use_each_post(changes)
       else => false
     }
   }
 
-  for at, arm in additions {
-    if is_repeat(additions, at) or all_signs[arm.destination].arms.has(arm.junction) {
+  for at, post in changes.posts {
+    is_second = changes.posts[..at].any(other => other.junction == post.junction)
+    if is_second or room[post.junction] is not none { fail Harm.already_has_post }
+  }
+
+  if changes.posts.any(post => not changes.arms.any(arm => arm.junction == post.junction)) {
+    fail Harm.empty_post
+  }
+}
+
+// Fails unless each new arm could go up, wherever its trail would lead.
+fn check_places(all_signs: [Signs], room: [Size?], changes: Changes) fails Harm {
+  claim if succeeds {
+    replace_nothing(all_signs, changes.arms) and fit(room, changes)
+  }
+
+  claim if fails harm {
+    match harm {
+      :already_signed => not replace_nothing(all_signs, changes.arms)
+      :overfills_post => not fit(room, changes)
+      else => false
+    }
+  }
+
+  for at, arm in changes.arms {
+    if is_repeat(changes.arms, at) or all_signs[arm.destination].arms.has(arm.junction) {
       fail Harm.already_signed
     }
   }
 
-  if additions.any(
-    arm => additions.count(other => other.junction == arm.junction) > room[arm.junction]
-  ) {
-    fail Harm.overfills_post
+  for arm in changes.arms {
+    added = changes.arms.count(other => other.junction == arm.junction)
+    has_room = match room[arm.junction] {
+      some(free) => added <= free
+      none => changes.posts.any(post => post.junction == arm.junction and added <= post.capacity)
+    }
+
+    if not has_room { fail Harm.overfills_post }
   }
 }
 

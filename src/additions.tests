@@ -18,7 +18,11 @@ fn fork() -> Signage {
 fn east(destination: Size) -> Addition { Addition { destination, junction: 1, leg: 2 } }
 fn north(destination: Size) -> Addition { Addition { destination, junction: 1, leg: 4 } }
 
-fn assess_arms(signage: Signage, take room: List<Size>, take arms: List<Addition>) -> List<Rescue> {
+fn assess_arms(
+  signage: Signage,
+  take room: List<Size?>,
+  take arms: List<Addition>,
+) -> List<Rescue> {
   assess(signage, Inventory { room }, Changes { arms })
 }
 
@@ -71,7 +75,7 @@ test "a longer trail is only the reason if the arms do no other harm, to any des
     signs: List.filled(2, Signs { goal: 2, arms: Map() }),
   }
 
-  room = List<Size>.filled(5, 9)
+  room = List<Size?>.filled(5, 9)
   (longer, other) = each((0, 1), (1, 0))
   south = Addition { destination: other, junction: 1, leg: 8 }
   at_goal = Addition { destination: other, junction: 2, leg: 3 }
@@ -94,6 +98,24 @@ test "a turn needs a recorded arm with no open report, and no free place" {
   var doubted = copy full
   doubted.reported.add((0, 1))
   expect assess(signed, doubted, turn) fails Harm.arm_is_reported
+}
+
+test "a new post goes where there's none, and carries from one arm up to its capacity" {
+  inventory = Inventory { room: [0, none, none, none] }
+  (small, large) = (NewPost { junction: 1, capacity: 1 }, NewPost { junction: 1, capacity: 2 })
+  arms: List<Addition> = [north(0), east(1)]
+  expect assess(fork(), inventory, Changes { arms, posts: [large] }).size == 1
+
+  refused: List<(List<NewPost>, Harm)> = [
+    ([], :overfills_post),
+    ([small], :overfills_post),
+    ([small, small], :already_has_post),
+    ([large, NewPost { ..large, junction: 0 }], :already_has_post),
+    ([large, NewPost { ..large, junction: 2 }], :empty_post),
+  ]
+  for (posts, expected) in refused {
+    expect assess(fork(), inventory, Changes { arms, posts }) fails harm and harm == expected
+  }
 }
 
 test "any changes at all are passed or refused as the model says" (seed: u64) {

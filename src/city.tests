@@ -4,7 +4,7 @@ import keys
 import random
 import server/scenarios
 import ./additions { Addition, Changes }
-import ./drawn { ArmIds, Recorded, Rescued, Step, Trail }
+import ./drawn { ArmIds, PostIds, Recorded, Rescued, Step, Trail }
 import ./puzzles { random_puzzle }
 import ./trails { Signs }
 import ./scenes { add_volunteer, admin, server_keys, with_server }
@@ -87,7 +87,8 @@ test "a drawn town's trails are the model's, with and without its reported arms"
 fn try_accepting(edit town: Recorded, changes: Changes) {
   arms = changes.arms.map(arm => town.arm_with_ids(arm))
   turns = changes.turns.map(arm => town.arm_with_ids(arm))
-  body = json.object().put("arms", arms).put("turns", turns)
+  posts = changes.posts.map(post => town.post_with_id(post))
+  body = json.object().put("arms", arms).put("turns", turns).put("posts", posts)
   reply = admin().post("/proposal/accept", body.finish())
   is_otherwise_safe = town.puzzle.score(changes) is not none
   is_longer = is_otherwise_safe and town.puzzle.is_lengthened_by(changes)
@@ -96,6 +97,7 @@ fn try_accepting(edit town: Recorded, changes: Changes) {
     expect reply.status() == 201
     expect json.decode<List<ArmIds>>(reply.json_at("arms")) == arms
     expect json.decode<List<ArmIds>>(reply.json_at("turns")) == turns
+    expect json.decode<List<PostIds>>(reply.json_at("posts")) == posts
     for at, turn in changes.turns {
       expect reply.int_at("turns.{at}.id") == town.arm_ids[(turn.destination, turn.junction)]
     }
@@ -112,6 +114,7 @@ fn try_accepting(edit town: Recorded, changes: Changes) {
 
   saved = json.decode<List<ArmIds>>(admin().get("/arms?limit=1000").json_at("items"))
   expect saved.sorted_by(arm => (arm.destination_id, arm.junction_id)) == town.standing_arms()
+  expect json.decode<List<PostIds>>(admin().get("/posts").json_at("items")) == town.standing_posts()
 }
 
 // Asks for two arms, which have to be the best two of the candidates.

@@ -3,7 +3,7 @@
 import json { Json }
 import random
 import server/scenarios { Reply }
-import ./additions { Addition, Changes }
+import ./additions { Addition, Changes, NewPost }
 import ./puzzles { Puzzle }
 import ./scenes { admin, record_arm, record_post }
 import ./trails { Signs }
@@ -140,6 +140,8 @@ pub fn Recorded.steps(self, signs: Signs, start: Size) -> List<Step> {
 
 pub data ArmIds is Json { junction_id: Int, destination_id: Int, walkway_id: Int }
 
+pub data PostIds is Json { junction_id: Int, capacity: Int }
+
 pub data Rescued is Json {
   destination_id: Int,
   start_id: Int,
@@ -153,6 +155,21 @@ pub fn Recorded.arm_with_ids(self, arm: Addition) -> ArmIds {
     destination_id: @destination_ids[arm.destination],
     walkway_id: @walkway_ids[arm.leg / 2],
   }
+}
+
+pub fn Recorded.post_with_id(self, post: NewPost) -> PostIds {
+  PostIds { junction_id: @junction_ids[post.junction], capacity: post.capacity }
+}
+
+// Every post that should be on record.
+pub fn Recorded.standing_posts(self) -> List<PostIds> {
+  var found = List<PostIds>()
+  for junction, free in @puzzle.room {
+    capacity = free + @puzzle.signs.count(signs => signs.arms.has(junction))
+    if capacity > 0 { found.push(@post_with_id(NewPost { junction, capacity })) }
+  }
+
+  found
 }
 
 // Every arm that should be on record, by destination and then junction.

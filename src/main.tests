@@ -55,6 +55,11 @@ fn use_staff_routes(name: Str, volunteer: TestClient) {
   _ = record_arm(2, id, 1)
   expect admin().post("/proposal/accept", "\{\"turns\":[{arm_json(2, id, 2)}]}").status() == 201
 
+  posts = `[{"junction_id":6,"capacity":1}]`
+  posted = admin().post("/proposal/accept", "\{\"arms\":[{arm_json(6, id, 6)}],\"posts\":{posts}}")
+  expect admin().delete("/arms/{posted.int_at("arms.0.id")}").status() == 204
+  expect admin().delete("/junctions/6/post").status() == 204
+
   walkway = admin().post("/walkways", `{"from_id":4,"to_id":5,"metres":95,"from_bearing":315}`)
   expect admin().delete("/walkways/{walkway.int_at("id")}").status() == 204
 }

@@ -6,7 +6,7 @@
 // of the best chain, see what follows, and then rule that arm out and look again. Its first descent
 // is the greedy answer, and it improves on that for as long as its allowance of work lasts. Any
 // arms that are then spare are spent greedily.
-import ./additions { Addition, Changes }
+import ./additions { Addition, Changes, Inventory }
 import ./outlook { Outlook }
 import ./trails { Signage }
 import ./ways { Slot, Ways }
@@ -17,16 +17,15 @@ pub const usual_allowance = 5_000_000
 
 pub data Plan { changes: Changes, is_best_possible: Bool }
 
-// `room` has the free places on each junction's post.
 pub fn plan(
   signage: Signage,
-  room: [Size],
+  inventory: Inventory,
   max_arms: Size,
   allowance: Size = usual_allowance,
 ) -> Plan {
   var search = Search {
     signage,
-    room,
+    inventory,
     max_arms,
     allowance,
     broken: signage.signs.map(signs => broken_starts(signage, signs)),
@@ -90,7 +89,7 @@ fn Branch.most_promising(self) -> Place? {
 
 data Search {
   signage: read Signage,
-  room: [Size],
+  inventory: read Inventory,
   max_arms: Size,
   allowance: Size,
   broken: List<List<Size>>,  // for each destination
@@ -149,7 +148,7 @@ fn Search.spend_spare_arms(edit self, root: Branch, kept: [Addition]) -> Bool {
 }
 
 fn Search.look(edit self, branch: Branch, destination: Size) -> Prospect {
-  var room = copy @room
+  var room = @inventory.room.map(free => free else 0)
   for place in branch.chosen { room[place.junction] -= 1 }
 
   var slots = room.map(free => if free > 0 { Slot.open } else { :closed })
@@ -202,7 +201,7 @@ fn Search.aim(self, destination: Size) -> List<Addition> {
 }
 
 fn Search.ways_with(self, destination: Size, junctions: [Size]) -> Ways {
-  var slots = List.filled(@room.size, Slot.closed)
+  var slots = List.filled(@inventory.room.size, Slot.closed)
   for junction in junctions { slots[junction] = :chosen }
   Ways(@signage.streets, @signage.signs[destination], slots)
 }

@@ -6,7 +6,7 @@ import ./streets
 test "in a small town, no other set of arms rescues more" (seed: u64) {
   puzzle = random_puzzle(seed, 7)
   for max_arms in 0..=3 {
-    found = plan(puzzle.signage(), puzzle.room, max_arms)
+    found = plan(puzzle.signage(), puzzle.inventory(), max_arms)
     var arms = List<Addition>()
     expect found.is_best_possible and found.changes.arms.size <= max_arms
     expect puzzle.score(found.changes)
@@ -44,14 +44,15 @@ test "a plan rescues whom it says, lengthens no trail and has no needless arm" (
   is_hurried: Bool,
 ) {
   puzzle = random_puzzle(seed, 30)
-  found = plan(puzzle.signage(), puzzle.room, 6, if is_hurried { 0 } else { 100_000 }).changes
+  found =
+    plan(puzzle.signage(), puzzle.inventory(), 6, if is_hurried { 0 } else { 100_000 }).changes
   expect_sound(puzzle, found)
 }
 
 test "a hurried plan only says that it's the best if a full search agrees" (seed: u64) {
   puzzle = random_puzzle(seed, 14)
-  hurried = plan(puzzle.signage(), puzzle.room, 3, allowance: 0)
-  full = plan(puzzle.signage(), puzzle.room, 3)
+  hurried = plan(puzzle.signage(), puzzle.inventory(), 3, allowance: 0)
+  full = plan(puzzle.signage(), puzzle.inventory(), 3)
   expect full.is_best_possible
   if hurried.is_best_possible {
     expect puzzle.score(hurried.changes) == puzzle.score(full.changes)
@@ -85,19 +86,19 @@ fn contested_post() -> Puzzle {
 
 test "the search gives up a greedy choice that took another destination's only place" {
   puzzle = contested_post()
-  hurried = plan(puzzle.signage(), puzzle.room, 2, allowance: 0)
+  hurried = plan(puzzle.signage(), puzzle.inventory(), 2, allowance: 0)
   expect puzzle.score(hurried.changes) == 2 and not hurried.is_best_possible
 
-  full = plan(puzzle.signage(), puzzle.room, 2)
+  full = plan(puzzle.signage(), puzzle.inventory(), 2)
   expect puzzle.score(full.changes) == 4 and full.is_best_possible
 }
 
 test "of two arms that rescue the same trails, only one is kept" {
   puzzle = contested_post()
-  signage = puzzle.signage()
+  (signage, inventory) = (puzzle.signage(), puzzle.inventory())
   search = Search {
     signage,
-    room: puzzle.room,
+    inventory,
     max_arms: 2,
     allowance: 0,
     broken: [[0, 3], [0, 3]],
@@ -120,7 +121,7 @@ fn with_outskirts(take puzzle: Puzzle, junctions: Size, destinations: Size) -> P
 
 test "the search gives up a greedy choice in a city of the size that README.md describes" {
   city = with_outskirts(contested_post(), 62_500, 98)
-  found = plan(city.signage(), city.room, 2)
+  found = plan(city.signage(), city.inventory(), 2)
   expect contested_post().score(found.changes) == 4
 }
 
@@ -128,7 +129,7 @@ test "the search gives up a greedy choice in a city of the size that README.md d
 test "a town gets its best plan, however much it takes to look at the city around it" (seed: u64) {
   puzzle = random_puzzle(seed, 7)
   city = with_outskirts(puzzle, 500, 500)
-  found = plan(city.signage(), city.room, 2, allowance: 350_000)
+  found = plan(city.signage(), city.inventory(), 2, allowance: 350_000)
 
   var arms = List<Addition>()
   expect puzzle.score(found.changes) == puzzle.best_score(edit arms, puzzle.candidates(), 2)
@@ -162,7 +163,7 @@ fn market_town(destination_count: Size) -> Puzzle {
 test "a plan spends the arms that it saves by leaving out needless ones" {
   set_time_limit(120s)
   puzzle = market_town(10)
-  found = plan(puzzle.signage(), puzzle.room, 30).changes
+  found = plan(puzzle.signage(), puzzle.inventory(), 30).changes
   expect (found.arms.size, puzzle.score(found)) == (30, some(45))
 }
 
@@ -173,8 +174,12 @@ test "however soon the search stops, its spare arms are of no use and the others
   set_time_limit(120s)
   puzzle = random_city_centre(seed, 7, 4)
   for max_arms in [3, 5, 8, 12, 16, 20, 30] {
-    found =
-      plan(puzzle.signage(), puzzle.room, max_arms, if is_hurried { 0 } else { 20_000 }).changes
+    found = plan(
+      puzzle.signage(),
+      puzzle.inventory(),
+      max_arms,
+      if is_hurried { 0 } else { 20_000 },
+    ).changes
     expect found.arms.size <= max_arms
     expect_sound(puzzle, found)
 
@@ -182,6 +187,6 @@ test "however soon the search stops, its spare arms are of no use and the others
     accepted.make(found)
     spare = max_arms - found.arms.size
     expect not accepted.can_rescue(spare)
-    expect plan(accepted.signage(), accepted.room, spare).changes.arms.is_empty()
+    expect plan(accepted.signage(), accepted.inventory(), spare).changes.arms.is_empty()
   }
 }

@@ -44,6 +44,21 @@ fn list_posts(_: SignedIn<Text>, paging: Paging) -> Page<Post> {
   db.page<Post>(access.all_posts(), "junction_id", paging.page())
 }
 
+// Unlike `set_post`, this never changes a post that's there.
+pub fn put_up(staff: Staff<Text>, edit tx: Tx, new: Post) -> Post {
+  _ = junctions.find(edit tx, new.junction_id)
+  tx.execute_one<Post>("""
+    insert into {access.posts_for_staff(staff)} (junction_id, capacity)
+    values ({new.junction_id}, {new.capacity})
+    on conflict (junction_id) do nothing returning *
+    """)
+    else fail already_has_post()
+}
+
+pub fn already_has_post() -> error.Error {
+  error.conflict("That junction already has a post, or is given two.", code: "already_has_post")
+}
+
 // The database refuses, with 409, a capacity that's too small for the post's arms.
 fn set_post(staff: Staff<Text>, edit tx: Tx, id: Int, new: PostFields) -> Post {
   _ = junctions.find(edit tx, id)

@@ -4,12 +4,12 @@ import json { Json }
 import server/db { Tx }
 import server/http { Created, Staff }
 import server/verbs { Verbs }
-import ./additions { Changes, Harm, Inventory, Rescue }
+import ./additions { Changes, Harm, Inventory, NewPost, Rescue }
 import ./arms { Arm, NewArm }
 import ./city { City }
 import ./destinations
 import ./planner
-import ./posts { Room }
+import ./posts { Post, Room }
 import ./streets
 import ./trails { Signage }
 import ./walkways { Metres }
@@ -23,6 +23,7 @@ pub fn add_routes(edit router: http.Router<Text>) {
 }
 
 const most_arms = 100
+const most_posts = 100
 type ArmCount = Int where 1 <= it <= most_arms
 
 data Wanted is http.Query {
@@ -38,7 +39,10 @@ fn propose(_: Staff<Text>, request: http.Request, wanted: Wanted) -> Proposal {
   // What's sent is what passed the check.
   claim if succeeds {
     any assess_work(_, _, _, checked) returned rescued {
-      checked.arms == result.arms and checked.turns.is_empty() and rescued == result.rescued
+      checked.arms == result.arms
+        and checked.turns.is_empty()
+        and checked.posts.is_empty()
+        and rescued == result.rescued
     }
   }
 
@@ -56,9 +60,9 @@ fn propose(_: Staff<Text>, request: http.Request, wanted: Wanted) -> Proposal {
 
   request.compute(() => {
     town = City(records)
-    plan = planner.plan(town.signage, room_by_junction(town, rooms), wanted.max_arms)
+    plan = planner.plan(town.signage, inventory_of(town, rooms, []), wanted.max_arms)
     proposed = plan.changes.arms.map(arm => town.with_ids(arm))
-    rescued = assess_work(town, rooms, [], Work { arms: proposed, turns: [] }) catch _ {
+    rescued = assess_work(town, rooms, [], Work { arms: proposed, turns: [], posts: [] }) catch _ {
       panic("the planner only proposes arms that are safe")
     }
 
@@ -67,7 +71,7 @@ fn propose(_: Staff<Text>, request: http.Request, wanted: Wanted) -> Proposal {
 }
 
 // Changes to the signs, by their ids.
-data Work { arms: List<NewArm>, turns: List<NewArm> }
+data Work { arms: List<NewArm>, turns: List<NewArm>, posts: List<Post> }
 
 // This takes the very ids that are sent or saved, so that a slip in making them can't get past it.
 fn assess_work(town: City, rooms: [Room], reported: [Arm], work: Work) -> List<Rescued> {
@@ -89,8 +93,20 @@ fn assess_work(town: City, rooms: [Room], reported: [Arm], work: Work) -> List<R
 
 fn Work.numbered(self, town: City) -> Changes {
   claim result.arms == town.all_numbered(@arms), result.turns == town.all_numbered(@turns)
+  claim result.posts.size == @posts.size
+  claim every at, post in result.posts {
+    town.junctions.ids.get(post.junction) == @posts[at].junction_id
+      and post.capacity == @posts[at].capacity
+  }
 
-  Changes { arms: town.all_numbered(@arms), turns: town.all_numbered(@turns) }
+  Changes {
+    arms: town.all_numbered(@arms),
+    turns: town.all_numbered(@turns),
+    posts: @posts.map(post => NewPost {
+      junction: town.junctions.number(post.junction_id),
+      capacity: post.capacity,
+    }),
+  }
 }
 
 fn inventory_of(town: City, rooms: [Room], reported: [Arm]) -> Inventory {
@@ -103,14 +119,14 @@ fn inventory_of(town: City, rooms: [Room], reported: [Arm]) -> Inventory {
   }
 }
 
-fn room_by_junction(town: City, rooms: [Room]) -> List<Size> {
+fn room_by_junction(town: City, rooms: [Room]) -> List<Size?> {
   claim result.size == town.junctions.ids.size
   claim every junction, free in result {
     posts = rooms.filter(post => post.junction_id == town.junctions.ids[junction])
-    free == if posts.last() is some(post) { post.free } else { 0 }
+    free == posts.last()?.free
   }
 
-  var room = List<Size>.filled(town.junctions.ids.size, 0)
+  var room = List<Size?>.filled(town.junctions.ids.size, none)
   for post in rooms { room[town.junctions.number(post.junction_id)] = post.free }
   room
 }
@@ -159,10 +175,17 @@ fn shortest_walks(signage: Signage, rescues: [Rescue]) -> List<Int?> {
   found
 }
 
-data Acceptance is Json { arms: List<NewArm> = [], turns: List<NewArm> = [] }
+type NewPosts = List<Post> where it.size <= most_posts
+
+data Acceptance is Json { arms: List<NewArm> = [], turns: List<NewArm> = [], posts: NewPosts = [] }
   where 1 <= arms.size + turns.size <= most_arms, "needs 1 to 100 arms and turns together"
 
-data Accepted is Json { arms: List<Arm>, turns: List<Arm>, rescued: List<Rescued> }
+data Accepted is Json {
+  arms: List<Arm>,
+  turns: List<Arm>,
+  posts: List<Post>,
+  rescued: List<Rescued>,
+}
 
 // The map may have changed since the proposal was made, or staff may have left some of it out. So
 // it's assessed again, in the transaction that saves it.
@@ -173,6 +196,7 @@ fn accept(staff: Staff<Text>, edit tx: Tx, accepted: Acceptance) -> Created<Acce
     any assess_work(_, _, _, checked) returned rescued {
       checked.arms == result.value.arms.map(arm => arm.place())
         and checked.turns == result.value.turns.map(arm => arm.place())
+        and checked.posts == result.value.posts
         and rescued == result.value.rescued
     }
   }
@@ -183,6 +207,10 @@ fn accept(staff: Staff<Text>, edit tx: Tx, accepted: Acceptance) -> Created<Acce
 
   claim if succeeds {
     every arms.turn(_, _, _) returned arm { result.value.turns.has(arm) }
+  }
+
+  claim if succeeds {
+    every posts.put_up(_, _, _) returned post { result.value.posts.has(post) }
   }
 
   ids = Set.of((accepted.arms + accepted.turns).map(arm => arm.destination_id)).keys().sorted()
@@ -199,11 +227,17 @@ fn accept(staff: Staff<Text>, edit tx: Tx, accepted: Acceptance) -> Created<Acce
   // These check their ids too, and a refusal below rolls them back. Turns come first, so that they
   // only find the arms that were recorded before.
   turned = accepted.turns.map(arm => arms.turn(staff, edit tx, arm))
+  new_posts = accepted.posts.map(post => posts.put_up(staff, edit tx, post))
   added = accepted.arms.map(arm => arms.put_up(staff, edit tx, arm))
 
-  work = Work { arms: added.map(arm => arm.place()), turns: turned.map(arm => arm.place()) }
+  work = Work {
+    arms: added.map(arm => arm.place()),
+    turns: turned.map(arm => arm.place()),
+    posts: new_posts,
+  }
+
   rescued = assess_work(town, rooms, reported, work) catch harm { fail refusal(harm) }
-  Created(Accepted { arms: added, turns: turned, rescued })
+  Created(Accepted { arms: added, turns: turned, posts: new_posts, rescued })
 }
 
 fn refusal(harm: Harm) -> error.Error {
@@ -213,6 +247,8 @@ fn refusal(harm: Harm) -> error.Error {
     :already_turned => arms.already_turned()
     :arm_is_reported =>
       error.conflict("An arm with an open report can't be turned.", code: "arm_is_reported")
+    :already_has_post => posts.already_has_post()
+    :empty_post => error.conflict("A new post would carry no arm.", code: "empty_post")
     :already_signed => arms.already_signed()
     :overfills_post => error.conflict("A post has no room for these arms.", code: "overfills_post")
     :breaks_trail => error.conflict("These arms would break a trail.", code: "breaks_trail")

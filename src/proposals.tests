@@ -337,3 +337,75 @@ test "when staff race to turn an arm along a long way and a short one, it ends u
     expect replies.count(reply => reply.status() == 201 and rescues(reply) != "") == 1
   })
 }
+
+fn post_json(junction_id: Int, capacity: Int) -> Text {
+  json.object().put("junction_id", junction_id).put("capacity", capacity).finish()
+}
+
+fn accept_all(added: Str, turned: Str, new_posts: Str) -> Reply {
+  admin().post("/proposal/accept", "\{\"arms\":{added},\"turns\":{turned},\"posts\":{new_posts}}")
+}
+
+fn post_count() -> Int { admin().get("/posts").int_at("items.size") }
+
+// The museum, 2, is at the castle too.
+fn add_fork_with_museum() {
+  add_fork()
+  expect admin().post("/destinations", `{"name":"Museum","junction_id":4}`).status() == 201
+}
+
+test "arms at a bare fork are only saved with one new post that holds them all" {
+  with_server(() => {
+    add_fork_with_museum()
+    both = "[{arm_json(2, 1, 3)},{arm_json(2, 2, 3)}]"
+    post = post_json(2, 2)
+    expect accept_arms(both).status() == 404
+    expect is_refused(accept_all(both, "[]", "[{post_json(2, 1)}]"), "overfills_post")
+    expect is_refused(accept_all(both, "[]", "[{post},{post_json(3, 2)}]"), "empty_post")
+    expect is_refused(accept_all(both, "[]", "[{post},{post}]"), "already_has_post")
+    expect accept_all(both, "[]", "[{post},{post_json(9, 2)}]").status() == 404
+    expect post_count() == 0 and arm_count() == 0
+
+    accepted = accept_all(both, "[]", "[{post}]")
+    expect accepted.status() == 201 and accepted.json_at("posts") == "[{post}]"
+    expect admin().get("/posts").json_at("items") == "[{post}]" and arm_count() == 2
+  })
+}
+
+fn repeated(item: Text, count: Size) -> Text { "[{List.filled(count, item).join(",")}]" }
+
+test "accepting takes 1 to 100 arms and turns together, and up to 100 posts" {
+  with_server(() => {
+    (arm, post) = (arm_json(1, 1, 1), post_json(1, 1))
+
+    // The map is empty, so a request of the right size gets 404.
+    for (added, turned, new_posts, status) in [
+      (0, 0, 1, 400),
+      (50, 51, 0, 400),
+      (1, 0, 101, 400),
+      (50, 50, 100, 404),
+      (0, 100, 0, 404),
+    ] {
+      reply = accept_all(repeated(arm, added), repeated(arm, turned), repeated(post, new_posts))
+      expect reply.status() == status
+    }
+
+    for capacity in [0, 1001] {
+      expect accept_all("[{arm}]", "[]", "[{post_json(1, capacity)}]").status() == 400
+    }
+  })
+}
+
+test "when staff race to put up a post at one junction, the loser saves nothing" {
+  with_server(() => {
+    add_fork_with_museum()
+    replies = simulate(only: [], () => tasks.map_index(2, i => {
+      accept_all("[{arm_json(2, 1 + i, 3)}]", "[]", "[{post_json(2, 1 + i)}]")
+    }))
+
+    winner = if replies[0].status() == 201 { 0 } else { 1 }
+    expect replies[winner].status() == 201 and is_refused(replies[1 - winner], "already_has_post")
+    expect admin().get("/posts").json_at("items") == replies[winner].json_at("posts")
+    expect admin().get("/arms").json_at("items") == replies[winner].json_at("arms")
+  })
+}

@@ -1,6 +1,6 @@
 // A town with its signs and free places, and a plain model of what changes would do there.
 import random
-import ./additions { Addition, Changes, Inventory }
+import ./additions { Addition, Changes, Inventory, NewPost }
 import ./streets { Streets }
 import ./towns { Town, random_grid, random_signs, random_town }
 import ./trails { Signage, Signs }
@@ -13,7 +13,10 @@ pub data Puzzle {
   reported: Set<(Size, Size)> = Set(),
 }
 
-pub fn Puzzle.inventory(self) -> Inventory { Inventory { room: @room, reported: @reported } }
+pub fn Puzzle.inventory(self) -> Inventory {
+  room = List<Size?>.filled_by(@room.size, at => if @has_post(at) { @room[at] } else { none })
+  Inventory { room, reported: @reported }
+}
 
 pub fn Puzzle.signage(self) -> Signage {
   Signage {
@@ -62,6 +65,12 @@ pub fn Puzzle.with_reports(take self, edit rng: random.Rng) -> Puzzle {
 // trail or lead nowhere. They may lengthen one.
 pub fn Puzzle.score(self, changes: Changes) -> Int? {
   var after = copy @signs, room = copy @room, rescued = 0
+  for post in changes.posts {
+    if @has_post(post.junction) or room[post.junction] > 0 { return none }
+    if changes.arms.all(arm => arm.junction != post.junction) { return none }
+    room[post.junction] = post.capacity
+  }
+
   for turn in changes.turns {
     was = try @signs[turn.destination].arms.get(turn.junction)
     if was == turn.leg or after[turn.destination].arms[turn.junction] != was { return none }
@@ -182,17 +191,23 @@ pub fn Puzzle.random_arms(self, edit rng: random.Rng) -> List<Addition> {
 }
 
 // Most of the turns are of arms that are there, and most of the new arms are where there's none.
+// Most of the posts are where an arm needs one.
 pub fn Puzzle.random_changes(self, edit rng: random.Rng) -> Changes {
   var changes = Changes {}
   for arm in @random_arms(edit rng) {
     is_turn = @signs[arm.destination].arms.has(arm.junction) != (rng.below(10) == 0)
     if is_turn { changes.turns.push(arm) } else { changes.arms.push(arm) }
+    if @has_post(arm.junction) == (rng.below(10) == 0) {
+      junction = if rng.below(10) == 0 { rng.below(@room.size) } else { arm.junction }
+      changes.posts.push(NewPost { junction, capacity: 1 + rng.below(2) })
+    }
   }
 
   changes
 }
 
 pub fn Puzzle.make(edit self, changes: Changes) {
+  for post in changes.posts { @room[post.junction] = post.capacity }
   for turn in changes.turns { @signs[turn.destination].arms[turn.junction] = turn.leg }
   for arm in changes.arms {
     @signs[arm.destination].arms[arm.junction] = arm.leg
@@ -227,6 +242,12 @@ pub fn Puzzle.lacks_a_row_for(self, changes: Changes) -> Bool {
     turned[turn.destination].arms[turn.junction] = turn.leg
   }
 
-  no_post = changes.arms.find_where(arm => not @has_post(arm.junction))
+  var posted = copy self
+  for post in changes.posts {
+    if posted.has_post(post.junction) { return false }
+    posted.room[post.junction] = post.capacity
+  }
+
+  no_post = changes.arms.find_where(arm => not posted.has_post(arm.junction))
   no_post is some(at) and @can_record(changes.arms[..at])
 }
