@@ -5,7 +5,8 @@ import random
 import server/scenarios
 import ./additions { Addition, Changes }
 import ./drawn { ArmIds, PostIds, Recorded, Rescued, Step, Trail }
-import ./puzzles { random_puzzle }
+import ./planner { Limits }
+import ./puzzles { is_within, random_puzzle }
 import ./trails { Signs }
 import ./scenes { add_volunteer, admin, server_keys, with_server }
 
@@ -117,19 +118,35 @@ fn try_accepting(edit town: Recorded, changes: Changes) {
   expect json.decode<List<PostIds>>(admin().get("/posts").json_at("items")) == town.standing_posts()
 }
 
-// Asks for two arms, which have to be the best two of the candidates.
-fn propose(town: Recorded, query: Str, candidates: [Addition]) -> List<Addition> {
-  reply = admin().get("/proposal?max_arms=2{query}")
-  arms = json.decode<List<ArmIds>>(reply.json_at("arms")).map(arm => {
+fn find_arms(town: Recorded, list: Str, candidates: [Addition]) -> List<Addition> {
+  json.decode<List<ArmIds>>(list).map(arm => {
     candidates.first_where(candidate => town.arm_with_ids(candidate) == arm)
       else panic("a proposed arm can't go up")
   })
+}
+
+const two_arms = Limits { max_arms: 2 }
+
+// Asks for two arms, which have to be the best two of the candidates. `query` asks for the rest of
+// the limits.
+fn propose(
+  town: Recorded,
+  query: Str,
+  candidates: [Addition],
+  limits: Limits = two_arms,
+) -> Changes {
+  reply = admin().get("/proposal?max_arms=2{query}")
+  changes = Changes {
+    arms: find_arms(town, reply.json_at("arms"), candidates),
+    turns: find_arms(town, reply.json_at("turns"), candidates),
+  }
 
   var tried = List<Addition>()
-  expect arms.size <= 2 and reply.json_at("is_best_possible") == "true"
-  expect town.puzzle.score(Changes { arms }) == town.puzzle.best_score(edit tried, candidates, 2)
-  expect json.decode<List<Rescued>>(reply.json_at("rescued")) == town.rescued_by(Changes { arms })
-  arms
+  expect is_within(changes, limits) and reply.json_at("is_best_possible") == "true"
+  expect changes.turns.map(turn => (turn.destination, turn.junction)).is_sorted()
+  expect town.puzzle.score(changes) == town.puzzle.best_score(edit tried, candidates, limits)
+  expect json.decode<List<Rescued>>(reply.json_at("rescued")) == town.rescued_by(changes)
+  changes
 }
 
 test "a drawn town's proposals are the best, and just the harmless arms are saved" (seed: u64) {
@@ -139,13 +156,13 @@ test "a drawn town's proposals are the best, and just the harmless arms are save
     var town = drawn.record(edit rng, random_puzzle(seed, 8, 3))
 
     only = rng.below(3)
-    candidates = town.puzzle.candidates().filter(arm => arm.destination == only)
+    candidates = town.puzzle.candidates(two_arms).filter(arm => arm.destination == only)
     _ = propose(town, "&destination_id={town.destination_ids[only]}", candidates)
 
     for _ in 0..2 {
-      proposed = propose(town, "", town.puzzle.candidates())
-      if not proposed.is_empty() {
-        try_accepting(edit town, Changes { arms: proposed.reversed() })
+      proposed = propose(town, "", town.puzzle.candidates(two_arms))
+      if not proposed.arms.is_empty() {
+        try_accepting(edit town, Changes { arms: proposed.arms.reversed() })
       }
 
       for _ in 0..3 {
@@ -157,12 +174,18 @@ test "a drawn town's proposals are the best, and just the harmless arms are save
   })
 }
 
-test "in a drawn town with reported arms, just the harmless changes are saved" (seed: u64) {
+test "with every kind of work, a proposal is the best and just harmless changes are saved" (
+  seed: u64,
+) {
   set_time_limit(5m)
   with_server(() => {
     var rng = random.new(seed +% 1)
     puzzle = random_puzzle(seed, 8, 3).with_reports(edit rng)
     var town = drawn.record(edit rng, puzzle)
+
+    limits = Limits { max_arms: 2, turn_arms: true }
+    proposed = propose(town, "&turn_arms=true", puzzle.candidates(limits), limits)
+    if not proposed.additions().is_empty() { try_accepting(edit town, proposed) }
 
     // Most drawn changes do harm, so this sends every harmless one and only some of the others.
     for _ in 0..40 {
@@ -196,13 +219,13 @@ test "a proposal that trusts reports is the one that staff get once they confirm
     }
 
     // By default the reports change nothing.
-    _ = propose(town, "", town.puzzle.candidates())
+    _ = propose(town, "", town.puzzle.candidates(two_arms))
     for (destination, junction), _ in to_confirm {
       _ = town.puzzle.signs[destination].arms.swap_remove(junction)
       town.puzzle.room[junction] += 1
     }
 
-    _ = propose(town, "&trust_reports=true", town.puzzle.candidates())
+    _ = propose(town, "&trust_reports=true", town.puzzle.candidates(two_arms))
     queries = ["max_arms=3", "destination_id={town.destination_ids[rng.below(3)]}"]
     trusting = queries.map(query => admin().get("/proposal?trust_reports=true&{query}").body)
     for _, id in to_confirm {

@@ -1,11 +1,11 @@
-// Searches for the new arms that rescue the most starting points, across all the destinations that
+// Searches for the changes that rescue the most starting points, across all the destinations that
 // compete for places on the posts.
 //
-// It only chooses where arms go. A new arm can always point along the best way from its junction,
-// so choosing one more place never rescues fewer. The search is branch and bound: take the last arm
-// of the best chain, see what follows, and then rule that arm out and look again. Its first descent
-// is the greedy answer, and it improves on that for as long as its allowance of work lasts. Any
-// arms that are then spare are spent greedily.
+// It only chooses where arms go, and a place that has an arm already gets a turn. An arm can always
+// point along the best way from its junction, so choosing one more place never rescues fewer. The
+// search is branch and bound: take the last arm of the best chain, see what follows, and then rule
+// that arm out and look again. Its first descent is the greedy answer, and it improves on that for
+// as long as its allowance of work lasts. Any arms that are then spare are spent greedily.
 import ./additions { Addition, Changes, Inventory }
 import ./outlook { Outlook }
 import ./trails { Signage }
@@ -15,33 +15,36 @@ import ./ways { Slot, Ways }
 // answer isn't charged to it, since in a large city that alone would use it up.
 pub const usual_allowance = 5_000_000
 
-pub data Plan { changes: Changes, is_best_possible: Bool }
+// A turn counts as one of `max_arms`.
+pub data Limits { max_arms: Size, turn_arms: Bool = false }
+
+// These allow one more kind of work each, and the last allows all that was asked for.
+fn Limits.stages(self) -> List<Limits> {
+  var stages: List<Limits> = [Limits { ..self, turn_arms: false }, self]
+  stages.dedup()
+  stages
+}
+
+pub data Plan { changes: Changes = Changes {}, rescued: Int = 0, is_best_possible: Bool = false }
+
+fn Plan.is_better(self, other: Plan) -> Bool {
+  (@rescued, -@changes.additions().size) > (other.rescued, -other.changes.additions().size)
+}
 
 pub fn plan(
   signage: Signage,
   inventory: Inventory,
-  max_arms: Size,
+  limits: Limits,
   allowance: Size = usual_allowance,
 ) -> Plan {
-  var search = Search {
-    signage,
-    inventory,
-    max_arms,
-    allowance,
-    broken: signage.signs.map(signs => broken_starts(signage, signs)),
+  broken = signage.signs.map(signs => broken_starts(signage, signs))
+  var found = Plan {}
+  for stage in limits.stages() {
+    var search = Search { signage, inventory, limits: stage, allowance, broken }
+    found = search.improve_on(found)
   }
 
-  var root = Branch {}
-  for destination in 0..signage.signs.size { root.prospects.push(search.look(root, destination)) }
-  is_best_possible = search.explore(root)
-
-  // Aiming frees the arms that turned out to be needless. Spending those may free others in turn.
-  var found = search.aim_all()
-  while not is_best_possible and found.size < max_arms and search.spend_spare_arms(root, found) {
-    found = search.aim_all()
-  }
-
-  Plan { changes: Changes { arms: found }, is_best_possible }
+  found
 }
 
 fn broken_starts(signage: Signage, signs: trails.Signs) -> List<Size> {
@@ -90,13 +93,39 @@ fn Branch.most_promising(self) -> Place? {
 data Search {
   signage: read Signage,
   inventory: read Inventory,
-  max_arms: Size,
+  limits: Limits,
   allowance: Size,
-  broken: List<List<Size>>,  // for each destination
+  broken: [List<Size>],  // for each destination
   has_greedy_answer: Bool = false,
   work: Size = 0,  // since the greedy answer
   best: List<Place> = [],
   most_rescued: Int = 0,
+}
+
+// A search that's cut short can do worse for having more to choose from. So this also goes on from
+// the plan that was found within narrower limits, and returns the better of the two.
+fn Search.improve_on(edit self, take narrower: Plan) -> Plan {
+  var root = Branch {}
+  for destination in 0..@signage.signs.size { root.prospects.push(@look(root, destination)) }
+  is_settled = @explore(root)
+
+  var found = if is_settled { @aim_all() } else { @top_up(root, @aim_all()) }
+  if narrower.rescued > 0 {
+    continued = @top_up(root, narrower)
+    if not found.is_better(continued) { found = continued }
+  }
+
+  Plan { ..found, is_best_possible: is_settled }
+}
+
+// Aiming frees the arms that turned out to be needless. Spending those may free others in turn.
+fn Search.top_up(edit self, root: Branch, take found: Plan) -> Plan {
+  @most_rescued = found.rescued
+  loop {
+    kept = found.changes.additions()
+    if kept.size == @limits.max_arms or not @spend_spare_arms(root, kept) { return found }
+    found = @aim_all()
+  }
 }
 
 // Returns whether the branch is settled: it has no plan that beats the best one found.
@@ -108,7 +137,7 @@ fn Search.explore(edit self, take branch: Branch) -> Bool {
   }
 
   loop {
-    ceiling = branch.ceiling(@max_arms)
+    ceiling = branch.ceiling(@limits.max_arms)
     if ceiling <= @most_rescued { return true }
     place = branch.most_promising() else panic("only a chain raises the ceiling")
 
@@ -129,7 +158,7 @@ fn Search.explore(edit self, take branch: Branch) -> Bool {
 }
 
 // Goes on from the arms that were kept, with no place ruled out, and returns whether that rescued
-// more. The allowance is used up by now, so this is one greedy descent, which rescues someone if
+// more. Once the allowance is used up, this is one greedy descent, which still rescues someone if
 // any plan in its branch does.
 fn Search.spend_spare_arms(edit self, root: Branch, kept: [Addition]) -> Bool {
   // Only the root's prospects are sure not to be too gloomy, now that places have been freed.
@@ -149,9 +178,17 @@ fn Search.spend_spare_arms(edit self, root: Branch, kept: [Addition]) -> Bool {
 
 fn Search.look(edit self, branch: Branch, destination: Size) -> Prospect {
   var room = @inventory.room.map(free => free else 0)
-  for place in branch.chosen { room[place.junction] -= 1 }
+  for place in branch.chosen {
+    is_turn = @signage.signs[place.destination].arms.has(place.junction)
+    if not is_turn { room[place.junction] -= 1 }
+  }
 
   var slots = room.map(free => if free > 0 { Slot.open } else { :closed })
+  for junction, _ in @signage.signs[destination].arms {
+    can_turn = @limits.turn_arms and not @inventory.reported.has((destination, junction))
+    slots[junction] = if can_turn { :open } else { :closed }
+  }
+
   for junction in junctions_for(destination, branch.ruled_out) { slots[junction] = :closed }
   for junction in junctions_for(destination, branch.chosen) { slots[junction] = :chosen }
 
@@ -160,7 +197,7 @@ fn Search.look(edit self, branch: Branch, destination: Size) -> Prospect {
     @signage.signs[destination],
     @broken[destination],
     slots,
-    @max_arms - branch.chosen.size,
+    @limits.max_arms - branch.chosen.size,
   )
   if @has_greedy_answer {
     @work += found.work + branch.prospects.size + branch.ruled_out.size
@@ -173,10 +210,15 @@ fn junctions_for(destination: Size, places: [Place]) -> List<Size> {
   places.filter(place => place.destination == destination).map(place => place.junction)
 }
 
-fn Search.aim_all(self) -> List<Addition> {
-  var found = List<Addition>()
-  for destination in 0..@signage.signs.size { found.append(@aim(destination)) }
-  found
+fn Search.aim_all(self) -> Plan {
+  var changes = Changes {}
+  for destination, signs in @signage.signs {
+    for arm in @aim(destination) {
+      if signs.arms.has(arm.junction) { changes.turns.push(arm) } else { changes.arms.push(arm) }
+    }
+  }
+
+  Plan { changes, rescued: @most_rescued }
 }
 
 // Points the best plan's arms for a destination, and leaves out any that later ones made needless.

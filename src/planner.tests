@@ -1,21 +1,30 @@
-import ./puzzles { Puzzle, random_city_centre, random_puzzle }
+import random
+import ./puzzles { Puzzle, is_within, random_city_centre, random_puzzle }
 import ./towns { Town, link }
 import ./trails { Signs }
 import ./streets
 
-test "in a small town, no other set of arms rescues more" (seed: u64) {
-  puzzle = random_puzzle(seed, 7)
-  for max_arms in 0..=3 {
-    found = plan(puzzle.signage(), puzzle.inventory(), max_arms)
-    var arms = List<Addition>()
-    expect found.is_best_possible and found.changes.arms.size <= max_arms
-    expect puzzle.score(found.changes)
-      == puzzle.best_score(edit arms, puzzle.candidates(), max_arms)
-    expect puzzle.can_rescue(max_arms) == not found.changes.arms.is_empty()
-  }
+fn expect_best(puzzle: Puzzle, limits: Limits) {
+  found = plan(puzzle.signage(), puzzle.inventory(), limits)
+  var arms = List<Addition>()
+  expect found.is_best_possible and is_within(found.changes, limits)
+  expect puzzle.score(found.changes)
+    == puzzle.best_score(edit arms, puzzle.candidates(limits), limits)
+  expect puzzle.can_rescue(limits) == (found.changes != Changes {})
 }
 
-// The arms rescue whom the check says, lengthen no trail, and are each needed.
+test "in a small town, no other set of arms rescues more" (seed: u64) {
+  for max_arms in 0..=3 { expect_best(random_puzzle(seed, 7), Limits { max_arms }) }
+}
+
+test "in a small town, no other changes of any kind do better" (seed: u64) {
+  set_time_limit(120s)
+  var rng = random.new(seed +% 1)
+  puzzle = random_puzzle(seed, 7).with_reports(edit rng)
+  for max_arms in 0..=3 { expect_best(puzzle, Limits { max_arms, turn_arms: true }) }
+}
+
+// The changes rescue whom the check says, lengthen no trail, and are each needed.
 fn expect_sound(puzzle: Puzzle, found: Changes) {
   rescues = additions.assess(puzzle.signage(), puzzle.inventory(), found)
   expect puzzle.score(found) == rescues.size
@@ -33,8 +42,8 @@ fn expect_sound(puzzle: Puzzle, found: Changes) {
     }
   }
 
-  for arm in found.arms {
-    fewer = Changes { arms: found.arms.filter(other => other != arm) }
+  for arm in found.additions() {
+    fewer = puzzle.changes_for(found.additions().filter(other => other != arm))
     expect (puzzle.score(fewer) else 0) < rescues.size
   }
 }
@@ -44,15 +53,19 @@ test "a plan rescues whom it says, lengthens no trail and has no needless arm" (
   is_hurried: Bool,
 ) {
   puzzle = random_puzzle(seed, 30)
-  found =
-    plan(puzzle.signage(), puzzle.inventory(), 6, if is_hurried { 0 } else { 100_000 }).changes
+  found = plan(
+    puzzle.signage(),
+    puzzle.inventory(),
+    Limits { max_arms: 6 },
+    if is_hurried { 0 } else { 100_000 },
+  ).changes
   expect_sound(puzzle, found)
 }
 
 test "a hurried plan only says that it's the best if a full search agrees" (seed: u64) {
   puzzle = random_puzzle(seed, 14)
-  hurried = plan(puzzle.signage(), puzzle.inventory(), 3, allowance: 0)
-  full = plan(puzzle.signage(), puzzle.inventory(), 3)
+  hurried = plan(puzzle.signage(), puzzle.inventory(), Limits { max_arms: 3 }, allowance: 0)
+  full = plan(puzzle.signage(), puzzle.inventory(), Limits { max_arms: 3 })
   expect full.is_best_possible
   if hurried.is_best_possible {
     expect puzzle.score(hurried.changes) == puzzle.score(full.changes)
@@ -86,22 +99,23 @@ fn contested_post() -> Puzzle {
 
 test "the search gives up a greedy choice that took another destination's only place" {
   puzzle = contested_post()
-  hurried = plan(puzzle.signage(), puzzle.inventory(), 2, allowance: 0)
+  hurried = plan(puzzle.signage(), puzzle.inventory(), Limits { max_arms: 2 }, allowance: 0)
   expect puzzle.score(hurried.changes) == 2 and not hurried.is_best_possible
 
-  full = plan(puzzle.signage(), puzzle.inventory(), 2)
+  full = plan(puzzle.signage(), puzzle.inventory(), Limits { max_arms: 2 })
   expect puzzle.score(full.changes) == 4 and full.is_best_possible
 }
 
 test "of two arms that rescue the same trails, only one is kept" {
   puzzle = contested_post()
   (signage, inventory) = (puzzle.signage(), puzzle.inventory())
+  broken: List<List<Size>> = [[0, 3], [0, 3]]
   search = Search {
     signage,
     inventory,
-    max_arms: 2,
+    limits: Limits { max_arms: 2 },
     allowance: 0,
-    broken: [[0, 3], [0, 3]],
+    broken,
     best: [Place { destination: 0, junction: 1 }, Place { destination: 0, junction: 2 }],
   }
 
@@ -121,7 +135,7 @@ fn with_outskirts(take puzzle: Puzzle, junctions: Size, destinations: Size) -> P
 
 test "the search gives up a greedy choice in a city of the size that README.md describes" {
   city = with_outskirts(contested_post(), 62_500, 98)
-  found = plan(city.signage(), city.inventory(), 2)
+  found = plan(city.signage(), city.inventory(), Limits { max_arms: 2 })
   expect contested_post().score(found.changes) == 4
 }
 
@@ -129,10 +143,12 @@ test "the search gives up a greedy choice in a city of the size that README.md d
 test "a town gets its best plan, however much it takes to look at the city around it" (seed: u64) {
   puzzle = random_puzzle(seed, 7)
   city = with_outskirts(puzzle, 500, 500)
-  found = plan(city.signage(), city.inventory(), 2, allowance: 350_000)
+  limits = Limits { max_arms: 2 }
+  found = plan(city.signage(), city.inventory(), limits, allowance: 350_000)
 
   var arms = List<Addition>()
-  expect puzzle.score(found.changes) == puzzle.best_score(edit arms, puzzle.candidates(), 2)
+  expect puzzle.score(found.changes)
+    == puzzle.best_score(edit arms, puzzle.candidates(limits), limits)
   expect found.is_best_possible
 }
 
@@ -163,8 +179,22 @@ fn market_town(destination_count: Size) -> Puzzle {
 test "a plan spends the arms that it saves by leaving out needless ones" {
   set_time_limit(120s)
   puzzle = market_town(10)
-  found = plan(puzzle.signage(), puzzle.inventory(), 30).changes
+  found = plan(puzzle.signage(), puzzle.inventory(), Limits { max_arms: 30 }).changes
   expect (found.arms.size, puzzle.score(found)) == (30, some(45))
+}
+
+// Returns how many the plan rescues.
+fn expect_well_spent(puzzle: Puzzle, limits: Limits, allowance: Size) -> Int {
+  found = plan(puzzle.signage(), puzzle.inventory(), limits, allowance)
+  expect is_within(found.changes, limits) and puzzle.score(found.changes) == found.rescued
+  expect_sound(puzzle, found.changes)
+
+  var accepted = copy puzzle
+  accepted.make(found.changes)
+  spare = Limits { ..limits, max_arms: limits.max_arms - found.changes.additions().size }
+  expect not accepted.can_rescue(spare)
+  expect plan(accepted.signage(), accepted.inventory(), spare).changes == Changes {}
+  found.rescued
 }
 
 test "however soon the search stops, its spare arms are of no use and the others are needed" (
@@ -174,19 +204,22 @@ test "however soon the search stops, its spare arms are of no use and the others
   set_time_limit(120s)
   puzzle = random_city_centre(seed, 7, 4)
   for max_arms in [3, 5, 8, 12, 16, 20, 30] {
-    found = plan(
-      puzzle.signage(),
-      puzzle.inventory(),
-      max_arms,
-      if is_hurried { 0 } else { 20_000 },
-    ).changes
-    expect found.arms.size <= max_arms
-    expect_sound(puzzle, found)
+    _ = expect_well_spent(puzzle, Limits { max_arms }, if is_hurried { 0 } else { 20_000 })
+  }
+}
 
-    var accepted = copy puzzle
-    accepted.make(found)
-    spare = max_arms - found.arms.size
-    expect not accepted.can_rescue(spare)
-    expect plan(accepted.signage(), accepted.inventory(), spare).changes.arms.is_empty()
+test "however soon the search stops, more kinds of work are well spent and never rescue fewer" (
+  seed: u64,
+  is_hurried: Bool,
+) {
+  set_time_limit(120s)
+  var rng = random.new(seed +% 1)
+  puzzle = random_city_centre(seed, 6, 3).with_reports(edit rng)
+  allowance = if is_hurried { 0 } else { 20_000 }
+  for max_arms in [3, 6, 12, 30] {
+    plain = plan(puzzle.signage(), puzzle.inventory(), Limits { max_arms }, allowance)
+    limits = Limits { max_arms, turn_arms: true }
+    expect puzzle.score(plain.changes) is some(least)
+      and expect_well_spent(puzzle, limits, allowance) >= least
   }
 }

@@ -1,4 +1,4 @@
-// Proposes new arms to staff, and records the ones that they accept.
+// Proposes changes to the signs to staff, and records the ones that they accept.
 import error
 import json { Json }
 import server/db { Tx }
@@ -30,48 +30,72 @@ data Wanted is http.Query {
   max_arms: ArmCount = 10,
   destination_id: Int? = none,
   trust_reports: Bool = false,  // Plans as if staff had confirmed every open report.
+  turn_arms: Bool = false,
 }
 
 data Rescued is Json { destination_id: Int, start_id: Int, metres: Metres, shortest_metres: Metres }
-data Proposal is Json { arms: List<NewArm>, rescued: List<Rescued>, is_best_possible: Bool }
 
-fn propose(_: Staff<Text>, request: http.Request, wanted: Wanted) -> Proposal {
+data Proposal is Json {
+  arms: List<NewArm>,
+  turns: List<NewArm>,
+  rescued: List<Rescued>,
+  is_best_possible: Bool,
+}
+
+fn propose(staff: Staff<Text>, request: http.Request, wanted: Wanted) -> Proposal {
   // What's sent is what passed the check.
   claim if succeeds {
     any assess_work(_, _, _, checked) returned rescued {
       checked.arms == result.arms
-        and checked.turns.is_empty()
+        and checked.turns == result.turns
         and checked.posts.is_empty()
         and rescued == result.rescued
     }
   }
 
-  (records, rooms) = db.snapshot(tx => {
+  (records, rooms, reported) = db.snapshot(tx => {
     chosen: List<destinations.Destination> = match wanted.destination_id {
       some(id) => [destinations.find(edit tx, id)]
       none => destinations.all(edit tx)
     }
 
+    // With `trust_reports`, no arm that's left has a report.
+    heeds_reports = wanted.turn_arms and not wanted.trust_reports
     (
       city.read_records(edit tx, chosen, wanted.trust_reports),
       posts.rooms(edit tx, wanted.trust_reports),
+      if heeds_reports { arms.reported(staff, edit tx, chosen) } else { List<Arm>() },
     )
   })
 
   request.compute(() => {
     town = City(records)
-    plan = planner.plan(town.signage, inventory_of(town, rooms, []), wanted.max_arms)
-    proposed = plan.changes.arms.map(arm => town.with_ids(arm))
-    rescued = assess_work(town, rooms, [], Work { arms: proposed, turns: [], posts: [] }) catch _ {
-      panic("the planner only proposes arms that are safe")
+    limits = planner.Limits { max_arms: wanted.max_arms, turn_arms: wanted.turn_arms }
+    plan = planner.plan(town.signage, inventory_of(town, rooms, reported), limits)
+    work = Work(town, plan.changes)
+    rescued = assess_work(town, rooms, reported, work) catch _ {
+      panic("the planner only proposes changes that are safe")
     }
 
-    Proposal { arms: proposed, rescued, is_best_possible: plan.is_best_possible }
+    Proposal {
+      arms: work.arms,
+      turns: work.turns,
+      rescued,
+      is_best_possible: plan.is_best_possible,
+    }
   })
 }
 
 // Changes to the signs, by their ids.
 data Work { arms: List<NewArm>, turns: List<NewArm>, posts: List<Post> }
+
+fn Work.new(town: City, changes: Changes) -> Work {
+  Work {
+    arms: changes.arms.map(arm => town.with_ids(arm)),
+    turns: changes.turns.map(arm => town.with_ids(arm)),
+    posts: [],
+  }
+}
 
 // This takes the very ids that are sent or saved, so that a slip in making them can't get past it.
 fn assess_work(town: City, rooms: [Room], reported: [Arm], work: Work) -> List<Rescued> {

@@ -11,12 +11,14 @@ with Keys, keys.KeyChecks = server_keys()
 
 fn accept_arms(list: Str) -> Reply { admin().post("/proposal/accept", "\{\"arms\":{list}}") }
 
+const nothing_to_do: Str = `{"arms":[],"turns":[],"rescued":[],"is_best_possible":true}`
+
 fn arm_count() -> Int { admin().get("/arms").int_at("items.size") }
 
 test "a proposal rescues the station by the short way, and staff accept it" {
   with_server(() => {
     add_old_town()
-    expect admin().get("/proposal").body == `{"arms":[],"rescued":[],"is_best_possible":true}`
+    expect admin().get("/proposal").body == nothing_to_do
 
     for junction_id in [2, 3] { _ = record_post(junction_id, 1) }
     proposal = admin().get("/proposal")
@@ -268,30 +270,59 @@ fn rescues(reply: Reply) -> Text {
     .join(", ")
 }
 
-test "a reported arm is only turned once the report is dismissed, and keeps its id and that report" {
+// The bridge's arm, 1, points to the quay.
+fn expect_bridge_is_turned() {
+  expect admin().get("/proposal").body == nothing_to_do
+  turn = "[{arm_json(2, 1, 3)}]"
+  proposal = admin().get("/proposal?turn_arms=true&max_arms=1")
+  expect proposal.json_at("turns") == turn and proposal.json_at("arms") == "[]"
+  expect rescues(proposal) == "1 at 380.35, 2 at 80.05"
+  expect proposal.json_at("is_best_possible") == "true"
+
+  accepted = accept_turns(turn)
+  turned = `[{"id":1,"junction_id":2,"destination_id":1,"walkway_id":3}]`
+  expect accepted.status() == 201 and accepted.json_at("rescued") == proposal.json_at("rescued")
+  expect accepted.json_at("turns") == turned and accepted.json_at("arms") == "[]"
+  expect admin().get("/arms").json_at("items") == turned
+  expect is_refused(accept_turns(turn), "already_turned")
+}
+
+test "a wrong arm on a full post is turned, and keeps its id" {
+  with_server(() => {
+    add_fork()
+    add_full_post(2, 2)
+    expect_bridge_is_turned()
+  })
+}
+
+test "a reported arm is only turned once the report is dismissed, and keeps that report" {
   with_server(() => {
     add_fork()
     add_full_post(2, 2)
     expect add_volunteer("ann").post("/reports", `{"arm_id":1}`).status() == 201
-    turn = "[{arm_json(2, 1, 3)}]"
-    expect is_refused(accept_turns(turn), "arm_is_reported")
+    to_castle = "[{arm_json(2, 1, 3)}]"
+    expect admin().get("/proposal?turn_arms=true").body == nothing_to_do
+    expect is_refused(accept_turns(to_castle), "arm_is_reported")
+
+    trusting = admin().get("/proposal?turn_arms=true&trust_reports=true")
+    expect trusting.json_at("arms") == to_castle and trusting.json_at("turns") == "[]"
+    expect rescues(trusting) == "1 at 380.35"
 
     expect admin().post("/reports/1/dismiss", "").status() == 204
-    accepted = accept_turns(turn)
-    turned = `[{"id":1,"junction_id":2,"destination_id":1,"walkway_id":3}]`
-    expect accepted.status() == 201 and rescues(accepted) == "1 at 380.35, 2 at 80.05"
-    expect accepted.json_at("turns") == turned and accepted.json_at("arms") == "[]"
-    expect admin().get("/arms").json_at("items") == turned
+    expect_bridge_is_turned()
     report = admin().get("/reports")
     expect report.int_at("items.0.arm_id") == 1 and report.text_at("items.0.status") == "dismissed"
-    expect is_refused(accept_turns(turn), "already_turned")
   })
 }
 
-test "staff may turn a working arm, if that does no harm" {
+test "one turn mends a circle, and staff may then turn a working arm if that does no harm" {
   with_server(() => {
     add_circle()
-    expect accept_turns("[{arm_json(4, 1, 5)}]").status() == 201
+    proposal = admin().get("/proposal?turn_arms=true")
+    expect proposal.json_at("turns") == "[{arm_json(4, 1, 5)}]" and proposal.json_at("arms") == "[]"
+    expect rescues(proposal) == "1 at 230.00, 2 at 130.00, 3 at 100.00, 4 at 60.00"
+    expect accept_turns(proposal.json_at("turns")).status() == 201
+
     expect is_refused(accept_turns("[{arm_json(2, 1, 1)}]"), "breaks_trail")
     expect is_refused(accept_turns("[{arm_json(2, 1, 5)}]"), "wrong_walkway")
 

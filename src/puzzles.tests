@@ -1,6 +1,7 @@
 // A town with its signs and free places, and a plain model of what changes would do there.
 import random
 import ./additions { Addition, Changes, Inventory, NewPost }
+import ./planner { Limits }
 import ./streets { Streets }
 import ./towns { Town, random_grid, random_signs, random_town }
 import ./trails { Signage, Signs }
@@ -116,29 +117,43 @@ pub fn Puzzle.is_lengthened_by(self, changes: Changes) -> Bool {
   false
 }
 
-// The best score of `arms` together with at most `most` of the candidates.
+// What it takes to have these arms: a turn, wherever there's an arm already.
+pub fn Puzzle.changes_for(self, arms: [Addition]) -> Changes {
+  Changes {
+    arms: arms.filter(arm => not @signs[arm.destination].arms.has(arm.junction)),
+    turns: arms.filter(arm => @signs[arm.destination].arms.has(arm.junction)),
+  }
+}
+
+// The best score of `arms` together with any of the candidates, within the limits.
 pub fn Puzzle.best_score(
   self,
   edit arms: List<Addition>,
   candidates: [Addition],
-  most: Int,
+  limits: Limits,
 ) -> Int {
-  var best = @score(Changes { arms }) else 0
-  if most == 0 { return best }
+  var best = @score(@changes_for(arms)) else 0
+  if arms.size == limits.max_arms { return best }
   for at, arm in candidates {
     arms.push(arm)
-    best = max(best, @best_score(edit arms, candidates[at + 1..], most - 1))
+    best = max(best, @best_score(edit arms, candidates[at + 1..], limits))
     _ = arms.pop()
   }
 
   best
 }
 
-pub fn Puzzle.candidates(self) -> List<Addition> {
+// Whether a plan may decide which way the destination's arm points at this junction.
+fn Puzzle.can_point(self, destination: Size, junction: Size, limits: Limits) -> Bool {
+  if not @signs[destination].arms.has(junction) { return @room[junction] > 0 }
+  limits.turn_arms and not @reported.has((destination, junction))
+}
+
+pub fn Puzzle.candidates(self, limits: Limits) -> List<Addition> {
   var found = List<Addition>()
-  for destination, signs in @signs {
-    for junction, free in @room {
-      if free == 0 or signs.arms.has(junction) { continue }
+  for destination in 0..@signs.size {
+    for junction in 0..@room.size {
+      if not @can_point(destination, junction, limits) { continue }
       for way in @town.ways_from(junction) {
         found.push(Addition { destination, junction, leg: way.leg })
       }
@@ -148,9 +163,15 @@ pub fn Puzzle.candidates(self) -> List<Addition> {
   found
 }
 
-// Whether at most `most` new arms could complete the trail from any starting point that's broken.
-pub fn Puzzle.can_rescue(self, most: Int) -> Bool {
-  @signs.any(signs => {
+pub fn is_within(changes: Changes, limits: Limits) -> Bool {
+  changes.arms.size + changes.turns.size <= limits.max_arms
+    and (limits.turn_arms or changes.turns.is_empty())
+}
+
+// Whether any changes within the limits could complete the trail from a starting point that's
+// broken.
+pub fn Puzzle.can_rescue(self, limits: Limits) -> Bool {
+  for destination, signs in @signs {
     var passed = Set<Size>()  // where a stranger on a broken trail can be led, by the arms so far
     for start in @marked + signs.arms.keys() {
       if @town.distance(signs, start) is not none { continue }
@@ -159,10 +180,10 @@ pub fn Puzzle.can_rescue(self, most: Int) -> Bool {
     }
 
     var tried = Set<Size>()
-    for _ in 0..most {
+    for _ in 0..limits.max_arms {
       for junction in passed.difference(tried) {
         tried.add(junction)
-        if @room[junction] == 0 or signs.arms.has(junction) { continue }
+        if not @can_point(destination, junction, limits) { continue }
         for way in @town.ways_from(junction) {
           var more = copy signs
           more.arms[junction] = way.leg
@@ -171,8 +192,10 @@ pub fn Puzzle.can_rescue(self, most: Int) -> Bool {
       }
     }
 
-    passed.has(signs.goal)
-  })
+    if passed.has(signs.goal) { return true }
+  }
+
+  false
 }
 
 // A few arms that may well do harm. Now and then, one is for a walkway that's somewhere else.

@@ -1,10 +1,11 @@
 // Finds the cheapest ways to a destination, if new arms may go up at some junctions. A way is
-// cheaper if it needs fewer new arms, or as many and is shorter.
+// cheaper if it needs fewer new arms, or as many and is shorter. Turning an arm is the same to a
+// stranger as putting up a new one, so here it counts as that.
 import ./streets { Streets }
 import ./trails { Signs }
 
-// Whether a junction may get a new arm for the destination. One that's `chosen` gets an arm anyway,
-// so that costs nothing more, and may point wherever is best.
+// Whether a junction may get a new arm for the destination, in place of any that it has. One that's
+// `chosen` gets an arm anyway, so that costs nothing more, and may point wherever is best.
 pub type Slot = closed | open | chosen
 
 // A way to the destination that begins with `leg`. It needs `arms` more arms at open junctions,
@@ -43,7 +44,7 @@ pub fn Ways.new(map: Streets, signs: Signs, slots: [Slot]) -> Ways {
     // The first way that's found from a junction is its cheapest, so a new arm would point along
     // it.
     arm = signs.arms.get(junction)
-    is_first = arm is none and ways.by_new_arm[junction] is none
+    is_first = ways.by_new_arm[junction] is none
     signed = if is_first { way.after_new_arm(junction, slots[junction]) } else { none }
     if signed is not none { ways.by_new_arm[junction] = signed }
 

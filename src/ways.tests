@@ -24,7 +24,7 @@ test "a way with fewer new arms beats a shorter one" {
   expect ways.by_new_arm[3] == Way { leg: 8, arms: 2, length: 200, last_arm: 4 }
 }
 
-// Tries every way to put up at most `most` arms, at the open junctions from `junction` on.
+// Tries every way to put up or turn at most `most` arms, at the open junctions from `junction` on.
 fn can_arrive(
   town: Town,
   signs: Signs,
@@ -35,7 +35,7 @@ fn can_arrive(
 ) -> Bool {
   if most == 0 or junction == town.junction_count { return town.distance(signs, start) is not none }
   if can_arrive(town, signs, slots, start, most, junction + 1) { return true }
-  if slots[junction] != :open or signs.arms.has(junction) { return false }
+  if slots[junction] != :open { return false }
   town.ways_from(junction).any(way => {
     var more = copy signs
     more.arms[junction] = way.leg
