@@ -3,7 +3,7 @@ import json
 import keys
 import random
 import server/scenarios
-import ./additions { Addition, Changes }
+import ./additions { Addition, Changes, NewPost }
 import ./drawn { ArmIds, PostIds, Recorded, Rescued, Step, Trail }
 import ./planner { Limits }
 import ./puzzles { is_within, random_puzzle }
@@ -139,12 +139,17 @@ fn propose(
   changes = Changes {
     arms: find_arms(town, reply.json_at("arms"), candidates),
     turns: find_arms(town, reply.json_at("turns"), candidates),
+    posts: json.decode<List<PostIds>>(reply.json_at("posts")).map(post => NewPost {
+      junction: town.junction_ids.find(post.junction_id) else panic("a post is off the map"),
+      capacity: post.capacity,
+    }),
   }
 
   var tried = List<Addition>()
   expect is_within(changes, limits) and reply.json_at("is_best_possible") == "true"
   expect changes.turns.map(turn => (turn.destination, turn.junction)).is_sorted()
-  expect town.puzzle.score(changes) == town.puzzle.best_score(edit tried, candidates, limits)
+  expect changes.posts.map(post => post.junction).is_sorted()
+  expect town.puzzle.rank(changes) == town.puzzle.best_rank(edit tried, candidates, limits)
   expect json.decode<List<Rescued>>(reply.json_at("rescued")) == town.rescued_by(changes)
   changes
 }
@@ -180,11 +185,18 @@ test "with every kind of work, a proposal is the best and just harmless changes 
   set_time_limit(5m)
   with_server(() => {
     var rng = random.new(seed +% 1)
-    puzzle = random_puzzle(seed, 8, 3).with_reports(edit rng)
+    puzzle = random_puzzle(seed, 8, 3).with_fewer_posts(edit rng).with_reports(edit rng)
     var town = drawn.record(edit rng, puzzle)
 
-    limits = Limits { max_arms: 2, turn_arms: true }
-    proposed = propose(town, "&turn_arms=true", puzzle.candidates(limits), limits)
+    limits = Limits {
+      max_arms: 2,
+      turn_arms: true,
+      max_posts: rng.below(3),
+      post_capacity: 1 + rng.below(2),
+    }
+
+    query = "&turn_arms=true&max_posts={limits.max_posts}&post_capacity={limits.post_capacity}"
+    proposed = propose(town, query, puzzle.candidates(limits), limits)
     if not proposed.additions().is_empty() { try_accepting(edit town, proposed) }
 
     // Most drawn changes do harm, so this sends every harmless one and only some of the others.

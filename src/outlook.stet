@@ -5,12 +5,13 @@ import ./ways { Slot, Ways }
 
 // A chain of new arms that would rescue the broken trails that pass its first junction. One arm
 // often rescues nobody, if the next fork has none either.
-pub data Chain { rescues: Size, arms: Size, length: Int, last_arm: Size }
+pub data Chain { rescues: Size, arms: Size, posts: Size = 0, length: Int, last_arm: Size }
 
-// It's better if it rescues more for each arm, or else more in all, or else by a shorter walk.
+// It's better if it rescues more for each arm, or else needs fewer new posts, or else rescues more
+// in all, or else by a shorter walk.
 pub fn Chain.is_better(self, other: Chain) -> Bool {
-  (@rescues * other.arms, @rescues, -@length)
-    > (other.rescues * @arms, other.rescues, -other.length)
+  (@rescues * other.arms, -@posts, @rescues, -@length)
+    > (other.rescues * @arms, -other.posts, other.rescues, -other.length)
 }
 
 pub data Outlook {
@@ -27,8 +28,9 @@ pub fn Outlook.new(
   broken: [Size],
   slots: [Slot],
   arms_left: Size,
+  posts_left: Size,
 ) -> Outlook {
-  found = Ways(map, signs, slots)
+  found = Ways(map, signs, slots, posts_left)
   var rescued: Size = 0, in_reach = List<Size>()
   for start in broken {
     needed = found.arms_needed(map, signs, start) else continue
@@ -50,7 +52,7 @@ pub fn Outlook.new(
     way = found.by_new_arm[junction] else continue
     if rescues == 0 or way.arms > arms_left { continue }
     last_arm = way.last_arm else panic("a trail that's still broken needs another arm")
-    chain = Chain { rescues, arms: way.arms, length: way.length, last_arm }
+    chain = Chain { rescues, arms: way.arms, posts: way.posts, length: way.length, last_arm }
     if best_chain is not some(best) or chain.is_better(best) { best_chain = chain }
     chains.push(chain)
   }

@@ -5,7 +5,7 @@ import ./towns { link }
 //     5 - 4 - 6
 //         |
 // 0 - 1 - 2 - 3
-fn outlook(at_4: Slot, arms_left: Size) -> Outlook {
+fn outlook(at_4: Slot, arms_left: Size, posts_left: Size = 0) -> Outlook {
   map = Streets(7, [
     link(0, 90, 1),
     link(1, 90, 2),
@@ -15,7 +15,7 @@ fn outlook(at_4: Slot, arms_left: Size) -> Outlook {
     link(4, 90, 6),
   ])
   slots: [Slot; 7] = [:closed, :closed, :open, :closed, at_4, :closed, :closed]
-  Outlook(map, Signs { goal: 6, arms: Map() }, [0, 3], slots, arms_left)
+  Outlook(map, Signs { goal: 6, arms: Map() }, [0, 3], slots, arms_left, posts_left)
 }
 
 test "a chain bridges two forks, if there are arms and posts enough" {
@@ -23,6 +23,12 @@ test "a chain bridges two forks, if there are arms and posts enough" {
   expect outlook(:open, 2).gains == [2]
   expect outlook(:open, 1).best_chain is none and outlook(:open, 1).gains.is_empty()
   expect outlook(:closed, 2).best_chain is none
+}
+
+test "a chain only crosses a bare fork if there's a new post to spare" {
+  expect outlook(:bare, 2).best_chain is none
+  expect outlook(:bare, 2, 1).best_chain
+    == Chain { rescues: 2, arms: 2, posts: 1, length: 200, last_arm: 4 }
 }
 
 test "once a chain's last arm is chosen, it needs one fewer" {

@@ -1,12 +1,13 @@
 // Searches for the changes that rescue the most starting points, across all the destinations that
 // compete for places on the posts.
 //
-// It only chooses where arms go, and a place that has an arm already gets a turn. An arm can always
-// point along the best way from its junction, so choosing one more place never rescues fewer. The
-// search is branch and bound: take the last arm of the best chain, see what follows, and then rule
-// that arm out and look again. Its first descent is the greedy answer, and it improves on that for
-// as long as its allowance of work lasts. Any arms that are then spare are spent greedily.
-import ./additions { Addition, Changes, Inventory }
+// It only chooses where arms go. A place that has an arm already gets a turn, and one with no post
+// gets a new post. An arm can always point along the best way from its junction, so choosing one
+// more place never rescues fewer. The search is branch and bound: take the last arm of the best
+// chain, see what follows, and then rule that arm out and look again. Its first descent is the
+// greedy answer, and it improves on that for as long as its allowance of work lasts. Any arms that
+// are then spare are spent greedily.
+import ./additions { Addition, Changes, Inventory, NewPost }
 import ./outlook { Outlook }
 import ./trails { Signage }
 import ./ways { Slot, Ways }
@@ -16,11 +17,20 @@ import ./ways { Slot, Ways }
 pub const usual_allowance = 5_000_000
 
 // A turn counts as one of `max_arms`.
-pub data Limits { max_arms: Size, turn_arms: Bool = false }
+pub data Limits {
+  max_arms: Size,
+  turn_arms: Bool = false,
+  max_posts: Size = 0,
+  post_capacity: Size = 1,
+}
 
 // These allow one more kind of work each, and the last allows all that was asked for.
 fn Limits.stages(self) -> List<Limits> {
-  var stages: List<Limits> = [Limits { ..self, turn_arms: false }, self]
+  var stages: List<Limits> = [
+    Limits { ..self, turn_arms: false, max_posts: 0 },
+    Limits { ..self, max_posts: 0 },
+    self,
+  ]
   stages.dedup()
   stages
 }
@@ -28,7 +38,8 @@ fn Limits.stages(self) -> List<Limits> {
 pub data Plan { changes: Changes = Changes {}, rescued: Int = 0, is_best_possible: Bool = false }
 
 fn Plan.is_better(self, other: Plan) -> Bool {
-  (@rescued, -@changes.additions().size) > (other.rescued, -other.changes.additions().size)
+  (@rescued, -@changes.posts.size, -@changes.additions().size)
+    > (other.rescued, -other.changes.posts.size, -other.changes.additions().size)
 }
 
 pub fn plan(
@@ -61,7 +72,8 @@ fn broken_starts(signage: Signage, signs: trails.Signs) -> List<Size> {
 data Place { destination: Size, junction: Size }
 
 // A destination's outlook, from when `as_of` places had been chosen. Later choices for other
-// destinations only use up arms and room, so a stale one is too hopeful, but never too gloomy.
+// destinations only use up arms and room, or put up posts that it could have put up itself. So a
+// stale one is too hopeful, but never too gloomy.
 data Prospect { outlook: Frozen<Outlook>, as_of: Size }
 
 // All the plans that have the chosen places, and none of those that are ruled out.
@@ -100,22 +112,45 @@ data Search {
   work: Size = 0,  // since the greedy answer
   best: List<Place> = [],
   most_rescued: Int = 0,
+  most_possible: Int = Int.max_value(),  // once a search has settled that
 }
 
 // A search that's cut short can do worse for having more to choose from. So this also goes on from
 // the plan that was found within narrower limits, and returns the better of the two.
 fn Search.improve_on(edit self, take narrower: Plan) -> Plan {
-  var root = Branch {}
-  for destination in 0..@signage.signs.size { root.prospects.push(@look(root, destination)) }
+  root = @root()
   is_settled = @explore(root)
 
   var found = if is_settled { @aim_all() } else { @top_up(root, @aim_all()) }
   if narrower.rescued > 0 {
-    continued = @top_up(root, narrower)
+    continued = @top_up(root, Plan { ..narrower, is_best_possible: false })
     if not found.is_better(continued) { found = continued }
   }
 
-  Plan { ..found, is_best_possible: is_settled }
+  if is_settled { @save_posts(found) } else { found }
+}
+
+// Given that no plan rescues more than `found`, looks for one that rescues as many with fewer
+// posts, until there's none or the allowance runs out.
+fn Search.save_posts(edit self, take found: Plan) -> Plan {
+  @most_possible = found.rescued
+  @work = 0
+  while not found.changes.posts.is_empty() {
+    if @work > @allowance { return found }
+    @limits.max_posts = found.changes.posts.size - 1
+    @most_rescued = found.rescued - 1
+    is_settled = @explore(@root())
+    if @most_rescued < found.rescued { return Plan { ..found, is_best_possible: is_settled } }
+    found = @aim_all()
+  }
+
+  Plan { ..found, is_best_possible: true }
+}
+
+fn Search.root(edit self) -> Branch {
+  var root = Branch {}
+  for destination in 0..@signage.signs.size { root.prospects.push(@look(root, destination)) }
+  root
 }
 
 // Aiming frees the arms that turned out to be needless. Spending those may free others in turn.
@@ -137,7 +172,7 @@ fn Search.explore(edit self, take branch: Branch) -> Bool {
   }
 
   loop {
-    ceiling = branch.ceiling(@limits.max_arms)
+    ceiling = min(branch.ceiling(@limits.max_arms), @most_possible)
     if ceiling <= @most_rescued { return true }
     place = branch.most_promising() else panic("only a chain raises the ceiling")
 
@@ -177,13 +212,22 @@ fn Search.spend_spare_arms(edit self, root: Branch, kept: [Addition]) -> Bool {
 }
 
 fn Search.look(edit self, branch: Branch, destination: Size) -> Prospect {
-  var room = @inventory.room.map(free => free else 0)
+  new_posts = @posts_for(branch.chosen.map(place => place.junction))
+  var room = copy @inventory.room
+  for post in new_posts { room[post.junction] = post.capacity }
   for place in branch.chosen {
     is_turn = @signage.signs[place.destination].arms.has(place.junction)
-    if not is_turn { room[place.junction] -= 1 }
+    if not is_turn {
+      room[place.junction] = (room[place.junction] else panic("each place has a post")) - 1
+    }
   }
 
-  var slots = room.map(free => if free > 0 { Slot.open } else { :closed })
+  var slots = room.map(free => match free {
+    none => Slot.bare
+    some(0) => :closed
+    some(_) => :open
+  })
+
   for junction, _ in @signage.signs[destination].arms {
     can_turn = @limits.turn_arms and not @inventory.reported.has((destination, junction))
     slots[junction] = if can_turn { :open } else { :closed }
@@ -198,12 +242,19 @@ fn Search.look(edit self, branch: Branch, destination: Size) -> Prospect {
     @broken[destination],
     slots,
     @limits.max_arms - branch.chosen.size,
+    @limits.max_posts - new_posts.size,
   )
   if @has_greedy_answer {
     @work += found.work + branch.prospects.size + branch.ruled_out.size
   }
 
   Prospect { outlook: Frozen.of(found), as_of: branch.chosen.size }
+}
+
+// The new posts that arms at these junctions need, in order.
+fn Search.posts_for(self, junctions: [Size]) -> List<NewPost> {
+  bare = Set.of(junctions.filter(junction => @inventory.room[junction] is none))
+  bare.keys().sorted().map(junction => NewPost { junction, capacity: @limits.post_capacity })
 }
 
 fn junctions_for(destination: Size, places: [Place]) -> List<Size> {
@@ -218,6 +269,7 @@ fn Search.aim_all(self) -> Plan {
     }
   }
 
+  changes.posts = @posts_for(changes.arms.map(arm => arm.junction))
   Plan { changes, rescued: @most_rescued }
 }
 

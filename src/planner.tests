@@ -4,12 +4,17 @@ import ./towns { Town, link }
 import ./trails { Signs }
 import ./streets
 
+fn random_limits(edit rng: random.Rng, max_arms: Size, max_posts: Size) -> Limits {
+  turn_arms = max_posts == 0 or rng.below(2) == 0
+  Limits { max_arms, turn_arms, max_posts, post_capacity: 1 + rng.below(2) }
+}
+
 fn expect_best(puzzle: Puzzle, limits: Limits) {
   found = plan(puzzle.signage(), puzzle.inventory(), limits)
   var arms = List<Addition>()
   expect found.is_best_possible and is_within(found.changes, limits)
-  expect puzzle.score(found.changes)
-    == puzzle.best_score(edit arms, puzzle.candidates(limits), limits)
+  expect puzzle.rank(found.changes)
+    == puzzle.best_rank(edit arms, puzzle.candidates(limits), limits)
   expect puzzle.can_rescue(limits) == (found.changes != Changes {})
 }
 
@@ -20,8 +25,12 @@ test "in a small town, no other set of arms rescues more" (seed: u64) {
 test "in a small town, no other changes of any kind do better" (seed: u64) {
   set_time_limit(120s)
   var rng = random.new(seed +% 1)
-  puzzle = random_puzzle(seed, 7).with_reports(edit rng)
-  for max_arms in 0..=3 { expect_best(puzzle, Limits { max_arms, turn_arms: true }) }
+  puzzle = random_puzzle(seed, 7).with_fewer_posts(edit rng).with_reports(edit rng)
+  for max_arms in 0..=3 {
+    for max_posts in 0..=2 {
+      expect_best(puzzle, random_limits(edit rng, max_arms, max_posts))
+    }
+  }
 }
 
 // The changes rescue whom the check says, lengthen no trail, and are each needed.
@@ -43,7 +52,7 @@ fn expect_sound(puzzle: Puzzle, found: Changes) {
   }
 
   for arm in found.additions() {
-    fewer = puzzle.changes_for(found.additions().filter(other => other != arm))
+    fewer = puzzle.changes_for(found.additions().filter(other => other != arm), puzzle.signs.size)
     expect (puzzle.score(fewer) else 0) < rescues.size
   }
 }
@@ -69,6 +78,18 @@ test "a hurried plan only says that it's the best if a full search agrees" (seed
   expect full.is_best_possible
   if hurried.is_best_possible {
     expect puzzle.score(hurried.changes) == puzzle.score(full.changes)
+  }
+}
+
+test "a hurried plan only says that it has the fewest posts if a full search agrees" (seed: u64) {
+  var rng = random.new(seed +% 1)
+  puzzle = random_puzzle(seed, 14).with_fewer_posts(edit rng)
+  limits = random_limits(edit rng, 5, 3)
+  hurried = plan(puzzle.signage(), puzzle.inventory(), limits, allowance: 0)
+  full = plan(puzzle.signage(), puzzle.inventory(), limits)
+  expect full.is_best_possible
+  if hurried.is_best_possible {
+    expect puzzle.rank(hurried.changes) == puzzle.rank(full.changes)
   }
 }
 
@@ -147,8 +168,8 @@ test "a town gets its best plan, however much it takes to look at the city aroun
   found = plan(city.signage(), city.inventory(), limits, allowance: 350_000)
 
   var arms = List<Addition>()
-  expect puzzle.score(found.changes)
-    == puzzle.best_score(edit arms, puzzle.candidates(limits), limits)
+  expect puzzle.rank(found.changes)
+    == puzzle.best_rank(edit arms, puzzle.candidates(limits), limits)
   expect found.is_best_possible
 }
 
@@ -191,7 +212,12 @@ fn expect_well_spent(puzzle: Puzzle, limits: Limits, allowance: Size) -> Int {
 
   var accepted = copy puzzle
   accepted.make(found.changes)
-  spare = Limits { ..limits, max_arms: limits.max_arms - found.changes.additions().size }
+  spare = Limits {
+    ..limits,
+    max_arms: limits.max_arms - found.changes.additions().size,
+    max_posts: limits.max_posts - found.changes.posts.size,
+  }
+
   expect not accepted.can_rescue(spare)
   expect plan(accepted.signage(), accepted.inventory(), spare).changes == Changes {}
   found.rescued
@@ -214,12 +240,35 @@ test "however soon the search stops, more kinds of work are well spent and never
 ) {
   set_time_limit(120s)
   var rng = random.new(seed +% 1)
-  puzzle = random_city_centre(seed, 6, 3).with_reports(edit rng)
+  puzzle = random_city_centre(seed, 6, 3).with_fewer_posts(edit rng).with_reports(edit rng)
   allowance = if is_hurried { 0 } else { 20_000 }
   for max_arms in [3, 6, 12, 30] {
     plain = plan(puzzle.signage(), puzzle.inventory(), Limits { max_arms }, allowance)
-    limits = Limits { max_arms, turn_arms: true }
-    expect puzzle.score(plain.changes) is some(least)
-      and expect_well_spent(puzzle, limits, allowance) >= least
+    least = puzzle.score(plain.changes) else panic("a plan does no harm")
+    for max_posts in [0, 1, 2 + rng.below(4)] {
+      limits = random_limits(edit rng, max_arms, max_posts)
+      expect expect_well_spent(puzzle, limits, allowance) >= least
+    }
   }
+}
+
+// Every walkway is doubled, so nobody moves without an arm. The start, 0, has no post. From 1, the
+// way by 2 needs a second post, and the way by 3 and 4 needs one more arm instead.
+test "a trail takes more arms, where the way with the fewest would run out of posts" {
+  var links = List<streets.Link>()
+  for (from, to) in [(0, 6), (6, 1), (1, 2), (2, 5), (1, 3), (3, 4), (4, 5)] {
+    links.extend([link(from, 90, to), link(from, 90, to)])
+  }
+
+  puzzle = Puzzle {
+    town: Town { junction_count: 7, links },
+    marked: [0],
+    signs: [Signs { goal: 5, arms: Map() }],
+    room: [0, 1, 0, 1, 1, 0, 1],
+  }
+
+  found = plan(puzzle.signage(), puzzle.inventory(), Limits { max_arms: 5, max_posts: 1 }, 0)
+  expect found.changes.arms.map(arm => arm.junction) == [0, 1, 3, 4, 6]
+  expect expect_well_spent(puzzle, Limits { max_arms: 4, max_posts: 1 }, 0) == 0
+  expect expect_well_spent(puzzle, Limits { max_arms: 4, max_posts: 2 }, 0) == 1
 }

@@ -25,12 +25,15 @@ pub fn add_routes(edit router: http.Router<Text>) {
 const most_arms = 100
 const most_posts = 100
 type ArmCount = Int where 1 <= it <= most_arms
+type PostCount = Int where 0 <= it <= most_posts
 
 data Wanted is http.Query {
   max_arms: ArmCount = 10,
   destination_id: Int? = none,
   trust_reports: Bool = false,  // Plans as if staff had confirmed every open report.
   turn_arms: Bool = false,
+  max_posts: PostCount = 0,
+  post_capacity: posts.Capacity = 4,
 }
 
 data Rescued is Json { destination_id: Int, start_id: Int, metres: Metres, shortest_metres: Metres }
@@ -38,6 +41,7 @@ data Rescued is Json { destination_id: Int, start_id: Int, metres: Metres, short
 data Proposal is Json {
   arms: List<NewArm>,
   turns: List<NewArm>,
+  posts: List<Post>,
   rescued: List<Rescued>,
   is_best_possible: Bool,
 }
@@ -48,7 +52,7 @@ fn propose(staff: Staff<Text>, request: http.Request, wanted: Wanted) -> Proposa
     any assess_work(_, _, _, checked) returned rescued {
       checked.arms == result.arms
         and checked.turns == result.turns
-        and checked.posts.is_empty()
+        and checked.posts == result.posts
         and rescued == result.rescued
     }
   }
@@ -70,7 +74,13 @@ fn propose(staff: Staff<Text>, request: http.Request, wanted: Wanted) -> Proposa
 
   request.compute(() => {
     town = City(records)
-    limits = planner.Limits { max_arms: wanted.max_arms, turn_arms: wanted.turn_arms }
+    limits = planner.Limits {
+      max_arms: wanted.max_arms,
+      turn_arms: wanted.turn_arms,
+      max_posts: wanted.max_posts,
+      post_capacity: wanted.post_capacity,
+    }
+
     plan = planner.plan(town.signage, inventory_of(town, rooms, reported), limits)
     work = Work(town, plan.changes)
     rescued = assess_work(town, rooms, reported, work) catch _ {
@@ -80,6 +90,7 @@ fn propose(staff: Staff<Text>, request: http.Request, wanted: Wanted) -> Proposa
     Proposal {
       arms: work.arms,
       turns: work.turns,
+      posts: work.posts,
       rescued,
       is_best_possible: plan.is_best_possible,
     }
@@ -93,7 +104,10 @@ fn Work.new(town: City, changes: Changes) -> Work {
   Work {
     arms: changes.arms.map(arm => town.with_ids(arm)),
     turns: changes.turns.map(arm => town.with_ids(arm)),
-    posts: [],
+    posts: changes.posts.map(post => Post {
+      junction_id: town.junctions.ids[post.junction],
+      capacity: post.capacity,
+    }),
   }
 }
 

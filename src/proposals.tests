@@ -11,7 +11,7 @@ with Keys, keys.KeyChecks = server_keys()
 
 fn accept_arms(list: Str) -> Reply { admin().post("/proposal/accept", "\{\"arms\":{list}}") }
 
-const nothing_to_do: Str = `{"arms":[],"turns":[],"rescued":[],"is_best_possible":true}`
+const nothing_to_do: Str = `{"arms":[],"turns":[],"posts":[],"rescued":[],"is_best_possible":true}`
 
 fn arm_count() -> Int { admin().get("/arms").int_at("items.size") }
 
@@ -438,5 +438,76 @@ test "when staff race to put up a post at one junction, the loser saves nothing"
     expect replies[winner].status() == 201 and is_refused(replies[1 - winner], "already_has_post")
     expect admin().get("/posts").json_at("items") == replies[winner].json_at("posts")
     expect admin().get("/arms").json_at("items") == replies[winner].json_at("arms")
+  })
+}
+
+test "destinations share a new post, as far as it has room" {
+  with_server(() => {
+    add_fork_with_museum()
+    expect admin().get("/proposal").body == nothing_to_do
+
+    proposal = admin().get("/proposal?max_posts=1")
+    expect proposal.json_at("posts") == "[{post_json(2, 4)}]"
+    expect proposal.json_at("arms") == "[{arm_json(2, 1, 3)},{arm_json(2, 2, 3)}]"
+    expect rescues(proposal) == "1 at 380.35, 1 at 380.35"
+    expect admin().get("/proposal?max_posts=2").body == proposal.body
+
+    small = admin().get("/proposal?max_posts=1&post_capacity=1")
+    expect small.json_at("posts") == "[{post_json(2, 1)}]"
+    expect small.int_at("arms.size") == 1 and rescues(small) == "1 at 380.35"
+  })
+}
+
+test "a bad turn_arms, max_posts or post_capacity is refused" {
+  with_server(() => {
+    for query in [
+      "turn_arms=maybe", "max_posts=-1", "max_posts=101", "post_capacity=0", "post_capacity=1001",
+    ] {
+      expect admin().get("/proposal?{query}").status() == 400
+    }
+
+    expect admin().get("/proposal?max_posts=100&post_capacity=1000").body == nothing_to_do
+  })
+}
+
+test "a trail that needs both a turn and a new post gets both or neither" {
+  with_server(() => {
+    add_town(
+      ["Bridge", "Quay", "Gate", "Park", "Castle"],
+      [(1, 2, "100", 90), (2, 3, "50", 90), (2, 4, "80", 0), (4, 5, "60", 0), (4, 6, "40", 90)],
+    )
+    add_full_post(2, 2)
+    for query in ["turn_arms=true", "max_posts=1", "turn_arms=true&max_posts=1&max_arms=1"] {
+      expect admin().get("/proposal?{query}").body == nothing_to_do
+    }
+
+    (arm, turn, post) = ("[{arm_json(4, 1, 5)}]", "[{arm_json(2, 1, 3)}]", "[{post_json(4, 4)}]")
+    proposal = admin().get("/proposal?turn_arms=true&max_posts=1&max_arms=2")
+    expect proposal.json_at("arms") == arm and proposal.json_at("turns") == turn
+    expect proposal.json_at("posts") == post and rescues(proposal) == "1 at 220.00, 2 at 120.00"
+    expect is_refused(accept_turns(turn), "leads_nowhere")
+    expect accept_all(arm, turn, post).status() == 201
+  })
+}
+
+test "a post that's there is used, though a new one would give a shorter walk" {
+  with_server(() => {
+    add_town(
+      ["Bridge", "Quay", "Pier", "Castle"],
+      [
+        (1, 2, "100", 90),
+        (2, 3, "20", 90),
+        (3, 4, "100", 90),
+        (2, 5, "100", 0),
+        (3, 5, "102", 349),
+      ],
+    )
+    _ = record_post(3, 1)
+
+    proposal = admin().get("/proposal?max_posts=1")
+    expect proposal.json_at("arms") == "[{arm_json(3, 1, 5)}]" and proposal.json_at("posts") == "[]"
+    expect rescues(proposal) == "1 at 222.00"
+    expect proposal.json_at("rescued.0.shortest_metres") == "200.00"
+    expect proposal.json_at("is_best_possible") == "true"
   })
 }

@@ -51,6 +51,15 @@ fn with_random_signs(edit rng: random.Rng, take town: Town, destination_count: S
   Puzzle { town, marked, signs, room }
 }
 
+// Two junctions in three lose their free places, and with those their post if it has no arm.
+pub fn Puzzle.with_fewer_posts(take self, edit rng: random.Rng) -> Puzzle {
+  for edit free in @room {
+    if rng.below(3) > 0 { free = 0 }
+  }
+
+  self
+}
+
 // One arm in five gets an open report.
 pub fn Puzzle.with_reports(take self, edit rng: random.Rng) -> Puzzle {
   for destination, signs in @signs {
@@ -117,26 +126,39 @@ pub fn Puzzle.is_lengthened_by(self, changes: Changes) -> Bool {
   false
 }
 
-// What it takes to have these arms: a turn, wherever there's an arm already.
-pub fn Puzzle.changes_for(self, arms: [Addition]) -> Changes {
-  Changes {
-    arms: arms.filter(arm => not @signs[arm.destination].arms.has(arm.junction)),
-    turns: arms.filter(arm => @signs[arm.destination].arms.has(arm.junction)),
+// What it takes to have these arms: a turn where there's an arm, and a post where there's none.
+pub fn Puzzle.changes_for(self, arms: [Addition], capacity: Size) -> Changes {
+  var changes = Changes {}
+  for arm in arms {
+    is_turn = @signs[arm.destination].arms.has(arm.junction)
+    if is_turn { changes.turns.push(arm) } else { changes.arms.push(arm) }
+    if not @has_post(arm.junction) {
+      changes.posts.push_unique(NewPost { junction: arm.junction, capacity })
+    }
   }
+
+  changes
 }
 
-// The best score of `arms` together with any of the candidates, within the limits.
-pub fn Puzzle.best_score(
+// A plan is better if it rescues more, or as many with fewer new posts.
+pub fn Puzzle.rank(self, changes: Changes) -> (Int, Int)? {
+  (try @score(changes), -changes.posts.size)
+}
+
+// The best rank of `arms` together with any of the candidates, within the limits.
+pub fn Puzzle.best_rank(
   self,
   edit arms: List<Addition>,
   candidates: [Addition],
   limits: Limits,
-) -> Int {
-  var best = @score(@changes_for(arms)) else 0
+) -> (Int, Int) {
+  changes = @changes_for(arms, limits.post_capacity)
+  if changes.posts.size > limits.max_posts { return (0, 0) }
+  var best = @rank(changes) else (0, 0)
   if arms.size == limits.max_arms { return best }
   for at, arm in candidates {
     arms.push(arm)
-    best = max(best, @best_score(edit arms, candidates[at + 1..], limits))
+    best = max(best, @best_rank(edit arms, candidates[at + 1..], limits))
     _ = arms.pop()
   }
 
@@ -145,6 +167,7 @@ pub fn Puzzle.best_score(
 
 // Whether a plan may decide which way the destination's arm points at this junction.
 fn Puzzle.can_point(self, destination: Size, junction: Size, limits: Limits) -> Bool {
+  if not @has_post(junction) { return limits.max_posts > 0 }
   if not @signs[destination].arms.has(junction) { return @room[junction] > 0 }
   limits.turn_arms and not @reported.has((destination, junction))
 }
@@ -166,33 +189,37 @@ pub fn Puzzle.candidates(self, limits: Limits) -> List<Addition> {
 pub fn is_within(changes: Changes, limits: Limits) -> Bool {
   changes.arms.size + changes.turns.size <= limits.max_arms
     and (limits.turn_arms or changes.turns.is_empty())
+    and changes.posts.size <= limits.max_posts
+    and changes.posts.all(post => post.capacity == limits.post_capacity)
 }
 
 // Whether any changes within the limits could complete the trail from a starting point that's
 // broken.
 pub fn Puzzle.can_rescue(self, limits: Limits) -> Bool {
   for destination, signs in @signs {
-    var passed = Set<Size>()  // where a stranger on a broken trail can be led, by the arms so far
+    // Where a stranger on a broken trail can be led by the arms so far, and with how many posts.
+    var passed = Set<(Size, Int)>()
     for start in @marked + signs.arms.keys() {
       if @town.distance(signs, start) is not none { continue }
-      passed.add(start)
-      passed.extend(@town.walk(signs, start).ways.map(way => way.far.junction))
+      passed.add((start, 0))
+      for way in @town.walk(signs, start).ways { passed.add((way.far.junction, 0)) }
     }
 
-    var tried = Set<Size>()
+    var tried = Set<(Size, Int)>()
     for _ in 0..limits.max_arms {
-      for junction in passed.difference(tried) {
-        tried.add(junction)
-        if not @can_point(destination, junction, limits) { continue }
+      for (junction, posts_before) in passed.difference(tried) {
+        tried.add((junction, posts_before))
+        posts = posts_before + if @has_post(junction) { 0 } else { 1 }
+        if posts > limits.max_posts or not @can_point(destination, junction, limits) { continue }
         for way in @town.ways_from(junction) {
           var more = copy signs
           more.arms[junction] = way.leg
-          passed.extend(@town.walk(more, junction).ways.map(next => next.far.junction))
+          for next in @town.walk(more, junction).ways { passed.add((next.far.junction, posts)) }
         }
       }
     }
 
-    if passed.has(signs.goal) { return true }
+    if passed.any(((junction, _)) => junction == signs.goal) { return true }
   }
 
   false

@@ -1,19 +1,20 @@
 // Finds the cheapest ways to a destination, if new arms may go up at some junctions. A way is
-// cheaper if it needs fewer new arms, or as many and is shorter. Turning an arm is the same to a
-// stranger as putting up a new one, so here it counts as that.
+// cheaper if it needs fewer new arms, or else fewer new posts, or else is shorter. Turning an arm
+// is the same to a stranger as putting up a new one, so here it counts as that.
 import ./streets { Streets }
 import ./trails { Signs }
 
 // Whether a junction may get a new arm for the destination, in place of any that it has. One that's
-// `chosen` gets an arm anyway, so that costs nothing more, and may point wherever is best.
-pub type Slot = closed | open | chosen
+// `chosen` gets an arm anyway, so that costs nothing more, and may point wherever is best. One
+// that's `bare` needs a new post too.
+pub type Slot = closed | open | bare | chosen
 
-// A way to the destination that begins with `leg`. It needs `arms` more arms at open junctions,
-// and the one that a stranger would meet last is at `last_arm`.
-pub data Way { leg: Size, arms: Size, length: Int, last_arm: Size? }
+// A way to the destination that begins with `leg`. It needs `arms` more arms, `posts` of them on
+// new posts, and the one that a stranger would meet last is at `last_arm`.
+pub data Way { leg: Size, arms: Size, posts: Size = 0, length: Int, last_arm: Size? }
 
 fn Way.is_before(self, other: Way) -> Bool {
-  (@arms, @length, @leg) < (other.arms, other.length, other.leg)
+  (@arms, @posts, @length, @leg) < (other.arms, other.posts, other.length, other.leg)
 }
 
 pub data Ways {
@@ -22,12 +23,17 @@ pub data Ways {
 }
 
 // Dijkstra's algorithm, backward from the goal. Its nodes are legs and not junctions, because what
-// is straight on depends on where someone came from.
-pub fn Ways.new(map: Streets, signs: Signs, slots: [Slot]) -> Ways {
+// is straight on depends on where someone came from. No way needs more than `max_posts`.
+pub fn Ways.new(map: Streets, signs: Signs, slots: [Slot], max_posts: Size = 0) -> Ways {
   var ways = Ways {
     by_leg: List<Way?>.filled(map.legs.size, none),
     by_new_arm: List<Way?>.filled(map.junction_count(), none),
   }
+
+  // Further back, a cheap way may run out of posts. So a dearer one is followed too, if it needs
+  // fewer posts than each that was found before it.
+  var posts_by_leg = List<Size>.filled(map.legs.size, max_posts + 1)
+  var posts_by_new_arm = List<Size>.filled(map.junction_count(), max_posts + 1)
 
   var queue = Heap<Way>()
   for exit in map.exits[signs.goal] {
@@ -36,21 +42,26 @@ pub fn Ways.new(map: Streets, signs: Signs, slots: [Slot]) -> Ways {
   }
 
   while queue.pop(Way.is_before) is some(way) {
-    if ways.by_leg[way.leg] is not none { continue }
-    ways.by_leg[way.leg] = way
+    if way.posts >= posts_by_leg[way.leg] { continue }
+    posts_by_leg[way.leg] = way.posts
+    if ways.by_leg[way.leg] is none { ways.by_leg[way.leg] = way }
     junction = map.legs[way.leg].from
     if junction == signs.goal { continue }
 
     // The first way that's found from a junction is its cheapest, so a new arm would point along
     // it.
-    arm = signs.arms.get(junction)
-    is_first = ways.by_new_arm[junction] is none
-    signed = if is_first { way.after_new_arm(junction, slots[junction]) } else { none }
-    if signed is not none { ways.by_new_arm[junction] = signed }
+    var signed = way.after_new_arm(junction, slots[junction])
+    if signed is some(found) and found.posts < posts_by_new_arm[junction] {
+      posts_by_new_arm[junction] = found.posts
+      if ways.by_new_arm[junction] is none { ways.by_new_arm[junction] = found }
+    } else {
+      signed = none
+    }
 
+    arm = signs.arms.get(junction)
     for exit in map.exits[junction] {
       leg = streets.opposite(exit)
-      if ways.by_leg[leg] is not none { continue }
+      if way.posts >= posts_by_leg[leg] { continue }
       takes_it_anyway = (arm else map.legs[leg].straight_on) == way.leg
       rest = if takes_it_anyway { way } else { signed else continue }
       queue.push(Way { ..rest, leg, length: map.legs[leg].length + rest.length }, Way.is_before)
@@ -65,6 +76,7 @@ fn Way.after_new_arm(self, junction: Size, slot: Slot) -> Way? {
   match slot {
     :closed => none
     :open => Way { ..self, arms: @arms + 1, last_arm: @last_arm else junction }
+    :bare => Way { ..self, arms: @arms + 1, posts: @posts + 1, last_arm: @last_arm else junction }
     :chosen => self
   }
 }
