@@ -11,7 +11,8 @@ pub type Slot = closed | open | bare | chosen
 
 // A way to the destination that begins with `leg`. It needs `arms` more arms, `posts` of them on
 // new posts, and the one that a stranger would meet last is at `last_arm`.
-pub data Way { leg: Size, arms: Size, posts: Size = 0, length: Int, last_arm: Size? }
+// The counts are narrow, since most of a proposal's time goes on moving these in a heap.
+pub data Way { leg: Size, arms: u32, posts: u32 = 0, length: Int, last_arm: Size? }
 
 fn Way.is_before(self, other: Way) -> Bool {
   (@arms, @posts, @length, @leg) < (other.arms, other.posts, other.length, other.leg)
@@ -32,16 +33,27 @@ pub fn Ways.new(map: Streets, signs: Signs, slots: [Slot], max_posts: Size = 0) 
 
   // Further back, a cheap way may run out of posts. So a dearer one is followed too, if it needs
   // fewer posts than each that was found before it.
-  var posts_by_leg = List<Size>.filled(map.legs.size, max_posts + 1)
-  var posts_by_new_arm = List<Size>.filled(map.junction_count(), max_posts + 1)
+  var posts_by_leg = List.filled(map.legs.size, u32(max_posts + 1))
+  var posts_by_new_arm = List.filled(map.junction_count(), u32(max_posts + 1))
 
-  var queue = Heap<Way>()
+  // The ways in the queue all need as many arms. Those that need one more wait outside it, since
+  // many are beaten before their turn comes.
+  var queue = Heap<Way>(), waiting = List<Way>()
   for exit in map.exits[signs.goal] {
     leg = streets.opposite(exit)
     queue.push(Way { leg, arms: 0, length: map.legs[leg].length, last_arm: none }, Way.is_before)
   }
 
-  while queue.pop(Way.is_before) is some(way) {
+  loop {
+    if queue.is_empty() {
+      for next in waiting {
+        if next.posts < posts_by_leg[next.leg] { queue.push(next, Way.is_before) }
+      }
+
+      waiting.clear()
+    }
+
+    way = queue.pop(Way.is_before) else return ways
     if way.posts >= posts_by_leg[way.leg] { continue }
     posts_by_leg[way.leg] = way.posts
     if ways.by_leg[way.leg] is none { ways.by_leg[way.leg] = way }
@@ -64,11 +76,10 @@ pub fn Ways.new(map: Streets, signs: Signs, slots: [Slot], max_posts: Size = 0) 
       if way.posts >= posts_by_leg[leg] { continue }
       takes_it_anyway = (arm else map.legs[leg].straight_on) == way.leg
       rest = if takes_it_anyway { way } else { signed else continue }
-      queue.push(Way { ..rest, leg, length: map.legs[leg].length + rest.length }, Way.is_before)
+      longer = Way { ..rest, leg, length: map.legs[leg].length + rest.length }
+      if longer.arms > way.arms { waiting.push(longer) } else { queue.push(longer, Way.is_before) }
     }
   }
-
-  ways
 }
 
 // The same way, for someone whom a new arm has to send along it.
