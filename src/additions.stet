@@ -19,7 +19,7 @@ pub data Changes {
 
 // A stranger can't tell a turned arm from a new one.
 pub fn Changes.additions(self) -> List<Addition> {
-  claim result == @arms + @turns
+  claim every arm: Addition { result.has(arm) == (@arms.has(arm) or @turns.has(arm)) }
 
   @arms + @turns
 }

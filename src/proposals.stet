@@ -57,6 +57,11 @@ fn propose(staff: Staff<Text>, request: http.Request, wanted: Wanted) -> Proposa
     }
   }
 
+  claim if succeeds {
+    result.arms.size + result.turns.size <= wanted.max_arms
+      and result.posts.size <= wanted.max_posts
+  }
+
   (records, rooms, reported) = db.snapshot(tx => {
     chosen: List<destinations.Destination> = match wanted.destination_id {
       some(id) => [destinations.find(edit tx, id)]
@@ -83,6 +88,10 @@ fn propose(staff: Staff<Text>, request: http.Request, wanted: Wanted) -> Proposa
 
     plan = planner.plan(town.signage, inventory_of(town, rooms, reported), limits)
     work = Work(town, plan.changes)
+    if work.arms.size + work.turns.size > wanted.max_arms or work.posts.size > wanted.max_posts {
+      panic("the planner keeps to its limits")
+    }
+
     rescued = assess_work(town, rooms, reported, work) catch _ {
       panic("the planner only proposes changes that are safe")
     }
@@ -149,6 +158,13 @@ fn Work.numbered(self, town: City) -> Changes {
 
 fn inventory_of(town: City, rooms: [Room], reported: [Arm]) -> Inventory {
   claim result.room == room_by_junction(town, rooms)
+  claim every destination, destination_id in town.destinations.ids {
+    every junction, junction_id in town.junctions.ids {
+      result.reported.has((destination, junction)) == reported.any(
+        arm => arm.destination_id == destination_id and arm.junction_id == junction_id
+      )
+    }
+  }
 
   numbered = town.all_numbered(reported.map(arm => arm.place()))
   Inventory {
@@ -200,7 +216,17 @@ fn shortest_walks(signage: Signage, rescues: [Rescue]) -> List<Int?> {
   }
 
   var found = List<Int?>(), walks = List<Int?>(), searched_from: Size? = none
-  for rescue in rescues {
+  for done, rescue in rescues {
+    invariant found.size == done,
+      every at, shortest in found {
+        goal = signage.signs[rescues[at].destination].goal
+        streets.is_shortest(signage.streets.legs, rescues[at].start, goal, shortest)
+      }
+
+    invariant if searched_from is some(goal) {
+      every start, walk in walks { streets.is_shortest(signage.streets.legs, start, goal, walk) }
+    }
+
     goal = signage.signs[rescue.destination].goal
     if searched_from != goal {
       walks = signage.streets.shortest_walks(goal)
