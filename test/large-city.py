@@ -105,12 +105,26 @@ def check_city():
     assert walk["trail"]["metres"] == longest["metres"] == sum(step["metres"] for step in walk["steps"])
 
 
+def check_turns_and_posts():
+    broken = count_broken()
+    plain = call("/proposal?max_arms=100")
+    proposal = call("/proposal?max_arms=100&turn_arms=true&max_posts=100&post_capacity=1000")
+    work = {kind: proposal[kind] for kind in ["arms", "turns", "posts"]}
+    rescued = proposal["rescued"]
+    print({kind: len(items) for kind, items in work.items()}, f"rescue {len(rescued)}")
+    assert all(work.values()) and len(work["arms"]) + len(work["turns"]) <= 100
+    assert len(rescued) >= len(plain["rescued"])
+    assert call("/proposal/accept", work)["rescued"] == rescued
+    assert count_broken() == broken - len(rescued)
+
+
 server = subprocess.Popen([os.environ["PROGRAM"]], env={**os.environ, "ADMIN_TOKEN": TOKEN})
 try:
     wait_until_up()
     psql = ["psql", "--quiet", "--set=ON_ERROR_STOP=1", os.environ["DATABASE_URL"]]
     subprocess.run(psql, input=city_sql(), text=True, check=True)
     check_city()
+    check_turns_and_posts()
 finally:
     server.terminate()
     server.wait()
