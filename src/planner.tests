@@ -272,3 +272,56 @@ test "a trail takes more arms, where the way with the fewest would run out of po
   expect expect_well_spent(puzzle, Limits { max_arms: 4, max_posts: 1 }, 0) == 0
   expect expect_well_spent(puzzle, Limits { max_arms: 4, max_posts: 2 }, 0) == 1
 }
+
+// The goal is 0. Arms at both 1 and 2 rescue three starts. A turn or a new post at 5 rescues two
+// for just one arm, but then the other arm is of no use.
+test "a hurried plan isn't tempted by a turn or a post into rescuing fewer" {
+  var links: List<streets.Link> = [link(5, 270, 6), link(2, 270, 3), link(2, 270, 4)]
+  for (from, to) in [(2, 1), (1, 0), (5, 0)] {
+    links.extend([link(from, 90, to), link(from, 90, to)])
+  }
+
+  var puzzle = Puzzle {
+    town: Town { junction_count: 7, links },
+    marked: [2, 3, 4, 5, 6],
+    signs: [Signs { goal: 0, arms: Map() }],
+    room: [0, 1, 1, 0, 0, 0, 0],
+  }
+
+  (turn_arms, max_posts) = each((true, 0), (false, 1), (true, 1))
+  if turn_arms { puzzle.signs[0].arms[5] = 0 }
+  expect expect_well_spent(puzzle, Limits { max_arms: 2 }, 0) == 3
+  expect expect_well_spent(puzzle, Limits { max_arms: 1, turn_arms, max_posts }, 0) == 2
+  expect expect_well_spent(puzzle, Limits { max_arms: 2, turn_arms, max_posts }, 0) == 3
+}
+
+// The goals are 3 and 4, and there's no post. A post at 1 gives the shorter walk to 3, but only one
+// at 2 serves both.
+//
+//     3   4
+//     | \ |
+// 0 - 1 - 2 - 5
+test "a plan gives up a post, where one that's shared rescues as many" {
+  links: List<streets.Link> = [
+    link(0, 90, 1),
+    link(1, 90, 2),
+    link(2, 90, 5),
+    link(1, 0, 3, 10),
+    link(2, 315, 3),
+    link(2, 0, 4),
+  ]
+  puzzle = Puzzle {
+    town: Town { junction_count: 6, links },
+    marked: [0],
+    signs: [Signs { goal: 3, arms: Map() }, Signs { goal: 4, arms: Map() }],
+    room: [0, 0, 0, 0, 0, 0],
+  }
+
+  limits = Limits { max_arms: 2, max_posts: 2, post_capacity: 2 }
+  found = plan(puzzle.signage(), puzzle.inventory(), limits)
+  expect found.changes.posts == [NewPost { junction: 2, capacity: 2 }]
+  expect_best(puzzle, limits)
+
+  hurried = plan(puzzle.signage(), puzzle.inventory(), limits, allowance: 0)
+  expect hurried.changes.posts.size == 2 and not hurried.is_best_possible
+}

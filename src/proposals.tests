@@ -470,13 +470,18 @@ test "a bad turn_arms, max_posts or post_capacity is refused" {
   })
 }
 
+// The arm at the bridge, 2, points to the quay and not to the gate, 4, which has no post.
+fn add_two_forks() {
+  add_town(
+    ["Bridge", "Quay", "Gate", "Park", "Castle"],
+    [(1, 2, "100", 90), (2, 3, "50", 90), (2, 4, "80", 0), (4, 5, "60", 0), (4, 6, "40", 90)],
+  )
+  add_full_post(2, 2)
+}
+
 test "a trail that needs both a turn and a new post gets both or neither" {
   with_server(() => {
-    add_town(
-      ["Bridge", "Quay", "Gate", "Park", "Castle"],
-      [(1, 2, "100", 90), (2, 3, "50", 90), (2, 4, "80", 0), (4, 5, "60", 0), (4, 6, "40", 90)],
-    )
-    add_full_post(2, 2)
+    add_two_forks()
     for query in ["turn_arms=true", "max_posts=1", "turn_arms=true&max_posts=1&max_arms=1"] {
       expect admin().get("/proposal?{query}").body == nothing_to_do
     }
@@ -487,6 +492,20 @@ test "a trail that needs both a turn and a new post gets both or neither" {
     expect proposal.json_at("posts") == post and rescues(proposal) == "1 at 220.00, 2 at 120.00"
     expect is_refused(accept_turns(turn), "leads_nowhere")
     expect accept_all(arm, turn, post).status() == 201
+  })
+}
+
+test "when one accepts a turn as another deletes its arm, the rest is saved only with the turn" {
+  with_server(() => {
+    add_two_forks()
+    statuses = simulate(only: [], () => tasks.map_index(2, i => {
+      if i == 0 { return admin().delete("/arms/1").status() }
+      accept_all("[{arm_json(4, 1, 5)}]", "[{arm_json(2, 1, 3)}]", "[{post_json(4, 4)}]").status()
+    }))
+
+    expect statuses == [204, 201] or statuses == [204, 404]
+    saved = if statuses[1] == 201 { 1 } else { 0 }
+    expect arm_count() == saved and post_count() == 1 + saved
   })
 }
 
