@@ -55,7 +55,8 @@ None.
   many with fewer new posts.
 - Finding the best set of arms is NP-hard, so the search has a fixed allowance of work. Each proposal
   says whether it's known to be the best possible. One that isn't can fall well short, where it
-  passes over a long chain of arms for quick gains.
+  passes over a long chain of arms for quick gains. It may have more posts than it needs, and a
+  higher `max_posts` may then rescue fewer, though never fewer than no new posts would.
 - If a proposal has fewer than `max_arms` arms and turns, then once it's accepted, the same request
   for the spare arms and spare posts gets nothing.
 - With `trust_reports=true`, a proposal is the one that staff would get if they had first confirmed
