@@ -270,12 +270,15 @@ pub fn assess(signage: Signage, inventory: Inventory, changes: Changes) -> List<
   var rescues = List<Rescue>(), lengthens_a_trail = false
   for destination in 0..signage.signs.size {
     invariant are_in_order(rescues), every rescue in rescues { rescue.destination < destination }
+
+    // The destinations so far have come to no harm.
     invariant every done in 0..destination {
       if with_additions(signage.signs[done], done, additions) returns after {
         breaks_nothing(map, signage.signs[done], after) and lead_there(map, after, done, additions)
       }
     }
 
+    // A later destination's rescues leave an earlier one's as they were.
     invariant every done in 0..destination {
       if with_additions(signage.signs[done], done, additions) returns after {
         lists_its_rescues(rescues, signage, done, signage.signs[done], after)
