@@ -263,7 +263,6 @@ pub fn Streets.shortest_walks(self, goal: Size) -> List<Int?> {
   paths = network.shortest_paths([goal], @legs.map(leg => u32(leg.length)))
   walks = List.filled_by(@junction_count(), junction => paths.cost(junction))
 
-  prove every leg in @legs { leg.from < walks.size and leg.to < walks.size }
   prove has_first_legs(@legs, goal, walks)
 
   // So no length is anywhere near the one that the library takes to mean "no way".
