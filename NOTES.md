@@ -1,7 +1,12 @@
 # Notes
 
 ## Open questions about the spec
-None.
+- With `skip_unfit`, what should happen when the rest of a request would do harm? The ticket says
+  that the rest is saved and gets 201. But an arm may only be safe together with a later one on its
+  trail, and that one may be skipped. Rules 4 and 10 outrank the ticket, so such a request gets 409
+  `breaks_trail` or `lengthens_trail`, and saves nothing. It also still gets `leads_nowhere`, since
+  the ticket doesn't ask for arms that strand visitors. Should the arms that depend on a skipped one
+  be skipped too, with a reason of their own?
 
 ## Rules that must always hold
 1. A trail is called complete exactly when a stranger who follows it reaches the destination.
@@ -17,6 +22,8 @@ None.
 11. A proposal's spare arms and spare posts couldn't rescue another starting point.
 12. A proposal keeps to `max_arms`, which counts its turns too, and to `max_posts`.
 13. Allowing turns or posts never rescues fewer than the same request with neither.
+14. Once accepting gets 201, each new arm that was sent is either saved or in `skipped`, and never
+    both. An arm that's sent twice counts as two.
 
 ## Other rules
 - A destination's starting points are each junction with an arm for it, and each junction that staff
@@ -65,9 +72,15 @@ None.
 - A starting point counts once for each destination that it's rescued for. New arms don't count as
   rescued starting points, but a turned arm's junction does. Each new or turned arm has to lead to
   its destination, from another junction.
-- Accepted arms, turns and posts are assessed again, together, and saved all or none. Staff may turn
-  a working arm, if that does no harm. An arm that staff record by itself is only checked for fit,
-  since it describes what's in the street.
+- Accepted arms, turns and posts, apart from skipped arms, are assessed again, together, and saved
+  all or none. Staff may turn a working arm, if that does no harm. An arm that staff record by
+  itself is only checked for fit, since it describes what's in the street.
+- With `skip_unfit`, new arms are taken in the order sent. One is skipped as `already_signed` if its
+  junction has an arm for that destination, recorded or kept from earlier in the request, whichever
+  way that points. Otherwise it's skipped as `overfills_post` if its post, old or new, has no free
+  place left. A skipped arm takes no place. A request gets 201 even if every arm is skipped.
+- Only new arms are skipped, and never a turn or a post. An arm that gets 404 or `wrong_walkway`
+  refuses the whole request, even if it would be skipped. The limit of 100 counts what was sent.
 - Accepting a turn gets 404 if its arm wasn't recorded before the request, 409 `already_turned` if
   the arm points that way already or is turned twice, and 409 `arm_is_reported` if it has an open
   report. A post gets 409 `already_has_post` if its junction has one or is given two, and 409
