@@ -54,12 +54,16 @@ fn list_arms(_: SignedIn<Text>, filter: Filter, paging: Paging) -> Page<Arm> {
   db.page<Arm>(rows, "id", paging.page())
 }
 
-// The database itself refuses, with 409, an arm that overfills its post.
-pub fn put_up(staff: Staff<Text>, edit tx: Tx, new: NewArm) -> Arm {
+// Fails unless the arm's post and destination exist, and its walkway leaves that junction.
+pub fn check_ids(edit tx: Tx, new: NewArm) {
   _ = posts.find(edit tx, new.junction_id)
   _ = destinations.find(edit tx, new.destination_id)
   check_walkway(edit tx, new)
+}
 
+// The database itself refuses, with 409, an arm that overfills its post.
+pub fn put_up(staff: Staff<Text>, edit tx: Tx, new: NewArm) -> Arm {
+  check_ids(edit tx, new)
   tx.execute_one<Arm>("""
     insert into {access.arms_for_staff(staff)} (junction_id, destination_id, walkway_id)
     values ({new.junction_id}, {new.destination_id}, {new.walkway_id})

@@ -46,8 +46,9 @@ fn with_signed_town(scene: fn()) {
 fn use_staff_routes(name: Str, volunteer: TestClient) {
   landmark = json.object().put("name", name).put("junction_id", 5).finish()
   id = admin().post("/destinations", landmark).int_at("id")
-  arms = "[{arm_json(2, id, 2)},{arm_json(3, id, 4)}]"
-  arm_id = admin().post("/proposal/accept", "\{\"arms\":{arms}}").int_at("arms.0.id")
+  arms = "\"arms\":[{arm_json(2, id, 2)},{arm_json(3, id, 4)}]"
+  arm_id = admin().post("/proposal/accept", "\{{arms},\"skip_unfit\":false}").int_at("arms.0.id")
+  expect admin().post("/proposal/accept", "\{{arms},\"skip_unfit\":true}").status() == 201
 
   report = volunteer.post("/reports", json.object().put("arm_id", arm_id).finish())
   expect admin().post("/reports/{report.int_at("id")}/confirm", "").status() == 204

@@ -10,6 +10,7 @@ import ./city { City }
 import ./destinations
 import ./planner
 import ./posts { Post, Room }
+import ./skipping { Sifted, Skipped }
 import ./streets
 import ./trails { Signage }
 import ./walkways { Metres }
@@ -241,14 +242,19 @@ fn shortest_walks(signage: Signage, rescues: [Rescue]) -> List<Int?> {
 
 type NewPosts = List<Post> where it.size <= most_posts
 
-data Acceptance is Json { arms: List<NewArm> = [], turns: List<NewArm> = [], posts: NewPosts = [] }
-  where 1 <= arms.size + turns.size <= most_arms, "needs 1 to 100 arms and turns together"
+data Acceptance is Json {
+  arms: List<NewArm> = [],
+  turns: List<NewArm> = [],
+  posts: NewPosts = [],
+  skip_unfit: Bool = false,
+} where 1 <= arms.size + turns.size <= most_arms, "needs 1 to 100 arms and turns together"
 
 data Accepted is Json {
   arms: List<Arm>,
   turns: List<Arm>,
   posts: List<Post>,
   rescued: List<Rescued>,
+  skipped: List<Skipped>,
 }
 
 // The map may have changed since the proposal was made, or staff may have left some of it out. So
@@ -285,15 +291,25 @@ fn accept(staff: Staff<Text>, edit tx: Tx, accepted: Acceptance) -> Created<Acce
     arms.reported(staff, edit tx, chosen)
   }
 
-  town = City(city.read_records(edit tx, chosen))
+  records = city.read_records(edit tx, chosen)
+  town = City(records)
   rooms = posts.rooms(edit tx)
 
   // These check their ids too, and a refusal below rolls them back. Turns come first, so that they
   // only find the arms that were recorded before.
   turned = accepted.turns.map(arm => arms.turn(staff, edit tx, arm))
   new_posts = accepted.posts.map(post => posts.put_up(staff, edit tx, post))
-  added = accepted.arms.map(arm => arms.put_up(staff, edit tx, arm))
+  Sifted { kept, skipped } = if accepted.skip_unfit {
+    // A mistake refuses the request, even in an arm that would be skipped.
+    for arm in accepted.arms { arms.check_ids(edit tx, arm) }
+    skipping.sift(accepted.arms, records.arms, rooms, new_posts)
+  } else {
+    Sifted { kept: accepted.arms }
+  }
 
+  added = kept.map(arm => arms.put_up(staff, edit tx, arm))
+
+  // An arm may only be safe together with one that was skipped, so this has just what's saved.
   work = Work {
     arms: added.map(arm => arm.place()),
     turns: turned.map(arm => arm.place()),
@@ -301,7 +317,7 @@ fn accept(staff: Staff<Text>, edit tx: Tx, accepted: Acceptance) -> Created<Acce
   }
 
   rescued = assess_work(town, rooms, reported, work) catch harm { fail refusal(harm) }
-  Created(Accepted { arms: added, turns: turned, posts: new_posts, rescued })
+  Created(Accepted { arms: added, turns: turned, posts: new_posts, rescued, skipped })
 }
 
 fn refusal(harm: Harm) -> error.Error {

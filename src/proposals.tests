@@ -530,3 +530,185 @@ test "a post that's there is used, though a new one would give a shorter walk" {
     expect proposal.json_at("is_best_possible") == "true"
   })
 }
+
+// ## Skipping the arms that no longer fit
+
+// From the station, 1, people keep straight on over the bridge, 2, and the quay, 3, to the pier, 4.
+// Walkway 3 turns off at the bridge for the castle, 5. The destinations are the castle, 1, the
+// museum, 2, which is at the castle too, and the ferry, 3, at the pier.
+fn add_harbour() {
+  add_town(
+    ["Bridge", "Quay", "Pier", "Castle"],
+    [(1, 2, "300.3", 90), (2, 3, "50", 90), (2, 5, "80.05", 0), (3, 4, "40", 90)],
+  )
+  expect admin().post("/destinations", `{"name":"Museum","junction_id":5}`).status() == 201
+  expect admin().post("/destinations", `{"name":"Ferry","junction_id":4}`).status() == 201
+}
+
+const for_castle = NewArm { junction_id: 2, destination_id: 1, walkway_id: 3 }
+const for_museum = NewArm { junction_id: 2, destination_id: 2, walkway_id: 3 }
+const for_ferry = NewArm { junction_id: 2, destination_id: 3, walkway_id: 2 }
+
+fn add_post_with(junction_id: Int, capacity: Int, standing: [NewArm]) {
+  expect record_post(junction_id, capacity).status() == 200
+  for arm in standing {
+    expect admin().post("/arms", json.encode(arm)).status() == 201
+  }
+}
+
+fn accept_skipping(
+  take sent: List<NewArm>,
+  take turns: List<NewArm> = [],
+  take new_posts: List<Post> = [],
+) -> Reply {
+  body = json.object().put("arms", sent).put("turns", turns).put("posts", new_posts)
+  admin().post("/proposal/accept", body.put("skip_unfit", true).finish())
+}
+
+fn arms_at(reply: Reply, path: Str) -> List<NewArm> {
+  json.decode<List<NewArm>>(reply.json_at(path))
+}
+
+fn standing_arms() -> List<NewArm> { arms_at(admin().get("/arms"), "items") }
+
+// The reply is a 201 that lists just these arms as saved, and just those as skipped.
+fn expect_sifted(reply: Reply, saved: [NewArm], skipped: [(NewArm, Str)]) {
+  expect reply.status() == 201 and arms_at(reply, "arms") == saved
+  expect arms_at(reply, "skipped") == skipped.map(((arm, _)) => arm)
+  for at, (_, reason) in skipped { expect reply.text_at("skipped.{at}.reason") == reason }
+}
+
+// The station, for the destination at the castle.
+fn station_rescued_for(destination_id: Int) -> Text {
+  "[\{\"destination_id\":{destination_id},\"start_id\":1,\"metres\":380.35,\"shortest_metres\":380.35}]"
+}
+
+test "a proposal that no longer fits is refused, unless staff ask to skip what doesn't" {
+  with_server(() => {
+    add_harbour()
+    add_post_with(2, 2, [])
+    proposed = arms_at(admin().get("/proposal"), "arms")
+    expect proposed == [for_castle, for_museum]
+    expect admin().post("/arms", json.encode(for_ferry)).status() == 201
+
+    not_skipping = json.object().put("arms", proposed).put("skip_unfit", false).finish()
+    expect is_refused(accept_arms(json.encode(proposed)), "overfills_post")
+    expect is_refused(admin().post("/proposal/accept", not_skipping), "overfills_post")
+    expect standing_arms() == [for_ferry]
+
+    accepted = accept_skipping(proposed)
+    expect accepted.status() == 201 and arms_at(accepted, "arms") == [for_castle]
+    expect accepted.json_at("skipped")
+      == `[{"junction_id":2,"destination_id":2,"walkway_id":3,"reason":"overfills_post"}]`
+    expect accepted.json_at("rescued") == station_rescued_for(1)
+    expect standing_arms() == [for_ferry, for_castle]
+  })
+}
+
+test "a post's last place goes to the arm that's sent first" {
+  with_server(() => {
+    add_harbour()
+    add_post_with(2, 2, [for_ferry])
+    expect_sifted(
+      accept_skipping([for_museum, for_castle]),
+      [for_museum],
+      [(for_castle, "overfills_post")],
+    )
+    expect standing_arms() == [for_ferry, for_museum]
+  })
+}
+
+test "when every arm fits, none is skipped, with or without skip_unfit" {
+  skips = each(true, false)
+  with_server(() => {
+    add_harbour()
+    add_post_with(2, 2, [])
+    both: List<NewArm> = [for_castle, for_museum]
+    reply = if skips { accept_skipping(both) } else { accept_arms(json.encode(both)) }
+    expect_sifted(reply, both, [])
+    expect standing_arms() == both
+  })
+}
+
+test "an arm that's recorded already is skipped for that reason, even if its post is full too" {
+  with_server(() => {
+    add_harbour()
+    add_post_with(2, 2, [for_castle])
+    recorded = admin().get("/arms").json_at("items.0")
+
+    first = accept_skipping([for_castle, for_museum])
+    expect_sifted(first, [for_museum], [(for_castle, "already_signed")])
+    expect first.json_at("rescued") == station_rescued_for(2)
+
+    again = accept_skipping([for_castle, for_museum])
+    expect_sifted(again, [], [(for_castle, "already_signed"), (for_museum, "already_signed")])
+    expect again.json_at("rescued") == "[]"
+    expect admin().get("/arms").json_at("items.0") == recorded
+    expect standing_arms() == [for_castle, for_museum]
+  })
+}
+
+test "a new post takes the arms that it has room for, each once" {
+  with_server(() => {
+    add_harbour()
+    post = Post { junction_id: 2, capacity: 1 }
+    reply = accept_skipping([for_castle, for_castle, for_museum], new_posts: [post])
+    expect_sifted(
+      reply,
+      [for_castle],
+      [(for_castle, "already_signed"), (for_museum, "overfills_post")],
+    )
+    expect reply.json_at("posts") == "[{post_json(2, 1)}]"
+    expect admin().get("/posts").json_at("items") == "[{post_json(2, 1)}]"
+    expect standing_arms() == [for_castle]
+  })
+}
+
+test "a turn is saved although every new arm is skipped" {
+  with_server(() => {
+    add_harbour()
+    add_post_with(2, 1, [NewArm { ..for_castle, walkway_id: 2 }])
+    reply = accept_skipping([for_museum], turns: [for_castle])
+    expect_sifted(reply, [], [(for_museum, "overfills_post")])
+    expect arms_at(reply, "turns") == [for_castle] and standing_arms() == [for_castle]
+    expect rescues(reply) == "1 at 380.35, 2 at 80.05"
+    for at in 0..2 { expect reply.int_at("rescued.{at}.destination_id") == 1 }
+  })
+}
+
+test "a mistake refuses the whole request, even in an arm that would be skipped" {
+  with_server(() => {
+    add_harbour()
+    add_post_with(2, 1, [for_ferry])
+    for arm in [for_castle, for_ferry] {
+      expect is_refused(accept_skipping([NewArm { ..arm, walkway_id: 4 }]), "wrong_walkway")
+      expect accept_skipping([NewArm { ..arm, walkway_id: 9 }]).status() == 404
+    }
+
+    expect accept_skipping([NewArm { ..for_castle, junction_id: 3, walkway_id: 2 }]).status() == 404
+    expect accept_skipping([NewArm { ..for_castle, destination_id: 9 }]).status() == 404
+
+    expect accept_skipping(List.filled(100, for_castle)).int_at("skipped.size") == 100
+    expect accept_skipping(List.filled(101, for_castle)).status() == 400
+    for value in [`"maybe"`, `"true"`, "1", "null"] {
+      body = "\{\"arms\":[{json.encode(for_castle)}],\"skip_unfit\":{value}}"
+      expect admin().post("/proposal/accept", body).status() == 400
+    }
+
+    expect standing_arms() == [for_ferry]
+  })
+}
+
+test "when staff race for a post's last place and both would skip, both get 201" {
+  with_server(() => {
+    add_harbour()
+    add_post_with(2, 1, [])
+    sent = [for_castle, for_museum]
+    replies = simulate(only: [], () => tasks.map_index(2, i => accept_skipping([sent[i]])))
+
+    winner = if replies[0].int_at("arms.size") == 1 { 0 } else { 1 }
+    expect_sifted(replies[winner], [sent[winner]], [])
+    expect_sifted(replies[1 - winner], [], [(sent[1 - winner], "overfills_post")])
+    expect standing_arms() == [sent[winner]]
+  })
+}
