@@ -84,13 +84,20 @@ test "a drawn town's trails are the model's, with and without its reported arms"
   })
 }
 
-// Sends the changes, which have to be saved exactly if the model finds no harm in them.
-fn try_accepting(edit town: Recorded, changes: Changes) {
-  arms = changes.arms.map(arm => town.arm_with_ids(arm))
-  turns = changes.turns.map(arm => town.arm_with_ids(arm))
-  posts = changes.posts.map(post => town.post_with_id(post))
-  body = json.object().put("arms", arms).put("turns", turns).put("posts", posts)
+// Sends the changes. Those that aren't skipped have to be saved exactly if the model finds no harm
+// in them.
+fn try_accepting(edit town: Recorded, sent: Changes, skip_unfit: Bool = false) {
+  turns = sent.turns.map(arm => town.arm_with_ids(arm))
+  posts = sent.posts.map(post => town.post_with_id(post))
+  var body = json.object()
+    .put("arms", sent.arms.map(arm => town.arm_with_ids(arm)))
+    .put("turns", turns)
+    .put("posts", posts)
+  if skip_unfit { body = body.put("skip_unfit", true) }
   reply = admin().post("/proposal/accept", body.finish())
+
+  (changes, skipped) = if skip_unfit { town.puzzle.without_unfit(sent) } else { (sent, []) }
+  arms = changes.arms.map(arm => town.arm_with_ids(arm))
   is_otherwise_safe = town.puzzle.score(changes) is not none
   is_longer = is_otherwise_safe and town.puzzle.is_lengthened_by(changes)
   expect reply.contains("lengthens_trail") == is_longer
@@ -99,6 +106,12 @@ fn try_accepting(edit town: Recorded, changes: Changes) {
     expect json.decode<List<ArmIds>>(reply.json_at("arms")) == arms
     expect json.decode<List<ArmIds>>(reply.json_at("turns")) == turns
     expect json.decode<List<PostIds>>(reply.json_at("posts")) == posts
+    expect reply.int_at("skipped.size") == skipped.size
+    for at, (arm, reason) in skipped {
+      expect json.decode<ArmIds>(reply.json_at("skipped.{at}")) == town.arm_with_ids(arm)
+      expect reply.text_at("skipped.{at}.reason") == reason
+    }
+
     for at, turn in changes.turns {
       expect reply.int_at("turns.{at}.id") == town.arm_ids[(turn.destination, turn.junction)]
     }
@@ -204,6 +217,32 @@ test "with every kind of work, a proposal is the best and just harmless changes 
       changes = town.puzzle.random_changes(edit rng)
       if town.puzzle.score(changes) is not none or rng.below(4) == 0 {
         try_accepting(edit town, changes)
+      }
+    }
+  })
+}
+
+test "just the arms that don't fit are skipped, and the rest is saved if it's harmless" (
+  seed: u64,
+) {
+  set_time_limit(5m)
+  with_server(() => {
+    var rng = random.new(seed +% 1)
+    var town = drawn.record(edit rng, random_puzzle(seed, 8, 3).with_reports(edit rng))
+
+    for _ in 0..30 {
+      // Some arms get rivals for their place, for the same destination or another.
+      var sent = town.puzzle.random_changes(edit rng)
+      for arm in sent.additions() {
+        for _ in 0..rng.below(3) {
+          sent.arms.push(Addition { ..arm, destination: rng.below(3) })
+        }
+      }
+
+      rng.shuffle(edit sent.arms)
+      (rest, _) = town.puzzle.without_unfit(sent)
+      if town.puzzle.score(rest) is not none or rng.below(4) == 0 {
+        try_accepting(edit town, sent, skip_unfit: true)
       }
     }
   })

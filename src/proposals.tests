@@ -712,3 +712,43 @@ test "when staff race for a post's last place and both would skip, both get 201"
     expect standing_arms() == [sent[winner]]
   })
 }
+
+// People keep straight on from the bridge, 2, to the castle, 5. There's a short cut by the gate, 3,
+// but without an arm there they go on to the park, 4, where the way ends or leads a long way round.
+test "a working trail isn't broken or lengthened by an arm whose partner is skipped" {
+  (has_way_round, code) = each((false, "breaks_trail"), (true, "lengthens_trail"))
+  with_server(() => {
+    add_town(
+      ["Bridge", "Gate", "Park", "Castle"],
+      [(1, 2, "100", 90), (2, 5, "100", 90), (2, 3, "20", 0), (3, 4, "50", 0), (3, 5, "60", 90)],
+    )
+    if has_way_round { add_walkway(4, 5, "500", 135) }
+    expect admin().post("/destinations", `{"name":"Park","junction_id":4}`).status() == 201
+    for_park = NewArm { junction_id: 3, destination_id: 2, walkway_id: 4 }
+    add_post_with(3, 1, [for_park])
+
+    short_cut: List<NewArm> = [
+      NewArm { junction_id: 2, destination_id: 1, walkway_id: 3 },
+      NewArm { junction_id: 3, destination_id: 1, walkway_id: 5 },
+    ]
+    post = Post { junction_id: 2, capacity: 1 }
+    expect is_refused(accept_skipping(short_cut, new_posts: [post]), code)
+    expect standing_arms() == [for_park] and post_count() == 1
+    expect metres_from_station() == "200.00"
+
+    _ = record_post(3, 2)
+    expect_sifted(accept_skipping(short_cut, new_posts: [post]), short_cut, [])
+    expect metres_from_station() == "180.00"
+  })
+}
+
+test "a turn that only leads there by a skipped arm is refused" {
+  with_server(() => {
+    add_two_forks()
+    add_full_post(4, 4)
+    before = standing_arms()
+    at_gate = NewArm { junction_id: 4, destination_id: 1, walkway_id: 5 }
+    expect is_refused(accept_skipping([at_gate], turns: [for_castle]), "leads_nowhere")
+    expect standing_arms() == before
+  })
+}

@@ -301,3 +301,25 @@ pub fn Puzzle.lacks_a_row_for(self, changes: Changes) -> Bool {
   no_post = changes.arms.find_where(arm => not posted.has_post(arm.junction))
   no_post is some(at) and @can_record(changes.arms[..at])
 }
+
+// What's left of the changes under `skip_unfit`, and each arm that's skipped, with its reason. An
+// arm with no post or a wrong walkway is a mistake, so it stays, to be refused.
+pub fn Puzzle.without_unfit(self, changes: Changes) -> (Changes, List<(Addition, Text)>) {
+  var rest = Changes { ..changes, arms: [] }, skipped = List<(Addition, Text)>(), after = copy self
+  after.make(Changes { posts: changes.posts })
+  for arm in changes.arms {
+    is_along_a_way = @town.ways_from(arm.junction).any(way => way.leg == arm.leg)
+    if not after.has_post(arm.junction) or not is_along_a_way {
+      rest.arms.push(arm)
+    } else if after.signs[arm.destination].arms.has(arm.junction) {
+      skipped.push((arm, "already_signed"))
+    } else if after.room[arm.junction] == 0 {
+      skipped.push((arm, "overfills_post"))
+    } else {
+      rest.arms.push(arm)
+      after.make(Changes { arms: [arm] })
+    }
+  }
+
+  (rest, skipped)
+}
