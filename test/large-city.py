@@ -4,11 +4,13 @@
 The city is a square grid with a tenth of its walkways left out. SIDE sets its size.
 """
 import json, os, random, subprocess, time, urllib.error, urllib.request
+from concurrent.futures import ThreadPoolExecutor
 from decimal import Decimal
 
 SIDE = int(os.environ.get("SIDE", 100))
 DESTINATIONS, CAPACITY = 100, 6
 VOLUNTEERS, REPORTED_ARMS = 20, 16_000
+STAFF = 4
 TOKEN = "a token for the large city"
 
 
@@ -118,6 +120,28 @@ def check_turns_and_posts():
     assert count_broken() == broken - len(rescued)
 
 
+def check_skipping():
+    broken = count_broken()
+    proposal = call("/proposal?max_arms=100")
+    arms = proposal["arms"]
+    by_hand = arms[len(arms) // 2]
+    call("/arms", by_hand)
+
+    # Several staff accept the same proposal at once, and each arm is saved for just one of them.
+    with ThreadPoolExecutor(STAFF) as pool:
+        body = {"arms": arms, "skip_unfit": True}
+        replies = list(pool.map(lambda _: call("/proposal/accept", body), range(STAFF)))
+    winner, *others = sorted(replies, key=lambda reply: len(reply["skipped"]))
+    assert winner["skipped"] == [{**by_hand, "reason": "already_signed"}]
+    assert [{key: arm[key] for key in by_hand} for arm in winner["arms"]] == [
+        arm for arm in arms if arm != by_hand
+    ]
+    for reply in others:
+        assert reply["arms"] == reply["rescued"] == []
+        assert reply["skipped"] == [{**arm, "reason": "already_signed"} for arm in arms]
+    assert count_broken() == broken - len(proposal["rescued"])
+
+
 server = subprocess.Popen([os.environ["PROGRAM"]], env={**os.environ, "ADMIN_TOKEN": TOKEN})
 try:
     wait_until_up()
@@ -125,6 +149,7 @@ try:
     subprocess.run(psql, input=city_sql(), text=True, check=True)
     check_city()
     check_turns_and_posts()
+    check_skipping()
 finally:
     server.terminate()
     server.wait()
