@@ -664,6 +664,17 @@ test "a new post takes the arms that it has room for, each once" {
   })
 }
 
+test "an arm that's skipped takes no place on a new post" {
+  with_server(() => {
+    add_harbour()
+    post = Post { junction_id: 2, capacity: 2 }
+    astray = NewArm { ..for_castle, walkway_id: 2 }
+    reply = accept_skipping([for_castle, astray, for_museum, for_ferry], new_posts: [post])
+    saved = [for_castle, for_museum]
+    expect_sifted(reply, saved, [(astray, "already_signed"), (for_ferry, "overfills_post")])
+  })
+}
+
 test "a turn is saved although every new arm is skipped" {
   with_server(() => {
     add_harbour()
