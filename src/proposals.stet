@@ -283,6 +283,18 @@ fn accept(staff: Staff<Text>, edit tx: Tx, accepted: Acceptance) -> Created<Acce
     every posts.put_up(_, _, _) returned post { result.value.posts.has(post) }
   }
 
+  // The reply accounts for as many arms as were sent, and lists the very ones that were skipped.
+  claim if succeeds {
+    result.value.arms.size + result.value.skipped.size == accepted.arms.size
+  }
+
+  claim if succeeds and not accepted.skip_unfit { result.value.skipped.is_empty() }
+  claim if succeeds and accepted.skip_unfit {
+    any skipping.sift(sent, _, _, _) returned sifted {
+      sent == accepted.arms and sifted.skipped == result.value.skipped
+    }
+  }
+
   ids = Set.of((accepted.arms + accepted.turns).map(arm => arm.destination_id)).keys().sorted()
   chosen = ids.map(id => destinations.find(edit tx, id))
   reported = if accepted.turns.is_empty() {
