@@ -33,3 +33,22 @@ test "a name that Postgres can't store is the caller's mistake" {
     expect admin().post("/junctions", `{"name":"a\u0000b"}`).status() == 400
   })
 }
+
+fn stopped_trails() -> List<Int> {
+  survey = admin().get("/survey")
+  List.filled_by(2, at => survey.int_at("destinations.{at}.stops"))
+}
+
+test "a renamed start is still a start, until staff unmark it" {
+  with_server(() => {
+    scenes.add_castle_hill()
+    renamed = admin().put("/junctions/1", `{"name":"Main Station"}`)
+    expect renamed.body == `{"id":1,"name":"Main Station","is_start":true}`
+    expect stopped_trails() == [1, 1]
+
+    expect admin().put("/junctions/1", `{"name":"Station","is_start":null}`).status() == 400
+    unmarked = admin().put("/junctions/1", `{"name":"Main Station","is_start":false}`)
+    expect unmarked.json_at("is_start") == "false" and stopped_trails() == [0, 0]
+    expect admin().post("/junctions", `{"name":"Square"}`).json_at("is_start") == "false"
+  })
+}

@@ -67,6 +67,33 @@ pub fn add_old_town() {
   expect admin().post("/destinations", `{"name":"Quay","junction_id":4}`).status() == 201
 }
 
+// Visitors start at the station. Destination 1 is the keep, 2 is the museum, which is at the
+// castle, and 3 is the ferry, at the pier. There are no posts.
+//
+//                  6 Park
+//                     |
+//                    (5)
+//                     |
+//                  5 Castle --(6)-- 7 Keep
+//                     |
+//                    (3)
+//                     |
+// 1 Station --(1)-- 2 Bridge --(2)-- 3 Quay --(4)-- 4 Pier
+pub fn add_castle_hill() {
+  expect admin().post("/junctions", `{"name":"Station","is_start":true}`).status() == 201
+  add_junctions(["Bridge", "Quay", "Pier", "Castle", "Park", "Keep"])
+  add_walkway(1, 2, "300.3", 90)
+  add_walkway(2, 3, "50", 90)
+  add_walkway(2, 5, "80.05", 0)
+  add_walkway(3, 4, "40", 90)
+  add_walkway(5, 6, "60", 0)
+  add_walkway(5, 7, "40", 90)
+  for (name, junction_id) in [("Keep", 7), ("Museum", 5), ("Ferry", 4)] {
+    destination = json.object().put("name", name).put("junction_id", junction_id)
+    expect admin().post("/destinations", destination.finish()).status() == 201
+  }
+}
+
 pub fn record_post(junction_id: Int, capacity: Int) -> Reply {
   admin().put("/junctions/{junction_id}/post", json.object().put("capacity", capacity).finish())
 }

@@ -49,3 +49,28 @@ test "the shortest and longest walkways are kept exactly, and add up exactly" {
     expect admin().get("/destinations/1/trails/1").json_at("trail.metres") == "100000.01"
   })
 }
+
+fn metres_to_museum() -> Text {
+  admin().get("/destinations/2/trails/1").json_at("trail.metres")
+}
+
+test "a corrected walkway stays curved or straight, unless staff give its far bearing" {
+  left_out = each("", `,"to_bearing":null`)
+  with_server(() => {
+    scenes.add_castle_hill()
+    curved = `{"from_id":1,"to_id":2,"metres":300.3,"from_bearing":90,"to_bearing":180}`
+    expect admin().put("/walkways/1", curved).status() == 200 and metres_to_museum() == "380.35"
+
+    longer = "\{\"from_id\":1,\"to_id\":2,\"metres\":310,\"from_bearing\":90{left_out}}"
+    expect admin().put("/walkways/1", longer).int_at("to_bearing") == 180
+    expect metres_to_museum() == "390.05"
+
+    before = admin().get("/walkways").body
+    swapped = longer.replace(`"from_id":1,"to_id":2`, `"from_id":2,"to_id":1`)
+    expect admin().put("/walkways/1", swapped).status() == 400
+    expect admin().get("/walkways").body == before
+
+    to_pier = "\{\"from_id\":3,\"to_id\":4,\"metres\":40,\"from_bearing\":100{left_out}}"
+    expect admin().put("/walkways/4", to_pier).int_at("to_bearing") == 280
+  })
+}
