@@ -7,6 +7,8 @@
   `breaks_trail` or `lengthens_trail`, and saves nothing. It also still gets `leads_nowhere`, since
   the ticket doesn't ask for arms that strand visitors. Should the arms that depend on a skipped one
   be skipped too, with a reason of their own?
+- Should a `PUT` with a null `to_bearing` straighten a curved walkway? The ticket only names null for
+  a straight one. Here null is the same as leaving it out, so a curve is never lost by accident.
 
 ## Rules that must always hold
 1. A trail is called complete exactly when a stranger who follows it reaches the destination.
@@ -43,6 +45,10 @@
 - `/healthz` says that the server is up, even while its database is down and requests get 503.
 - A walkway can be walked both ways, and joins two different junctions.
 - A walkway is 0.01 m to 100 km long, in whole centimetres. A finer length is refused, not rounded.
+- A `PUT` on a junction without `is_start` keeps its value. A null one gets 400.
+- A walkway is straight if its recorded bearings are 180° apart. In a `PUT` without `to_bearing`, a
+  straight one stays straight, and a curved one keeps its `to_bearing`. But if a curved one's
+  `from_id` or `to_id` changes, the request gets 400 `needs_to_bearing`.
 - Nothing can be deleted while something else on the map refers to it. Settled reports go with
   their junction or destination.
 - A name or a note can't have a NUL character, since Postgres can't store one.

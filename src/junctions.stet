@@ -13,14 +13,17 @@ import ./inputs { Name, Paging }
 pub fn add_routes(edit router: http.Router<Text>) {
   router.read("GET /junctions", list_junctions)
   router.change("POST /junctions", add_junction)
-  router.change("PUT /junctions/:id", replace_junction)
+  router.change("PUT /junctions/:id", correct_junction)
   router.change("DELETE /junctions/:id", delete_junction)
 }
 
 // A start is a place where visitors set out for any destination, such as a station.
 pub data Junction is Json, Row { id: Id<Junctions>, name: Text, is_start: Bool }
 
-data JunctionFields is Json { name: Name, is_start: Bool = false }
+data NewJunction is Json { name: Name, is_start: Bool = false }
+
+data Correction { name: Name, is_start: Bool? }
+Correction is Json { null_is_none = false }
 
 pub fn find(edit tx: Tx, id: Int) -> Junction {
   tx.find<Junction>(access.all_junctions(), id)
@@ -31,16 +34,17 @@ fn list_junctions(_: SignedIn<Text>, paging: Paging) -> Page<Junction> {
   db.page<Junction>(access.all_junctions(), "id", paging.page())
 }
 
-fn add_junction(staff: Staff<Text>, edit tx: Tx, new: JunctionFields) -> Created<Junction> {
+fn add_junction(staff: Staff<Text>, edit tx: Tx, new: NewJunction) -> Created<Junction> {
   Created(row.required(tx.execute_one<Junction>("""
     insert into {access.junctions_for_staff(staff)} (name, is_start)
     values ({new.name}, {new.is_start}) returning *
     """)))
 }
 
-fn replace_junction(staff: Staff<Text>, edit tx: Tx, id: Int, new: JunctionFields) -> Junction {
+fn correct_junction(staff: Staff<Text>, edit tx: Tx, id: Int, new: Correction) -> Junction {
   error.found(tx.execute_one<Junction>("""
-    update {access.junctions_for_staff(staff)} set name = {new.name}, is_start = {new.is_start}
+    update {access.junctions_for_staff(staff)}
+    set name = {new.name}, is_start = coalesce({new.is_start}, is_start)
     where id = {id} returning *
     """))
 }

@@ -14,7 +14,7 @@ import ./streets { Bearing }
 pub fn add_routes(edit router: http.Router<Text>) {
   router.read("GET /walkways", list_walkways)
   router.change("POST /walkways", add_walkway)
-  router.change("PUT /walkways/:id", replace_walkway)
+  router.change("PUT /walkways/:id", correct_walkway)
   router.change("DELETE /walkways/:id", delete_walkway)
 }
 
@@ -40,8 +40,22 @@ data WalkwayFields is Json {
   to_bearing: Bearing? = none,
 }
 
-// A walkway with only one bearing is straight.
-fn WalkwayFields.far_bearing(self) -> Bearing { @to_bearing else ((@from_bearing + 180) % 360) }
+fn opposite(bearing: Bearing) -> Bearing { (bearing + 180) % 360 }
+
+// A new walkway with only one bearing is straight.
+fn WalkwayFields.far_bearing(self) -> Bearing { @to_bearing else opposite(@from_bearing) }
+
+// A corrected one keeps its shape. A curve's bearing belongs to its end, so that can't move.
+fn WalkwayFields.far_bearing_for(self, recorded: Walkway) -> Bearing {
+  is_straight = recorded.to_bearing == opposite(recorded.from_bearing)
+  if is_straight or @to_bearing is not none { return @far_bearing() }
+  error.check(
+    @from_id == recorded.from_id and @to_id == recorded.to_id,
+    "A curved walkway needs its to_bearing when its ends change.",
+    code: "needs_to_bearing",
+  )
+  recorded.to_bearing
+}
 
 fn WalkwayFields.check_ends(self, edit tx: Tx) {
   error.check(@from_id != @to_id, "A walkway joins two different junctions.", code: "same_ends")
@@ -66,12 +80,13 @@ fn add_walkway(staff: Staff<Text>, edit tx: Tx, new: WalkwayFields) -> Created<W
     """)))
 }
 
-fn replace_walkway(staff: Staff<Text>, edit tx: Tx, id: Int, new: WalkwayFields) -> Walkway {
+fn correct_walkway(staff: Staff<Text>, edit tx: Tx, id: Int, new: WalkwayFields) -> Walkway {
   new.check_ends(edit tx)
-  error.found(tx.execute_one<Walkway>("""
+  to_bearing = new.far_bearing_for(error.found(tx.find<Walkway>(access.all_walkways(), id)))
+  row.required(tx.execute_one<Walkway>("""
     update {access.walkways_for_staff(staff)}
     set from_id = {new.from_id}, to_id = {new.to_id}, metres = {new.metres},
-      from_bearing = {new.from_bearing}, to_bearing = {new.far_bearing()}
+      from_bearing = {new.from_bearing}, to_bearing = {to_bearing}
     where id = {id} returning *
     """))
 }
