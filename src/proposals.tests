@@ -763,3 +763,47 @@ test "a turn that only leads there by a skipped arm is refused" {
     expect standing_arms() == before
   })
 }
+
+// ## Skipping on the castle hill, where the museum's arm and the ferry's are as in the harbour
+
+// A list of skipped arms or turns.
+fn skips(entries: [(NewArm, Str)]) -> Text {
+  listed = entries.map(((arm, why)) => json.encode(arm).replace("}", ",\"reason\":\"{why}\"}"))
+  "[{listed.join(",")}]"
+}
+
+fn add_reported_museum_arm() {
+  scenes.add_castle_hill()
+  add_post_with(2, 2, [for_museum])
+  expect add_volunteer("ann").post("/reports", `{"arm_id":1}`).status() == 201
+}
+
+test "a missing arm's replacement is skipped as reported, until the report is confirmed" {
+  with_server(() => {
+    add_reported_museum_arm()
+    both: List<NewArm> = [for_museum, for_ferry]
+    expect_sifted(accept_skipping(both), [for_ferry], [(for_museum, "arm_is_reported")])
+    expect admin().get("/reports").text_at("items.0.status") == "open"
+
+    expect admin().post("/reports/1/confirm", "").status() == 204
+    expect_sifted(accept_skipping(both), [for_museum], [(for_ferry, "already_signed")])
+  })
+}
+
+test "a turn of a reported arm is skipped, whichever way it points, unless it's a mistake" {
+  with_server(() => {
+    add_reported_museum_arm()
+    for walkway_id in 1..=3 {
+      turn = NewArm { ..for_museum, walkway_id }
+      reply = accept_skipping([], turns: [turn])
+      expect reply.status() == 201 and reply.json_at("turns") == "[]"
+      expect reply.json_at("skipped_turns") == skips([(turn, "arm_is_reported")])
+      expect is_refused(accept_skipping([], turns: [turn, for_museum]), "already_turned")
+    }
+
+    elsewhere = NewArm { ..for_museum, walkway_id: 4 }
+    expect is_refused(accept_skipping([], turns: [elsewhere]), "wrong_walkway")
+    expect standing_arms() == [for_museum]
+    expect admin().get("/reports").text_at("items.0.status") == "open"
+  })
+}
