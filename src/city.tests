@@ -1,12 +1,12 @@
 // Drawn towns go in through the routes, and every answer is compared with the plain model's.
-import json
+import json { Json }
 import keys
 import random
 import server/scenarios
 import ./additions { Addition, Changes, NewPost }
 import ./drawn { ArmIds, PostIds, Recorded, Rescued, Step, Trail }
 import ./planner { Limits }
-import ./puzzles { is_within, random_puzzle }
+import ./puzzles { is_within, no_reasons, random_puzzle }
 import ./trails { Signs }
 import ./scenes { add_volunteer, admin, server_keys, with_server }
 
@@ -84,33 +84,44 @@ test "a drawn town's trails are the model's, with and without its reported arms"
   })
 }
 
+// The list has just the ones that have a reason, in the order sent, each with its own fields.
+fn expect_skipped<T: Json>(list: Str, sent: [T], reasons: [Text?]) {
+  var entries = List<Text>()
+  for at, item in sent {
+    reason = reasons[at] else continue
+    entries.push(json.encode(item).replace("}", ",\"reason\":\"{reason}\"}"))
+  }
+
+  expect list == "[{entries.join(",")}]"
+}
+
 // Sends the changes. Those that aren't skipped have to be saved exactly if the model finds no harm
 // in them.
 fn try_accepting(edit town: Recorded, sent: Changes, skip_unfit: Bool = false) {
+  arms = sent.arms.map(arm => town.arm_with_ids(arm))
   turns = sent.turns.map(arm => town.arm_with_ids(arm))
   posts = sent.posts.map(post => town.post_with_id(post))
-  var body = json.object()
-    .put("arms", sent.arms.map(arm => town.arm_with_ids(arm)))
-    .put("turns", turns)
-    .put("posts", posts)
+  var body = json.object().put("arms", arms).put("turns", turns).put("posts", posts)
   if skip_unfit { body = body.put("skip_unfit", true) }
   reply = admin().post("/proposal/accept", body.finish())
 
-  (changes, skipped) = if skip_unfit { town.puzzle.without_unfit(sent) } else { (sent, []) }
-  arms = changes.arms.map(arm => town.arm_with_ids(arm))
+  mistake = town.puzzle.status_of_mistake(sent)
+  skips = skip_unfit and mistake is none
+  reasons = if skips { town.puzzle.reasons_to_skip(sent) } else { no_reasons(sent) }
+  changes = reasons.rest(sent)
   is_otherwise_safe = town.puzzle.score(changes) is not none
   is_longer = is_otherwise_safe and town.puzzle.is_lengthened_by(changes)
   expect reply.contains("lengthens_trail") == is_longer
   if is_otherwise_safe and not is_longer {
     expect reply.status() == 201
-    expect json.decode<List<ArmIds>>(reply.json_at("arms")) == arms
-    expect json.decode<List<ArmIds>>(reply.json_at("turns")) == turns
-    expect json.decode<List<PostIds>>(reply.json_at("posts")) == posts
-    expect reply.int_at("skipped.size") == skipped.size
-    for at, (arm, reason) in skipped {
-      expect json.decode<ArmIds>(reply.json_at("skipped.{at}")) == town.arm_with_ids(arm)
-      expect reply.text_at("skipped.{at}.reason") == reason
-    }
+    expect json.decode<List<ArmIds>>(reply.json_at("arms"))
+      == changes.arms.map(arm => town.arm_with_ids(arm))
+    expect json.decode<List<ArmIds>>(reply.json_at("turns"))
+      == changes.turns.map(arm => town.arm_with_ids(arm))
+    expect json.decode<List<PostIds>>(reply.json_at("posts"))
+      == changes.posts.map(post => town.post_with_id(post))
+    expect_skipped(reply.json_at("skipped"), arms, reasons.arms)
+    expect_skipped(reply.json_at("skipped_turns"), turns, reasons.turns)
 
     for at, turn in changes.turns {
       expect reply.int_at("turns.{at}.id") == town.arm_ids[(turn.destination, turn.junction)]
@@ -122,6 +133,8 @@ fn try_accepting(edit town: Recorded, sent: Changes, skip_unfit: Bool = false) {
 
     expect json.decode<List<Rescued>>(reply.json_at("rescued")) == town.rescued_by(changes)
     town.puzzle.make(changes)
+  } else if skip_unfit {
+    expect reply.status() == (mistake else 409)
   } else {
     expect reply.status() == if town.puzzle.lacks_a_row_for(changes) { 404 } else { 409 }
   }
@@ -240,10 +253,9 @@ test "just the arms that don't fit are skipped, and the rest is saved if it's ha
       }
 
       rng.shuffle(edit sent.arms)
-      (rest, _) = town.puzzle.without_unfit(sent)
-      if town.puzzle.score(rest) is not none or rng.below(4) == 0 {
-        try_accepting(edit town, sent, skip_unfit: true)
-      }
+      is_harmless = town.puzzle.status_of_mistake(sent) is none
+        and town.puzzle.score(town.puzzle.reasons_to_skip(sent).rest(sent)) is not none
+      if is_harmless or rng.below(4) == 0 { try_accepting(edit town, sent, skip_unfit: true) }
     }
   })
 }

@@ -302,24 +302,81 @@ pub fn Puzzle.lacks_a_row_for(self, changes: Changes) -> Bool {
   no_post is some(at) and @can_record(changes.arms[..at])
 }
 
-// What's left of the changes under `skip_unfit`, and each arm that's skipped, with its reason. An
-// arm with no post or a wrong walkway is a mistake, so it stays, to be refused.
-pub fn Puzzle.without_unfit(self, changes: Changes) -> (Changes, List<(Addition, Text)>) {
-  var rest = Changes { ..changes, arms: [] }, skipped = List<(Addition, Text)>(), after = copy self
-  after.make(Changes { posts: changes.posts })
+// The status that the first mistake gets, if there's one. These refuse a request even with
+// `skip_unfit`.
+pub fn Puzzle.status_of_mistake(self, changes: Changes) -> Int? {
+  var turned = Set<(Size, Size)>(), posted = Set<Size>()
+  for turn in changes.turns {
+    if not @signs[turn.destination].arms.has(turn.junction) { return 404 }
+    if not @is_along_a_way(turn) or turned.has((turn.destination, turn.junction)) { return 409 }
+    turned.add((turn.destination, turn.junction))
+  }
+
+  for post in changes.posts {
+    if posted.has(post.junction) { return 409 }
+    posted.add(post.junction)
+  }
+
   for arm in changes.arms {
-    is_along_a_way = @town.ways_from(arm.junction).any(way => way.leg == arm.leg)
-    if not after.has_post(arm.junction) or not is_along_a_way {
-      rest.arms.push(arm)
+    if not @has_post(arm.junction) and not posted.has(arm.junction) { return 404 }
+    if not @is_along_a_way(arm) { return 409 }
+  }
+
+  none
+}
+
+fn Puzzle.is_along_a_way(self, arm: Addition) -> Bool {
+  @town.ways_from(arm.junction).any(way => way.leg == arm.leg)
+}
+
+// Why each arm, turn and post that was sent is skipped, or none if it's saved.
+pub data Reasons { arms: List<Text?>, turns: List<Text?>, posts: List<Text?> }
+
+pub fn no_reasons(sent: Changes) -> Reasons {
+  Reasons {
+    arms: List<Text?>.filled(sent.arms.size, none),
+    turns: List<Text?>.filled(sent.turns.size, none),
+    posts: List<Text?>.filled(sent.posts.size, none),
+  }
+}
+
+// What's left of the changes.
+pub fn Reasons.rest(self, sent: Changes) -> Changes {
+  Changes {
+    arms: unskipped(sent.arms, @arms),
+    turns: unskipped(sent.turns, @turns),
+    posts: unskipped(sent.posts, @posts),
+  }
+}
+
+fn unskipped<T: Copy>(sent: [T], reasons: [Text?]) -> List<T> {
+  var left = List<T>()
+  for at, item in sent {
+    if reasons[at] is none { left.push(item) }
+  }
+
+  left
+}
+
+// What `skip_unfit` does with changes that have no mistake.
+pub fn Puzzle.reasons_to_skip(self, sent: Changes) -> Reasons {
+  var reasons = no_reasons(sent), after = copy self
+  after.make(Changes { posts: sent.posts })
+  for at, turn in sent.turns {
+    if @reported.has((turn.destination, turn.junction)) { reasons.turns[at] = "arm_is_reported" }
+  }
+
+  for at, arm in sent.arms {
+    if @reported.has((arm.destination, arm.junction)) {
+      reasons.arms[at] = "arm_is_reported"
     } else if after.signs[arm.destination].arms.has(arm.junction) {
-      skipped.push((arm, "already_signed"))
+      reasons.arms[at] = "already_signed"
     } else if after.room[arm.junction] == 0 {
-      skipped.push((arm, "overfills_post"))
+      reasons.arms[at] = "overfills_post"
     } else {
-      rest.arms.push(arm)
       after.make(Changes { arms: [arm] })
     }
   }
 
-  (rest, skipped)
+  reasons
 }
