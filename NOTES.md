@@ -81,12 +81,16 @@
 - Accepted arms, turns and posts, apart from skipped arms, are assessed again, together, and saved
   all or none. Staff may turn a working arm, if that does no harm. An arm that staff record by
   itself is only checked for fit, since it describes what's in the street.
+- With `skip_unfit`, a new arm or a turn is skipped as `arm_is_reported` if its junction's recorded
+  arm for that destination has an open report. That comes before any other reason, and the report
+  stays open.
 - With `skip_unfit`, new arms are taken in the order sent. One is skipped as `already_signed` if its
   junction has an arm for that destination, recorded or kept from earlier in the request, whichever
   way that points. Otherwise it's skipped as `overfills_post` if its post, old or new, has no free
   place left. A skipped arm takes no place. A request gets 201 even if every arm is skipped.
-- Only new arms are skipped, and never a turn or a post. An arm that gets 404 or `wrong_walkway`
-  refuses the whole request, even if it would be skipped. The limit of 100 counts what was sent.
+- A mistake refuses the whole request, even in something that would be skipped. That's whatever gets
+  400, 404 or `wrong_walkway`, two posts for one junction, or two turns of one arm. The limit of 100
+  counts what was sent.
 - Accepting a turn gets 404 if its arm wasn't recorded before the request, 409 `already_turned` if
   the arm points that way already or is turned twice, and 409 `arm_is_reported` if it has an open
   report. A post gets 409 `already_has_post` if its junction has one or is given two, and 409

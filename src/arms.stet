@@ -33,6 +33,11 @@ pub fn Arm.place(self) -> NewArm {
   NewArm { junction_id: @junction_id, destination_id: @destination_id, walkway_id: @walkway_id }
 }
 
+// Whether they're at one junction for one destination, whichever way they point.
+pub fn NewArm.has_same_slot(self, other: NewArm) -> Bool {
+  @junction_id == other.junction_id and @destination_id == other.destination_id
+}
+
 pub fn find(edit tx: Tx, id: Int) -> Arm {
   tx.find<Arm>(access.all_arms(), id) else fail no_such_arm()
 }
@@ -54,16 +59,11 @@ fn list_arms(_: SignedIn<Text>, filter: Filter, paging: Paging) -> Page<Arm> {
   db.page<Arm>(rows, "id", paging.page())
 }
 
-// Fails unless the arm's post and destination exist, and its walkway leaves that junction.
-pub fn check_ids(edit tx: Tx, new: NewArm) {
+// The database itself refuses, with 409, an arm that overfills its post.
+pub fn put_up(staff: Staff<Text>, edit tx: Tx, new: NewArm) -> Arm {
   _ = posts.find(edit tx, new.junction_id)
   _ = destinations.find(edit tx, new.destination_id)
   check_walkway(edit tx, new)
-}
-
-// The database itself refuses, with 409, an arm that overfills its post.
-pub fn put_up(staff: Staff<Text>, edit tx: Tx, new: NewArm) -> Arm {
-  check_ids(edit tx, new)
   tx.execute_one<Arm>("""
     insert into {access.arms_for_staff(staff)} (junction_id, destination_id, walkway_id)
     values ({new.junction_id}, {new.destination_id}, {new.walkway_id})
@@ -72,14 +72,19 @@ pub fn put_up(staff: Staff<Text>, edit tx: Tx, new: NewArm) -> Arm {
     else fail already_signed()
 }
 
-// Points the junction's arm for the destination along another walkway.
-pub fn turn(staff: Staff<Text>, edit tx: Tx, new: NewArm) -> Arm {
+// The junction's arm for the destination. Fails unless it could point along that walkway.
+pub fn find_to_turn(edit tx: Tx, new: NewArm) -> Arm {
   arm = tx.one<Arm>("""
     select * from {access.all_arms()}
     where junction_id = {new.junction_id} and destination_id = {new.destination_id}
     """)
     else fail no_such_arm()
   check_walkway(edit tx, new)
+  arm
+}
+
+pub fn turn(staff: Staff<Text>, edit tx: Tx, new: NewArm) -> Arm {
+  arm = find_to_turn(edit tx, new)
   if arm.walkway_id == new.walkway_id { fail already_turned() }
 
   row.required(tx.execute_one<Arm>("""
@@ -88,7 +93,7 @@ pub fn turn(staff: Staff<Text>, edit tx: Tx, new: NewArm) -> Arm {
     """))
 }
 
-fn check_walkway(edit tx: Tx, new: NewArm) {
+pub fn check_walkway(edit tx: Tx, new: NewArm) {
   walkway = walkways.find(edit tx, new.walkway_id)
   if new.junction_id != walkway.from_id and new.junction_id != walkway.to_id {
     fail wrong_walkway()

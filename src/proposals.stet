@@ -8,9 +8,10 @@ import ./additions { Changes, Harm, Inventory, NewPost, Rescue }
 import ./arms { Arm, NewArm }
 import ./city { City }
 import ./destinations
+import ./junctions
 import ./planner
 import ./posts { Post, Room }
-import ./skipping { Sifted, Skipped }
+import ./skipping { Skipped, Standing }
 import ./streets
 import ./trails { Signage }
 import ./walkways { Metres }
@@ -108,7 +109,7 @@ fn propose(staff: Staff<Text>, request: http.Request, wanted: Wanted) -> Proposa
 }
 
 // Changes to the signs, by their ids.
-data Work { arms: List<NewArm>, turns: List<NewArm>, posts: List<Post> }
+pub data Work { arms: List<NewArm>, turns: List<NewArm>, posts: List<Post> }
 
 fn Work.new(town: City, changes: Changes) -> Work {
   Work {
@@ -249,12 +250,15 @@ data Acceptance is Json {
   skip_unfit: Bool = false,
 } where 1 <= arms.size + turns.size <= most_arms, "needs 1 to 100 arms and turns together"
 
+fn Acceptance.work(self) -> Work { Work { arms: @arms, turns: @turns, posts: @posts } }
+
 data Accepted is Json {
   arms: List<Arm>,
   turns: List<Arm>,
   posts: List<Post>,
   rescued: List<Rescued>,
-  skipped: List<Skipped>,
+  skipped: List<Skipped<NewArm>>,
+  skipped_turns: List<Skipped<NewArm>>,
 }
 
 // The map may have changed since the proposal was made, or staff may have left some of it out. So
@@ -283,43 +287,46 @@ fn accept(staff: Staff<Text>, edit tx: Tx, accepted: Acceptance) -> Created<Acce
     every posts.put_up(_, _, _) returned post { result.value.posts.has(post) }
   }
 
-  // The reply accounts for as many arms as were sent, and lists the very ones that were skipped.
+  // The reply accounts for as much as was sent, and lists the very ones that were skipped.
   claim if succeeds {
-    result.value.arms.size + result.value.skipped.size == accepted.arms.size
+    reply = result.value
+    reply.arms.size + reply.skipped.size == accepted.arms.size
+      and reply.turns.size + reply.skipped_turns.size == accepted.turns.size
   }
 
-  claim if succeeds and not accepted.skip_unfit { result.value.skipped.is_empty() }
+  claim if succeeds and not accepted.skip_unfit {
+    result.value.skipped.is_empty() and result.value.skipped_turns.is_empty()
+  }
+
   claim if succeeds and accepted.skip_unfit {
-    any skipping.sift(sent, _, _, _) returned sifted {
-      sent == accepted.arms and sifted.skipped == result.value.skipped
+    any skipping.sift(given, _) returned sifted {
+      given == accepted.work()
+        and result.value.skipped == skipping.skipped(sifted.arms)
+        and result.value.skipped_turns == skipping.skipped(sifted.turns)
     }
   }
 
-  ids = Set.of((accepted.arms + accepted.turns).map(arm => arm.destination_id)).keys().sorted()
+  sent = accepted.work()
+  ids = Set.of((sent.arms + sent.turns).map(arm => arm.destination_id)).keys().sorted()
   chosen = ids.map(id => destinations.find(edit tx, id))
-  reported = if accepted.turns.is_empty() {
-    List<Arm>()
-  } else {
-    arms.reported(staff, edit tx, chosen)
-  }
-
+  heeds_reports = accepted.skip_unfit or not sent.turns.is_empty()
+  reported = if heeds_reports { arms.reported(staff, edit tx, chosen) } else { List<Arm>() }
   records = city.read_records(edit tx, chosen)
   town = City(records)
   rooms = posts.rooms(edit tx)
 
-  // These check their ids too, and a refusal below rolls them back. Turns come first, so that they
-  // only find the arms that were recorded before.
-  turned = accepted.turns.map(arm => arms.turn(staff, edit tx, arm))
-  new_posts = accepted.posts.map(post => posts.put_up(staff, edit tx, post))
-  Sifted { kept, skipped } = if accepted.skip_unfit {
-    // A mistake refuses the request, even in an arm that would be skipped.
-    for arm in accepted.arms { arms.check_ids(edit tx, arm) }
-    skipping.sift(accepted.arms, records.arms, rooms, new_posts)
+  sifted = if accepted.skip_unfit {
+    sent.refuse_mistakes(edit tx)
+    skipping.sift(sent, Standing { arms: records.arms, reported, rooms })
   } else {
-    Sifted { kept: accepted.arms }
+    skipping.keep_all(sent)
   }
 
-  added = kept.map(arm => arms.put_up(staff, edit tx, arm))
+  // These check their ids too, and a refusal below rolls them back. Turns come first, so that they
+  // only find the arms that were recorded before.
+  turned = skipping.kept(sifted.turns).map(arm => arms.turn(staff, edit tx, arm))
+  new_posts = skipping.kept(sifted.posts).map(post => posts.put_up(staff, edit tx, post))
+  added = skipping.kept(sifted.arms).map(arm => arms.put_up(staff, edit tx, arm))
 
   // An arm may only be safe together with one that was skipped, so this has just what's saved.
   work = Work {
@@ -329,7 +336,34 @@ fn accept(staff: Staff<Text>, edit tx: Tx, accepted: Acceptance) -> Created<Acce
   }
 
   rescued = assess_work(town, rooms, reported, work) catch harm { fail refusal(harm) }
-  Created(Accepted { arms: added, turns: turned, posts: new_posts, rescued, skipped })
+  Created(Accepted {
+    arms: added,
+    turns: turned,
+    posts: new_posts,
+    rescued,
+    skipped: skipping.skipped(sifted.arms),
+    skipped_turns: skipping.skipped(sifted.turns),
+  })
+}
+
+// A mistake refuses the request, even in something that would be skipped, and so never written.
+fn Work.refuse_mistakes(self, edit tx: Tx) {
+  for at, turn in @turns {
+    _ = arms.find_to_turn(edit tx, turn)
+    if @turns[..at].any(other => other.has_same_slot(turn)) { fail arms.already_turned() }
+  }
+
+  var posted = Set<Int>()
+  for post in @posts {
+    _ = junctions.find(edit tx, post.junction_id)
+    if posted.has(post.junction_id) { fail posts.already_has_post() }
+    posted.add(post.junction_id)
+  }
+
+  for arm in @arms {
+    if not posted.has(arm.junction_id) { _ = posts.find(edit tx, arm.junction_id) }
+    arms.check_walkway(edit tx, arm)
+  }
 }
 
 fn refusal(harm: Harm) -> error.Error {

@@ -1,82 +1,144 @@
-// Decides which of the new arms that staff accept no longer fit, so that the rest can go up.
+// Decides which of the changes that staff accept have to be left out, so that the rest can go up.
+import format { Flat }
 import json { Json }
 import ./arms { Arm, NewArm }
 import ./posts { Post, Room }
+import ./proposals { Work }
 
-pub type Reason = already_signed | overfills_post
+pub type Reason = arm_is_reported | already_signed | overfills_post
 
-pub data Skipped is Json { junction_id: Int, destination_id: Int, walkway_id: Int, reason: Reason }
+// An arm, a turn or a post is skipped if it has a reason, and is otherwise kept. So it's never
+// both.
+pub data Verdict<T> { sent: T, reason: Reason? = none }
 
-spec fn Skipped.arm(self) -> NewArm {
-  NewArm { junction_id: @junction_id, destination_id: @destination_id, walkway_id: @walkway_id }
+// Each list is in the order sent.
+pub data Sifted {
+  arms: List<Verdict<NewArm>>,
+  turns: List<Verdict<NewArm>>,
+  posts: List<Verdict<Post>>,
 }
 
-// Both lists are in the order sent.
-pub data Sifted { kept: List<NewArm>, skipped: List<Skipped> = [] }
+pub spec fn Sifted.is_about(self, sent: Work) -> Bool {
+  @arms.map(arm => arm.sent) == sent.arms
+    and @turns.map(turn => turn.sent) == sent.turns
+    and @posts.map(post => post.sent) == sent.posts
+}
 
-// Whether one of the arms is at that junction, for that destination.
-spec fn signs(some_arms: [NewArm], junction_id: Int, destination_id: Int) -> Bool {
-  any arm in some_arms {
-    arm.junction_id == junction_id and arm.destination_id == destination_id
+pub fn keep_all(sent: Work) -> Sifted {
+  Sifted {
+    arms: sent.arms.map(arm => Verdict { sent: arm }),
+    turns: sent.turns.map(turn => Verdict { sent: turn }),
+    posts: sent.posts.map(post => Verdict { sent: post }),
   }
 }
 
-spec fn is_recorded(recorded: [Arm], junction_id: Int, destination_id: Int) -> Bool {
+pub fn kept<T: Copy>(verdicts: [Verdict<T>]) -> List<T> {
+  verdicts.filter(verdict => verdict.reason is none).map(verdict => verdict.sent)
+}
+
+pub data Skipped<T> { sent: Flat<T>, reason: Reason }
+
+pub Skipped<T: Json> is Json
+
+pub fn skipped<T: Copy>(verdicts: [Verdict<T>]) -> List<Skipped<T>> {
+  verdicts.filter_map(verdict => Skipped { sent: Flat(verdict.sent), reason: try verdict.reason })
+}
+
+// What was on record before the request. The arms are those of its destinations.
+pub data Standing { arms: [Arm], reported: [Arm], rooms: [Room] }
+
+// `sent` has no mistakes.
+pub fn sift(sent: Work, standing: Standing) -> Sifted {
+  claim result.is_about(sent)
+  claim every turn in result.turns {
+    turn.reason == if is_recorded(standing.reported, turn.sent) { :arm_is_reported } else { none }
+  }
+
+  Sifted {
+    arms: fit_arms(sent.arms, standing, sent.posts),
+    turns: sent.turns.map(turn => Verdict {
+      sent: turn,
+      reason: if has_one_for(standing.reported, turn) { :arm_is_reported } else { none },
+    }),
+    posts: sent.posts.map(post => Verdict { sent: post }),
+  }
+}
+
+// Whether one of the arms is at the same junction as `new`, for the same destination.
+spec fn is_recorded(recorded: [Arm], new: NewArm) -> Bool {
   any arm in recorded {
-    arm.junction_id == junction_id and arm.destination_id == destination_id
+    arm.junction_id == new.junction_id and arm.destination_id == new.destination_id
   }
 }
 
-// `recorded` and `rooms` are from before the request, which also puts up `new_posts`.
-pub fn sift(sent: [NewArm], recorded: [Arm], rooms: [Room], new_posts: [Post]) -> Sifted {
-  // Each arm that was sent is either kept or skipped, and never both.
-  claim result.kept.size + result.skipped.size == sent.size
-  claim every arm: NewArm {
-    sent.count(each => each == arm)
-      == result.kept.count(each => each == arm) + result.skipped.count(each => each.arm() == arm)
+spec fn is_kept(verdicts: [Verdict<NewArm>], new: NewArm) -> Bool {
+  any arm in verdicts {
+    arm.reason is none
+      and arm.sent.junction_id == new.junction_id
+      and arm.sent.destination_id == new.destination_id
   }
+}
+
+spec fn places_taken(verdicts: [Verdict<NewArm>], junction_id: Int) -> Int {
+  verdicts.count(arm => arm.reason is none and arm.sent.junction_id == junction_id)
+}
+
+fn fit_arms(sent: [NewArm], standing: Standing, new_posts: [Post]) -> List<Verdict<NewArm>> {
+  claim result.map(arm => arm.sent) == sent
 
   // The kept arms overfill no post, and take the place of no other arm.
   claim every junction_id: Int {
-    result.kept.count(arm => arm.junction_id == junction_id)
-      <= free_places(rooms, new_posts, junction_id)
+    places_taken(result, junction_id) <= free_places(standing.rooms, new_posts, junction_id)
   }
 
-  claim every at, arm in result.kept {
-    not is_recorded(recorded, arm.junction_id, arm.destination_id)
-      and not signs(result.kept[..at], arm.junction_id, arm.destination_id)
+  claim every at, arm in result {
+    if arm.reason is none {
+      not is_recorded(standing.arms, arm.sent) and not is_kept(result[..at], arm.sent)
+    }
   }
 
-  // No arm is skipped that could have gone up as well, and the reason that's given is true.
-  claim every arm in result.skipped {
-    is_signed = is_recorded(recorded, arm.junction_id, arm.destination_id)
-      or signs(result.kept, arm.junction_id, arm.destination_id)
+  // Staff are never told anything else about an arm that's reported missing.
+  claim every arm in result {
+    (arm.reason == :arm_is_reported) == is_recorded(standing.reported, arm.sent)
+  }
+
+  // No other arm is skipped that could have gone up as well, and the reason that's given is true.
+  claim every arm in result {
+    is_signed = is_recorded(standing.arms, arm.sent) or is_kept(result, arm.sent)
     match arm.reason {
-      :already_signed => is_signed
-      :overfills_post => not is_signed
-        and result.kept.count(other => other.junction_id == arm.junction_id)
-          == free_places(rooms, new_posts, arm.junction_id)
+      none | some(:arm_is_reported) => true
+      some(:already_signed) => is_signed
+      some(:overfills_post) => not is_signed
+        and places_taken(result, arm.sent.junction_id)
+          == free_places(standing.rooms, new_posts, arm.sent.junction_id)
     }
   }
 
-  var kept = List<NewArm>(), skipped = List<Skipped>()
+  var verdicts = List<Verdict<NewArm>>()
   for arm in sent {
-    NewArm { junction_id, destination_id, walkway_id } = arm
-    kept_here = kept.filter(other => other.junction_id == junction_id)
-    is_signed = kept_here.any(other => other.destination_id == destination_id)
-      or recorded.any(
-        other => other.junction_id == junction_id and other.destination_id == destination_id
-      )
+    kept_here =
+      verdicts.filter(other => other.reason is none and other.sent.junction_id == arm.junction_id)
+    is_signed = kept_here.any(other => other.sent.destination_id == arm.destination_id)
+      or has_one_for(standing.arms, arm)
 
-    if is_signed or kept_here.size >= free_places(rooms, new_posts, junction_id) {
-      reason: Reason = if is_signed { :already_signed } else { :overfills_post }
-      skipped.push(Skipped { junction_id, destination_id, walkway_id, reason })
+    reason: Reason? = if has_one_for(standing.reported, arm) {
+      :arm_is_reported
+    } else if is_signed {
+      :already_signed
+    } else if kept_here.size >= free_places(standing.rooms, new_posts, arm.junction_id) {
+      :overfills_post
     } else {
-      kept.push(arm)
+      none
     }
+
+    verdicts.push(Verdict { sent: arm, reason })
   }
 
-  Sifted { kept, skipped }
+  verdicts
+}
+
+fn has_one_for(recorded: [Arm], new: NewArm) -> Bool {
+  recorded.any(arm => arm.place().has_same_slot(new))
 }
 
 // How many arms a request may add at a junction.
