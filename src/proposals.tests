@@ -807,3 +807,66 @@ test "a turn of a reported arm is skipped, whichever way it points, unless it's 
     expect admin().get("/reports").text_at("items.0.status") == "open"
   })
 }
+
+const large_post = Post { junction_id: 2, capacity: 4 }
+
+// The list of skipped posts, when it has just one.
+fn post_skip(post: Post, why: Str) -> Text {
+  "[{json.encode(post).replace("}", ",\"reason\":\"{why}\"}")}]"
+}
+
+test "a post that's up already is skipped, and its arms fit the recorded one's free places" {
+  capacity = each(2, 1)
+  with_server(() => {
+    scenes.add_castle_hill()
+    add_post_with(2, capacity, [for_museum])
+    reply = accept_skipping([for_museum, for_ferry], new_posts: [large_post])
+    if capacity == 2 {
+      expect_sifted(reply, [for_ferry], [(for_museum, "already_signed")])
+    } else {
+      expect_sifted(reply, [], [(for_museum, "already_signed"), (for_ferry, "overfills_post")])
+    }
+
+    expect reply.json_at("posts") == "[]" and reply.json_at("skipped_turns") == "[]"
+    expect reply.json_at("skipped_posts") == post_skip(large_post, "already_has_post")
+    expect admin().get("/posts").json_at("items") == "[{post_json(2, capacity)}]"
+  })
+}
+
+test "a turn that's been made already is skipped, but a turn or a post that's sent twice is refused" {
+  with_server(() => {
+    scenes.add_castle_hill()
+    add_post_with(2, 2, [for_museum])
+    two_posts = accept_skipping([for_ferry], new_posts: [large_post, large_post])
+    two_turns = accept_skipping([for_ferry], turns: [for_museum, for_museum])
+    expect is_refused(two_posts, "already_has_post") and is_refused(two_turns, "already_turned")
+    expect standing_arms() == [for_museum]
+
+    reply = accept_skipping([for_ferry], turns: [for_museum])
+    expect_sifted(reply, [for_ferry], [])
+    expect reply.json_at("turns") == "[]" and reply.json_at("skipped_posts") == "[]"
+    expect reply.json_at("skipped_turns") == skips([(for_museum, "already_turned")])
+  })
+}
+
+test "when staff race to put up one post and both would skip, the loser's arm fits the winner's" {
+  with_server(() => {
+    scenes.add_castle_hill()
+    sent = [for_museum, for_ferry]
+    new_posts = [Post { junction_id: 2, capacity: 1 }, large_post]
+    replies = simulate(only: [], () => {
+      tasks.map_index(2, i => accept_skipping([sent[i]], new_posts: [new_posts[i]]))
+    })
+
+    winner = if replies[0].int_at("posts.size") == 1 { 0 } else { 1 }
+    loser = replies[1 - winner]
+    expect_sifted(replies[winner], [sent[winner]], [])
+    expect loser.json_at("skipped_posts") == post_skip(new_posts[1 - winner], "already_has_post")
+    expect admin().get("/posts").json_at("items") == replies[winner].json_at("posts")
+    if winner == 0 {
+      expect_sifted(loser, [], [(for_ferry, "overfills_post")])
+    } else {
+      expect_sifted(loser, [for_museum], [])
+    }
+  })
+}
