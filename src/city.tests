@@ -6,7 +6,7 @@ import server/scenarios
 import ./additions { Addition, Changes, NewPost }
 import ./drawn { ArmIds, PostIds, Recorded, Rescued, Step, Trail }
 import ./planner { Limits }
-import ./puzzles { is_within, no_reasons, random_puzzle }
+import ./puzzles { is_within, no_reasons, random_city_centre, random_puzzle }
 import ./trails { Signs }
 import ./scenes { add_volunteer, admin, server_keys, with_server }
 
@@ -122,6 +122,7 @@ fn try_accepting(edit town: Recorded, sent: Changes, skip_unfit: Bool = false) {
       == changes.posts.map(post => town.post_with_id(post))
     expect_skipped(reply.json_at("skipped"), arms, reasons.arms)
     expect_skipped(reply.json_at("skipped_turns"), turns, reasons.turns)
+    expect_skipped(reply.json_at("skipped_posts"), posts, reasons.posts)
 
     for at, turn in changes.turns {
       expect reply.int_at("turns.{at}.id") == town.arm_ids[(turn.destination, turn.junction)]
@@ -257,6 +258,32 @@ test "just the arms that don't fit are skipped, and the rest is saved if it's ha
         and town.puzzle.score(town.puzzle.reasons_to_skip(sent).rest(sent)) is not none
       if is_harmless or rng.below(4) == 0 { try_accepting(edit town, sent, skip_unfit: true) }
     }
+  })
+}
+
+test "a stale proposal is accepted, apart from what colleagues have done meanwhile" (seed: u64) {
+  set_time_limit(5m)
+  with_server(() => {
+    var rng = random.new(seed +% 1)
+    puzzle = random_city_centre(seed, 4, 3).with_fewer_posts(edit rng).with_reports(edit rng)
+    var town = drawn.record(edit rng, puzzle)
+
+    limits = Limits { max_arms: 10, turn_arms: true, max_posts: 5, post_capacity: 2 }
+    sent = planner.plan(puzzle.signage(), puzzle.inventory(), limits, 1000).changes
+    if sent.additions().is_empty() { return }
+
+    for post in sent.posts {
+      if rng.below(2) == 0 {
+        town.put_up_post(NewPost { ..post, capacity: 1 + rng.below(2) })
+      }
+    }
+
+    for arm in sent.additions() {
+      if rng.below(4) == 0 { town.put_up_arm(arm) }
+    }
+
+    // The second time, whatever was saved has been done already.
+    for _ in 0..2 { try_accepting(edit town, sent, skip_unfit: true) }
   })
 }
 

@@ -84,6 +84,27 @@ pub fn record(edit rng: random.Rng, take puzzle: Puzzle) -> Recorded {
   Recorded { puzzle, junction_ids, walkway_ids, destination_ids, arm_ids }
 }
 
+// A colleague records a post, if the junction has none.
+pub fn Recorded.put_up_post(edit self, post: NewPost) {
+  if @puzzle.has_post(post.junction) { return }
+  expect record_post(@junction_ids[post.junction], post.capacity).status() == 200
+  @puzzle.make(Changes { posts: [post] })
+}
+
+// A colleague records an arm, in place of any for its destination, if the post has room.
+pub fn Recorded.put_up_arm(edit self, arm: Addition) {
+  place = (arm.destination, arm.junction)
+  if @arm_ids.get(place) is some(id) {
+    expect admin().delete("/arms/{id}").status() == 204
+    _ = @puzzle.reported.swap_remove(place)
+    @puzzle.room[arm.junction] += 1
+  }
+
+  if @puzzle.room[arm.junction] == 0 { return }
+  @arm_ids[place] = id_of(admin().post("/arms", json.encode(@arm_with_ids(arm))))
+  @puzzle.make(Changes { arms: [arm] })
+}
+
 pub data Trail is Json {
   start_id: Int,
   outcome: Text,

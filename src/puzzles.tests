@@ -361,9 +361,20 @@ fn unskipped<T: Copy>(sent: [T], reasons: [Text?]) -> List<T> {
 // What `skip_unfit` does with changes that have no mistake.
 pub fn Puzzle.reasons_to_skip(self, sent: Changes) -> Reasons {
   var reasons = no_reasons(sent), after = copy self
-  after.make(Changes { posts: sent.posts })
+  for at, post in sent.posts {
+    if @has_post(post.junction) {
+      reasons.posts[at] = "already_has_post"
+    } else {
+      after.make(Changes { posts: [post] })
+    }
+  }
+
   for at, turn in sent.turns {
-    if @reported.has((turn.destination, turn.junction)) { reasons.turns[at] = "arm_is_reported" }
+    if @reported.has((turn.destination, turn.junction)) {
+      reasons.turns[at] = "arm_is_reported"
+    } else if @signs[turn.destination].arms[turn.junction] == turn.leg {
+      reasons.turns[at] = "already_turned"
+    }
   }
 
   for at, arm in sent.arms {
