@@ -24,8 +24,8 @@
 11. A proposal's spare arms and spare posts couldn't rescue another starting point.
 12. A proposal keeps to `max_arms`, which counts its turns too, and to `max_posts`.
 13. Allowing turns or posts never rescues fewer than the same request with neither.
-14. Once accepting gets 201, each new arm that was sent is either saved or in `skipped`, and never
-    both. An arm that's sent twice counts as two.
+14. Once accepting gets 201, each arm, turn and post that was sent is either saved or listed as
+    skipped, and never both. An arm that's sent twice counts as two.
 
 ## Other rules
 - A destination's starting points are each junction with an arm for it, and each junction that staff
@@ -84,6 +84,9 @@
 - With `skip_unfit`, a new arm or a turn is skipped as `arm_is_reported` if its junction's recorded
   arm for that destination has an open report. That comes before any other reason, and the report
   stays open.
+- With `skip_unfit`, a post whose junction has a recorded one is skipped as `already_has_post`, and
+  its arms are fitted to the recorded post's free places. A turn whose arm points that way already is
+  skipped as `already_turned`.
 - With `skip_unfit`, new arms are taken in the order sent. One is skipped as `already_signed` if its
   junction has an arm for that destination, recorded or kept from earlier in the request, whichever
   way that points. Otherwise it's skipped as `overfills_post` if its post, old or new, has no free

@@ -259,6 +259,7 @@ data Accepted is Json {
   rescued: List<Rescued>,
   skipped: List<Skipped<NewArm>>,
   skipped_turns: List<Skipped<NewArm>>,
+  skipped_posts: List<Skipped<Post>>,
 }
 
 // The map may have changed since the proposal was made, or staff may have left some of it out. So
@@ -292,10 +293,12 @@ fn accept(staff: Staff<Text>, edit tx: Tx, accepted: Acceptance) -> Created<Acce
     reply = result.value
     reply.arms.size + reply.skipped.size == accepted.arms.size
       and reply.turns.size + reply.skipped_turns.size == accepted.turns.size
+      and reply.posts.size + reply.skipped_posts.size == accepted.posts.size
   }
 
   claim if succeeds and not accepted.skip_unfit {
-    result.value.skipped.is_empty() and result.value.skipped_turns.is_empty()
+    reply = result.value
+    reply.skipped.is_empty() and reply.skipped_turns.is_empty() and reply.skipped_posts.is_empty()
   }
 
   claim if succeeds and accepted.skip_unfit {
@@ -303,6 +306,7 @@ fn accept(staff: Staff<Text>, edit tx: Tx, accepted: Acceptance) -> Created<Acce
       given == accepted.work()
         and result.value.skipped == skipping.skipped(sifted.arms)
         and result.value.skipped_turns == skipping.skipped(sifted.turns)
+        and result.value.skipped_posts == skipping.skipped(sifted.posts)
     }
   }
 
@@ -343,6 +347,7 @@ fn accept(staff: Staff<Text>, edit tx: Tx, accepted: Acceptance) -> Created<Acce
     rescued,
     skipped: skipping.skipped(sifted.arms),
     skipped_turns: skipping.skipped(sifted.turns),
+    skipped_posts: skipping.skipped(sifted.posts),
   })
 }
 

@@ -5,7 +5,12 @@ import ./arms { Arm, NewArm }
 import ./posts { Post, Room }
 import ./proposals { Work }
 
-pub type Reason = arm_is_reported | already_signed | overfills_post
+pub type Reason =
+  | arm_is_reported
+  | already_signed
+  | already_turned
+  | already_has_post
+  | overfills_post
 
 // An arm, a turn or a post is skipped if it has a reason, and is otherwise kept. So it's never
 // both.
@@ -50,18 +55,26 @@ pub data Standing { arms: [Arm], reported: [Arm], rooms: [Room] }
 // `sent` has no mistakes.
 pub fn sift(sent: Work, standing: Standing) -> Sifted {
   claim result.is_about(sent)
-  claim every turn in result.turns {
-    turn.reason == if is_recorded(standing.reported, turn.sent) { :arm_is_reported } else { none }
-  }
 
   Sifted {
     arms: fit_arms(sent.arms, standing, sent.posts),
-    turns: sent.turns.map(turn => Verdict {
-      sent: turn,
-      reason: if has_one_for(standing.reported, turn) { :arm_is_reported } else { none },
-    }),
-    posts: sent.posts.map(post => Verdict { sent: post }),
+    turns: sent.turns.map(turn => fit_turn(turn, standing)),
+    posts: sent.posts.map(post => fit_post(post, standing)),
   }
+}
+
+fn fit_turn(turn: NewArm, standing: Standing) -> Verdict<NewArm> {
+  if has_one_for(standing.reported, turn) {
+    return Verdict { sent: turn, reason: :arm_is_reported }
+  }
+
+  is_done = standing.arms.any(arm => arm.place() == turn)
+  Verdict { sent: turn, reason: if is_done { :already_turned } else { none } }
+}
+
+fn fit_post(post: Post, standing: Standing) -> Verdict<Post> {
+  is_done = standing.rooms.any(room => room.junction_id == post.junction_id)
+  Verdict { sent: post, reason: if is_done { :already_has_post } else { none } }
 }
 
 // Whether one of the arms is at the same junction as `new`, for the same destination.
@@ -111,6 +124,7 @@ fn fit_arms(sent: [NewArm], standing: Standing, new_posts: [Post]) -> List<Verdi
       some(:overfills_post) => not is_signed
         and places_taken(result, arm.sent.junction_id)
           == free_places(standing.rooms, new_posts, arm.sent.junction_id)
+      else => false
     }
   }
 
@@ -143,12 +157,13 @@ fn has_one_for(recorded: [Arm], new: NewArm) -> Bool {
 
 // How many arms a request may add at a junction.
 fn free_places(rooms: [Room], new_posts: [Post], junction_id: Int) -> Size {
-  // A junction has one post at most, so these are its free places, or 0 if it has none.
-  claim (any room in rooms { room.junction_id == junction_id and room.free == result })
-    or (any post in new_posts { post.junction_id == junction_id and post.capacity == result })
-    or (result == 0
-      and every room in rooms { room.junction_id != junction_id }
-      and every post in new_posts { post.junction_id != junction_id })
+  // These are its recorded post's free places, or else its new post's, or 0 if it has neither.
+  claim if any room in rooms { room.junction_id == junction_id } {
+    any room in rooms { room.junction_id == junction_id and room.free == result }
+  } else {
+    (any post in new_posts { post.junction_id == junction_id and post.capacity == result })
+      or (result == 0 and every post in new_posts { post.junction_id != junction_id })
+  }
 
   if rooms.first_where(room => room.junction_id == junction_id) is some(room) { return room.free }
   if new_posts.first_where(post => post.junction_id == junction_id) is some(post) {
