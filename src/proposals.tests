@@ -727,7 +727,7 @@ test "when staff race for a post's last place and both would skip, both get 201"
 // People keep straight on from the bridge, 2, to the castle, 5. There's a short cut by the gate, 3,
 // but without an arm there they go on to the park, 4, where the way ends or leads a long way round.
 test "a working trail isn't broken or lengthened by an arm whose partner is skipped" {
-  (has_way_round, code) = each((false, "breaks_trail"), (true, "lengthens_trail"))
+  (has_way_round, reason) = each((false, "leads_nowhere"), (true, "lengthens_trail"))
   with_server(() => {
     add_town(
       ["Bridge", "Gate", "Park", "Castle"],
@@ -743,7 +743,9 @@ test "a working trail isn't broken or lengthened by an arm whose partner is skip
       NewArm { junction_id: 3, destination_id: 1, walkway_id: 5 },
     ]
     post = Post { junction_id: 2, capacity: 1 }
-    expect is_refused(accept_skipping(short_cut, new_posts: [post]), code)
+    reply = accept_skipping(short_cut, new_posts: [post])
+    expect_sifted(reply, [], [(short_cut[0], reason), (short_cut[1], "overfills_post")])
+    expect reply.json_at("skipped_posts") == post_skip(post, "empty_post")
     expect standing_arms() == [for_park] and post_count() == 1
     expect metres_from_station() == "200.00"
 
@@ -753,13 +755,15 @@ test "a working trail isn't broken or lengthened by an arm whose partner is skip
   })
 }
 
-test "a turn that only leads there by a skipped arm is refused" {
+test "a turn that only leads there by a skipped arm is skipped too" {
   with_server(() => {
     add_two_forks()
     add_full_post(4, 4)
     before = standing_arms()
     at_gate = NewArm { junction_id: 4, destination_id: 1, walkway_id: 5 }
-    expect is_refused(accept_skipping([at_gate], turns: [for_castle]), "leads_nowhere")
+    reply = accept_skipping([at_gate], turns: [for_castle])
+    expect_sifted(reply, [], [(at_gate, "already_signed")])
+    expect reply.json_at("skipped_turns") == skips([(for_castle, "leads_nowhere")])
     expect standing_arms() == before
   })
 }
@@ -868,5 +872,86 @@ test "when staff race to put up one post and both would skip, the loser's arm fi
     } else {
       expect_sifted(loser, [for_museum], [])
     }
+  })
+}
+
+const keep_first = NewArm { junction_id: 2, destination_id: 1, walkway_id: 3 }
+const keep_second = NewArm { junction_id: 5, destination_id: 1, walkway_id: 6 }
+const ferry_at_castle = NewArm { junction_id: 5, destination_id: 3, walkway_id: 3 }
+
+test "an arm that needs one whose post is full is skipped too, and the rest is saved" {
+  with_server(() => {
+    scenes.add_castle_hill()
+    add_post_with(2, 2, [])
+    add_post_with(5, 1, [])
+    proposed = arms_at(admin().get("/proposal"), "arms")
+    expect proposed == [keep_first, keep_second, for_museum]
+    add_post_with(5, 1, [ferry_at_castle])
+    expect is_refused(accept_arms(json.encode(proposed)), "overfills_post")
+
+    reply = accept_skipping(proposed)
+    skipped = [(keep_first, "leads_nowhere"), (keep_second, "overfills_post")]
+    expect_sifted(reply, [for_museum], skipped)
+    expect reply.json_at("rescued") == station_rescued_for(2)
+    expect reply.json_at("skipped_turns") == "[]" and reply.json_at("skipped_posts") == "[]"
+    expect standing_arms() == [ferry_at_castle, for_museum]
+  })
+}
+
+test "a new post whose arms are all skipped is skipped too" {
+  with_server(() => {
+    scenes.add_castle_hill()
+    add_post_with(5, 1, [ferry_at_castle])
+    post = Post { junction_id: 2, capacity: 2 }
+    reply = accept_skipping([keep_first, keep_second], new_posts: [post])
+    expect_sifted(reply, [], [(keep_first, "leads_nowhere"), (keep_second, "overfills_post")])
+    expect reply.json_at("posts") == "[]" and reply.json_at("rescued") == "[]"
+    expect reply.json_at("skipped_posts") == post_skip(post, "empty_post")
+    expect standing_arms() == [ferry_at_castle] and post_count() == 1
+  })
+}
+
+test "a turn that needs an arm whose post is full is skipped too, and the rest is saved" {
+  with_server(() => {
+    scenes.add_castle_hill()
+    to_quay = NewArm { ..keep_first, walkway_id: 2 }
+    add_post_with(5, 1, [ferry_at_castle])
+    add_post_with(2, 2, [to_quay])
+    reply = accept_skipping([keep_second, for_museum], turns: [keep_first])
+    expect_sifted(reply, [for_museum], [(keep_second, "overfills_post")])
+    expect reply.json_at("skipped_turns") == skips([(keep_first, "leads_nowhere")])
+    expect standing_arms() == [ferry_at_castle, to_quay, for_museum]
+  })
+}
+
+test "half of a short cut is skipped, whether the rest of the way is long or ends" {
+  (has_way_round, reason) = each((true, "lengthens_trail"), (false, "leads_nowhere"))
+  with_server(() => {
+    add_town(
+      ["Bridge", "Gate", "Park", "Castle"],
+      [(1, 2, "100", 90), (2, 5, "500", 90), (2, 3, "50", 0), (3, 5, "50", 90), (3, 4, "600", 0)],
+    )
+    if has_way_round { add_walkway(4, 5, "600", 135) }
+    expect admin().post("/destinations", `{"name":"Park","junction_id":4}`).status() == 201
+    add_post_with(2, 1, [])
+    add_post_with(3, 1, [NewArm { junction_id: 3, destination_id: 2, walkway_id: 5 }])
+
+    at_gate = NewArm { junction_id: 3, destination_id: 1, walkway_id: 4 }
+    reply = accept_skipping([for_castle, at_gate])
+    expect_sifted(reply, [], [(for_castle, reason), (at_gate, "overfills_post")])
+    expect metres_from_station() == "600.00"
+  })
+}
+
+test "a place that a harmful arm frees stays free, and earlier reasons stand" {
+  with_server(() => {
+    scenes.add_castle_hill()
+    add_post_with(2, 1, [])
+    astray = NewArm { ..for_museum, walkway_id: 2 }
+    expect_sifted(
+      accept_skipping([astray, for_museum, for_ferry]),
+      [],
+      [(astray, "leads_nowhere"), (for_museum, "already_signed"), (for_ferry, "overfills_post")],
+    )
   })
 }
