@@ -95,8 +95,8 @@ fn expect_skipped<T: Json>(list: Str, sent: [T], reasons: [Text?]) {
   expect list == "[{entries.join(",")}]"
 }
 
-// Sends the changes. Those that aren't skipped have to be saved exactly if the model finds no harm
-// in them.
+// Sends the changes, which have to be saved exactly if the model finds no harm in them. With
+// `skip_unfit` only a mistake is refused, and whatever isn't skipped has to be harmless.
 fn try_accepting(edit town: Recorded, sent: Changes, skip_unfit: Bool = false) {
   arms = sent.arms.map(arm => town.arm_with_ids(arm))
   turns = sent.turns.map(arm => town.arm_with_ids(arm))
@@ -111,9 +111,8 @@ fn try_accepting(edit town: Recorded, sent: Changes, skip_unfit: Bool = false) {
   changes = reasons.rest(sent)
   is_otherwise_safe = town.puzzle.score(changes) is not none
   is_longer = is_otherwise_safe and town.puzzle.is_lengthened_by(changes)
-  expect reply.contains("lengthens_trail") == is_longer
-  if is_otherwise_safe and not is_longer {
-    expect reply.status() == 201
+  if skips or (is_otherwise_safe and not is_longer) {
+    expect reply.status() == 201 and is_otherwise_safe and not is_longer
     expect json.decode<List<ArmIds>>(reply.json_at("arms"))
       == changes.arms.map(arm => town.arm_with_ids(arm))
     expect json.decode<List<ArmIds>>(reply.json_at("turns"))
@@ -135,8 +134,9 @@ fn try_accepting(edit town: Recorded, sent: Changes, skip_unfit: Bool = false) {
     expect json.decode<List<Rescued>>(reply.json_at("rescued")) == town.rescued_by(changes)
     town.puzzle.make(changes)
   } else if skip_unfit {
-    expect reply.status() == (mistake else 409)
+    expect reply.status() == mistake and not reply.contains("lengthens_trail")
   } else {
+    expect reply.contains("lengthens_trail") == is_longer
     expect reply.status() == if town.puzzle.lacks_a_row_for(changes) { 404 } else { 409 }
   }
 
@@ -236,7 +236,7 @@ test "with every kind of work, a proposal is the best and just harmless changes 
   })
 }
 
-test "just the arms that don't fit are skipped, and the rest is saved if it's harmless" (
+test "just the changes that don't fit or would do harm are skipped, and the rest saved" (
   seed: u64,
 ) {
   set_time_limit(5m)
@@ -254,14 +254,14 @@ test "just the arms that don't fit are skipped, and the rest is saved if it's ha
       }
 
       rng.shuffle(edit sent.arms)
-      is_harmless = town.puzzle.status_of_mistake(sent) is none
-        and town.puzzle.score(town.puzzle.reasons_to_skip(sent).rest(sent)) is not none
-      if is_harmless or rng.below(4) == 0 { try_accepting(edit town, sent, skip_unfit: true) }
+      if town.puzzle.status_of_mistake(sent) is none or rng.below(4) == 0 {
+        try_accepting(edit town, sent, skip_unfit: true)
+      }
     }
   })
 }
 
-test "a stale proposal is accepted, apart from what colleagues have done meanwhile" (seed: u64) {
+test "a stale proposal is accepted, whatever colleagues have done meanwhile" (seed: u64) {
   set_time_limit(5m)
   with_server(() => {
     var rng = random.new(seed +% 1)
@@ -278,8 +278,15 @@ test "a stale proposal is accepted, apart from what colleagues have done meanwhi
       }
     }
 
+    // They put up the very arm, or one for any destination that points any way.
     for arm in sent.additions() {
-      if rng.below(4) == 0 { town.put_up_arm(arm) }
+      ways = puzzle.town.ways_from(arm.junction)
+      other = Addition { ..arm, destination: rng.below(3), leg: ways[rng.below(ways.size)].leg }
+      match rng.below(4) {
+        0 => town.put_up_arm(arm)
+        1 => town.put_up_arm(other)
+        else => {}
+      }
     }
 
     // The second time, whatever was saved has been done already.

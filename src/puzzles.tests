@@ -358,8 +358,44 @@ fn unskipped<T: Copy>(sent: [T], reasons: [Text?]) -> List<T> {
   left
 }
 
+// Gives a reason to each new or turned arm that has none yet, and is among `arms`.
+fn Reasons.skip(edit self, sent: Changes, arms: [Addition], reason: Text) {
+  for at, arm in sent.arms {
+    if @arms[at] is none and arms.has(arm) { @arms[at] = reason }
+  }
+
+  for at, turn in sent.turns {
+    if @turns[at] is none and arms.has(turn) { @turns[at] = reason }
+  }
+}
+
 // What `skip_unfit` does with changes that have no mistake.
 pub fn Puzzle.reasons_to_skip(self, sent: Changes) -> Reasons {
+  var reasons = @reasons_not_to_fit(sent), after = copy self
+  fitting = reasons.rest(sent)
+  after.make(fitting)
+  astray = (fitting.arms + fitting.turns).filter(
+    arm => (@town.distance(after.signs[arm.destination], arm.junction) else 0) == 0
+  )
+  reasons.skip(sent, astray, "leads_nowhere")
+
+  for destination in 0..@signs.size {
+    left = reasons.rest(sent)
+    own = (left.arms + left.turns).filter(arm => arm.destination == destination)
+    if @is_lengthened_by(Changes { turns: own }) { reasons.skip(sent, own, "lengthens_trail") }
+  }
+
+  saved = reasons.rest(sent).arms
+  for at, post in sent.posts {
+    if reasons.posts[at] is none and saved.all(arm => arm.junction != post.junction) {
+      reasons.posts[at] = "empty_post"
+    }
+  }
+
+  reasons
+}
+
+fn Puzzle.reasons_not_to_fit(self, sent: Changes) -> Reasons {
   var reasons = no_reasons(sent), after = copy self
   for at, post in sent.posts {
     if @has_post(post.junction) {
