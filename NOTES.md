@@ -1,12 +1,6 @@
 # Notes
 
 ## Open questions about the spec
-- With `skip_unfit`, what should happen when the rest of a request would do harm? The ticket says
-  that the rest is saved and gets 201. But an arm may only be safe together with a later one on its
-  trail, and that one may be skipped. Rules 4 and 10 outrank the ticket, so such a request gets 409
-  `breaks_trail` or `lengthens_trail`, and saves nothing. It also still gets `leads_nowhere`, since
-  the ticket doesn't ask for arms that strand visitors. Should the arms that depend on a skipped one
-  be skipped too, with a reason of their own?
 - Should a `PUT` with a null `to_bearing` straighten a curved walkway? The ticket only names null for
   a straight one. Here null is the same as leaving it out, so a curve is never lost by accident.
 
@@ -78,7 +72,7 @@
 - A starting point counts once for each destination that it's rescued for. New arms don't count as
   rescued starting points, but a turned arm's junction does. Each new or turned arm has to lead to
   its destination, from another junction.
-- Accepted arms, turns and posts, apart from skipped arms, are assessed again, together, and saved
+- Accepted arms, turns and posts, apart from skipped ones, are assessed again, together, and saved
   all or none. Staff may turn a working arm, if that does no harm. An arm that staff record by
   itself is only checked for fit, since it describes what's in the street.
 - With `skip_unfit`, a new arm or a turn is skipped as `arm_is_reported` if its junction's recorded
@@ -91,13 +85,19 @@
   junction has an arm for that destination, recorded or kept from earlier in the request, whichever
   way that points. Otherwise it's skipped as `overfills_post` if its post, old or new, has no free
   place left. A skipped arm takes no place. A request gets 201 even if every arm is skipped.
+- With `skip_unfit`, the new and turned arms that fit are then judged together, with all of them in
+  place. Each that wouldn't lead to its destination is skipped as `leads_nowhere`. If what's left for
+  a destination would lengthen a working trail, all of it is skipped as `lengthens_trail`. Last, a
+  new post that would carry no arm is skipped as `empty_post`. Fit isn't judged again, so a place
+  that this frees stays free, and earlier reasons stand.
 - A mistake refuses the whole request, even in something that would be skipped. That's whatever gets
   400, 404 or `wrong_walkway`, two posts for one junction, or two turns of one arm. The limit of 100
   counts what was sent.
-- Accepting a turn gets 404 if its arm wasn't recorded before the request, 409 `already_turned` if
-  the arm points that way already or is turned twice, and 409 `arm_is_reported` if it has an open
-  report. A post gets 409 `already_has_post` if its junction has one or is given two, and 409
-  `empty_post` if it would carry no arm. These all come before `breaks_trail`, `leads_nowhere` and
-  `lengthens_trail`.
-- Accepting gets 409 `lengthens_trail` if the complete trail from any junction would be even a
-  centimetre longer, and the changes do no other harm.
+- Accepting a turn gets 404 if its arm wasn't recorded before the request, and 409 `already_turned`
+  if it's turned twice. Two posts for one junction get 409 `already_has_post`.
+- Without `skip_unfit`, a turn also gets 409 `already_turned` if the arm points that way already, and
+  409 `arm_is_reported` if it has an open report. A post gets 409 `already_has_post` if its junction
+  has one, and 409 `empty_post` if it would carry no arm. These all come before `breaks_trail`,
+  `leads_nowhere` and `lengthens_trail`.
+- Without `skip_unfit`, accepting gets 409 `lengthens_trail` if the complete trail from any junction
+  would be even a centimetre longer, and the changes do no other harm.

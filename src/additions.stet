@@ -304,6 +304,47 @@ pub fn assess(signage: Signage, inventory: Inventory, changes: Changes) -> List<
   rescues
 }
 
+// The new and turned arms that lead to their destinations, with all of them in place.
+pub fn leading_there(signage: Signage, additions: [Addition]) -> List<Addition> {
+  claim every arm in result { additions.has(arm) }
+  claim every arm in additions {
+    after = with_additions(signage.signs[arm.destination], arm.destination, additions)
+    result.has(arm) == lead_there(signage.streets, after, arm.destination, [arm])
+  }
+
+  additions.filter(arm => leads_there(signage, additions, arm))
+}
+
+fn leads_there(signage: Signage, additions: [Addition], arm: Addition) -> Bool {
+  after = with_additions(signage.signs[arm.destination], arm.destination, additions)
+  arm.junction != after.goal
+    and trails.fates(signage.streets, after, [arm.junction]) is [:arrives(_)]
+}
+
+// The destinations with a working trail that would be longer. `leading` comes from `leading_there`.
+pub fn lengthened(signage: Signage, leading: [Addition]) -> Set<Size> {
+  claim every arm in leading {
+    signs = signage.signs[arm.destination]
+    after = with_additions(signs, arm.destination, leading)
+    result.has(arm.destination) == not lengthens_nothing(signage.streets, signs, after)
+  }
+
+  var found = Set<Size>()
+  for destination in 0..signage.signs.size {
+    if not leading.any(arm => arm.destination == destination) { continue }
+
+    // The trail from an arm that leads there meets none that doesn't, so it's still complete
+    // without those. And a working trail either meets one that leads there, or is as it was.
+    effect = assess_destination(signage, destination, leading) catch _ {
+      panic("arms that lead to their destination break no trail")
+    }
+
+    if effect.lengthens_a_trail { found.add(destination) }
+  }
+
+  found
+}
+
 // Whether an earlier arm has the same destination and junction.
 fn is_repeat(arms: [Addition], at: Size) -> Bool {
   arms[..at].any(

@@ -188,7 +188,7 @@ pub fn City.all_numbered(self, all_ids: [NewArm]) -> List<Addition> {
   all_ids.map(ids => @numbered(ids))
 }
 
-fn City.numbered(self, ids: NewArm) -> Addition {
+pub fn City.numbered(self, ids: NewArm) -> Addition {
   claim @is_arm(ids, result.destination, result.junction, result.leg)
 
   junction = @junctions.number(ids.junction_id)

@@ -302,7 +302,7 @@ fn accept(staff: Staff<Text>, edit tx: Tx, accepted: Acceptance) -> Created<Acce
   }
 
   claim if succeeds and accepted.skip_unfit {
-    any skipping.sift(given, _) returned sifted {
+    any skipping.sift(_, _, given) returned sifted {
       given == accepted.work()
         and result.value.skipped == skipping.skipped(sifted.arms)
         and result.value.skipped_turns == skipping.skipped(sifted.turns)
@@ -321,7 +321,7 @@ fn accept(staff: Staff<Text>, edit tx: Tx, accepted: Acceptance) -> Created<Acce
 
   sifted = if accepted.skip_unfit {
     sent.refuse_mistakes(edit tx)
-    skipping.sift(sent, Standing { arms: records.arms, reported, rooms })
+    skipping.sift(town, Standing { arms: records.arms, reported, rooms }, sent)
   } else {
     skipping.keep_all(sent)
   }
@@ -332,7 +332,7 @@ fn accept(staff: Staff<Text>, edit tx: Tx, accepted: Acceptance) -> Created<Acce
   new_posts = skipping.kept(sifted.posts).map(post => posts.put_up(staff, edit tx, post))
   added = skipping.kept(sifted.arms).map(arm => arms.put_up(staff, edit tx, arm))
 
-  // An arm may only be safe together with one that was skipped, so this has just what's saved.
+  // Skipping should leave nothing to refuse, but what's saved is checked either way.
   work = Work {
     arms: added.map(arm => arm.place()),
     turns: turned.map(arm => arm.place()),

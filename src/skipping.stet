@@ -1,7 +1,9 @@
 // Decides which of the changes that staff accept have to be left out, so that the rest can go up.
 import format { Flat }
 import json { Json }
+import ./additions
 import ./arms { Arm, NewArm }
+import ./city { City }
 import ./posts { Post, Room }
 import ./proposals { Work }
 
@@ -11,6 +13,9 @@ pub type Reason =
   | already_turned
   | already_has_post
   | overfills_post
+  | leads_nowhere
+  | lengthens_trail
+  | empty_post
 
 // An arm, a turn or a post is skipped if it has a reason, and is otherwise kept. So it's never
 // both.
@@ -52,14 +57,41 @@ pub fn skipped<T: Copy>(verdicts: [Verdict<T>]) -> List<Skipped<T>> {
 // What was on record before the request. The arms are those of its destinations.
 pub data Standing { arms: [Arm], reported: [Arm], rooms: [Room] }
 
-// `sent` has no mistakes.
-pub fn sift(sent: Work, standing: Standing) -> Sifted {
+// `sent` has no mistakes. Fit isn't judged again, so a place that a harmful arm frees stays free.
+pub fn sift(town: City, standing: Standing, sent: Work) -> Sifted {
   claim result.is_about(sent)
 
+  new_arms = fit_arms(sent.arms, standing, sent.posts)
+  turns = sent.turns.map(turn => fit_turn(turn, standing))
+
+  leading = additions.leading_there(town.signage, town.all_numbered(kept(new_arms) + kept(turns)))
+  outcome = Outcome { leading, lengthened: additions.lengthened(town.signage, leading) }
+  judged = new_arms.map(arm => outcome.judge(town, arm))
   Sifted {
-    arms: fit_arms(sent.arms, standing, sent.posts),
-    turns: sent.turns.map(turn => fit_turn(turn, standing)),
-    posts: sent.posts.map(post => fit_post(post, standing)),
+    arms: judged,
+    turns: turns.map(turn => outcome.judge(town, turn)),
+    posts: sent.posts.map(post => judge_post(post, standing, judged)),
+  }
+}
+
+// Of the new and turned arms that fit, those that lead there, and the destinations whose trails
+// those would lengthen.
+data Outcome { leading: List<additions.Addition>, lengthened: Set<Size> }
+
+fn Outcome.judge(self, town: City, fitted: Verdict<NewArm>) -> Verdict<NewArm> {
+  if fitted.reason is not none { return fitted }
+  arm = town.numbered(fitted.sent)
+  if not @leading.has(arm) { return Verdict { ..fitted, reason: :leads_nowhere } }
+  if @lengthened.has(arm.destination) { return Verdict { ..fitted, reason: :lengthens_trail } }
+  fitted
+}
+
+fn judge_post(post: Post, standing: Standing, new_arms: [Verdict<NewArm>]) -> Verdict<Post> {
+  is_done = standing.rooms.any(room => room.junction_id == post.junction_id)
+  is_used = new_arms.any(arm => arm.reason is none and arm.sent.junction_id == post.junction_id)
+  Verdict {
+    sent: post,
+    reason: if is_done { :already_has_post } else if is_used { none } else { :empty_post },
   }
 }
 
@@ -70,11 +102,6 @@ fn fit_turn(turn: NewArm, standing: Standing) -> Verdict<NewArm> {
 
   is_done = standing.arms.any(arm => arm.place() == turn)
   Verdict { sent: turn, reason: if is_done { :already_turned } else { none } }
-}
-
-fn fit_post(post: Post, standing: Standing) -> Verdict<Post> {
-  is_done = standing.rooms.any(room => room.junction_id == post.junction_id)
-  Verdict { sent: post, reason: if is_done { :already_has_post } else { none } }
 }
 
 // Whether one of the arms is at the same junction as `new`, for the same destination.
