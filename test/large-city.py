@@ -3,42 +3,16 @@
 
 The city is a square grid with a tenth of its walkways left out. SIDE sets its size.
 """
-import json, os, random, subprocess, time, urllib.error, urllib.request
+import os, random
 from concurrent.futures import ThreadPoolExecutor
 from decimal import Decimal
+
+from harness import call, copy, load, server
 
 SIDE = int(os.environ.get("SIDE", 100))
 DESTINATIONS, CAPACITY = 100, 6
 VOLUNTEERS, REPORTED_ARMS = 20, 16_000
 STAFF = 4
-TOKEN = "a token for the large city"
-
-
-def call(path, body=None):
-    request = urllib.request.Request(
-        os.environ["URL"] + path,
-        data=body and json.dumps(body).encode(),
-        headers={"authorization": f"Bearer {TOKEN}", "content-type": "application/json"},
-    )
-    began = time.monotonic()
-    with urllib.request.urlopen(request, timeout=120) as reply:
-        answer = json.load(reply, parse_float=Decimal)
-    print(f"{time.monotonic() - began:6.2f} s  {path}")
-    return answer
-
-
-def wait_until_up():
-    for _ in range(600):
-        try:
-            return urllib.request.urlopen(os.environ["URL"] + "/healthz").close()
-        except urllib.error.URLError:
-            time.sleep(0.1)
-    raise SystemExit("the server didn't start")
-
-
-def copy(table, rows):
-    lines = "".join("\t".join(map(str, row)) + "\n" for row in rows)
-    return f"copy {table} from stdin;\n{lines}\\.\n"
 
 
 def city_sql():
@@ -142,14 +116,8 @@ def check_skipping():
     assert count_broken() == broken - len(proposal["rescued"])
 
 
-server = subprocess.Popen([os.environ["PROGRAM"]], env={**os.environ, "ADMIN_TOKEN": TOKEN})
-try:
-    wait_until_up()
-    psql = ["psql", "--quiet", "--set=ON_ERROR_STOP=1", os.environ["DATABASE_URL"]]
-    subprocess.run(psql, input=city_sql(), text=True, check=True)
+with server():
+    load(city_sql())
     check_city()
     check_turns_and_posts()
     check_skipping()
-finally:
-    server.terminate()
-    server.wait()

@@ -1,0 +1,48 @@
+"""Runs the built server for a script, with a city in its database."""
+import contextlib, json, os, subprocess, time, urllib.error, urllib.request
+from decimal import Decimal
+
+TOKEN = "a token for the large city"
+
+
+def call(path, body=None):
+    request = urllib.request.Request(
+        os.environ["URL"] + path,
+        data=body and json.dumps(body).encode(),
+        headers={"authorization": f"Bearer {TOKEN}", "content-type": "application/json"},
+    )
+    began = time.monotonic()
+    with urllib.request.urlopen(request, timeout=120) as reply:
+        answer = json.load(reply, parse_float=Decimal)
+    print(f"{time.monotonic() - began:6.2f} s  {path}")
+    return answer
+
+
+def wait_until_up():
+    for _ in range(600):
+        try:
+            return urllib.request.urlopen(os.environ["URL"] + "/healthz").close()
+        except urllib.error.URLError:
+            time.sleep(0.1)
+    raise SystemExit("the server didn't start")
+
+
+def copy(table, rows):
+    lines = "".join("\t".join(map(str, row)) + "\n" for row in rows)
+    return f"copy {table} from stdin;\n{lines}\\.\n"
+
+
+def load(sql):
+    psql = ["psql", "--quiet", "--set=ON_ERROR_STOP=1", os.environ["DATABASE_URL"]]
+    subprocess.run(psql, input=sql, text=True, check=True)
+
+
+@contextlib.contextmanager
+def server():
+    process = subprocess.Popen([os.environ["PROGRAM"]], env={**os.environ, "ADMIN_TOKEN": TOKEN})
+    try:
+        wait_until_up()
+        yield
+    finally:
+        process.terminate()
+        process.wait()
