@@ -1,77 +1,26 @@
 #!/usr/bin/env python3
-"""Accepts a proposal for many destinations, in a very large city that has few signs.
-
-The city is a square grid with a tenth of its walkways left out, and its ids in random order. Each
-destination is signed from five junctions nearby, and lacks one arm at a turning. SIDE sets its size.
-"""
-import heapq, os, random, sys
-from decimal import Decimal
+"""Calls each route that reads the whole map in a very large city, and accepts its own proposal."""
+import os, sys
 
 sys.path.append(os.path.join(os.path.dirname(__file__), "../test"))
-from harness import call, copy, load, server
-
-SIDE = int(os.environ.get("SIDE", 360))
-DESTINATIONS, NEARBY, CAPACITY = 200, 300, 20
+from harness import call, load, server
+from sparse import load_city
 
 
-def ways_to(goal, exits):
-    """The first walkway, bearing and next junction of the shortest walk, from each one nearby."""
-    ways, queue = {}, [(0, goal, ())]
-    while queue and len(ways) < NEARBY:
-        metres, here, way = heapq.heappop(queue)
-        if here not in ways:
-            ways[here] = way
-            for walkway, bearing, there, length in exits[here]:
-                heapq.heappush(queue, (metres + length, there, (walkway, (bearing + 180) % 360, here)))
-    return ways
-
-
-def city_sql():
-    rng = random.Random(1)
-    ids = rng.sample(range(1, SIDE * SIDE + 1), SIDE * SIDE)
-    pairs = [(ids[at], ids[at + 1], 90) for at in range(len(ids)) if (at + 1) % SIDE != 0]
-    pairs += [(ids[at], ids[at + SIDE], 180) for at in range(len(ids) - SIDE)]
-    walkways, exits = [], {junction: [] for junction in ids}
-    for here, there, bearing in rng.sample(pairs, len(pairs) * 9 // 10):
-        metres = Decimal(rng.randrange(4000, 12000)) / 100
-        walkways.append((here, there, metres, bearing, (bearing + 180) % 360))
-        exits[here].append((len(walkways), bearing, there, metres))
-        exits[there].append((len(walkways), (bearing + 180) % 360, here, metres))
-
-    goals = rng.sample([junction for junction in ids if len(exits[junction]) == 4], DESTINATIONS)
-    arms, posts = [], set()
-    for destination, goal in enumerate(goals, 1):
-        ways, signed, turnings = ways_to(goal, exits), {}, []
-        for here in rng.sample(list(ways)[NEARBY // 2 :], 5):
-            heading = ways[here][1]
-            while here != goal:
-                signed[here], bearing, there = ways[here]
-                if bearing != heading and len(exits[here]) == 4:
-                    turnings.append(here)
-                here, heading = there, bearing
-        posts.update(signed)
-        del signed[rng.choice(turnings)]
-        arms += [(junction, destination, walkway) for junction, walkway in signed.items()]
-
-    print(f"{len(ids)} junctions, {len(walkways)} walkways, {len(arms)} arms")
-    return "".join([
-        copy("junction (name, is_start)", ((f"J{j}", False) for j in sorted(ids))),
-        copy("walkway (from_id, to_id, metres, from_bearing, to_bearing)", walkways),
-        copy("destination (name, junction_id)", ((f"D{goal}", goal) for goal in goals)),
-        copy("post (junction_id, capacity)", ((post, CAPACITY) for post in posts)),
-        copy("arm (junction_id, destination_id, walkway_id)", arms),
-        "analyze junction, walkway, destination, post, arm;",
-    ])
-
-
-def check_accepting(proposal, skip_unfit):
-    accepted = call("/proposal/accept", {"arms": proposal["arms"], "skip_unfit": skip_unfit})
-    assert len(accepted["arms"]) == 100 and accepted["rescued"] == proposal["rescued"]
-    load(f"delete from arm where id >= {accepted['arms'][0]['id']}")
+def count_broken():
+    return sum(tally["stops"] + tally["circles"] for tally in call("/survey")["destinations"])
 
 
 with server():
-    load(city_sql())
+    load_city()
+    broken = count_broken()
     proposal = call("/proposal?max_arms=100")
     for skip_unfit in [False, True]:
-        check_accepting(proposal, skip_unfit)
+        accepted = call("/proposal/accept", {"arms": proposal["arms"], "skip_unfit": skip_unfit})
+        assert len(accepted["arms"]) == 100 and accepted["rescued"] == proposal["rescued"]
+        assert count_broken() == broken - len(proposal["rescued"])
+
+        rescue = proposal["rescued"][0]
+        trails = f"/destinations/{rescue['destination_id']}/trails"
+        assert call(f"{trails}/{rescue['start_id']}")["trail"] in call(trails)["trails"]
+        load(f"delete from arm where id >= {accepted['arms'][0]['id']}")

@@ -38,11 +38,12 @@ def load(sql):
 
 
 @contextlib.contextmanager
-def server():
-    process = subprocess.Popen([os.environ["PROGRAM"]], env={**os.environ, "ADMIN_TOKEN": TOKEN})
+def server(**settings):
+    env = {**os.environ, "ADMIN_TOKEN": TOKEN, **settings}
+    process = subprocess.Popen([os.environ["PROGRAM"]], env=env)
     try:
         wait_until_up()
-        yield
+        yield process
     finally:
         process.terminate()
         process.wait()
