@@ -51,6 +51,10 @@ pub fn main() {
   // Transactions behave as if they ran one at a time, across all copies of the server. So what a
   // handler has checked is still true when it commits.
   var opened = db.open_from_settings(db.all_serializable())
+
+  // Accepting walks the map between two statements, for seconds in a very large city. The other
+  // transactions on its core are idle for that long too. Each still ends with its request's time.
+  opened.idle_transaction_timeout = proposals.time_limit
   opened.migrate<database.Migrations>()
 
   // Up to four cores serve requests. They share what's created above, and the database's

@@ -16,12 +16,18 @@ import ./streets
 import ./trails { Signage }
 import ./walkways { Metres }
 
+// How long a request to propose or accept may take.
+pub const time_limit = 5m
+
 pub fn add_routes(edit router: http.Router<Text>) {
   // The search takes seconds in a large city, but shares its core with other requests.
-  router.with(http.Options { time_limit: 5m }, group => group.read("GET /proposal", propose))
+  router.with(http.Options { time_limit }, group => group.read("GET /proposal", propose))
 
   // This walks inside its transaction, where it can't share its core.
-  router.with(http.Options { cpu: 10s }, group => group.change("POST /proposal/accept", accept))
+  router.with(
+    http.Options { time_limit, cpu: 60s },
+    group => group.change("POST /proposal/accept", accept),
+  )
 }
 
 const most_arms = 100
