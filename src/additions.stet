@@ -323,14 +323,22 @@ fn leads_there(signage: Signage, additions: [Addition], arm: Addition) -> Bool {
 
 // The destinations with a working trail that would be longer. `leading` comes from `leading_there`.
 pub fn lengthened(signage: Signage, leading: [Addition]) -> Set<Size> {
-  claim every arm in leading {
-    signs = signage.signs[arm.destination]
-    after = with_additions(signs, arm.destination, leading)
-    result.has(arm.destination) == not lengthens_nothing(signage.streets, signs, after)
+  claim every destination, signs in signage.signs {
+    if with_additions(signs, destination, leading) returns after {
+      result.has(destination) == not lengthens_nothing(signage.streets, signs, after)
+    }
   }
 
   var found = Set<Size>()
   for destination in 0..signage.signs.size {
+    invariant every done in found { done < destination }
+    invariant every done in 0..destination {
+      if with_additions(signage.signs[done], done, leading) returns after {
+        found.has(done) == not lengthens_nothing(signage.streets, signage.signs[done], after)
+      }
+    }
+
+    proof same_signs_lengthen_nothing(signage.streets, signage.signs[destination])
     if not leading.any(arm => arm.destination == destination) { continue }
 
     // The trail from an arm that leads there meets none that doesn't, so it's still complete

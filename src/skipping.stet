@@ -1,7 +1,7 @@
 // Decides which of the changes that staff accept have to be left out, so that the rest can go up.
 import format { Flat }
 import json { Json }
-import ./additions
+import ./additions { with_additions }
 import ./arms { Arm, NewArm }
 import ./city { City }
 import ./posts { Post, Room }
@@ -43,6 +43,8 @@ pub fn keep_all(sent: Work) -> Sifted {
 }
 
 pub fn kept<T: Copy>(verdicts: [Verdict<T>]) -> List<T> {
+  claim result.size + skipped(verdicts).size == verdicts.size
+
   verdicts.filter(verdict => verdict.reason is none).map(verdict => verdict.sent)
 }
 
@@ -61,29 +63,77 @@ pub data Standing { arms: [Arm], reported: [Arm], rooms: [Room] }
 pub fn sift(town: City, standing: Standing, sent: Work) -> Sifted {
   claim result.is_about(sent)
 
-  new_arms = fit_arms(sent.arms, standing, sent.posts)
-  turns = sent.turns.map(turn => fit_turn(turn, standing))
+  // Whatever doesn't fit is skipped for that reason.
+  claim every at, fitted in fit_arms(sent.arms, standing, sent.posts) {
+    if fitted.reason is not none { result.arms[at].reason == fitted.reason }
+  }
 
-  leading = additions.leading_there(town.signage, town.all_numbered(kept(new_arms) + kept(turns)))
-  outcome = Outcome { leading, lengthened: additions.lengthened(town.signage, leading) }
-  judged = new_arms.map(arm => outcome.judge(town, arm))
+  // Staff are never told anything else about an arm that's reported missing.
+  claim every arm in result.arms + result.turns {
+    (arm.reason == :arm_is_reported) == is_recorded(standing.reported, arm.sent)
+  }
+
+  claim every turn in result.turns {
+    (turn.reason == :already_turned)
+      == (not is_recorded(standing.reported, turn.sent)
+        and any arm in standing.arms { arm.place() == turn.sent })
+  }
+
+  claim every post in result.posts {
+    if any room in standing.rooms { room.junction_id == post.sent.junction_id } {
+      post.reason == :already_has_post
+    } else if places_taken(result.arms, post.sent.junction_id) == 0 {
+      post.reason == :empty_post
+    } else {
+      post.reason is none
+    }
+  }
+
+  new_arms = fit_arms(sent.arms, standing, sent.posts)
+  judged = skip_harmful(town, new_arms + sent.turns.map(turn => fit_turn(turn, standing)))
   Sifted {
-    arms: judged,
-    turns: turns.map(turn => outcome.judge(town, turn)),
-    posts: sent.posts.map(post => judge_post(post, standing, judged)),
+    arms: judged[..new_arms.size],
+    turns: judged[new_arms.size..],
+    posts: sent.posts.map(post => judge_post(post, standing, judged[..new_arms.size])),
   }
 }
 
-// Of the new and turned arms that fit, those that lead there, and the destinations whose trails
-// those would lengthen.
-data Outcome { leading: List<additions.Addition>, lengthened: Set<Size> }
+// Judges the new and turned arms that fit, together.
+fn skip_harmful(town: City, fitted: [Verdict<NewArm>]) -> List<Verdict<NewArm>> {
+  spec map = town.signage.streets
+  spec all_that_fit = town.all_numbered(kept(fitted))
+  spec rest = additions.leading_there(town.signage, all_that_fit)
+  claim result.size == fitted.size
+  claim every at, verdict in result {
+    verdict.sent == fitted[at].sent
+      and if fitted[at].reason is not none { verdict.reason == fitted[at].reason }
+  }
 
-fn Outcome.judge(self, town: City, fitted: Verdict<NewArm>) -> Verdict<NewArm> {
-  if fitted.reason is not none { return fitted }
-  arm = town.numbered(fitted.sent)
-  if not @leading.has(arm) { return Verdict { ..fitted, reason: :leads_nowhere } }
-  if @lengthened.has(arm.destination) { return Verdict { ..fitted, reason: :lengthens_trail } }
-  fitted
+  claim every at, verdict in result {
+    if fitted[at].reason is none
+        and town.numbered(verdict.sent) returns arm
+        and town.signage.signs.get(arm.destination) is some(signs)
+        and with_additions(signs, arm.destination, all_that_fit) returns with_all
+        and with_additions(signs, arm.destination, rest) returns with_rest {
+      if not additions.lead_there(map, with_all, arm.destination, [arm]) {
+        verdict.reason == :leads_nowhere
+      } else if not additions.lengthens_nothing(map, signs, with_rest) {
+        verdict.reason == :lengthens_trail
+      } else {
+        verdict.reason is none
+      }
+    }
+  }
+
+  leading = additions.leading_there(town.signage, town.all_numbered(kept(fitted)))
+  lengthened = additions.lengthened(town.signage, leading)
+  fitted.map(verdict => {
+    if verdict.reason is not none { return verdict }
+    arm = town.numbered(verdict.sent)
+    if not leading.has(arm) { return Verdict { ..verdict, reason: :leads_nowhere } }
+    if lengthened.has(arm.destination) { return Verdict { ..verdict, reason: :lengthens_trail } }
+    verdict
+  })
 }
 
 fn judge_post(post: Post, standing: Standing, new_arms: [Verdict<NewArm>]) -> Verdict<Post> {
