@@ -60,25 +60,37 @@ test "arms that would do harm are refused, and none of them is saved" {
 
 // People on this street keep straight on past 2 and 3, and either end bends round to the tower. So
 // an arm at 2 may point to 3, or one at 3 to 2, but together they would make a circle.
+fn add_street_with_tower() {
+  scenes.add_junctions(["West", "Inn", "Bank", "East", "Tower"])
+  for (from, bearing, to) in [(1, 90, 2), (2, 90, 3), (3, 90, 4), (1, 45, 5), (4, 315, 5)] {
+    add_walkway(from, to, "10", bearing)
+  }
+
+  _ = admin().post("/destinations", `{"name":"Tower","junction_id":5}`)
+  for junction_id in [2, 3] { _ = record_post(junction_id, 1) }
+}
+
 test "when staff race to accept arms that are only safe apart, one is refused" {
   with_server(() => {
-    scenes.add_junctions(["West", "Inn", "Bank", "East", "Tower"])
-    for (from, bearing, to) in [(1, 90, 2), (2, 90, 3), (3, 90, 4), (1, 45, 5), (4, 315, 5)] {
-      walkway = json.object()
-        .put("from_id", from)
-        .put("to_id", to)
-        .put("metres", 10)
-        .put("from_bearing", bearing)
-      expect admin().post("/walkways", walkway.finish()).status() == 201
-    }
-
-    _ = admin().post("/destinations", `{"name":"Tower","junction_id":5}`)
-    for junction_id in [2, 3] { _ = record_post(junction_id, 1) }
+    add_street_with_tower()
     statuses = simulate(only: [], () => {
       tasks.map_index(2, i => accept_arms("[{arm_json(2 + i, 1, 2)}]").status())
     })
 
     expect statuses.sorted() == [201, 409] and arm_count() == 1
+  })
+}
+
+test "when staff race to accept arms that are only safe apart, and both would skip, one is skipped" {
+  with_server(() => {
+    add_street_with_tower()
+    sent = [2, 3].map(junction_id => NewArm { junction_id, destination_id: 1, walkway_id: 2 })
+    replies = simulate(only: [], () => tasks.map_index(2, i => accept_skipping([sent[i]])))
+
+    winner = if replies[0].int_at("arms.size") == 1 { 0 } else { 1 }
+    expect_sifted(replies[winner], [sent[winner]], [])
+    expect_sifted(replies[1 - winner], [], [(sent[1 - winner], "leads_nowhere")])
+    expect standing_arms() == [sent[winner]]
   })
 }
 

@@ -1,4 +1,5 @@
 import keys
+import tasks
 import server/scenarios
 import ./scenes { add_junctions, admin, server_keys, with_server }
 
@@ -72,5 +73,18 @@ test "a corrected walkway stays curved or straight, unless staff give its far be
 
     to_pier = "\{\"from_id\":3,\"to_id\":4,\"metres\":40,\"from_bearing\":100{left_out}}"
     expect admin().put("/walkways/4", to_pier).int_at("to_bearing") == 280
+  })
+}
+
+test "when one curves a walkway as another corrects its length, the curve isn't lost" {
+  with_server(() => {
+    add_junctions(["Station", "Square"])
+    expect admin().post("/walkways", straight).status() == 201
+    bodies = [straight.replace("}", `,"to_bearing":0}`), straight.replace("12.5", "14")]
+    statuses = simulate(only: [], () => {
+      tasks.map_index(2, i => admin().put("/walkways/1", bodies[i]).status())
+    })
+
+    expect statuses == [200, 200] and admin().get("/walkways").int_at("items.0.to_bearing") == 0
   })
 }
