@@ -63,7 +63,11 @@ pub data Standing { arms: [Arm], reported: [Arm], rooms: [Room] }
 pub fn sift(town: City, standing: Standing, sent: Work) -> Sifted {
   claim result.is_about(sent)
 
-  // Whatever doesn't fit is skipped for that reason.
+  // New and turned arms are judged together, and whatever doesn't fit is skipped for that reason.
+  claim result.arms + result.turns == skip_harmful(
+    town,
+    fit_arms(sent.arms, standing, sent.posts) + sent.turns.map(turn => fit_turn(turn, standing)),
+  )
   claim every at, fitted in fit_arms(sent.arms, standing, sent.posts) {
     if fitted.reason is not none { result.arms[at].reason == fitted.reason }
   }
