@@ -42,8 +42,12 @@ pub fn keep_all(sent: Work) -> Sifted {
   }
 }
 
-pub fn kept<T: Copy>(verdicts: [Verdict<T>]) -> List<T> {
+pub fn kept<T: Copy + Equal>(verdicts: [Verdict<T>]) -> List<T> {
   claim result.size + skipped(verdicts).size == verdicts.size
+  claim every item: T {
+    result.count(each => each == item)
+      == verdicts.count(verdict => verdict.sent == item and verdict.reason is none)
+  }
 
   verdicts.filter(verdict => verdict.reason is none).map(verdict => verdict.sent)
 }
@@ -52,7 +56,12 @@ pub data Skipped<T> { sent: Flat<T>, reason: Reason }
 
 pub Skipped<T: Json> is Json
 
-pub fn skipped<T: Copy>(verdicts: [Verdict<T>]) -> List<Skipped<T>> {
+pub fn skipped<T: Copy + Equal>(verdicts: [Verdict<T>]) -> List<Skipped<T>> {
+  claim every item: T, reason: Reason {
+    result.count(entry => entry.sent.value == item and entry.reason == reason)
+      == verdicts.count(verdict => verdict.sent == item and verdict.reason == reason)
+  }
+
   verdicts.filter_map(verdict => Skipped { sent: Flat(verdict.sent), reason: try verdict.reason })
 }
 
