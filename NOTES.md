@@ -30,6 +30,7 @@
   percentage.
 - A volunteer can only report a recorded arm, and not a fork that has never had one.
 - A report takes its arm off the map only when staff confirm it.
+- Proposing and accepting may each take five minutes. Any other request has 30 s.
 - A junction has one post. Staff record several as one, with their capacities added up.
 - A database holds one city. Another city gets another database.
 - An account's role never changes. Staff end someone's access by ending their token. The account and
