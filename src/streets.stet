@@ -35,7 +35,7 @@ pub fn opposite(leg: Size) -> Size {
 }
 
 // ## What straight on is, for the claims
-// These follow NOTES.md, and share no code with `Streets.new`.
+// These follow README.md, and share no code with `Streets.new`.
 
 // The end of its walkway where a leg begins, and the one where it finishes.
 pub spec fn near_end(link: Link, leg: Int) -> End {

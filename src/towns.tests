@@ -1,5 +1,5 @@
 // Small towns for tests, and a plain model of a stranger who walks in them. The model is written
-// from the spec and NOTES.md, and calls none of the program's functions.
+// from the spec, README.md and NOTES.md, and calls none of the program's functions.
 import random
 import ./streets { Bearing, Centimetres, End, Link }
 import ./trails { Signs }
