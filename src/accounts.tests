@@ -4,6 +4,7 @@ import server/scenarios { anonymous }
 import server/test_db
 import ./database
 import ./main
+import ./client
 import ./scenes { add_volunteer, admin, admin_token, server_keys, with_server, with_token }
 
 with scenarios
@@ -135,8 +136,8 @@ test "staff end a token, and a new one doesn't bring it back" {
 test "an account's reports outlast its token" {
   with_server(() => {
     scenes.add_old_town()
-    _ = scenes.record_post(3, 1)
-    _ = scenes.record_arm(3, 1, 4)
+    _ = client.record_post(3, 1)
+    _ = client.record_arm(client.arrow(3, 1, 4))
     expect add_volunteer("bob").post("/reports", `{"arm_id":1}`).status() == 201
     expect admin().delete("/accounts/2/token").status() == 204
     expect with_token("bob", new_token(2)).get("/reports").text_at("items.0.status") == "open"

@@ -1,7 +1,8 @@
 import keys
 import tasks
 import server/scenarios
-import ./scenes { record_arm, add_old_town, admin, server_keys, record_post, with_server }
+import ./client { arrow, record_arm }
+import ./scenes { add_old_town, admin, server_keys, with_server }
 
 with scenarios
 with Keys, keys.KeyChecks = server_keys()
@@ -9,13 +10,13 @@ with Keys, keys.KeyChecks = server_keys()
 test "an arm needs a post, a destination and a walkway that leaves its junction" {
   with_server(() => {
     add_old_town()
-    expect record_arm(3, 1, 4).status() == 404
-    expect record_post(3, 2).status() == 200
-    expect record_arm(3, 9, 4).status() == 404 and record_arm(3, 1, 9).status() == 404
-    expect record_arm(3, 1, 1).contains("wrong_walkway")
-    expect record_arm(3, 1, 4).status() == 201
-    expect record_arm(3, 1, 3).contains("already_signed")
-    expect record_arm(3, 2, 3).status() == 201
+    expect record_arm(arrow(3, 1, 4)).status() == 404
+    expect client.record_post(3, 2).status() == 200
+    expect record_arm(arrow(3, 9, 4)).status() == 404 and record_arm(arrow(3, 1, 9)).status() == 404
+    expect record_arm(arrow(3, 1, 1)).contains("wrong_walkway")
+    expect record_arm(arrow(3, 1, 4)).status() == 201
+    expect record_arm(arrow(3, 1, 3)).contains("already_signed")
+    expect record_arm(arrow(3, 2, 3)).status() == 201
 
     expect admin().get("/arms?destination_id=1").json_at("items")
       == `[{"id":1,"junction_id":3,"destination_id":1,"walkway_id":4}]`
@@ -27,22 +28,22 @@ test "an arm needs a post, a destination and a walkway that leaves its junction"
 test "a post can't be overfilled, or shrunk below its arms" {
   with_server(() => {
     add_old_town()
-    _ = record_post(3, 1)
-    expect record_arm(3, 1, 4).status() == 201
-    refused = record_arm(3, 2, 3)
+    _ = client.record_post(3, 1)
+    expect record_arm(arrow(3, 1, 4)).status() == 201
+    refused = record_arm(arrow(3, 2, 3))
     expect refused.status() == 409 and refused.contains("more arms than it can hold")
 
-    _ = record_post(3, 2)
-    expect record_arm(3, 2, 3).status() == 201 and record_post(3, 1).status() == 409
-    expect admin().delete("/arms/1").status() == 204 and record_post(3, 1).status() == 200
+    _ = client.record_post(3, 2)
+    expect record_arm(arrow(3, 2, 3)).status() == 201 and client.record_post(3, 1).status() == 409
+    expect admin().delete("/arms/1").status() == 204 and client.record_post(3, 1).status() == 200
   })
 }
 
 test "an arm's post, destination and walkway stay while it does" {
   with_server(() => {
     add_old_town()
-    _ = record_post(3, 1)
-    _ = record_arm(3, 1, 4)
+    _ = client.record_post(3, 1)
+    _ = record_arm(arrow(3, 1, 4))
     for path in ["/junctions/3/post", "/destinations/1", "/walkways/4"] {
       expect admin().delete(path).status() == 409
     }
@@ -55,8 +56,9 @@ test "an arm's post, destination and walkway stay while it does" {
 test "when staff race for a post's last place, only one gets it" {
   with_server(() => {
     add_old_town()
-    _ = record_post(3, 1)
-    statuses = simulate(only: [], () => tasks.map_index(2, i => record_arm(3, 1 + i, 4).status()))
+    _ = client.record_post(3, 1)
+    statuses =
+      simulate(only: [], () => tasks.map_index(2, i => record_arm(arrow(3, 1 + i, 4)).status()))
     expect statuses.sorted() == [201, 409] and admin().get("/arms").int_at("items.size") == 1
   })
 }
@@ -64,10 +66,10 @@ test "when staff race for a post's last place, only one gets it" {
 test "when one shrinks a post as another fills it, only one succeeds" {
   with_server(() => {
     add_old_town()
-    _ = record_post(3, 2)
-    _ = record_arm(3, 1, 4)
+    _ = client.record_post(3, 2)
+    _ = record_arm(arrow(3, 1, 4))
     statuses = simulate(only: [], () => tasks.map_index(2, i => {
-      if i == 0 { record_arm(3, 2, 3).status() } else { record_post(3, 1).status() }
+      if i == 0 { record_arm(arrow(3, 2, 3)).status() } else { client.record_post(3, 1).status() }
     }))
 
     expect statuses == [201, 409] or statuses == [409, 200]
@@ -77,10 +79,14 @@ test "when one shrinks a post as another fills it, only one succeeds" {
 test "when one moves a walkway as another points an arm along it, only one succeeds" {
   with_server(() => {
     add_old_town()
-    _ = record_post(3, 1)
+    _ = client.record_post(3, 1)
     moved = `{"from_id":4,"to_id":5,"metres":90,"from_bearing":315}`
     statuses = simulate(only: [], () => tasks.map_index(2, i => {
-      if i == 0 { record_arm(3, 1, 4).status() } else { admin().put("/walkways/4", moved).status() }
+      if i == 0 {
+        record_arm(arrow(3, 1, 4)).status()
+      } else {
+        admin().put("/walkways/4", moved).status()
+      }
     }))
 
     expect statuses == [201, 409] or statuses == [409, 200]

@@ -1,10 +1,13 @@
 // Drawn towns go in through the routes, and every answer is compared with the plain model's.
-import json { Json }
+import json
 import keys
 import random
 import server/scenarios
 import ./additions { Addition, Changes, NewPost }
-import ./drawn { ArmIds, PostIds, Recorded, Rescued, Step, Trail }
+import ./client {
+  PostIds, Rescued, arrows_at, expect_accepted, recorded_arms, recorded_posts, try_accept,
+}
+import ./drawn { Recorded, Step, Trail }
 import ./planner { Limits }
 import ./puzzles { is_within, no_reasons, random_city_centre, random_puzzle }
 import ./trails { Signs }
@@ -84,15 +87,14 @@ test "a drawn town's trails are the model's, with and without its reported arms"
   })
 }
 
-// The list has just the ones that have a reason, in the order sent, each with its own fields.
-fn expect_skipped<T: Json>(list: Str, sent: [T], reasons: [Text?]) {
-  var entries = List<Text>()
-  for at, item in sent {
-    reason = reasons[at] else continue
-    entries.push(json.encode(item).replace("}", ",\"reason\":\"{reason}\"}"))
+// The ones that have a reason, in the order sent.
+fn with_reasons<T: Copy>(sent: [T], reasons: [Text?]) -> List<(T, Str)> {
+  var skipped = List<(T, Str)>()
+  for at, reason in reasons {
+    if reason is some(why) { skipped.push((sent[at], why)) }
   }
 
-  expect list == "[{entries.join(",")}]"
+  skipped
 }
 
 // Sends the changes, which have to be saved exactly if the model finds no harm in them. With
@@ -101,9 +103,7 @@ fn try_accepting(edit town: Recorded, sent: Changes, skip_unfit: Bool = false) {
   arms = sent.arms.map(arm => town.arm_with_ids(arm))
   turns = sent.turns.map(arm => town.arm_with_ids(arm))
   posts = sent.posts.map(post => town.post_with_id(post))
-  var body = json.object().put("arms", arms).put("turns", turns).put("posts", posts)
-  if skip_unfit { body = body.put("skip_unfit", true) }
-  reply = admin().post("/proposal/accept", body.finish())
+  reply = try_accept(arms, turns, posts, skip_unfit)
 
   mistake = town.puzzle.status_of_mistake(sent)
   skips = skip_unfit and mistake is none
@@ -112,16 +112,16 @@ fn try_accepting(edit town: Recorded, sent: Changes, skip_unfit: Bool = false) {
   is_otherwise_safe = town.puzzle.score(changes) is not none
   is_longer = is_otherwise_safe and town.puzzle.is_lengthened_by(changes)
   if skips or (is_otherwise_safe and not is_longer) {
-    expect reply.status() == 201 and is_otherwise_safe and not is_longer
-    expect json.decode<List<ArmIds>>(reply.json_at("arms"))
-      == changes.arms.map(arm => town.arm_with_ids(arm))
-    expect json.decode<List<ArmIds>>(reply.json_at("turns"))
-      == changes.turns.map(arm => town.arm_with_ids(arm))
-    expect json.decode<List<PostIds>>(reply.json_at("posts"))
-      == changes.posts.map(post => town.post_with_id(post))
-    expect_skipped(reply.json_at("skipped"), arms, reasons.arms)
-    expect_skipped(reply.json_at("skipped_turns"), turns, reasons.turns)
-    expect_skipped(reply.json_at("skipped_posts"), posts, reasons.posts)
+    expect is_otherwise_safe and not is_longer
+    expect_accepted(
+      reply,
+      arms: changes.arms.map(arm => town.arm_with_ids(arm)),
+      turns: changes.turns.map(arm => town.arm_with_ids(arm)),
+      posts: changes.posts.map(post => town.post_with_id(post)),
+      skipped: with_reasons(arms, reasons.arms),
+      skipped_turns: with_reasons(turns, reasons.turns),
+      skipped_posts: with_reasons(posts, reasons.posts),
+    )
 
     for at, turn in changes.turns {
       expect reply.int_at("turns.{at}.id") == town.arm_ids[(turn.destination, turn.junction)]
@@ -140,13 +140,12 @@ fn try_accepting(edit town: Recorded, sent: Changes, skip_unfit: Bool = false) {
     expect reply.status() == if town.puzzle.lacks_a_row_for(changes) { 404 } else { 409 }
   }
 
-  saved = json.decode<List<ArmIds>>(admin().get("/arms?limit=1000").json_at("items"))
-  expect saved.sorted_by(arm => (arm.destination_id, arm.junction_id)) == town.standing_arms()
-  expect json.decode<List<PostIds>>(admin().get("/posts").json_at("items")) == town.standing_posts()
+  saved = recorded_arms().sorted_by(arm => (arm.destination_id, arm.junction_id))
+  expect saved == town.standing_arms() and recorded_posts() == town.standing_posts()
 }
 
-fn find_arms(town: Recorded, list: Str, candidates: [Addition]) -> List<Addition> {
-  json.decode<List<ArmIds>>(list).map(arm => {
+fn find_arms(town: Recorded, listed: [client.ArrowIds], candidates: [Addition]) -> List<Addition> {
+  listed.map(arm => {
     candidates.first_where(candidate => town.arm_with_ids(candidate) == arm)
       else panic("a proposed arm can't go up")
   })
@@ -164,8 +163,8 @@ fn propose(
 ) -> Changes {
   reply = admin().get("/proposal?max_arms=2{query}")
   changes = Changes {
-    arms: find_arms(town, reply.json_at("arms"), candidates),
-    turns: find_arms(town, reply.json_at("turns"), candidates),
+    arms: find_arms(town, arrows_at(reply, "arms"), candidates),
+    turns: find_arms(town, arrows_at(reply, "turns"), candidates),
     posts: json.decode<List<PostIds>>(reply.json_at("posts")).map(post => NewPost {
       junction: town.junction_ids.find(post.junction_id) else panic("a post is off the map"),
       capacity: post.capacity,

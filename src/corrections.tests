@@ -3,8 +3,8 @@ import json { Json }
 import keys
 import random
 import server/scenarios
-import ./drawn { Metres }
-import ./scenes { add_castle_hill, add_junctions, admin, record_post, server_keys, with_server }
+import ./client { Metres }
+import ./scenes { add_castle_hill, add_junctions, admin, server_keys, with_server }
 
 with scenarios
 with Keys, keys.KeyChecks = server_keys()
@@ -21,7 +21,8 @@ test "sending back any of a record's fields, as they are, changes nothing" {
   with_server(() => {
     add_castle_hill()
     curved = `{"from_id":1,"to_id":2,"metres":300.3,"from_bearing":90,"to_bearing":180}`
-    expect admin().put("/walkways/1", curved).status() == 200 and record_post(1, 7).status() == 200
+    expect admin().put("/walkways/1", curved).status() == 200
+      and client.record_post(1, 7).status() == 200
 
     before = admin().get(list)
     var fields = json.decode<Map<Text, json.RawJson>>(before.json_at("items.0"))

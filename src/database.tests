@@ -4,7 +4,8 @@ import sql { Sql }
 import server/db
 import server/scenarios
 import server/test_db
-import ./scenes { add_old_town, record_arm, record_post, server_keys, with_server }
+import ./client { arrow, record_arm }
+import ./scenes { add_old_town, server_keys, with_server }
 
 with scenarios
 with Keys, keys.KeyChecks = server_keys()
@@ -20,8 +21,8 @@ fn is_refused(statement: Sql, why: Str) -> Bool {
 test "no statement overfills a post, or leaves an arm off its walkway" {
   with_server(() => {
     add_old_town()
-    for junction_id in [2, 3] { _ = record_post(junction_id, 1) }
-    expect record_arm(2, 1, 2).status() == 201 and record_arm(3, 2, 2).status() == 201
+    for junction_id in [2, 3] { _ = client.record_post(junction_id, 1) }
+    expect record_arm(arrow(2, 1, 2)).status() == 201 and record_arm(arrow(3, 2, 2)).status() == 201
 
     full = "more arms than it can hold"
     expect is_refused(
@@ -40,8 +41,8 @@ test "no statement overfills a post, or leaves an arm off its walkway" {
 test "no statement makes a walkway a loop, or gives a post two arms for one destination" {
   with_server(() => {
     add_old_town()
-    _ = record_post(3, 9)
-    expect record_arm(3, 1, 4).status() == 201
+    _ = client.record_post(3, 9)
+    expect record_arm(arrow(3, 1, 4)).status() == 201
     expect is_refused("update walkway set to_id = from_id where id = 1", "walkway_check")
     expect is_refused(
       "insert into arm (junction_id, destination_id, walkway_id) values (3, 1, 3)",

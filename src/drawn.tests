@@ -4,11 +4,10 @@ import json { Json }
 import random
 import server/scenarios { Reply }
 import ./additions { Addition, Changes, NewPost }
+import ./client { ArrowIds, Metres, PostIds, Rescued, arrow, record_arm }
 import ./puzzles { Puzzle }
-import ./scenes { admin, record_arm, record_post }
+import ./scenes { admin }
 import ./trails { Signs }
-
-pub type Metres = Decimal(2)
 
 // A puzzle, and the ids that the server gave its rows. The arms' are by destination and junction.
 pub data Recorded {
@@ -67,13 +66,13 @@ pub fn record(edit rng: random.Rng, take puzzle: Puzzle) -> Recorded {
   for junction, free in reverse puzzle.room {
     capacity = free + puzzle.signs.count(signs => signs.arms.has(junction))
     if capacity > 0 {
-      expect record_post(junction_ids[junction], capacity).status() == 200
+      expect client.record_post(junction_ids[junction], capacity).status() == 200
     }
 
     for destination, signs in puzzle.signs {
       leg = signs.arms.get(junction) else continue
-      added = record_arm(junction_ids[junction], destination_ids[destination], walkway_ids[leg / 2])
-      arm_ids[(destination, junction)] = id_of(added)
+      arm = arrow(junction_ids[junction], destination_ids[destination], walkway_ids[leg / 2])
+      arm_ids[(destination, junction)] = id_of(record_arm(arm))
     }
   }
 
@@ -87,7 +86,7 @@ pub fn record(edit rng: random.Rng, take puzzle: Puzzle) -> Recorded {
 // A colleague records a post, if the junction has none.
 pub fn Recorded.put_up_post(edit self, post: NewPost) {
   if @puzzle.has_post(post.junction) { return }
-  expect record_post(@junction_ids[post.junction], post.capacity).status() == 200
+  expect client.record_post(@junction_ids[post.junction], post.capacity).status() == 200
   @puzzle.make(Changes { posts: [post] })
 }
 
@@ -101,7 +100,7 @@ pub fn Recorded.put_up_arm(edit self, arm: Addition) {
   }
 
   if @puzzle.room[arm.junction] == 0 { return }
-  @arm_ids[place] = id_of(admin().post("/arms", json.encode(@arm_with_ids(arm))))
+  @arm_ids[place] = id_of(record_arm(@arm_with_ids(arm)))
   @puzzle.make(Changes { arms: [arm] })
 }
 
@@ -159,19 +158,8 @@ pub fn Recorded.steps(self, signs: Signs, start: Size) -> List<Step> {
   steps
 }
 
-pub data ArmIds is Json { junction_id: Int, destination_id: Int, walkway_id: Int }
-
-pub data PostIds is Json { junction_id: Int, capacity: Int }
-
-pub data Rescued is Json {
-  destination_id: Int,
-  start_id: Int,
-  metres: Metres,
-  shortest_metres: Metres,
-}
-
-pub fn Recorded.arm_with_ids(self, arm: Addition) -> ArmIds {
-  ArmIds {
+pub fn Recorded.arm_with_ids(self, arm: Addition) -> ArrowIds {
+  ArrowIds {
     junction_id: @junction_ids[arm.junction],
     destination_id: @destination_ids[arm.destination],
     walkway_id: @walkway_ids[arm.leg / 2],
@@ -194,8 +182,8 @@ pub fn Recorded.standing_posts(self) -> List<PostIds> {
 }
 
 // Every arm that should be on record, by destination and then junction.
-pub fn Recorded.standing_arms(self) -> List<ArmIds> {
-  var found = List<ArmIds>()
+pub fn Recorded.standing_arms(self) -> List<ArrowIds> {
+  var found = List<ArrowIds>()
   for destination, signs in @puzzle.signs {
     for junction in signs.arms.keys().sorted() {
       found.push(@arm_with_ids(Addition { destination, junction, leg: signs.arms[junction] }))

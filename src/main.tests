@@ -1,9 +1,8 @@
 import json
 import server/access_test { Customer }
 import server/scenarios { TestClient, anonymous, kill, start }
-import ./scenes {
-  add_old_town, add_volunteer, admin, arm_json, record_arm, record_post, server_keys, with_server,
-}
+import ./client { acceptance, arrow, new_post, record_arm, try_accept }
+import ./scenes { add_old_town, add_volunteer, admin, server_keys, with_server }
 
 with scenarios
 with Keys, KeyChecks = server_keys()
@@ -21,9 +20,9 @@ test "only staff hand out tokens, and a new token ends the last one" {
 test "a retry doesn't accept arms twice, even if a reply is lost, and they outlast a restart" {
   with_server(() => {
     add_old_town()
-    _ = record_post(3, 2)
+    _ = client.record_post(3, 2)
     staff = admin().with_header("idempotency-key", "k")
-    body = "\{\"arms\":[{arm_json(3, 1, 4)},{arm_json(3, 2, 3)}]}"
+    body = acceptance([arrow(3, 1, 4), arrow(3, 2, 3)])
     _ = simulate(only: [:lost_reply], () => staff.post("/proposal/accept", body))
     expect staff.post("/proposal/accept", body).status() == 201
 
@@ -36,8 +35,8 @@ test "a retry doesn't accept arms twice, even if a reply is lost, and they outla
 fn with_signed_town(scene: fn()) {
   with_server(() => {
     add_old_town()
-    for junction_id in [2, 3] { _ = record_post(junction_id, 9) }
-    _ = record_arm(3, 1, 4)
+    for junction_id in [2, 3] { _ = client.record_post(junction_id, 9) }
+    _ = record_arm(arrow(3, 1, 4))
     scene()
   })
 }
@@ -46,18 +45,18 @@ fn with_signed_town(scene: fn()) {
 fn use_staff_routes(name: Str, volunteer: TestClient) {
   landmark = json.object().put("name", name).put("junction_id", 5).finish()
   id = admin().post("/destinations", landmark).int_at("id")
-  arms = "\"arms\":[{arm_json(2, id, 2)},{arm_json(3, id, 4)}]"
-  arm_id = admin().post("/proposal/accept", "\{{arms},\"skip_unfit\":false}").int_at("arms.0.id")
-  expect admin().post("/proposal/accept", "\{{arms},\"skip_unfit\":true}").status() == 201
+  arms = [arrow(2, id, 2), arrow(3, id, 4)]
+  not_skipping = json.object().put("arms", arms).put("skip_unfit", false).finish()
+  arm_id = admin().post("/proposal/accept", not_skipping).int_at("arms.0.id")
+  expect try_accept(arms, skip_unfit: true).status() == 201
 
   report = volunteer.post("/reports", json.object().put("arm_id", arm_id).finish())
   expect admin().post("/reports/{report.int_at("id")}/confirm", "").status() == 204
 
-  _ = record_arm(2, id, 1)
-  expect admin().post("/proposal/accept", "\{\"turns\":[{arm_json(2, id, 2)}]}").status() == 201
+  _ = record_arm(arrow(2, id, 1))
+  expect try_accept(turns: [arrow(2, id, 2)]).status() == 201
 
-  posts = `[{"junction_id":6,"capacity":1}]`
-  posted = admin().post("/proposal/accept", "\{\"arms\":[{arm_json(6, id, 6)}],\"posts\":{posts}}")
+  posted = try_accept([arrow(6, id, 6)], posts: [new_post(6, 1)])
   expect admin().delete("/arms/{posted.int_at("arms.0.id")}").status() == 204
   expect admin().delete("/junctions/6/post").status() == 204
 

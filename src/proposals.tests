@@ -1,9 +1,9 @@
 import keys
 import tasks
 import server/scenarios { Reply }
+import ./client { arrow, record_arm }
 import ./scenes {
-  add_old_town, add_volunteer, add_walkway, admin, arm_json, record_arm, record_post, server_keys,
-  with_server,
+  add_old_town, add_volunteer, add_walkway, admin, arm_json, server_keys, with_server,
 }
 
 with scenarios
@@ -20,7 +20,7 @@ test "a proposal rescues the station by the short way, and staff accept it" {
     add_old_town()
     expect admin().get("/proposal").body == nothing_to_do
 
-    for junction_id in [2, 3] { _ = record_post(junction_id, 1) }
+    for junction_id in [2, 3] { _ = client.record_post(junction_id, 1) }
     proposal = admin().get("/proposal")
     expect proposal.json_at("arms") == "[{arm_json(3, 1, 4)}]"
     expect proposal.json_at("rescued")
@@ -38,8 +38,8 @@ test "a proposal rescues the station by the short way, and staff accept it" {
 test "a proposal goes round a post that another destination has filled" {
   with_server(() => {
     add_old_town()
-    for junction_id in [2, 3] { _ = record_post(junction_id, 1) }
-    _ = record_arm(3, 2, 3)
+    for junction_id in [2, 3] { _ = client.record_post(junction_id, 1) }
+    _ = record_arm(arrow(3, 2, 3))
     expect admin().get("/proposal?destination_id=1").json_at("arms") == "[{arm_json(2, 1, 5)}]"
   })
 }
@@ -47,7 +47,7 @@ test "a proposal goes round a post that another destination has filled" {
 test "arms that would do harm are refused, and none of them is saved" {
   with_server(() => {
     add_old_town()
-    for junction_id in [2, 3] { _ = record_post(junction_id, 1) }
+    for junction_id in [2, 3] { _ = client.record_post(junction_id, 1) }
     good = arm_json(3, 1, 4)
     expect accept_arms("[{good},{arm_json(3, 2, 3)}]").contains("overfills_post")
     expect accept_arms("[{good},{arm_json(2, 2, 5)}]").contains("breaks_trail")
@@ -67,7 +67,7 @@ fn add_street_with_tower() {
   }
 
   _ = admin().post("/destinations", `{"name":"Tower","junction_id":5}`)
-  for junction_id in [2, 3] { _ = record_post(junction_id, 1) }
+  for junction_id in [2, 3] { _ = client.record_post(junction_id, 1) }
 }
 
 test "when staff race to accept arms that are only safe apart, one is refused" {
@@ -106,9 +106,9 @@ test "proposals are for staff, and have from 1 to 100 arms" {
 test "when one accepts arms as another takes a post's last place, the loser saves nothing" {
   with_server(() => {
     add_old_town()
-    for junction_id in [2, 3] { _ = record_post(junction_id, 1) }
+    for junction_id in [2, 3] { _ = client.record_post(junction_id, 1) }
     statuses = simulate(only: [], () => tasks.map_index(2, i => {
-      if i == 0 { return record_arm(3, 2, 3).status() }
+      if i == 0 { return record_arm(arrow(3, 2, 3)).status() }
       accept_arms("[{arm_json(2, 1, 2)},{arm_json(3, 1, 4)}]").status()
     }))
 
@@ -119,7 +119,7 @@ test "when one accepts arms as another takes a post's last place, the loser save
 test "a proposed arm is refused once its destination has moved to that very junction" {
   with_server(() => {
     add_old_town()
-    _ = record_post(3, 1)
+    _ = client.record_post(3, 1)
     proposed = admin().get("/proposal").json_at("arms")
     expect proposed == "[{arm_json(3, 1, 4)}]"
 
@@ -141,7 +141,7 @@ fn add_town_with_park(is_station_marked: Bool, to_park: Str, from_park: Str) {
   add_walkway(2, 4, to_park, 0)
   add_walkway(4, 3, from_park, 135)
   expect admin().post("/destinations", `{"name":"Castle","junction_id":3}`).status() == 201
-  _ = record_post(2, 1)
+  _ = client.record_post(2, 1)
 }
 
 fn metres_from_station() -> Text {
@@ -154,7 +154,7 @@ test "an arm that lengthens a working trail isn't accepted, but can be recorded 
     refused = accept_arms("[{arm_json(2, 1, 3)}]")
     expect refused.status() == 409 and refused.contains("lengthens_trail")
     expect arm_count() == 0 and metres_from_station() == "200.00"
-    expect record_arm(2, 1, 3).status() == 201 and metres_from_station() == "4100.00"
+    expect record_arm(arrow(2, 1, 3)).status() == 201 and metres_from_station() == "4100.00"
   })
 }
 
@@ -178,8 +178,8 @@ fn add_town_with_reported_arm(destination_id: Int, walkway_id: Int) {
   add_walkway(2, 4, "80.05", 0)
   expect admin().post("/destinations", `{"name":"Castle","junction_id":4}`).status() == 201
   expect admin().post("/destinations", `{"name":"Quay","junction_id":3}`).status() == 201
-  _ = record_post(2, 1)
-  expect record_arm(2, destination_id, walkway_id).status() == 201
+  _ = client.record_post(2, 1)
+  expect record_arm(arrow(2, destination_id, walkway_id)).status() == 201
   expect add_volunteer("ann").post("/reports", `{"arm_id":1}`).status() == 201
 }
 
@@ -249,8 +249,8 @@ fn add_town(names: [Str], links: [(Int, Int, Str, Int)]) {
 
 // A post for one arm, and that arm, which is for the castle.
 fn add_full_post(junction_id: Int, walkway_id: Int) {
-  _ = record_post(junction_id, 1)
-  expect record_arm(junction_id, 1, walkway_id).status() == 201
+  _ = client.record_post(junction_id, 1)
+  expect record_arm(arrow(junction_id, 1, walkway_id)).status() == 201
 }
 
 // Walkway 2 goes straight on from the bridge, 2, to the quay, and walkway 3 turns off to the
@@ -350,11 +350,11 @@ test "one turn mends a circle, and staff may then turn a working arm if that doe
 test "a request can't turn an arm twice, or turn one that it adds, or add one that it turns" {
   with_server(() => {
     add_fork()
-    _ = record_post(2, 2)
+    _ = client.record_post(2, 2)
     both = "\{\"arms\":[{arm_json(2, 1, 2)}],\"turns\":[{arm_json(2, 1, 3)}]}"
     expect admin().post("/proposal/accept", both).status() == 404
 
-    expect record_arm(2, 1, 2).status() == 201
+    expect record_arm(arrow(2, 1, 2)).status() == 201
     expect is_refused(admin().post("/proposal/accept", both), "already_signed")
     for (first, second) in [(3, 3), (1, 3), (3, 2)] {
       twice = accept_turns("[{arm_json(2, 1, first)},{arm_json(2, 1, second)}]")
@@ -533,7 +533,7 @@ test "a post that's there is used, though a new one would give a shorter walk" {
         (3, 5, "102", 349),
       ],
     )
-    _ = record_post(3, 1)
+    _ = client.record_post(3, 1)
 
     proposal = admin().get("/proposal?max_posts=1")
     expect proposal.json_at("arms") == "[{arm_json(3, 1, 5)}]" and proposal.json_at("posts") == "[]"
@@ -562,7 +562,7 @@ const for_museum = NewArm { junction_id: 2, destination_id: 2, walkway_id: 3 }
 const for_ferry = NewArm { junction_id: 2, destination_id: 3, walkway_id: 2 }
 
 fn add_post_with(junction_id: Int, capacity: Int, standing: [NewArm]) {
-  expect record_post(junction_id, capacity).status() == 200
+  expect client.record_post(junction_id, capacity).status() == 200
   for arm in standing {
     expect admin().post("/arms", json.encode(arm)).status() == 201
   }
@@ -761,7 +761,7 @@ test "a working trail isn't broken or lengthened by an arm whose partner is skip
     expect standing_arms() == [for_park] and post_count() == 1
     expect metres_from_station() == "200.00"
 
-    _ = record_post(3, 2)
+    _ = client.record_post(3, 2)
     expect_sifted(accept_skipping(short_cut, new_posts: [post]), short_cut, [])
     expect metres_from_station() == "180.00"
   })

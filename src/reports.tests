@@ -2,9 +2,8 @@ import keys
 import tasks
 import server/scenarios { Reply, TestClient, anonymous }
 import server/two_worlds
-import ./scenes {
-  add_old_town, add_volunteer, admin, record_arm, record_post, server_keys, with_server,
-}
+import ./client { arrow, record_arm }
+import ./scenes { add_old_town, add_volunteer, admin, server_keys, with_server }
 
 with scenarios
 with Keys, keys.KeyChecks = server_keys()
@@ -13,8 +12,8 @@ with Keys, keys.KeyChecks = server_keys()
 fn with_signed_bridge(scene: fn()) {
   with_server(() => {
     add_old_town()
-    _ = record_post(3, 1)
-    _ = record_arm(3, 1, 4)
+    _ = client.record_post(3, 1)
+    _ = record_arm(arrow(3, 1, 4))
     scene()
   })
 }
@@ -38,7 +37,7 @@ test "a confirmed report takes the arm off the map, and settles the others about
     expect outcome() == "stops" and report(ann).status() == 404
     expect bo.get("/reports").text_at("items.0.status") == "confirmed"
     expect admin().post("/reports/2/dismiss", "").contains("already_settled")
-    expect record_arm(3, 2, 3).status() == 201
+    expect record_arm(arrow(3, 2, 3)).status() == 201
   })
 }
 
@@ -104,11 +103,11 @@ test "a settled report goes with its destination or its junction" {
   with_server(() => {
     scenes.add_junctions(["Square", "Gate"])
     _ = admin().post("/walkways", `{"from_id":1,"to_id":2,"metres":10,"from_bearing":0}`)
-    _ = record_post(1, 2)
+    _ = client.record_post(1, 2)
     for id, name in ["Keep", "Moat"] {
       _ = admin()
         .post("/destinations", json.object().put("name", name).put("junction_id", 2).finish())
-      _ = record_arm(1, id + 1, 1)
+      _ = record_arm(arrow(1, id + 1, 1))
       expect admin().post("/reports", json.object().put("arm_id", id + 1).finish()).status() == 201
       expect admin().post("/reports/{id + 1}/confirm", "").status() == 204
     }

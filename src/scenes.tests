@@ -94,18 +94,10 @@ pub fn add_castle_hill() {
   }
 }
 
-pub fn record_post(junction_id: Int, capacity: Int) -> Reply {
-  admin().put("/junctions/{junction_id}/post", json.object().put("capacity", capacity).finish())
-}
-
 pub fn arm_json(junction_id: Int, destination_id: Int, walkway_id: Int) -> Text {
   json.object()
     .put("junction_id", junction_id)
     .put("destination_id", destination_id)
     .put("walkway_id", walkway_id)
     .finish()
-}
-
-pub fn record_arm(junction_id: Int, destination_id: Int, walkway_id: Int) -> Reply {
-  admin().post("/arms", arm_json(junction_id, destination_id, walkway_id))
 }

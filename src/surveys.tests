@@ -1,13 +1,14 @@
 import keys
 import server/scenarios
-import ./scenes { add_old_town, admin, record_arm, record_post, server_keys, with_server }
+import ./client { arrow, record_arm }
+import ./scenes { add_old_town, admin, server_keys, with_server }
 
 with scenarios
 with Keys, keys.KeyChecks = server_keys()
 
 fn sign(junction_id: Int, destination_id: Int, walkway_id: Int) {
-  _ = record_post(junction_id, 2)
-  expect record_arm(junction_id, destination_id, walkway_id).status() == 201
+  _ = client.record_post(junction_id, 2)
+  expect record_arm(arrow(junction_id, destination_id, walkway_id)).status() == 201
 }
 
 test "a trail stops at the quay until the bridge has an arm" {
