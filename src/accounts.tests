@@ -5,6 +5,7 @@ import server/test_db
 import ./database
 import ./main
 import ./client
+import ./maps { add_old_town }
 import ./scenes { add_volunteer, admin, admin_token, server_keys, with_server, with_token }
 
 with scenarios
@@ -135,7 +136,7 @@ test "staff end a token, and a new one doesn't bring it back" {
 
 test "an account's reports outlast its token" {
   with_server(() => {
-    scenes.add_old_town()
+    add_old_town()
     _ = client.record_post(3, 1)
     _ = client.record_arm(client.arrow(3, 1, 4))
     expect add_volunteer("bob").post("/reports", `{"arm_id":1}`).status() == 201

@@ -2,7 +2,8 @@ import keys
 import tasks
 import server/scenarios
 import ./client { arrow, record_arm }
-import ./scenes { add_old_town, admin, server_keys, with_server }
+import ./maps { add_old_town }
+import ./scenes { admin, server_keys, with_server }
 
 with scenarios
 with Keys, keys.KeyChecks = server_keys()

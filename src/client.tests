@@ -73,6 +73,13 @@ pub fn arrows_at(reply: Reply, path: Str) -> List<ArrowIds> {
   json.decode<List<ArrowIds>>(reply.json_at(path))
 }
 
+// Each rescued starting point's id and metres.
+pub fn rescues(reply: Reply) -> Text {
+  json.decode<List<Rescued>>(reply.json_at("rescued"))
+    .map(rescued => "{rescued.start_id} at {rescued.metres}")
+    .join(", ")
+}
+
 pub fn is_refused(reply: Reply, code: Str) -> Bool {
   reply.status() == 409 and reply.contains(code)
 }

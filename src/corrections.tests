@@ -4,7 +4,8 @@ import keys
 import random
 import server/scenarios
 import ./client { Metres }
-import ./scenes { add_castle_hill, add_junctions, admin, server_keys, with_server }
+import ./maps { add_castle_hill }
+import ./scenes { add_junctions, admin, server_keys, with_server }
 
 with scenarios
 with Keys, keys.KeyChecks = server_keys()

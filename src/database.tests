@@ -5,7 +5,8 @@ import server/db
 import server/scenarios
 import server/test_db
 import ./client { arrow, record_arm }
-import ./scenes { add_old_town, server_keys, with_server }
+import ./maps { add_old_town }
+import ./scenes { server_keys, with_server }
 
 with scenarios
 with Keys, keys.KeyChecks = server_keys()

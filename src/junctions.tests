@@ -1,5 +1,6 @@
 import keys
 import server/scenarios
+import ./maps { add_castle_hill }
 import ./scenes { add_junctions, add_volunteer, admin, server_keys, with_server }
 
 with scenarios
@@ -41,7 +42,7 @@ fn stopped_trails() -> List<Int> {
 
 test "a renamed start is still a start, until staff unmark it" {
   with_server(() => {
-    scenes.add_castle_hill()
+    add_castle_hill()
     renamed = admin().put("/junctions/1", `{"name":"Main Station"}`)
     expect renamed.body == `{"id":1,"name":"Main Station","is_start":true}`
     expect stopped_trails() == [1, 1]

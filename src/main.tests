@@ -2,7 +2,8 @@ import json
 import server/access_test { Customer }
 import server/scenarios { TestClient, anonymous, kill, start }
 import ./client { acceptance, arrow, new_post, record_arm, try_accept }
-import ./scenes { add_old_town, add_volunteer, admin, server_keys, with_server }
+import ./maps { add_old_town }
+import ./scenes { add_volunteer, admin, server_keys, with_server }
 
 with scenarios
 with Keys, KeyChecks = server_keys()

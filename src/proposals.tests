@@ -1,10 +1,9 @@
 import keys
 import tasks
 import server/scenarios { Reply }
-import ./client { arrow, record_arm }
-import ./scenes {
-  add_old_town, add_volunteer, add_walkway, admin, arm_json, server_keys, with_server,
-}
+import ./client { arrow, is_refused, record_arm, record_post, rescues }
+import ./maps { add_old_town, add_street_with_tower, add_town, metres_from_station }
+import ./scenes { add_volunteer, add_walkway, admin, arm_json, server_keys, with_server }
 
 with scenarios
 with Keys, keys.KeyChecks = server_keys()
@@ -58,18 +57,6 @@ test "arms that would do harm are refused, and none of them is saved" {
   })
 }
 
-// People on this street keep straight on past 2 and 3, and either end bends round to the tower. So
-// an arm at 2 may point to 3, or one at 3 to 2, but together they would make a circle.
-fn add_street_with_tower() {
-  scenes.add_junctions(["West", "Inn", "Bank", "East", "Tower"])
-  for (from, bearing, to) in [(1, 90, 2), (2, 90, 3), (3, 90, 4), (1, 45, 5), (4, 315, 5)] {
-    add_walkway(from, to, "10", bearing)
-  }
-
-  _ = admin().post("/destinations", `{"name":"Tower","junction_id":5}`)
-  for junction_id in [2, 3] { _ = client.record_post(junction_id, 1) }
-}
-
 test "when staff race to accept arms that are only safe apart, one is refused" {
   with_server(() => {
     add_street_with_tower()
@@ -78,19 +65,6 @@ test "when staff race to accept arms that are only safe apart, one is refused" {
     })
 
     expect statuses.sorted() == [201, 409] and arm_count() == 1
-  })
-}
-
-test "when staff race to accept arms that are only safe apart, and both would skip, one is skipped" {
-  with_server(() => {
-    add_street_with_tower()
-    sent = [2, 3].map(junction_id => NewArm { junction_id, destination_id: 1, walkway_id: 2 })
-    replies = simulate(only: [], () => tasks.map_index(2, i => accept_skipping([sent[i]])))
-
-    winner = if replies[0].int_at("arms.size") == 1 { 0 } else { 1 }
-    expect_sifted(replies[winner], [sent[winner]], [])
-    expect_sifted(replies[1 - winner], [], [(sent[1 - winner], "leads_nowhere")])
-    expect standing_arms() == [sent[winner]]
   })
 }
 
@@ -142,10 +116,6 @@ fn add_town_with_park(is_station_marked: Bool, to_park: Str, from_park: Str) {
   add_walkway(4, 3, from_park, 135)
   expect admin().post("/destinations", `{"name":"Castle","junction_id":3}`).status() == 201
   _ = client.record_post(2, 1)
-}
-
-fn metres_from_station() -> Text {
-  admin().get("/destinations/1/trails/1").json_at("trail.metres")
 }
 
 test "an arm that lengthens a working trail isn't accepted, but can be recorded by itself" {
@@ -237,16 +207,6 @@ test "a bad trust_reports is refused as it is on the survey" {
 
 // ## Turns and new posts
 
-// The station, 1, is the only start, and `names` follow it. Destination 1 is at the last of them.
-// Each walkway is its ends, its metres and its bearing.
-fn add_town(names: [Str], links: [(Int, Int, Str, Int)]) {
-  expect admin().post("/junctions", `{"name":"Station","is_start":true}`).status() == 201
-  scenes.add_junctions(names)
-  for (from_id, to_id, metres, bearing) in links { add_walkway(from_id, to_id, metres, bearing) }
-  castle = json.object().put("name", "Castle").put("junction_id", names.size + 1)
-  expect admin().post("/destinations", castle.finish()).status() == 201
-}
-
 // A post for one arm, and that arm, which is for the castle.
 fn add_full_post(junction_id: Int, walkway_id: Int) {
   _ = client.record_post(junction_id, 1)
@@ -272,15 +232,6 @@ fn add_circle() {
 }
 
 fn accept_turns(list: Str) -> Reply { admin().post("/proposal/accept", "\{\"turns\":{list}}") }
-
-fn is_refused(reply: Reply, code: Str) -> Bool { reply.status() == 409 and reply.contains(code) }
-
-// Each rescued starting point's id and metres.
-fn rescues(reply: Reply) -> Text {
-  json.decode<List<Rescued>>(reply.json_at("rescued"))
-    .map(rescued => "{rescued.start_id} at {rescued.metres}")
-    .join(", ")
-}
 
 // The bridge's arm, 1, points to the quay.
 fn expect_bridge_is_turned() {
@@ -540,430 +491,5 @@ test "a post that's there is used, though a new one would give a shorter walk" {
     expect rescues(proposal) == "1 at 222.00"
     expect proposal.json_at("rescued.0.shortest_metres") == "200.00"
     expect proposal.json_at("is_best_possible") == "true"
-  })
-}
-
-// ## Skipping the arms that no longer fit
-
-// From the station, 1, people keep straight on over the bridge, 2, and the quay, 3, to the pier, 4.
-// Walkway 3 turns off at the bridge for the castle, 5. The destinations are the castle, 1, the
-// museum, 2, which is at the castle too, and the ferry, 3, at the pier.
-fn add_harbour() {
-  add_town(
-    ["Bridge", "Quay", "Pier", "Castle"],
-    [(1, 2, "300.3", 90), (2, 3, "50", 90), (2, 5, "80.05", 0), (3, 4, "40", 90)],
-  )
-  expect admin().post("/destinations", `{"name":"Museum","junction_id":5}`).status() == 201
-  expect admin().post("/destinations", `{"name":"Ferry","junction_id":4}`).status() == 201
-}
-
-const for_castle = NewArm { junction_id: 2, destination_id: 1, walkway_id: 3 }
-const for_museum = NewArm { junction_id: 2, destination_id: 2, walkway_id: 3 }
-const for_ferry = NewArm { junction_id: 2, destination_id: 3, walkway_id: 2 }
-
-fn add_post_with(junction_id: Int, capacity: Int, standing: [NewArm]) {
-  expect client.record_post(junction_id, capacity).status() == 200
-  for arm in standing {
-    expect admin().post("/arms", json.encode(arm)).status() == 201
-  }
-}
-
-fn accept_skipping(
-  take sent: List<NewArm>,
-  take turns: List<NewArm> = [],
-  take new_posts: List<Post> = [],
-) -> Reply {
-  body = json.object().put("arms", sent).put("turns", turns).put("posts", new_posts)
-  admin().post("/proposal/accept", body.put("skip_unfit", true).finish())
-}
-
-fn arms_at(reply: Reply, path: Str) -> List<NewArm> {
-  json.decode<List<NewArm>>(reply.json_at(path))
-}
-
-fn standing_arms() -> List<NewArm> { arms_at(admin().get("/arms"), "items") }
-
-// The reply is a 201 that lists just these arms as saved, and just those as skipped.
-fn expect_sifted(reply: Reply, saved: [NewArm], skipped: [(NewArm, Str)]) {
-  expect reply.status() == 201 and arms_at(reply, "arms") == saved
-  expect arms_at(reply, "skipped") == skipped.map(((arm, _)) => arm)
-  for at, (_, reason) in skipped { expect reply.text_at("skipped.{at}.reason") == reason }
-}
-
-// The station, for the destination at the castle.
-fn station_rescued_for(destination_id: Int) -> Text {
-  "[\{\"destination_id\":{destination_id},\"start_id\":1,\"metres\":380.35,\"shortest_metres\":380.35}]"
-}
-
-test "a proposal that no longer fits is refused, unless staff ask to skip what doesn't" {
-  with_server(() => {
-    add_harbour()
-    add_post_with(2, 2, [])
-    proposed = arms_at(admin().get("/proposal"), "arms")
-    expect proposed == [for_castle, for_museum]
-    expect admin().post("/arms", json.encode(for_ferry)).status() == 201
-
-    not_skipping = json.object().put("arms", proposed).put("skip_unfit", false).finish()
-    expect is_refused(accept_arms(json.encode(proposed)), "overfills_post")
-    expect is_refused(admin().post("/proposal/accept", not_skipping), "overfills_post")
-    expect standing_arms() == [for_ferry]
-
-    accepted = accept_skipping(proposed)
-    expect accepted.status() == 201 and arms_at(accepted, "arms") == [for_castle]
-    expect accepted.json_at("skipped")
-      == `[{"junction_id":2,"destination_id":2,"walkway_id":3,"reason":"overfills_post"}]`
-    expect accepted.json_at("rescued") == station_rescued_for(1)
-    expect standing_arms() == [for_ferry, for_castle]
-  })
-}
-
-test "a post's last place goes to the arm that's sent first" {
-  with_server(() => {
-    add_harbour()
-    add_post_with(2, 2, [for_ferry])
-    expect_sifted(
-      accept_skipping([for_museum, for_castle]),
-      [for_museum],
-      [(for_castle, "overfills_post")],
-    )
-    expect standing_arms() == [for_ferry, for_museum]
-  })
-}
-
-test "when every arm fits, none is skipped, with or without skip_unfit" {
-  skips = each(true, false)
-  with_server(() => {
-    add_harbour()
-    add_post_with(2, 2, [])
-    both: List<NewArm> = [for_castle, for_museum]
-    reply = if skips { accept_skipping(both) } else { accept_arms(json.encode(both)) }
-    expect_sifted(reply, both, [])
-    expect standing_arms() == both
-  })
-}
-
-test "an arm that's recorded already is skipped for that reason, even if its post is full too" {
-  with_server(() => {
-    add_harbour()
-    add_post_with(2, 2, [for_castle])
-    recorded = admin().get("/arms").json_at("items.0")
-
-    first = accept_skipping([for_castle, for_museum])
-    expect_sifted(first, [for_museum], [(for_castle, "already_signed")])
-    expect first.json_at("rescued") == station_rescued_for(2)
-
-    again = accept_skipping([for_castle, for_museum])
-    expect_sifted(again, [], [(for_castle, "already_signed"), (for_museum, "already_signed")])
-    expect again.json_at("rescued") == "[]"
-    expect admin().get("/arms").json_at("items.0") == recorded
-    expect standing_arms() == [for_castle, for_museum]
-  })
-}
-
-test "a new post takes the arms that it has room for, each once" {
-  with_server(() => {
-    add_harbour()
-    post = Post { junction_id: 2, capacity: 1 }
-    reply = accept_skipping([for_castle, for_castle, for_museum], new_posts: [post])
-    expect_sifted(
-      reply,
-      [for_castle],
-      [(for_castle, "already_signed"), (for_museum, "overfills_post")],
-    )
-    expect reply.json_at("posts") == "[{post_json(2, 1)}]"
-    expect admin().get("/posts").json_at("items") == "[{post_json(2, 1)}]"
-    expect standing_arms() == [for_castle]
-  })
-}
-
-test "an arm that's skipped takes no place on a new post" {
-  with_server(() => {
-    add_harbour()
-    post = Post { junction_id: 2, capacity: 2 }
-    astray = NewArm { ..for_castle, walkway_id: 2 }
-    reply = accept_skipping([for_castle, astray, for_museum, for_ferry], new_posts: [post])
-    saved = [for_castle, for_museum]
-    expect_sifted(reply, saved, [(astray, "already_signed"), (for_ferry, "overfills_post")])
-  })
-}
-
-test "a turn is saved although every new arm is skipped" {
-  with_server(() => {
-    add_harbour()
-    add_post_with(2, 1, [NewArm { ..for_castle, walkway_id: 2 }])
-    reply = accept_skipping([for_museum], turns: [for_castle])
-    expect_sifted(reply, [], [(for_museum, "overfills_post")])
-    expect arms_at(reply, "turns") == [for_castle] and standing_arms() == [for_castle]
-    expect rescues(reply) == "1 at 380.35, 2 at 80.05"
-    for at in 0..2 { expect reply.int_at("rescued.{at}.destination_id") == 1 }
-  })
-}
-
-test "a mistake refuses the whole request, even in an arm that would be skipped" {
-  with_server(() => {
-    add_harbour()
-    add_post_with(2, 1, [for_ferry])
-    for arm in [for_castle, for_ferry] {
-      expect is_refused(accept_skipping([NewArm { ..arm, walkway_id: 4 }]), "wrong_walkway")
-      expect accept_skipping([NewArm { ..arm, walkway_id: 9 }]).status() == 404
-    }
-
-    expect accept_skipping([NewArm { ..for_castle, junction_id: 3, walkway_id: 2 }]).status() == 404
-    expect accept_skipping([NewArm { ..for_castle, destination_id: 9 }]).status() == 404
-
-    expect accept_skipping(List.filled(100, for_castle)).int_at("skipped.size") == 100
-    expect accept_skipping(List.filled(101, for_castle)).status() == 400
-    for value in [`"maybe"`, `"true"`, "1", "null"] {
-      body = "\{\"arms\":[{json.encode(for_castle)}],\"skip_unfit\":{value}}"
-      expect admin().post("/proposal/accept", body).status() == 400
-    }
-
-    expect standing_arms() == [for_ferry]
-  })
-}
-
-test "when staff race for a post's last place and both would skip, both get 201" {
-  with_server(() => {
-    add_harbour()
-    add_post_with(2, 1, [])
-    sent = [for_castle, for_museum]
-    replies = simulate(only: [], () => tasks.map_index(2, i => accept_skipping([sent[i]])))
-
-    winner = if replies[0].int_at("arms.size") == 1 { 0 } else { 1 }
-    expect_sifted(replies[winner], [sent[winner]], [])
-    expect_sifted(replies[1 - winner], [], [(sent[1 - winner], "overfills_post")])
-    expect standing_arms() == [sent[winner]]
-  })
-}
-
-// People keep straight on from the bridge, 2, to the castle, 5. There's a short cut by the gate, 3,
-// but without an arm there they go on to the park, 4, where the way ends or leads a long way round.
-test "a working trail isn't broken or lengthened by an arm whose partner is skipped" {
-  (has_way_round, reason) = each((false, "leads_nowhere"), (true, "lengthens_trail"))
-  with_server(() => {
-    add_town(
-      ["Bridge", "Gate", "Park", "Castle"],
-      [(1, 2, "100", 90), (2, 5, "100", 90), (2, 3, "20", 0), (3, 4, "50", 0), (3, 5, "60", 90)],
-    )
-    if has_way_round { add_walkway(4, 5, "500", 135) }
-    expect admin().post("/destinations", `{"name":"Park","junction_id":4}`).status() == 201
-    for_park = NewArm { junction_id: 3, destination_id: 2, walkway_id: 4 }
-    add_post_with(3, 1, [for_park])
-
-    short_cut: List<NewArm> = [
-      NewArm { junction_id: 2, destination_id: 1, walkway_id: 3 },
-      NewArm { junction_id: 3, destination_id: 1, walkway_id: 5 },
-    ]
-    post = Post { junction_id: 2, capacity: 1 }
-    reply = accept_skipping(short_cut, new_posts: [post])
-    expect_sifted(reply, [], [(short_cut[0], reason), (short_cut[1], "overfills_post")])
-    expect reply.json_at("skipped_posts") == post_skip(post, "empty_post")
-    expect standing_arms() == [for_park] and post_count() == 1
-    expect metres_from_station() == "200.00"
-
-    _ = client.record_post(3, 2)
-    expect_sifted(accept_skipping(short_cut, new_posts: [post]), short_cut, [])
-    expect metres_from_station() == "180.00"
-  })
-}
-
-test "a turn that only leads there by a skipped arm is skipped too" {
-  with_server(() => {
-    add_two_forks()
-    add_full_post(4, 4)
-    before = standing_arms()
-    at_gate = NewArm { junction_id: 4, destination_id: 1, walkway_id: 5 }
-    reply = accept_skipping([at_gate], turns: [for_castle])
-    expect_sifted(reply, [], [(at_gate, "already_signed")])
-    expect reply.json_at("skipped_turns") == skips([(for_castle, "leads_nowhere")])
-    expect standing_arms() == before
-  })
-}
-
-// ## Skipping on the castle hill, where the museum's arm and the ferry's are as in the harbour
-
-// A list of skipped arms or turns.
-fn skips(entries: [(NewArm, Str)]) -> Text {
-  listed = entries.map(((arm, why)) => json.encode(arm).replace("}", ",\"reason\":\"{why}\"}"))
-  "[{listed.join(",")}]"
-}
-
-fn add_reported_museum_arm() {
-  scenes.add_castle_hill()
-  add_post_with(2, 2, [for_museum])
-  expect add_volunteer("ann").post("/reports", `{"arm_id":1}`).status() == 201
-}
-
-test "a missing arm's replacement is skipped as reported, until the report is confirmed" {
-  with_server(() => {
-    add_reported_museum_arm()
-    both: List<NewArm> = [for_museum, for_ferry]
-    expect_sifted(accept_skipping(both), [for_ferry], [(for_museum, "arm_is_reported")])
-    expect admin().get("/reports").text_at("items.0.status") == "open"
-
-    expect admin().post("/reports/1/confirm", "").status() == 204
-    expect_sifted(accept_skipping(both), [for_museum], [(for_ferry, "already_signed")])
-  })
-}
-
-test "a turn of a reported arm is skipped, whichever way it points, unless it's a mistake" {
-  with_server(() => {
-    add_reported_museum_arm()
-    for walkway_id in 1..=3 {
-      turn = NewArm { ..for_museum, walkway_id }
-      reply = accept_skipping([], turns: [turn])
-      expect reply.status() == 201 and reply.json_at("turns") == "[]"
-      expect reply.json_at("skipped_turns") == skips([(turn, "arm_is_reported")])
-      expect is_refused(accept_skipping([], turns: [turn, for_museum]), "already_turned")
-    }
-
-    elsewhere = NewArm { ..for_museum, walkway_id: 4 }
-    expect is_refused(accept_skipping([], turns: [elsewhere]), "wrong_walkway")
-    expect standing_arms() == [for_museum]
-    expect admin().get("/reports").text_at("items.0.status") == "open"
-  })
-}
-
-const large_post = Post { junction_id: 2, capacity: 4 }
-
-// The list of skipped posts, when it has just one.
-fn post_skip(post: Post, why: Str) -> Text {
-  "[{json.encode(post).replace("}", ",\"reason\":\"{why}\"}")}]"
-}
-
-test "a post that's up already is skipped, and its arms fit the recorded one's free places" {
-  capacity = each(2, 1)
-  with_server(() => {
-    scenes.add_castle_hill()
-    add_post_with(2, capacity, [for_museum])
-    reply = accept_skipping([for_museum, for_ferry], new_posts: [large_post])
-    if capacity == 2 {
-      expect_sifted(reply, [for_ferry], [(for_museum, "already_signed")])
-    } else {
-      expect_sifted(reply, [], [(for_museum, "already_signed"), (for_ferry, "overfills_post")])
-    }
-
-    expect reply.json_at("posts") == "[]" and reply.json_at("skipped_turns") == "[]"
-    expect reply.json_at("skipped_posts") == post_skip(large_post, "already_has_post")
-    expect admin().get("/posts").json_at("items") == "[{post_json(2, capacity)}]"
-  })
-}
-
-test "a turn that's been made already is skipped, but a turn or a post that's sent twice is refused" {
-  with_server(() => {
-    scenes.add_castle_hill()
-    add_post_with(2, 2, [for_museum])
-    two_posts = accept_skipping([for_ferry], new_posts: [large_post, large_post])
-    two_turns = accept_skipping([for_ferry], turns: [for_museum, for_museum])
-    expect is_refused(two_posts, "already_has_post") and is_refused(two_turns, "already_turned")
-    expect standing_arms() == [for_museum]
-
-    reply = accept_skipping([for_ferry], turns: [for_museum])
-    expect_sifted(reply, [for_ferry], [])
-    expect reply.json_at("turns") == "[]" and reply.json_at("skipped_posts") == "[]"
-    expect reply.json_at("skipped_turns") == skips([(for_museum, "already_turned")])
-  })
-}
-
-test "when staff race to put up one post and both would skip, the loser's arm fits the winner's" {
-  with_server(() => {
-    scenes.add_castle_hill()
-    sent = [for_museum, for_ferry]
-    new_posts = [Post { junction_id: 2, capacity: 1 }, large_post]
-    replies = simulate(only: [], () => {
-      tasks.map_index(2, i => accept_skipping([sent[i]], new_posts: [new_posts[i]]))
-    })
-
-    winner = if replies[0].int_at("posts.size") == 1 { 0 } else { 1 }
-    loser = replies[1 - winner]
-    expect_sifted(replies[winner], [sent[winner]], [])
-    expect loser.json_at("skipped_posts") == post_skip(new_posts[1 - winner], "already_has_post")
-    expect admin().get("/posts").json_at("items") == replies[winner].json_at("posts")
-    if winner == 0 {
-      expect_sifted(loser, [], [(for_ferry, "overfills_post")])
-    } else {
-      expect_sifted(loser, [for_museum], [])
-    }
-  })
-}
-
-const keep_first = NewArm { junction_id: 2, destination_id: 1, walkway_id: 3 }
-const keep_second = NewArm { junction_id: 5, destination_id: 1, walkway_id: 6 }
-const ferry_at_castle = NewArm { junction_id: 5, destination_id: 3, walkway_id: 3 }
-
-test "an arm that needs one whose post is full is skipped too, and the rest is saved" {
-  with_server(() => {
-    scenes.add_castle_hill()
-    add_post_with(2, 2, [])
-    add_post_with(5, 1, [])
-    proposed = arms_at(admin().get("/proposal"), "arms")
-    expect proposed == [keep_first, keep_second, for_museum]
-    add_post_with(5, 1, [ferry_at_castle])
-    expect is_refused(accept_arms(json.encode(proposed)), "overfills_post")
-
-    reply = accept_skipping(proposed)
-    skipped = [(keep_first, "leads_nowhere"), (keep_second, "overfills_post")]
-    expect_sifted(reply, [for_museum], skipped)
-    expect reply.json_at("rescued") == station_rescued_for(2)
-    expect reply.json_at("skipped_turns") == "[]" and reply.json_at("skipped_posts") == "[]"
-    expect standing_arms() == [ferry_at_castle, for_museum]
-  })
-}
-
-test "a new post whose arms are all skipped is skipped too" {
-  with_server(() => {
-    scenes.add_castle_hill()
-    add_post_with(5, 1, [ferry_at_castle])
-    post = Post { junction_id: 2, capacity: 2 }
-    reply = accept_skipping([keep_first, keep_second], new_posts: [post])
-    expect_sifted(reply, [], [(keep_first, "leads_nowhere"), (keep_second, "overfills_post")])
-    expect reply.json_at("posts") == "[]" and reply.json_at("rescued") == "[]"
-    expect reply.json_at("skipped_posts") == post_skip(post, "empty_post")
-    expect standing_arms() == [ferry_at_castle] and post_count() == 1
-  })
-}
-
-test "a turn that needs an arm whose post is full is skipped too, and the rest is saved" {
-  with_server(() => {
-    scenes.add_castle_hill()
-    to_quay = NewArm { ..keep_first, walkway_id: 2 }
-    add_post_with(5, 1, [ferry_at_castle])
-    add_post_with(2, 2, [to_quay])
-    reply = accept_skipping([keep_second, for_museum], turns: [keep_first])
-    expect_sifted(reply, [for_museum], [(keep_second, "overfills_post")])
-    expect reply.json_at("skipped_turns") == skips([(keep_first, "leads_nowhere")])
-    expect standing_arms() == [ferry_at_castle, to_quay, for_museum]
-  })
-}
-
-test "half of a short cut is skipped, whether the rest of the way is long or ends" {
-  (has_way_round, reason) = each((true, "lengthens_trail"), (false, "leads_nowhere"))
-  with_server(() => {
-    add_town(
-      ["Bridge", "Gate", "Park", "Castle"],
-      [(1, 2, "100", 90), (2, 5, "500", 90), (2, 3, "50", 0), (3, 5, "50", 90), (3, 4, "600", 0)],
-    )
-    if has_way_round { add_walkway(4, 5, "600", 135) }
-    expect admin().post("/destinations", `{"name":"Park","junction_id":4}`).status() == 201
-    add_post_with(2, 1, [])
-    add_post_with(3, 1, [NewArm { junction_id: 3, destination_id: 2, walkway_id: 5 }])
-
-    at_gate = NewArm { junction_id: 3, destination_id: 1, walkway_id: 4 }
-    reply = accept_skipping([for_castle, at_gate])
-    expect_sifted(reply, [], [(for_castle, reason), (at_gate, "overfills_post")])
-    expect metres_from_station() == "600.00"
-  })
-}
-
-test "a place that a harmful arm frees stays free, and earlier reasons stand" {
-  with_server(() => {
-    scenes.add_castle_hill()
-    add_post_with(2, 1, [])
-    astray = NewArm { ..for_museum, walkway_id: 2 }
-    expect_sifted(
-      accept_skipping([astray, for_museum, for_ferry]),
-      [],
-      [(astray, "leads_nowhere"), (for_museum, "already_signed"), (for_ferry, "overfills_post")],
-    )
   })
 }

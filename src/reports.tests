@@ -3,7 +3,8 @@ import tasks
 import server/scenarios { Reply, TestClient, anonymous }
 import server/two_worlds
 import ./client { arrow, record_arm }
-import ./scenes { add_old_town, add_volunteer, admin, server_keys, with_server }
+import ./maps { add_old_town }
+import ./scenes { add_volunteer, admin, server_keys, with_server }
 
 with scenarios
 with Keys, keys.KeyChecks = server_keys()

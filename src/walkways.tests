@@ -1,6 +1,7 @@
 import keys
 import tasks
 import server/scenarios
+import ./maps { add_castle_hill, metres_from_station }
 import ./scenes { add_junctions, admin, server_keys, with_server }
 
 with scenarios
@@ -51,20 +52,16 @@ test "the shortest and longest walkways are kept exactly, and add up exactly" {
   })
 }
 
-fn metres_to_museum() -> Text {
-  admin().get("/destinations/2/trails/1").json_at("trail.metres")
-}
-
 test "a corrected walkway stays curved or straight, unless staff give its far bearing" {
   left_out = each("", `,"to_bearing":null`)
   with_server(() => {
-    scenes.add_castle_hill()
+    add_castle_hill()
     curved = `{"from_id":1,"to_id":2,"metres":300.3,"from_bearing":90,"to_bearing":180}`
-    expect admin().put("/walkways/1", curved).status() == 200 and metres_to_museum() == "380.35"
+    expect admin().put("/walkways/1", curved).status() == 200 and metres_from_station(2) == "380.35"
 
     longer = "\{\"from_id\":1,\"to_id\":2,\"metres\":310,\"from_bearing\":90{left_out}}"
     expect admin().put("/walkways/1", longer).int_at("to_bearing") == 180
-    expect metres_to_museum() == "390.05"
+    expect metres_from_station(2) == "390.05"
 
     before = admin().get("/walkways").body
     swapped = longer.replace(`"from_id":1,"to_id":2`, `"from_id":2,"to_id":1`)
