@@ -1,6 +1,6 @@
 // The maps that the example tests share. In an empty database, each kind of id counts from 1.
 import json
-import ./client { ArrowIds, add_post }
+import ./client { ArrowIds, add_post, arrow }
 import ./scenes { add_junctions, add_volunteer, add_walkway, admin }
 
 pub fn add_destination(name: Str, junction_id: Int) {
@@ -107,7 +107,18 @@ pub fn station_rescued_for(destination_id: Int) -> Text {
   "[\{\"destination_id\":{destination_id},\"start_id\":1,\"metres\":380.35,\"shortest_metres\":380.35}]"
 }
 
-// ## The street with a tower
+// ## Circles
+
+// The arms at the bridge, 2, the market, 3, and the church, 4, lead round in a circle.
+pub fn add_circle() {
+  add_town(
+    ["Bridge", "Market", "Church", "Castle"],
+    [(1, 2, "100", 90), (2, 3, "30", 90), (3, 4, "40", 0), (4, 2, "50", 217), (4, 5, "60", 90)],
+  )
+  for junction_id in 2..=4 {
+    add_post(junction_id, 1, [arrow(junction_id, 1, junction_id)])
+  }
+}
 
 // People on this street keep straight on past 2 and 3, and either end bends round to the tower. So
 // an arm at 2 may point to 3, or one at 3 to 2, but together they would make a circle.

@@ -40,11 +40,3 @@ pub fn add_walkway(from_id: Int, to_id: Int, metres: Str, bearing: Int) {
     "\{\"from_id\":{from_id},\"to_id\":{to_id},\"metres\":{metres},\"from_bearing\":{bearing}}"
   expect admin().post("/walkways", walkway).status() == 201
 }
-
-pub fn arm_json(junction_id: Int, destination_id: Int, walkway_id: Int) -> Text {
-  json.object()
-    .put("junction_id", junction_id)
-    .put("destination_id", destination_id)
-    .put("walkway_id", walkway_id)
-    .finish()
-}
