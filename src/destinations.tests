@@ -1,5 +1,6 @@
 import keys
 import server/scenarios
+import ./maps { add_castle_hill }
 import ./scenes { add_junctions, admin, server_keys, with_server }
 
 with scenarios
@@ -18,5 +19,12 @@ test "staff record a destination, move it and delete it" {
     expect admin().delete("/junctions/2").status() == 409
     expect admin().delete("/destinations/1").status() == 204
     expect admin().get("/destinations").int_at("items.size") == 0
+  })
+}
+
+test "a destination can't be renamed to another's name" {
+  with_server(() => {
+    add_castle_hill()
+    expect admin().put("/destinations/1", `{"name":"Museum","junction_id":7}`).status() == 409
   })
 }

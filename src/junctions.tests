@@ -35,6 +35,18 @@ test "a name that Postgres can't store is the caller's mistake" {
   })
 }
 
+test "a name has up to 100 characters, and an unknown field is refused" {
+  with_server(() => {
+    add_castle_hill()
+    for (size, status) in [(100, 200), (101, 400)] {
+      renamed = json.object().put("name", "é".repeat(size)).finish()
+      expect admin().put("/junctions/1", renamed).status() == status
+    }
+
+    expect admin().put("/junctions/1", `{"name":"Station","start":true}`).status() == 400
+  })
+}
+
 fn stopped_trails() -> List<Int> {
   survey = admin().get("/survey")
   List.filled_by(2, at => survey.int_at("destinations.{at}.stops"))

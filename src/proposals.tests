@@ -60,6 +60,18 @@ test "a bad trust_reports is refused as it is on the survey" {
   })
 }
 
+test "an unknown option is ignored, and one that's given twice is refused" {
+  with_server(() => {
+    add_castle_hill()
+    add_post(bridge, 2)
+    add_post(castle, 1)
+    usual = expect_proposal("", [keep_first, keep_second, for_museum])
+    expect admin().get("/proposal?max_arm=1").body == usual.body
+    _ = expect_proposal("?max_arms=1", [for_museum])
+    expect admin().get("/proposal?max_arms=1&max_arms=2").status() == 400
+  })
+}
+
 // ## New arms
 
 test "a proposal rescues the station by the short way, and staff accept it" {

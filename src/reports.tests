@@ -56,6 +56,15 @@ test "a dismissed report leaves the arm up, and it can be reported again" {
   })
 }
 
+test "a note has up to 1,000 characters" {
+  with_signed_bridge(() => {
+    for (size, status) in [(1001, 400), (1000, 201)] {
+      body = json.object().put("arm_id", 1).put("note", "é".repeat(size)).finish()
+      expect admin().post("/reports", body).status() == status
+    }
+  })
+}
+
 test "staff see every report, and a volunteer only their own" {
   with_signed_bridge(() => {
     (ann, bo) = (add_volunteer("ann"), add_volunteer("bo"))

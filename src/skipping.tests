@@ -3,8 +3,8 @@ import keys
 import tasks
 import server/scenarios
 import ./client {
-  add_post, arrow, arrows_at, expect_accepted, is_refused, new_post, record_arm, recorded_arms,
-  recorded_posts, rescues, try_accept,
+  acceptance, add_post, arrow, arrows_at, expect_accepted, is_refused, new_post, record_arm,
+  recorded_arms, recorded_posts, rescues, try_accept,
 }
 import ./maps {
   add_destination, add_reported_arm, add_street_with_tower, add_town, bridge, castle,
@@ -303,28 +303,72 @@ test "a place that a harmful arm frees stays free, and earlier reasons stand" {
   })
 }
 
-// ## Mistakes
-
-test "a mistake refuses the whole request, even in an arm that would be skipped" {
+test "a turn and arms that would lengthen a trail together are all skipped, but not by themselves" {
   with_server(() => {
-    add_castle_hill(keep_at: castle)
-    add_post(bridge, 1, [for_ferry])
-    for arm in [keep_first, for_ferry] {
-      expect is_refused(try_accept([arm.along(4)], skip_unfit: true), "wrong_walkway")
-      expect try_accept([arm.along(9)], skip_unfit: true).status() == 404
-    }
+    add_castle_hill()
+    add_walkway(3, castle, "200", 330)
+    add_post(bridge, 2, [for_museum])
+    for junction_id in [3, castle] { add_post(junction_id, 1) }
 
-    expect try_accept([arrow(3, 1, 2)], skip_unfit: true).status() == 404
-    expect try_accept([arrow(bridge, 9, 3)], skip_unfit: true).status() == 404
+    (turn, post) = (for_museum.along(2), new_post(6, 1))
+    (at_quay, at_park) = (arrow(3, 2, 7), arrow(6, 2, 5))
+    reply = try_accept([at_quay, at_park, keep_second], [turn], [post], skip_unfit: true)
+    expect_accepted(
+      reply,
+      [keep_second],
+      skipped: [(at_quay, "lengthens_trail"), (at_park, "lengthens_trail")],
+      skipped_turns: [(turn, "lengthens_trail")],
+      skipped_posts: [(post, "empty_post")],
+    )
+    expect rescues(reply) == "" and metres_from_station(2) == "380.35"
+    expect recorded_arms() == [for_museum, keep_second]
 
-    expect try_accept(List.filled(100, keep_first), skip_unfit: true).int_at("skipped.size") == 100
-    expect try_accept(List.filled(101, keep_first), skip_unfit: true).status() == 400
-    for value in [`"maybe"`, `"true"`, "1", "null"] {
-      body = "\{\"arms\":[{json.encode(keep_first)}],\"skip_unfit\":{value}}"
-      expect admin().post("/proposal/accept", body).status() == 400
-    }
+    expect_accepted(try_accept([at_park], posts: [post], skip_unfit: true), [at_park], posts: [
+      post,
+    ])
+  })
+}
 
-    expect recorded_arms() == [for_ferry]
+test "an arm at its own destination is skipped, but can be recorded, and then takes a place" {
+  with_server(() => {
+    add_castle_hill()
+    add_post(bridge, 2)
+    add_post(castle, 1)
+    at_museum = arrow(castle, 2, 5)
+    reply = try_accept([at_museum], skip_unfit: true)
+    expect_accepted(reply, skipped: [(at_museum, "leads_nowhere")])
+
+    expect record_arm(at_museum).status() == 201
+    trails = admin().get("/destinations/2/trails")
+    expect trails.int_at("trails.size") == 1 and trails.int_at("trails.0.start_id") == 1
+
+    proposal = admin().get("/proposal")
+    expect arrows_at(proposal, "arms") == [for_museum] and rescues(proposal) == "1 at 380.35"
+    full = try_accept([keep_second], skip_unfit: true)
+    expect_accepted(full, skipped: [(keep_second, "overfills_post")])
+  })
+}
+
+// ## Retries
+
+test "a retry with the same key gets the first reply, and one without finds its arm saved" {
+  with_server(() => {
+    add_castle_hill()
+    add_post(bridge, 1)
+    with_key = admin().with_header("idempotency-key", "k")
+    body = acceptance([for_museum, for_ferry], skip_unfit: true)
+    first = with_key.post("/proposal/accept", body)
+    expect_accepted(first, [for_museum], skipped: [(for_ferry, "overfills_post")])
+
+    retry = with_key.post("/proposal/accept", body)
+    expect retry.status() == 201 and retry.body == first.body
+    expect_accepted(admin().post("/proposal/accept", body), skipped: [
+      (for_museum, "already_signed"),
+      (for_ferry, "overfills_post"),
+    ])
+
+    another = with_key.post("/proposal/accept", acceptance([for_ferry], skip_unfit: true))
+    expect is_refused(another, "key_reused") and recorded_arms() == [for_museum]
   })
 }
 

@@ -68,6 +68,15 @@ test "a detour is only long once it's over the percentage" {
   expect Trail([1], 0, :arrives(1501), 1000, 150).is_long_detour
 }
 
+test "detour_percent is from 100 to 100,000" {
+  with_server(() => {
+    add_old_town()
+    for (percent, status) in [(99, 400), (100, 200), (100_000, 200), (100_001, 400)] {
+      expect admin().get("/survey?detour_percent={percent}").status() == status
+    }
+  })
+}
+
 test "a trail's steps add up to its length, and say which arms were followed" {
   with_server(() => {
     add_old_town()

@@ -73,6 +73,23 @@ test "a corrected walkway stays curved or straight, unless staff give its far be
   })
 }
 
+test "a curved walkway whose bearings come to be 180° apart is then straight" {
+  with_server(() => {
+    add_castle_hill()
+    curved = `{"from_id":1,"to_id":2,"metres":300.3,"from_bearing":90,"to_bearing":180}`
+    expect admin().put("/walkways/1", curved).status() == 200
+
+    swapped = `{"from_id":2,"to_id":1,"metres":300.3,"from_bearing":90,"to_bearing":null}`
+    refused = admin().put("/walkways/1", swapped)
+    expect refused.status() == 400 and refused.contains("needs_to_bearing")
+
+    north = `{"from_id":1,"to_id":2,"metres":300.3,"from_bearing":0,"to_bearing":null}`
+    expect admin().put("/walkways/1", north).int_at("to_bearing") == 180
+    veering = `{"from_id":1,"to_id":2,"metres":300.3,"from_bearing":10}`
+    expect admin().put("/walkways/1", veering).int_at("to_bearing") == 190
+  })
+}
+
 test "when one curves a walkway as another corrects its length, the curve isn't lost" {
   with_server(() => {
     add_junctions(["Station", "Square"])
