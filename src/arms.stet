@@ -22,19 +22,19 @@ pub fn add_routes(edit router: http.Router<Text>) {
 // An arm on the post at a junction, which sends visitors to a destination along a walkway.
 pub data Arm is Json, Row { id: Int, junction_id: Int, destination_id: Int, walkway_id: Int }
 
-pub data NewArm is Json { junction_id: Int, destination_id: Int, walkway_id: Int }
+// An `assessment.Arrow` by its ids: what a new arm should show, or a turned one.
+pub data ArrowIds is Json { junction_id: Int, destination_id: Int, walkway_id: Int }
 
-// The arm without its own id.
-pub fn Arm.place(self) -> NewArm {
+pub fn Arm.arrow(self) -> ArrowIds {
   claim result.junction_id == @junction_id
     and result.destination_id == @destination_id
     and result.walkway_id == @walkway_id
 
-  NewArm { junction_id: @junction_id, destination_id: @destination_id, walkway_id: @walkway_id }
+  ArrowIds { junction_id: @junction_id, destination_id: @destination_id, walkway_id: @walkway_id }
 }
 
-// Whether they're at one junction for one destination, whichever way they point.
-pub fn NewArm.has_same_slot(self, other: NewArm) -> Bool {
+// A site is one junction for one destination. It has room for one arm, whichever way that points.
+pub fn ArrowIds.has_same_site(self, other: ArrowIds) -> Bool {
   @junction_id == other.junction_id and @destination_id == other.destination_id
 }
 
@@ -60,42 +60,42 @@ fn list_arms(_: SignedIn<Text>, filter: Filter, paging: Paging) -> Page<Arm> {
 }
 
 // The database itself refuses, with 409, an arm that overfills its post.
-pub fn put_up(staff: Staff<Text>, edit tx: Tx, new: NewArm) -> Arm {
-  _ = posts.find(edit tx, new.junction_id)
-  _ = destinations.find(edit tx, new.destination_id)
-  check_walkway(edit tx, new)
+pub fn put_up(staff: Staff<Text>, edit tx: Tx, arrow: ArrowIds) -> Arm {
+  _ = posts.find(edit tx, arrow.junction_id)
+  _ = destinations.find(edit tx, arrow.destination_id)
+  check_walkway(edit tx, arrow)
   tx.execute_one<Arm>("""
     insert into {access.arms_for_staff(staff)} (junction_id, destination_id, walkway_id)
-    values ({new.junction_id}, {new.destination_id}, {new.walkway_id})
+    values ({arrow.junction_id}, {arrow.destination_id}, {arrow.walkway_id})
     on conflict (destination_id, junction_id) do nothing returning *
     """)
     else fail already_signed()
 }
 
 // The junction's arm for the destination. Fails unless it could point along that walkway.
-pub fn find_to_turn(edit tx: Tx, new: NewArm) -> Arm {
+pub fn find_to_turn(edit tx: Tx, arrow: ArrowIds) -> Arm {
   arm = tx.one<Arm>("""
     select * from {access.all_arms()}
-    where junction_id = {new.junction_id} and destination_id = {new.destination_id}
+    where junction_id = {arrow.junction_id} and destination_id = {arrow.destination_id}
     """)
     else fail no_such_arm()
-  check_walkway(edit tx, new)
+  check_walkway(edit tx, arrow)
   arm
 }
 
-pub fn turn(staff: Staff<Text>, edit tx: Tx, new: NewArm) -> Arm {
-  arm = find_to_turn(edit tx, new)
-  if arm.walkway_id == new.walkway_id { fail already_turned() }
+pub fn turn(staff: Staff<Text>, edit tx: Tx, arrow: ArrowIds) -> Arm {
+  arm = find_to_turn(edit tx, arrow)
+  if arm.walkway_id == arrow.walkway_id { fail already_turned() }
 
   row.required(tx.execute_one<Arm>("""
-    update {access.arms_for_staff(staff)} set walkway_id = {new.walkway_id}
+    update {access.arms_for_staff(staff)} set walkway_id = {arrow.walkway_id}
     where id = {arm.id} returning *
     """))
 }
 
-pub fn check_walkway(edit tx: Tx, new: NewArm) {
-  walkway = walkways.find(edit tx, new.walkway_id)
-  if new.junction_id != walkway.from_id and new.junction_id != walkway.to_id {
+pub fn check_walkway(edit tx: Tx, arrow: ArrowIds) {
+  walkway = walkways.find(edit tx, arrow.walkway_id)
+  if arrow.junction_id != walkway.from_id and arrow.junction_id != walkway.to_id {
     fail wrong_walkway()
   }
 }
@@ -112,8 +112,8 @@ pub fn already_signed() -> error.Error {
   error.conflict("That post already has an arm for that destination.", code: "already_signed")
 }
 
-fn add_arm(staff: Staff<Text>, edit tx: Tx, new: NewArm) -> Created<Arm> {
-  Created(put_up(staff, edit tx, new))
+fn add_arm(staff: Staff<Text>, edit tx: Tx, arrow: ArrowIds) -> Created<Arm> {
+  Created(put_up(staff, edit tx, arrow))
 }
 
 // The arm is gone, so each open report that says so is right.

@@ -1,8 +1,8 @@
 // Turns the database's rows, which have ids, into streets and signs, which are numbered from 0.
 import server/db { Tx }
 import ./access
-import ./additions { Addition }
-import ./arms { Arm, NewArm }
+import ./assessment { Arrow }
+import ./arms { Arm, ArrowIds }
 import ./destinations { Destination }
 import ./junctions { Junction }
 import ./streets { End, Link, Streets }
@@ -68,8 +68,9 @@ pub data City {
   signage: Signage,
 }
 
-// Whether an arm with these ids is that destination's, at that junction, and points along that leg.
-pub spec fn City.is_arm(self, ids: NewArm, destination: Int, junction: Int, leg: Int) -> Bool {
+// Whether an arrow with these ids is that destination's, at that junction, and points along that
+// leg.
+pub spec fn City.is_arrow(self, ids: ArrowIds, destination: Int, junction: Int, leg: Int) -> Bool {
   @destinations.ids.get(destination) == ids.destination_id
     and @junctions.ids.get(junction) == ids.junction_id
     and @walkways.ids.get(leg / 2) == ids.walkway_id
@@ -108,7 +109,7 @@ pub fn City.new(records: Records) -> City {
   // No arm is made up, and none is lost.
   claim every destination, signs in result.signage.signs {
     every junction, leg in signs.arms {
-      any arm in records.arms { result.is_arm(arm.place(), destination, junction, leg) }
+      any arm in records.arms { result.is_arrow(arm.arrow(), destination, junction, leg) }
     }
   }
 
@@ -131,27 +132,29 @@ pub fn City.new(records: Records) -> City {
     destinations: Numbering(records.destinations.map(destination => destination.id.value)),
   }
 
-  standing = city.all_numbered(records.arms.map(row => row.place()))
-  hang(edit city.signage.signs, standing)
+  arrows = city.all_numbered(records.arms.map(arm => arm.arrow()))
+  hang(edit city.signage.signs, arrows)
   city
 }
 
-fn hang(edit all_signs: [Signs], standing: [Addition]) {
+fn hang(edit all_signs: [Signs], arrows: [Arrow]) {
   proved require every signs in all_signs { signs.arms.is_empty() }
   claim every destination, signs in all_signs { signs.goal == (old all_signs)[destination].goal }
-  claim every arm in standing {
-    all_signs.get(arm.destination) is some(signs) and signs.arms.has(arm.junction)
+  claim every arrow in arrows {
+    all_signs.get(arrow.destination) is some(signs) and signs.arms.has(arrow.junction)
   }
 
   claim every destination, signs in all_signs {
     every junction, leg in signs.arms {
-      any arm in standing {
-        arm.destination == destination and arm.junction == junction and arm.leg == leg
+      any arrow in arrows {
+        arrow.destination == destination and arrow.junction == junction and arrow.leg == leg
       }
     }
   }
 
-  for arm in standing { all_signs[arm.destination].arms[arm.junction] = arm.leg }
+  for arrow in arrows {
+    all_signs[arrow.destination].arms[arrow.junction] = arrow.leg
+  }
 }
 
 fn links_of(junctions: Numbering, rows: [Walkway]) -> List<Link> {
@@ -181,31 +184,33 @@ fn marked_starts(rows: [Junction]) -> List<Size> {
   starts
 }
 
-pub fn City.all_numbered(self, all_ids: [NewArm]) -> List<Addition> {
+pub fn City.all_numbered(self, all_ids: [ArrowIds]) -> List<Arrow> {
   claim result.size == all_ids.size
-  claim every at, arm in result { @is_arm(all_ids[at], arm.destination, arm.junction, arm.leg) }
+  claim every at, arrow in result {
+    @is_arrow(all_ids[at], arrow.destination, arrow.junction, arrow.leg)
+  }
 
   all_ids.map(ids => @numbered(ids))
 }
 
-pub fn City.numbered(self, ids: NewArm) -> Addition {
-  claim @is_arm(ids, result.destination, result.junction, result.leg)
+pub fn City.numbered(self, ids: ArrowIds) -> Arrow {
+  claim @is_arrow(ids, result.destination, result.junction, result.leg)
 
   junction = @junctions.number(ids.junction_id)
   leg = @signage.streets.exit_by(junction, @walkways.number(ids.walkway_id))
     else panic("an arm is at an end of its walkway")
-  Addition { destination: @destinations.number(ids.destination_id), junction, leg }
+  Arrow { destination: @destinations.number(ids.destination_id), junction, leg }
 }
 
-pub fn City.with_ids(self, arm: Addition) -> NewArm {
-  claim if @signage.streets.legs.get(arm.leg) is some(leg) and leg.from == arm.junction {
-    @is_arm(result, arm.destination, arm.junction, arm.leg)
+pub fn City.with_ids(self, arrow: Arrow) -> ArrowIds {
+  claim if @signage.streets.legs.get(arrow.leg) is some(leg) and leg.from == arrow.junction {
+    @is_arrow(result, arrow.destination, arrow.junction, arrow.leg)
   }
 
-  NewArm {
-    junction_id: @junctions.ids[arm.junction],
-    destination_id: @destinations.ids[arm.destination],
-    walkway_id: @walkway_id(arm.leg),
+  ArrowIds {
+    junction_id: @junctions.ids[arrow.junction],
+    destination_id: @destinations.ids[arrow.destination],
+    walkway_id: @walkway_id(arrow.leg),
   }
 }
 

@@ -3,7 +3,7 @@ import json
 import keys
 import random
 import server/scenarios
-import ./additions { Addition, Changes, NewPost }
+import ./assessment { Arrow, Changes, NewPost }
 import ./client {
   PostIds, Rescued, arrows_at, expect_accepted, recorded_arms, recorded_posts, try_accept,
 }
@@ -100,8 +100,8 @@ fn with_reasons<T: Copy>(sent: [T], reasons: [Text?]) -> List<(T, Str)> {
 // Sends the changes, which have to be saved exactly if the model finds no harm in them. With
 // `skip_unfit` only a mistake is refused, and whatever isn't skipped has to be harmless.
 fn try_accepting(edit town: Recorded, sent: Changes, skip_unfit: Bool = false) {
-  arms = sent.arms.map(arm => town.arm_with_ids(arm))
-  turns = sent.turns.map(arm => town.arm_with_ids(arm))
+  arms = sent.arms.map(arm => town.arrow_with_ids(arm))
+  turns = sent.turns.map(arm => town.arrow_with_ids(arm))
   posts = sent.posts.map(post => town.post_with_id(post))
   reply = try_accept(arms, turns, posts, skip_unfit)
 
@@ -115,8 +115,8 @@ fn try_accepting(edit town: Recorded, sent: Changes, skip_unfit: Bool = false) {
     expect is_otherwise_safe and not is_longer
     expect_accepted(
       reply,
-      arms: changes.arms.map(arm => town.arm_with_ids(arm)),
-      turns: changes.turns.map(arm => town.arm_with_ids(arm)),
+      arms: changes.arms.map(arm => town.arrow_with_ids(arm)),
+      turns: changes.turns.map(arm => town.arrow_with_ids(arm)),
       posts: changes.posts.map(post => town.post_with_id(post)),
       skipped: with_reasons(arms, reasons.arms),
       skipped_turns: with_reasons(turns, reasons.turns),
@@ -144,9 +144,9 @@ fn try_accepting(edit town: Recorded, sent: Changes, skip_unfit: Bool = false) {
   expect saved == town.standing_arms() and recorded_posts() == town.standing_posts()
 }
 
-fn find_arms(town: Recorded, listed: [client.ArrowIds], candidates: [Addition]) -> List<Addition> {
+fn find_arrows(town: Recorded, listed: [client.ArrowIds], candidates: [Arrow]) -> List<Arrow> {
   listed.map(arm => {
-    candidates.first_where(candidate => town.arm_with_ids(candidate) == arm)
+    candidates.first_where(candidate => town.arrow_with_ids(candidate) == arm)
       else panic("a proposed arm can't go up")
   })
 }
@@ -155,23 +155,18 @@ const two_arms = Limits { max_arms: 2 }
 
 // Asks for two arms, which have to be the best two of the candidates. `query` asks for the rest of
 // the limits.
-fn propose(
-  town: Recorded,
-  query: Str,
-  candidates: [Addition],
-  limits: Limits = two_arms,
-) -> Changes {
+fn propose(town: Recorded, query: Str, candidates: [Arrow], limits: Limits = two_arms) -> Changes {
   reply = admin().get("/proposal?max_arms=2{query}")
   changes = Changes {
-    arms: find_arms(town, arrows_at(reply, "arms"), candidates),
-    turns: find_arms(town, arrows_at(reply, "turns"), candidates),
+    arms: find_arrows(town, arrows_at(reply, "arms"), candidates),
+    turns: find_arrows(town, arrows_at(reply, "turns"), candidates),
     posts: json.decode<List<PostIds>>(reply.json_at("posts")).map(post => NewPost {
       junction: town.junction_ids.find(post.junction_id) else panic("a post is off the map"),
       capacity: post.capacity,
     }),
   }
 
-  var tried = List<Addition>()
+  var tried = List<Arrow>()
   expect is_within(changes, limits) and reply.json_at("is_best_possible") == "true"
   expect changes.turns.map(turn => (turn.destination, turn.junction)).is_sorted()
   expect changes.posts.map(post => post.junction).is_sorted()
@@ -223,7 +218,7 @@ test "with every kind of work, a proposal is the best and just harmless changes 
 
     query = "&turn_arms=true&max_posts={limits.max_posts}&post_capacity={limits.post_capacity}"
     proposed = propose(town, query, puzzle.candidates(limits), limits)
-    if not proposed.additions().is_empty() { try_accepting(edit town, proposed) }
+    if not proposed.arrows().is_empty() { try_accepting(edit town, proposed) }
 
     // Most drawn changes do harm, so this sends every harmless one and only some of the others.
     for _ in 0..40 {
@@ -246,10 +241,8 @@ test "just the changes that don't fit or would do harm are skipped, and the rest
     for _ in 0..30 {
       // Some arms get rivals for their place, for the same destination or another.
       var sent = town.puzzle.random_changes(edit rng)
-      for arm in sent.additions() {
-        for _ in 0..rng.below(3) {
-          sent.arms.push(Addition { ..arm, destination: rng.below(3) })
-        }
+      for arm in sent.arrows() {
+        for _ in 0..rng.below(3) { sent.arms.push(Arrow { ..arm, destination: rng.below(3) }) }
       }
 
       rng.shuffle(edit sent.arms)
@@ -269,7 +262,7 @@ test "a stale proposal is accepted, whatever colleagues have done meanwhile" (se
 
     limits = Limits { max_arms: 10, turn_arms: true, max_posts: 5, post_capacity: 2 }
     sent = planner.plan(puzzle.signage(), puzzle.inventory(), limits, 1000).changes
-    if sent.additions().is_empty() { return }
+    if sent.arrows().is_empty() { return }
 
     for post in sent.posts {
       if rng.below(2) == 0 {
@@ -278,9 +271,9 @@ test "a stale proposal is accepted, whatever colleagues have done meanwhile" (se
     }
 
     // They put up the very arm, or one for any destination that points any way.
-    for arm in sent.additions() {
+    for arm in sent.arrows() {
       ways = puzzle.town.ways_from(arm.junction)
-      other = Addition { ..arm, destination: rng.below(3), leg: ways[rng.below(ways.size)].leg }
+      other = Arrow { ..arm, destination: rng.below(3), leg: ways[rng.below(ways.size)].leg }
       match rng.below(4) {
         0 => town.put_up_arm(arm)
         1 => town.put_up_arm(other)
@@ -302,14 +295,14 @@ test "a proposal that trusts reports is the one that staff get once they confirm
     // An arm may have no report, dismissed ones, open ones or both.
     volunteers = [add_volunteer("ann"), add_volunteer("bo")]
     var to_confirm = Map<(Size, Size), Int>()
-    for place, arm_id in town.arm_ids {
+    for site, arm_id in town.arm_ids {
       for volunteer in volunteers {
         if rng.below(2) == 0 { continue }
         id = drawn.id_of(volunteer.post("/reports", json.object().put("arm_id", arm_id).finish()))
         if rng.below(3) == 0 {
           expect admin().post("/reports/{id}/dismiss", "").status() == 204
         } else {
-          to_confirm[place] = id
+          to_confirm[site] = id
         }
       }
     }

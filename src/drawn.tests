@@ -3,8 +3,8 @@
 import json { Json }
 import random
 import server/scenarios { Reply }
-import ./additions { Addition, Changes, NewPost }
-import ./client { ArrowIds, Metres, PostIds, Rescued, arrow, record_arm }
+import ./assessment { Arrow, Changes, NewPost }
+import ./client { ArrowIds, Metres, PostIds, Rescued, record_arm }
 import ./puzzles { Puzzle }
 import ./scenes { admin }
 import ./trails { Signs }
@@ -71,13 +71,13 @@ pub fn record(edit rng: random.Rng, take puzzle: Puzzle) -> Recorded {
 
     for destination, signs in puzzle.signs {
       leg = signs.arms.get(junction) else continue
-      arm = arrow(junction_ids[junction], destination_ids[destination], walkway_ids[leg / 2])
+      arm = client.arrow(junction_ids[junction], destination_ids[destination], walkway_ids[leg / 2])
       arm_ids[(destination, junction)] = id_of(record_arm(arm))
     }
   }
 
-  for place in puzzle.reported {
-    _ = id_of(admin().post("/reports", json.object().put("arm_id", arm_ids[place]).finish()))
+  for site in puzzle.reported {
+    _ = id_of(admin().post("/reports", json.object().put("arm_id", arm_ids[site]).finish()))
   }
 
   Recorded { puzzle, junction_ids, walkway_ids, destination_ids, arm_ids }
@@ -91,16 +91,16 @@ pub fn Recorded.put_up_post(edit self, post: NewPost) {
 }
 
 // A colleague records an arm, in place of any for its destination, if the post has room.
-pub fn Recorded.put_up_arm(edit self, arm: Addition) {
-  place = (arm.destination, arm.junction)
-  if @arm_ids.get(place) is some(id) {
+pub fn Recorded.put_up_arm(edit self, arm: Arrow) {
+  site = (arm.destination, arm.junction)
+  if @arm_ids.get(site) is some(id) {
     expect admin().delete("/arms/{id}").status() == 204
-    _ = @puzzle.reported.swap_remove(place)
+    _ = @puzzle.reported.swap_remove(site)
     @puzzle.room[arm.junction] += 1
   }
 
   if @puzzle.room[arm.junction] == 0 { return }
-  @arm_ids[place] = id_of(record_arm(@arm_with_ids(arm)))
+  @arm_ids[site] = id_of(record_arm(@arrow_with_ids(arm)))
   @puzzle.make(Changes { arms: [arm] })
 }
 
@@ -158,11 +158,11 @@ pub fn Recorded.steps(self, signs: Signs, start: Size) -> List<Step> {
   steps
 }
 
-pub fn Recorded.arm_with_ids(self, arm: Addition) -> ArrowIds {
+pub fn Recorded.arrow_with_ids(self, arrow: Arrow) -> ArrowIds {
   ArrowIds {
-    junction_id: @junction_ids[arm.junction],
-    destination_id: @destination_ids[arm.destination],
-    walkway_id: @walkway_ids[arm.leg / 2],
+    junction_id: @junction_ids[arrow.junction],
+    destination_id: @destination_ids[arrow.destination],
+    walkway_id: @walkway_ids[arrow.leg / 2],
   }
 }
 
@@ -186,7 +186,7 @@ pub fn Recorded.standing_arms(self) -> List<ArrowIds> {
   var found = List<ArrowIds>()
   for destination, signs in @puzzle.signs {
     for junction in signs.arms.keys().sorted() {
-      found.push(@arm_with_ids(Addition { destination, junction, leg: signs.arms[junction] }))
+      found.push(@arrow_with_ids(Arrow { destination, junction, leg: signs.arms[junction] }))
     }
   }
 

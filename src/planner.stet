@@ -1,13 +1,13 @@
 // Searches for the changes that rescue the most starting points, across all the destinations that
 // compete for places on the posts.
 //
-// It only chooses where arms go. A place that has an arm already gets a turn, and one with no post
+// It only chooses where arms go. A site that has an arm already gets a turn, and one with no post
 // gets a new post. An arm can always point along the best way from its junction, so choosing one
-// more place never rescues fewer. The search is branch and bound: take the last arm of the best
+// more site never rescues fewer. The search is branch and bound: take the last arm of the best
 // chain, see what follows, and then rule that arm out and look again. Its first descent is the
 // greedy answer, and it improves on that for as long as its allowance of work lasts. Any arms that
 // are then spare are spent greedily.
-import ./additions { Addition, Changes, Inventory, NewPost }
+import ./assessment { Arrow, Changes, Inventory, NewPost }
 import ./outlook { Outlook }
 import ./trails { Signage }
 import ./ways { Slot, Ways }
@@ -38,8 +38,8 @@ fn Limits.stages(self) -> List<Limits> {
 pub data Plan { changes: Changes = Changes {}, rescued: Int = 0, is_best_possible: Bool = false }
 
 fn Plan.is_better(self, other: Plan) -> Bool {
-  (@rescued, -@changes.posts.size, -@changes.additions().size)
-    > (other.rescued, -other.changes.posts.size, -other.changes.additions().size)
+  (@rescued, -@changes.posts.size, -@changes.arrows().size)
+    > (other.rescued, -other.changes.posts.size, -other.changes.arrows().size)
 }
 
 pub fn plan(
@@ -68,20 +68,16 @@ fn broken_starts(signage: Signage, signs: trails.Signs) -> List<Size> {
   broken
 }
 
-// A place for one destination's arm.
-data Place { destination: Size, junction: Size }
+// One junction for one destination. It has room for one arm, whichever way that points.
+data Site { destination: Size, junction: Size }
 
-// A destination's outlook, from when `as_of` places had been chosen. Later choices for other
+// A destination's outlook, from when `as_of` sites had been chosen. Later choices for other
 // destinations only use up arms and room, or put up posts that it could have put up itself. So a
 // stale one is too hopeful, but never too gloomy.
 data Prospect { outlook: Frozen<Outlook>, as_of: Size }
 
-// All the plans that have the chosen places, and none of those that are ruled out.
-data Branch {
-  chosen: List<Place> = [],
-  ruled_out: List<Place> = [],
-  prospects: List<Prospect> = [],
-}
+// All the plans that have the chosen sites, and none of those that are ruled out.
+data Branch { chosen: List<Site> = [], ruled_out: List<Site> = [], prospects: List<Prospect> = [] }
 
 fn Branch.rescued(self) -> Int { @prospects.sum(prospect => prospect.outlook.rescued) }
 
@@ -92,14 +88,14 @@ fn Branch.ceiling(self, max_arms: Size) -> Int {
 }
 
 // The last arm of the best chain. That one already has a complete trail ahead of it.
-fn Branch.most_promising(self) -> Place? {
+fn Branch.most_promising(self) -> Site? {
   var best: (Size, outlook.Chain)? = none
   for destination, prospect in @prospects {
     chain = prospect.outlook.best_chain else continue
     if best is not some((_, other)) or chain.is_better(other) { best = (destination, chain) }
   }
 
-  best.map(((destination, chain)) => Place { destination, junction: chain.last_arm })
+  best.map(((destination, chain)) => Site { destination, junction: chain.last_arm })
 }
 
 data Search {
@@ -110,7 +106,7 @@ data Search {
   broken: [List<Size>],  // for each destination
   has_greedy_answer: Bool = false,
   work: Size = 0,  // since the greedy answer
-  best: List<Place> = [],
+  best: List<Site> = [],
   most_rescued: Int = 0,
   most_possible: Int = Int.max_value(),  // once a search has settled that
 }
@@ -157,14 +153,14 @@ fn Search.root(edit self) -> Branch {
 fn Search.top_up(edit self, root: Branch, take found: Plan) -> Plan {
   @most_rescued = found.rescued
   loop {
-    kept = found.changes.additions()
+    kept = found.changes.arrows()
     if kept.size == @limits.max_arms or not @spend_spare_arms(root, kept) { return found }
     found = @aim_all()
   }
 }
 
 // Returns whether the branch is settled: it has no plan that beats the best one found.
-// allow(may-not-terminate): each call chooses one more place, and there are at most `max_arms`.
+// allow(may-not-terminate): each call chooses one more site, and there are at most `max_arms`.
 fn Search.explore(edit self, take branch: Branch) -> Bool {
   if branch.rescued() > @most_rescued {
     @most_rescued = branch.rescued()
@@ -174,35 +170,35 @@ fn Search.explore(edit self, take branch: Branch) -> Bool {
   loop {
     ceiling = min(branch.ceiling(@limits.max_arms), @most_possible)
     if ceiling <= @most_rescued { return true }
-    place = branch.most_promising() else panic("only a chain raises the ceiling")
+    site = branch.most_promising() else panic("only a chain raises the ceiling")
 
-    if branch.prospects[place.destination].as_of == branch.chosen.size {
-      var with_place = copy branch
-      with_place.chosen.push(place)
-      with_place.prospects[place.destination] = @look(with_place, place.destination)
-      is_settled = @explore(with_place)
+    if branch.prospects[site.destination].as_of == branch.chosen.size {
+      var with_site = copy branch
+      with_site.chosen.push(site)
+      with_site.prospects[site.destination] = @look(with_site, site.destination)
+      is_settled = @explore(with_site)
       @has_greedy_answer = true
 
       if ceiling <= @most_rescued { return true }
       if not is_settled or @work >= @allowance { return false }
-      branch.ruled_out.push(place)
+      branch.ruled_out.push(site)
     }
 
-    branch.prospects[place.destination] = @look(branch, place.destination)
+    branch.prospects[site.destination] = @look(branch, site.destination)
   }
 }
 
-// Goes on from the arms that were kept, with no place ruled out, and returns whether that rescued
+// Goes on from the arms that were kept, with no site ruled out, and returns whether that rescued
 // more. Once the allowance is used up, this is one greedy descent, which still rescues someone if
 // any plan in its branch does.
-fn Search.spend_spare_arms(edit self, root: Branch, kept: [Addition]) -> Bool {
-  // Only the root's prospects are sure not to be too gloomy, now that places have been freed.
+fn Search.spend_spare_arms(edit self, root: Branch, kept: [Arrow]) -> Bool {
+  // Only the root's prospects are sure not to be too gloomy, now that sites have been freed.
   var branch = Branch {
-    chosen: kept.map(arm => Place { destination: arm.destination, junction: arm.junction }),
+    chosen: kept.map(arrow => Site { destination: arrow.destination, junction: arrow.junction }),
     prospects: root.prospects,
   }
 
-  for destination in Set.of(kept.map(arm => arm.destination)) {
+  for destination in Set.of(kept.map(arrow => arrow.destination)) {
     branch.prospects[destination] = @look(branch, destination)
   }
 
@@ -212,13 +208,13 @@ fn Search.spend_spare_arms(edit self, root: Branch, kept: [Addition]) -> Bool {
 }
 
 fn Search.look(edit self, branch: Branch, destination: Size) -> Prospect {
-  new_posts = @posts_for(branch.chosen.map(place => place.junction))
+  new_posts = @posts_for(branch.chosen.map(site => site.junction))
   var room = copy @inventory.room
   for post in new_posts { room[post.junction] = post.capacity }
-  for place in branch.chosen {
-    is_turn = @signage.signs[place.destination].arms.has(place.junction)
+  for site in branch.chosen {
+    is_turn = @signage.signs[site.destination].arms.has(site.junction)
     if not is_turn {
-      room[place.junction] = (room[place.junction] else panic("each place has a post")) - 1
+      room[site.junction] = (room[site.junction] else panic("each site has a post")) - 1
     }
   }
 
@@ -257,8 +253,8 @@ fn Search.posts_for(self, junctions: [Size]) -> List<NewPost> {
   bare.keys().sorted().map(junction => NewPost { junction, capacity: @limits.post_capacity })
 }
 
-fn junctions_for(destination: Size, places: [Place]) -> List<Size> {
-  places.filter(place => place.destination == destination).map(place => place.junction)
+fn junctions_for(destination: Size, sites: [Site]) -> List<Size> {
+  sites.filter(site => site.destination == destination).map(site => site.junction)
 }
 
 fn Search.aim_all(self) -> Plan {
@@ -274,7 +270,7 @@ fn Search.aim_all(self) -> Plan {
 }
 
 // Points the best plan's arms for a destination, and leaves out any that later ones made needless.
-fn Search.aim(self, destination: Size) -> List<Addition> {
+fn Search.aim(self, destination: Size) -> List<Arrow> {
   var junctions = junctions_for(destination, @best).sorted()
   if junctions.is_empty() { return [] }
 
@@ -290,7 +286,7 @@ fn Search.aim(self, destination: Size) -> List<Addition> {
 
   junctions.map(junction => {
     way = found.by_new_arm[junction] else panic("an arm that's needed leads to the goal")
-    Addition { destination, junction, leg: way.leg }
+    Arrow { destination, junction, leg: way.leg }
   })
 }
 

@@ -11,7 +11,7 @@ fn random_limits(edit rng: random.Rng, max_arms: Size, max_posts: Size) -> Limit
 
 fn expect_best(puzzle: Puzzle, limits: Limits) {
   found = plan(puzzle.signage(), puzzle.inventory(), limits)
-  var arms = List<Addition>()
+  var arms = List<Arrow>()
   expect found.is_best_possible and is_within(found.changes, limits)
   expect puzzle.rank(found.changes)
     == puzzle.best_rank(edit arms, puzzle.candidates(limits), limits)
@@ -35,11 +35,11 @@ test "in a small town, no other changes of any kind do better" (seed: u64) {
 
 // The changes rescue whom the check says, lengthen no trail, and are each needed.
 fn expect_sound(puzzle: Puzzle, found: Changes) {
-  rescues = additions.assess(puzzle.signage(), puzzle.inventory(), found)
+  rescues = assessment.assess(puzzle.signage(), puzzle.inventory(), found)
   expect puzzle.score(found) == rescues.size
 
   for destination, before in puzzle.signs {
-    after = additions.with_additions(before, destination, found.additions())
+    after = assessment.with_arrows(before, destination, found.arrows())
     for start in 0..puzzle.town.junction_count {
       if puzzle.town.distance(before, start) is some(was) {
         expect puzzle.town.distance(after, start) is some(now) and now <= was
@@ -51,8 +51,8 @@ fn expect_sound(puzzle: Puzzle, found: Changes) {
     }
   }
 
-  for arm in found.additions() {
-    fewer = puzzle.changes_for(found.additions().filter(other => other != arm), puzzle.signs.size)
+  for arm in found.arrows() {
+    fewer = puzzle.changes_for(found.arrows().filter(other => other != arm), puzzle.signs.size)
     expect (puzzle.score(fewer) else 0) < rescues.size
   }
 }
@@ -137,10 +137,10 @@ test "of two arms that rescue the same trails, only one is kept" {
     limits: Limits { max_arms: 2 },
     allowance: 0,
     broken,
-    best: [Place { destination: 0, junction: 1 }, Place { destination: 0, junction: 2 }],
+    best: [Site { destination: 0, junction: 1 }, Site { destination: 0, junction: 2 }],
   }
 
-  expect search.aim(0) == [Addition { destination: 0, junction: 1, leg: 8 }]
+  expect search.aim(0) == [Arrow { destination: 0, junction: 1, leg: 8 }]
 }
 
 // Adds junctions with no walkways, and destinations there that nobody can reach.
@@ -167,7 +167,7 @@ test "a town gets its best plan, however much it takes to look at the city aroun
   limits = Limits { max_arms: 2 }
   found = plan(city.signage(), city.inventory(), limits, allowance: 350_000)
 
-  var arms = List<Addition>()
+  var arms = List<Arrow>()
   expect puzzle.rank(found.changes)
     == puzzle.best_rank(edit arms, puzzle.candidates(limits), limits)
   expect found.is_best_possible
@@ -214,7 +214,7 @@ fn expect_well_spent(puzzle: Puzzle, limits: Limits, allowance: Size) -> Int {
   accepted.make(found.changes)
   spare = Limits {
     ..limits,
-    max_arms: limits.max_arms - found.changes.additions().size,
+    max_arms: limits.max_arms - found.changes.arrows().size,
     max_posts: limits.max_posts - found.changes.posts.size,
   }
 

@@ -4,8 +4,8 @@ import json { Json }
 import server/db { Tx }
 import server/http { Created, Staff }
 import server/verbs { Verbs }
-import ./additions { Changes, Harm, Inventory, NewPost, Rescue }
-import ./arms { Arm, NewArm }
+import ./assessment { Changes, Harm, Inventory, NewPost, Rescue }
+import ./arms { Arm, ArrowIds }
 import ./city { City }
 import ./destinations
 import ./junctions
@@ -47,8 +47,8 @@ data Wanted is http.Query {
 data Rescued is Json { destination_id: Int, start_id: Int, metres: Metres, shortest_metres: Metres }
 
 data Proposal is Json {
-  arms: List<NewArm>,
-  turns: List<NewArm>,
+  arms: List<ArrowIds>,
+  turns: List<ArrowIds>,
   posts: List<Post>,
   rescued: List<Rescued>,
   is_best_possible: Bool,
@@ -57,7 +57,7 @@ data Proposal is Json {
 fn propose(staff: Staff<Text>, request: http.Request, wanted: Wanted) -> Proposal {
   // What's sent is what passed the check.
   claim if succeeds {
-    any assess_work(_, _, _, checked) returned rescued {
+    any assess_ids(_, _, _, checked) returned rescued {
       checked.arms == result.arms
         and checked.turns == result.turns
         and checked.posts == result.posts
@@ -95,19 +95,20 @@ fn propose(staff: Staff<Text>, request: http.Request, wanted: Wanted) -> Proposa
     }
 
     plan = planner.plan(town.signage, inventory_of(town, rooms, reported), limits)
-    work = Work(town, plan.changes)
-    if work.arms.size + work.turns.size > wanted.max_arms or work.posts.size > wanted.max_posts {
+    change_ids = ChangeIds(town, plan.changes)
+    if change_ids.arms.size + change_ids.turns.size > wanted.max_arms
+        or change_ids.posts.size > wanted.max_posts {
       panic("the planner keeps to its limits")
     }
 
-    rescued = assess_work(town, rooms, reported, work) catch _ {
+    rescued = assess_ids(town, rooms, reported, change_ids) catch _ {
       panic("the planner only proposes changes that are safe")
     }
 
     Proposal {
-      arms: work.arms,
-      turns: work.turns,
-      posts: work.posts,
+      arms: change_ids.arms,
+      turns: change_ids.turns,
+      posts: change_ids.posts,
       rescued,
       is_best_possible: plan.is_best_possible,
     }
@@ -115,10 +116,10 @@ fn propose(staff: Staff<Text>, request: http.Request, wanted: Wanted) -> Proposa
 }
 
 // Changes to the signs, by their ids.
-pub data Work { arms: List<NewArm>, turns: List<NewArm>, posts: List<Post> }
+pub data ChangeIds { arms: List<ArrowIds>, turns: List<ArrowIds>, posts: List<Post> }
 
-fn Work.new(town: City, changes: Changes) -> Work {
-  Work {
+fn ChangeIds.new(town: City, changes: Changes) -> ChangeIds {
+  ChangeIds {
     arms: changes.arms.map(arm => town.with_ids(arm)),
     turns: changes.turns.map(arm => town.with_ids(arm)),
     posts: changes.posts.map(post => Post {
@@ -129,24 +130,24 @@ fn Work.new(town: City, changes: Changes) -> Work {
 }
 
 // This takes the very ids that are sent or saved, so that a slip in making them can't get past it.
-fn assess_work(town: City, rooms: [Room], reported: [Arm], work: Work) -> List<Rescued> {
+fn assess_ids(town: City, rooms: [Room], reported: [Arm], change_ids: ChangeIds) -> List<Rescued> {
   spec inventory = inventory_of(town, rooms, reported)
-  spec changes = work.numbered(town)
+  spec changes = change_ids.numbered(town)
   claim if succeeds {
-    result == describe(town, additions.assess(town.signage, inventory, changes))
+    result == describe(town, assessment.assess(town.signage, inventory, changes))
   }
 
   claim if fails harm {
-    additions.assess(town.signage, inventory, changes) fails same and same == harm
+    assessment.assess(town.signage, inventory, changes) fails same and same == harm
   }
 
   describe(
     town,
-    additions.assess(town.signage, inventory_of(town, rooms, reported), work.numbered(town)),
+    assessment.assess(town.signage, inventory_of(town, rooms, reported), change_ids.numbered(town)),
   )
 }
 
-fn Work.numbered(self, town: City) -> Changes {
+fn ChangeIds.numbered(self, town: City) -> Changes {
   claim result.arms == town.all_numbered(@arms), result.turns == town.all_numbered(@turns)
   claim result.posts.size == @posts.size
   claim every at, post in result.posts {
@@ -174,7 +175,7 @@ fn inventory_of(town: City, rooms: [Room], reported: [Arm]) -> Inventory {
     }
   }
 
-  numbered = town.all_numbered(reported.map(arm => arm.place()))
+  numbered = town.all_numbered(reported.map(arm => arm.arrow()))
   Inventory {
     room: room_by_junction(town, rooms),
     reported: Set.of(numbered.map(arm => (arm.destination, arm.junction))),
@@ -250,21 +251,23 @@ fn shortest_walks(signage: Signage, rescues: [Rescue]) -> List<Int?> {
 type NewPosts = List<Post> where it.size <= most_posts
 
 data Acceptance is Json {
-  arms: List<NewArm> = [],
-  turns: List<NewArm> = [],
+  arms: List<ArrowIds> = [],
+  turns: List<ArrowIds> = [],
   posts: NewPosts = [],
   skip_unfit: Bool = false,
 } where 1 <= arms.size + turns.size <= most_arms, "needs 1 to 100 arms and turns together"
 
-fn Acceptance.work(self) -> Work { Work { arms: @arms, turns: @turns, posts: @posts } }
+fn Acceptance.change_ids(self) -> ChangeIds {
+  ChangeIds { arms: @arms, turns: @turns, posts: @posts }
+}
 
 data Accepted is Json {
   arms: List<Arm>,
   turns: List<Arm>,
   posts: List<Post>,
   rescued: List<Rescued>,
-  skipped: List<Skipped<NewArm>>,
-  skipped_turns: List<Skipped<NewArm>>,
+  skipped: List<Skipped<ArrowIds>>,
+  skipped_turns: List<Skipped<ArrowIds>>,
   skipped_posts: List<Skipped<Post>>,
 }
 
@@ -274,9 +277,9 @@ fn accept(staff: Staff<Text>, edit tx: Tx, accepted: Acceptance) -> Created<Acce
   // Every change that it saves is among those that passed the check, or else it fails and rolls
   // back.
   claim if succeeds {
-    any assess_work(_, _, _, checked) returned rescued {
-      checked.arms == result.value.arms.map(arm => arm.place())
-        and checked.turns == result.value.turns.map(arm => arm.place())
+    any assess_ids(_, _, _, checked) returned rescued {
+      checked.arms == result.value.arms.map(arm => arm.arrow())
+        and checked.turns == result.value.turns.map(arm => arm.arrow())
         and checked.posts == result.value.posts
         and rescued == result.value.rescued
     }
@@ -309,14 +312,14 @@ fn accept(staff: Staff<Text>, edit tx: Tx, accepted: Acceptance) -> Created<Acce
 
   claim if succeeds and accepted.skip_unfit {
     any skipping.sift(_, _, given) returned sifted {
-      given == accepted.work()
+      given == accepted.change_ids()
         and result.value.skipped == skipping.skipped(sifted.arms)
         and result.value.skipped_turns == skipping.skipped(sifted.turns)
         and result.value.skipped_posts == skipping.skipped(sifted.posts)
     }
   }
 
-  sent = accepted.work()
+  sent = accepted.change_ids()
   ids = Set.of((sent.arms + sent.turns).map(arm => arm.destination_id)).keys().sorted()
   chosen = ids.map(id => destinations.find(edit tx, id))
   heeds_reports = accepted.skip_unfit or not sent.turns.is_empty()
@@ -339,13 +342,13 @@ fn accept(staff: Staff<Text>, edit tx: Tx, accepted: Acceptance) -> Created<Acce
   added = skipping.kept(sifted.arms).map(arm => arms.put_up(staff, edit tx, arm))
 
   // Skipping should leave nothing to refuse, but what's saved is checked either way.
-  work = Work {
-    arms: added.map(arm => arm.place()),
-    turns: turned.map(arm => arm.place()),
+  change_ids = ChangeIds {
+    arms: added.map(arm => arm.arrow()),
+    turns: turned.map(arm => arm.arrow()),
     posts: new_posts,
   }
 
-  rescued = assess_work(town, rooms, reported, work) catch harm { fail refusal(harm) }
+  rescued = assess_ids(town, rooms, reported, change_ids) catch harm { fail refusal(harm) }
   Created(Accepted {
     arms: added,
     turns: turned,
@@ -358,10 +361,10 @@ fn accept(staff: Staff<Text>, edit tx: Tx, accepted: Acceptance) -> Created<Acce
 }
 
 // A mistake refuses the request, even in something that would be skipped, and so never written.
-fn Work.refuse_mistakes(self, edit tx: Tx) {
+fn ChangeIds.refuse_mistakes(self, edit tx: Tx) {
   for at, turn in @turns {
     _ = arms.find_to_turn(edit tx, turn)
-    if @turns[..at].any(other => other.has_same_slot(turn)) { fail arms.already_turned() }
+    if @turns[..at].any(other => other.has_same_site(turn)) { fail arms.already_turned() }
   }
 
   var posted = Set<Int>()

@@ -1,6 +1,6 @@
 // A town with its signs and free places, and a plain model of what changes would do there.
 import random
-import ./additions { Addition, Changes, Inventory, NewPost }
+import ./assessment { Arrow, Changes, Inventory, NewPost }
 import ./planner { Limits }
 import ./streets { Streets }
 import ./towns { Town, random_grid, random_signs, random_town }
@@ -127,7 +127,7 @@ pub fn Puzzle.is_lengthened_by(self, changes: Changes) -> Bool {
 }
 
 // What it takes to have these arms: a turn where there's an arm, and a post where there's none.
-pub fn Puzzle.changes_for(self, arms: [Addition], capacity: Size) -> Changes {
+pub fn Puzzle.changes_for(self, arms: [Arrow], capacity: Size) -> Changes {
   var changes = Changes {}
   for arm in arms {
     is_turn = @signs[arm.destination].arms.has(arm.junction)
@@ -148,8 +148,8 @@ pub fn Puzzle.rank(self, changes: Changes) -> (Int, Int)? {
 // The best rank of `arms` together with any of the candidates, within the limits.
 pub fn Puzzle.best_rank(
   self,
-  edit arms: List<Addition>,
-  candidates: [Addition],
+  edit arms: List<Arrow>,
+  candidates: [Arrow],
   limits: Limits,
 ) -> (Int, Int) {
   changes = @changes_for(arms, limits.post_capacity)
@@ -172,13 +172,13 @@ fn Puzzle.can_point(self, destination: Size, junction: Size, limits: Limits) -> 
   limits.turn_arms and not @reported.has((destination, junction))
 }
 
-pub fn Puzzle.candidates(self, limits: Limits) -> List<Addition> {
-  var found = List<Addition>()
+pub fn Puzzle.candidates(self, limits: Limits) -> List<Arrow> {
+  var found = List<Arrow>()
   for destination in 0..@signs.size {
     for junction in 0..@room.size {
       if not @can_point(destination, junction, limits) { continue }
       for way in @town.ways_from(junction) {
-        found.push(Addition { destination, junction, leg: way.leg })
+        found.push(Arrow { destination, junction, leg: way.leg })
       }
     }
   }
@@ -226,15 +226,15 @@ pub fn Puzzle.can_rescue(self, limits: Limits) -> Bool {
 }
 
 // A few arms that may well do harm. Now and then, one is for a walkway that's somewhere else.
-pub fn Puzzle.random_arms(self, edit rng: random.Rng) -> List<Addition> {
-  var arms = List<Addition>()
+pub fn Puzzle.random_arms(self, edit rng: random.Rng) -> List<Arrow> {
+  var arms = List<Arrow>()
   for _ in 0..=rng.below(3) {
     leg = rng.below(2 * @town.links.size)
     link = @town.links[leg / 2]
     (near, far) = if leg % 2 == 0 { (link.from, link.to) } else { (link.to, link.from) }
     stray = rng.below(@town.junction_count)
     junction = if rng.below(10) == 0 and stray != far.junction { stray } else { near.junction }
-    arms.push(Addition { destination: rng.below(@signs.size), junction, leg })
+    arms.push(Arrow { destination: rng.below(@signs.size), junction, leg })
   }
 
   arms
@@ -270,7 +270,7 @@ pub fn Puzzle.has_post(self, junction: Size) -> Bool {
 }
 
 // Whether each arm is along one of its junction's ways, and is its destination's only one there.
-fn Puzzle.can_record(self, arms: [Addition]) -> Bool {
+fn Puzzle.can_record(self, arms: [Arrow]) -> Bool {
   arms.all(arm => {
     @town.ways_from(arm.junction).any(way => way.leg == arm.leg)
       and not @signs[arm.destination].arms.has(arm.junction)
@@ -325,7 +325,7 @@ pub fn Puzzle.status_of_mistake(self, changes: Changes) -> Int? {
   none
 }
 
-fn Puzzle.is_along_a_way(self, arm: Addition) -> Bool {
+fn Puzzle.is_along_a_way(self, arm: Arrow) -> Bool {
   @town.ways_from(arm.junction).any(way => way.leg == arm.leg)
 }
 
@@ -359,7 +359,7 @@ fn unskipped<T: Copy>(sent: [T], reasons: [Text?]) -> List<T> {
 }
 
 // Gives a reason to each new or turned arm that has none yet, and is among `arms`.
-fn Reasons.skip(edit self, sent: Changes, arms: [Addition], reason: Text) {
+fn Reasons.skip(edit self, sent: Changes, arms: [Arrow], reason: Text) {
   for at, arm in sent.arms {
     if @arms[at] is none and arms.has(arm) { @arms[at] = reason }
   }

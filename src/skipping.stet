@@ -1,11 +1,11 @@
 // Decides which of the changes that staff accept have to be left out, so that the rest can go up.
 import format { Flat }
 import json { Json }
-import ./additions { with_additions }
-import ./arms { Arm, NewArm }
+import ./assessment { with_arrows }
+import ./arms { Arm, ArrowIds }
 import ./city { City }
 import ./posts { Post, Room }
-import ./proposals { Work }
+import ./proposals { ChangeIds }
 
 pub type Reason =
   | arm_is_reported
@@ -23,18 +23,18 @@ pub data Verdict<T> { sent: T, reason: Reason? = none }
 
 // Each list is in the order sent.
 pub data Sifted {
-  arms: List<Verdict<NewArm>>,
-  turns: List<Verdict<NewArm>>,
+  arms: List<Verdict<ArrowIds>>,
+  turns: List<Verdict<ArrowIds>>,
   posts: List<Verdict<Post>>,
 }
 
-pub spec fn Sifted.is_about(self, sent: Work) -> Bool {
+pub spec fn Sifted.is_about(self, sent: ChangeIds) -> Bool {
   @arms.map(arm => arm.sent) == sent.arms
     and @turns.map(turn => turn.sent) == sent.turns
     and @posts.map(post => post.sent) == sent.posts
 }
 
-pub fn keep_all(sent: Work) -> Sifted {
+pub fn keep_all(sent: ChangeIds) -> Sifted {
   Sifted {
     arms: sent.arms.map(arm => Verdict { sent: arm }),
     turns: sent.turns.map(turn => Verdict { sent: turn }),
@@ -69,7 +69,7 @@ pub fn skipped<T: Copy + Equal>(verdicts: [Verdict<T>]) -> List<Skipped<T>> {
 pub data Standing { arms: [Arm], reported: [Arm], rooms: [Room] }
 
 // `sent` has no mistakes. Fit isn't judged again, so a place that a harmful arm frees stays free.
-pub fn sift(town: City, standing: Standing, sent: Work) -> Sifted {
+pub fn sift(town: City, standing: Standing, sent: ChangeIds) -> Sifted {
   claim result.is_about(sent)
 
   // New and turned arms are judged together, and whatever doesn't fit is skipped for that reason.
@@ -89,7 +89,7 @@ pub fn sift(town: City, standing: Standing, sent: Work) -> Sifted {
   claim every turn in result.turns {
     (turn.reason == :already_turned)
       == (not is_recorded(standing.reported, turn.sent)
-        and any arm in standing.arms { arm.place() == turn.sent })
+        and any arm in standing.arms { arm.arrow() == turn.sent })
   }
 
   claim every post in result.posts {
@@ -112,10 +112,10 @@ pub fn sift(town: City, standing: Standing, sent: Work) -> Sifted {
 }
 
 // Judges the new and turned arms that fit, together.
-fn skip_harmful(town: City, fitted: [Verdict<NewArm>]) -> List<Verdict<NewArm>> {
+fn skip_harmful(town: City, fitted: [Verdict<ArrowIds>]) -> List<Verdict<ArrowIds>> {
   spec map = town.signage.streets
   spec all_that_fit = town.all_numbered(kept(fitted))
-  spec rest = additions.leading_there(town.signage, all_that_fit)
+  spec rest = assessment.leading_there(town.signage, all_that_fit)
   claim result.size == fitted.size
   claim every at, verdict in result {
     verdict.sent == fitted[at].sent
@@ -126,11 +126,11 @@ fn skip_harmful(town: City, fitted: [Verdict<NewArm>]) -> List<Verdict<NewArm>> 
     if fitted[at].reason is none
         and town.numbered(verdict.sent) returns arm
         and town.signage.signs.get(arm.destination) is some(signs)
-        and with_additions(signs, arm.destination, all_that_fit) returns with_all
-        and with_additions(signs, arm.destination, rest) returns with_rest {
-      if not additions.lead_there(map, with_all, arm.destination, [arm]) {
+        and with_arrows(signs, arm.destination, all_that_fit) returns with_all
+        and with_arrows(signs, arm.destination, rest) returns with_rest {
+      if not assessment.lead_there(map, with_all, arm.destination, [arm]) {
         verdict.reason == :leads_nowhere
-      } else if not additions.lengthens_nothing(map, signs, with_rest) {
+      } else if not assessment.lengthens_nothing(map, signs, with_rest) {
         verdict.reason == :lengthens_trail
       } else {
         verdict.reason is none
@@ -138,8 +138,8 @@ fn skip_harmful(town: City, fitted: [Verdict<NewArm>]) -> List<Verdict<NewArm>> 
     }
   }
 
-  leading = additions.leading_there(town.signage, town.all_numbered(kept(fitted)))
-  lengthened = additions.lengthened(town.signage, leading)
+  leading = assessment.leading_there(town.signage, town.all_numbered(kept(fitted)))
+  lengthened = assessment.lengthened(town.signage, leading)
   fitted.map(verdict => {
     if verdict.reason is not none { return verdict }
     arm = town.numbered(verdict.sent)
@@ -149,7 +149,7 @@ fn skip_harmful(town: City, fitted: [Verdict<NewArm>]) -> List<Verdict<NewArm>> 
   })
 }
 
-fn judge_post(post: Post, standing: Standing, new_arms: [Verdict<NewArm>]) -> Verdict<Post> {
+fn judge_post(post: Post, standing: Standing, new_arms: [Verdict<ArrowIds>]) -> Verdict<Post> {
   is_done = standing.rooms.any(room => room.junction_id == post.junction_id)
   is_used = new_arms.any(arm => arm.reason is none and arm.sent.junction_id == post.junction_id)
   Verdict {
@@ -158,23 +158,23 @@ fn judge_post(post: Post, standing: Standing, new_arms: [Verdict<NewArm>]) -> Ve
   }
 }
 
-fn fit_turn(turn: NewArm, standing: Standing) -> Verdict<NewArm> {
+fn fit_turn(turn: ArrowIds, standing: Standing) -> Verdict<ArrowIds> {
   if has_one_for(standing.reported, turn) {
     return Verdict { sent: turn, reason: :arm_is_reported }
   }
 
-  is_done = standing.arms.any(arm => arm.place() == turn)
+  is_done = standing.arms.any(arm => arm.arrow() == turn)
   Verdict { sent: turn, reason: if is_done { :already_turned } else { none } }
 }
 
 // Whether one of the arms is at the same junction as `new`, for the same destination.
-spec fn is_recorded(recorded: [Arm], new: NewArm) -> Bool {
+spec fn is_recorded(recorded: [Arm], new: ArrowIds) -> Bool {
   any arm in recorded {
     arm.junction_id == new.junction_id and arm.destination_id == new.destination_id
   }
 }
 
-spec fn is_kept(verdicts: [Verdict<NewArm>], new: NewArm) -> Bool {
+spec fn is_kept(verdicts: [Verdict<ArrowIds>], new: ArrowIds) -> Bool {
   any arm in verdicts {
     arm.reason is none
       and arm.sent.junction_id == new.junction_id
@@ -182,11 +182,11 @@ spec fn is_kept(verdicts: [Verdict<NewArm>], new: NewArm) -> Bool {
   }
 }
 
-spec fn places_taken(verdicts: [Verdict<NewArm>], junction_id: Int) -> Int {
+spec fn places_taken(verdicts: [Verdict<ArrowIds>], junction_id: Int) -> Int {
   verdicts.count(arm => arm.reason is none and arm.sent.junction_id == junction_id)
 }
 
-fn fit_arms(sent: [NewArm], standing: Standing, new_posts: [Post]) -> List<Verdict<NewArm>> {
+fn fit_arms(sent: [ArrowIds], standing: Standing, new_posts: [Post]) -> List<Verdict<ArrowIds>> {
   claim result.map(arm => arm.sent) == sent
 
   // The kept arms overfill no post, and take the place of no other arm.
@@ -218,7 +218,7 @@ fn fit_arms(sent: [NewArm], standing: Standing, new_posts: [Post]) -> List<Verdi
     }
   }
 
-  var verdicts = List<Verdict<NewArm>>()
+  var verdicts = List<Verdict<ArrowIds>>()
   for arm in sent {
     kept_here =
       verdicts.filter(other => other.reason is none and other.sent.junction_id == arm.junction_id)
@@ -241,8 +241,8 @@ fn fit_arms(sent: [NewArm], standing: Standing, new_posts: [Post]) -> List<Verdi
   verdicts
 }
 
-fn has_one_for(recorded: [Arm], new: NewArm) -> Bool {
-  recorded.any(arm => arm.place().has_same_slot(new))
+fn has_one_for(recorded: [Arm], new: ArrowIds) -> Bool {
+  recorded.any(arm => arm.arrow().has_same_site(new))
 }
 
 // How many arms a request may add at a junction.

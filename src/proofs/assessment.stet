@@ -1,5 +1,5 @@
 // Why comparing two fates settles whether a trail is longer: each trail has just one length.
-part of additions
+part of assessment
 
 proof fn fates_show_lengths(map: Streets, signs: Signs, fates: [trails.Fate]) {
   require every start, fate in fates { trails.is_true_fate(map, signs, start, fate) }

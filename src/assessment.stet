@@ -1,25 +1,22 @@
 // Decides whether some changes to the signs are safe to make, and whom they would rescue. Nothing
 // here depends on how they were chosen.
-part proofs/additions
+part proofs/assessment
 
 import ./streets { Streets }
 import ./trails { Signage, Signs }
 
-// A new or turned arm, at a junction, which points along one of the legs that leave it.
-pub data Addition { destination: Size, junction: Size, leg: Size }
+// What an arm tells a stranger: for this destination, leave this junction by this leg. A new arm
+// and a turn are each given as the arrow that they should show.
+pub data Arrow { destination: Size, junction: Size, leg: Size }
 
 pub data NewPost { junction: Size, capacity: Size }
 
 // Each of `turns` is a recorded arm, with the leg that it should now point along.
-pub data Changes {
-  arms: List<Addition> = [],
-  turns: List<Addition> = [],
-  posts: List<NewPost> = [],
-}
+pub data Changes { arms: List<Arrow> = [], turns: List<Arrow> = [], posts: List<NewPost> = [] }
 
 // A stranger can't tell a turned arm from a new one.
-pub fn Changes.additions(self) -> List<Addition> {
-  claim every arm: Addition { result.has(arm) == (@arms.has(arm) or @turns.has(arm)) }
+pub fn Changes.arrows(self) -> List<Arrow> {
+  claim every arrow: Arrow { result.has(arrow) == (@arms.has(arrow) or @turns.has(arrow)) }
 
   @arms + @turns
 }
@@ -46,32 +43,32 @@ pub type Harm =
   | leads_nowhere
   | lengthens_trail
 
-// Each arm points along a leg that leaves its own junction.
-pub spec fn point_along_exits(map: Streets, additions: [Addition]) -> Bool {
-  every arm in additions {
-    map.legs.get(arm.leg) is some(leg) and leg.from == arm.junction
+// Each arrow points along a leg that leaves its own junction.
+pub spec fn point_along_exits(map: Streets, arrows: [Arrow]) -> Bool {
+  every arrow in arrows {
+    map.legs.get(arrow.leg) is some(leg) and leg.from == arrow.junction
   }
 }
 
-// No arm takes the place of one that's up, or of another addition.
-pub spec fn replace_nothing(all_signs: [Signs], additions: [Addition]) -> Bool {
-  every at, arm in additions {
+// No arm takes the place of one that's up, or of another new one.
+pub spec fn replace_nothing(all_signs: [Signs], arms: [Arrow]) -> Bool {
+  every at, arm in arms {
     all_signs.get(arm.destination) is some(signs)
       and not signs.arms.has(arm.junction)
-      and every other in additions[..at] {
+      and every other in arms[..at] {
         other.destination != arm.destination or other.junction != arm.junction
       }
   }
 }
 
-pub spec fn are_recorded(all_signs: [Signs], turns: [Addition]) -> Bool {
+pub spec fn are_recorded(all_signs: [Signs], turns: [Arrow]) -> Bool {
   every turn in turns {
     all_signs.get(turn.destination) is some(signs) and signs.arms.has(turn.junction)
   }
 }
 
 // Each arm is turned once, and then points another way.
-pub spec fn turn_once(all_signs: [Signs], turns: [Addition]) -> Bool {
+pub spec fn turn_once(all_signs: [Signs], turns: [Arrow]) -> Bool {
   every at, turn in turns {
     all_signs.get(turn.destination) is some(signs)
       and signs.arms.get(turn.junction) != turn.leg
@@ -81,7 +78,7 @@ pub spec fn turn_once(all_signs: [Signs], turns: [Addition]) -> Bool {
   }
 }
 
-pub spec fn are_unreported(inventory: Inventory, turns: [Addition]) -> Bool {
+pub spec fn are_unreported(inventory: Inventory, turns: [Arrow]) -> Bool {
   every turn in turns {
     not inventory.reported.has((turn.destination, turn.junction))
   }
@@ -137,17 +134,12 @@ pub spec fn is_real(rescue: Rescue, map: Streets, before: Signs, after: Signs) -
     and trails.arrives_after(map, after, rescue.start, rescue.length)
 }
 
-// A stranger who sets out from any of the destination's new arms walks somewhere, and gets there.
-pub spec fn lead_there(
-  map: Streets,
-  after: Signs,
-  destination: Int,
-  additions: [Addition],
-) -> Bool {
-  every arm in additions {
-    if arm.destination == destination {
-      not trails.never_arrives(map, after, arm.junction)
-        and not trails.arrives_after(map, after, arm.junction, 0)
+// A stranger who sets out from any of the destination's arrows walks somewhere, and gets there.
+pub spec fn lead_there(map: Streets, after: Signs, destination: Int, arrows: [Arrow]) -> Bool {
+  every arrow in arrows {
+    if arrow.destination == destination {
+      not trails.never_arrives(map, after, arrow.junction)
+        and not trails.arrives_after(map, after, arrow.junction, 0)
     }
   }
 }
@@ -192,11 +184,11 @@ pub spec fn are_in_order(rescues: [Rescue]) -> Bool {
 
 pub fn assess(signage: Signage, inventory: Inventory, changes: Changes) -> List<Rescue> {
   spec map = signage.streets
-  spec additions = changes.additions()
+  spec arrows = changes.arrows()
 
   // Changes that pass do no harm, and a longer trail is only the reason if they do no other.
   claim if succeeds or fails Harm.lengthens_trail {
-    point_along_exits(map, additions)
+    point_along_exits(map, arrows)
       and are_recorded(signage.signs, changes.turns)
       and turn_once(signage.signs, changes.turns)
       and are_unreported(inventory, changes.turns)
@@ -208,15 +200,15 @@ pub fn assess(signage: Signage, inventory: Inventory, changes: Changes) -> List<
 
   claim if succeeds or fails Harm.lengthens_trail {
     every destination, signs in signage.signs {
-      if with_additions(signs, destination, additions) returns after {
-        breaks_nothing(map, signs, after) and lead_there(map, after, destination, additions)
+      if with_arrows(signs, destination, arrows) returns after {
+        breaks_nothing(map, signs, after) and lead_there(map, after, destination, arrows)
       }
     }
   }
 
   claim if succeeds {
     every destination, signs in signage.signs {
-      if with_additions(signs, destination, additions) returns after {
+      if with_arrows(signs, destination, arrows) returns after {
         lengthens_nothing(map, signs, after)
       }
     }
@@ -225,7 +217,7 @@ pub fn assess(signage: Signage, inventory: Inventory, changes: Changes) -> List<
   // Changes are only refused for a harm that they would really do.
   claim if fails harm {
     match harm {
-      :wrong_walkway => not point_along_exits(map, additions)
+      :wrong_walkway => not point_along_exits(map, arrows)
       :no_such_arm => not are_recorded(signage.signs, changes.turns)
       :already_turned => not turn_once(signage.signs, changes.turns)
       :arm_is_reported => not are_unreported(inventory, changes.turns)
@@ -234,13 +226,13 @@ pub fn assess(signage: Signage, inventory: Inventory, changes: Changes) -> List<
       :already_signed => not replace_nothing(signage.signs, changes.arms)
       :overfills_post => not fit(inventory.room, changes)
       :breaks_trail => any destination, signs in signage.signs {
-        not breaks_nothing(map, signs, with_additions(signs, destination, additions))
+        not breaks_nothing(map, signs, with_arrows(signs, destination, arrows))
       }
       :leads_nowhere => any destination, signs in signage.signs {
-        not lead_there(map, with_additions(signs, destination, additions), destination, additions)
+        not lead_there(map, with_arrows(signs, destination, arrows), destination, arrows)
       }
       :lengthens_trail => any destination, signs in signage.signs {
-        not lengthens_nothing(map, signs, with_additions(signs, destination, additions))
+        not lengthens_nothing(map, signs, with_arrows(signs, destination, arrows))
       }
     }
   }
@@ -252,14 +244,14 @@ pub fn assess(signage: Signage, inventory: Inventory, changes: Changes) -> List<
 
   claim if succeeds {
     every destination, signs in signage.signs {
-      if with_additions(signs, destination, additions) returns after {
+      if with_arrows(signs, destination, arrows) returns after {
         lists_its_rescues(result, signage, destination, signs, after)
       }
     }
   }
 
-  pointed = changes.additions()
-  if pointed.any(arm => signage.streets.legs[arm.leg].from != arm.junction) {
+  pointed = changes.arrows()
+  if pointed.any(arrow => signage.streets.legs[arrow.leg].from != arrow.junction) {
     fail Harm.wrong_walkway
   }
 
@@ -273,26 +265,26 @@ pub fn assess(signage: Signage, inventory: Inventory, changes: Changes) -> List<
 
     // The destinations so far have come to no harm.
     invariant every done in 0..destination {
-      if with_additions(signage.signs[done], done, additions) returns after {
-        breaks_nothing(map, signage.signs[done], after) and lead_there(map, after, done, additions)
+      if with_arrows(signage.signs[done], done, arrows) returns after {
+        breaks_nothing(map, signage.signs[done], after) and lead_there(map, after, done, arrows)
       }
     }
 
     // A later destination's rescues leave an earlier one's as they were.
     invariant every done in 0..destination {
-      if with_additions(signage.signs[done], done, additions) returns after {
+      if with_arrows(signage.signs[done], done, arrows) returns after {
         lists_its_rescues(rescues, signage, done, signage.signs[done], after)
       }
     }
 
     invariant every done in 0..destination {
-      if with_additions(signage.signs[done], done, additions) returns after {
+      if with_arrows(signage.signs[done], done, arrows) returns after {
         lengthens_a_trail or lengthens_nothing(map, signage.signs[done], after)
       }
     }
 
     proof same_signs_lengthen_nothing(map, signage.signs[destination])
-    if pointed.any(arm => arm.destination == destination) {
+    if pointed.any(arrow => arrow.destination == destination) {
       effect = assess_destination(signage, destination, pointed)
       rescues.append(effect.rescues)
       if effect.lengthens_a_trail { lengthens_a_trail = true }
@@ -305,26 +297,26 @@ pub fn assess(signage: Signage, inventory: Inventory, changes: Changes) -> List<
 }
 
 // The new and turned arms that lead to their destinations, with all of them in place.
-pub fn leading_there(signage: Signage, additions: [Addition]) -> List<Addition> {
-  claim every arm in result { additions.has(arm) }
-  claim every arm in additions {
-    after = with_additions(signage.signs[arm.destination], arm.destination, additions)
-    result.has(arm) == lead_there(signage.streets, after, arm.destination, [arm])
+pub fn leading_there(signage: Signage, arrows: [Arrow]) -> List<Arrow> {
+  claim every arrow in result { arrows.has(arrow) }
+  claim every arrow in arrows {
+    after = with_arrows(signage.signs[arrow.destination], arrow.destination, arrows)
+    result.has(arrow) == lead_there(signage.streets, after, arrow.destination, [arrow])
   }
 
-  additions.filter(arm => leads_there(signage, additions, arm))
+  arrows.filter(arrow => leads_there(signage, arrows, arrow))
 }
 
-fn leads_there(signage: Signage, additions: [Addition], arm: Addition) -> Bool {
-  after = with_additions(signage.signs[arm.destination], arm.destination, additions)
-  arm.junction != after.goal
-    and trails.fates(signage.streets, after, [arm.junction]) is [:arrives(_)]
+fn leads_there(signage: Signage, arrows: [Arrow], arrow: Arrow) -> Bool {
+  after = with_arrows(signage.signs[arrow.destination], arrow.destination, arrows)
+  arrow.junction != after.goal
+    and trails.fates(signage.streets, after, [arrow.junction]) is [:arrives(_)]
 }
 
 // The destinations with a working trail that would be longer. `leading` comes from `leading_there`.
-pub fn lengthened(signage: Signage, leading: [Addition]) -> Set<Size> {
+pub fn lengthened(signage: Signage, leading: [Arrow]) -> Set<Size> {
   claim every destination, signs in signage.signs {
-    if with_additions(signs, destination, leading) returns after {
+    if with_arrows(signs, destination, leading) returns after {
       result.has(destination) == not lengthens_nothing(signage.streets, signs, after)
     }
   }
@@ -333,7 +325,7 @@ pub fn lengthened(signage: Signage, leading: [Addition]) -> Set<Size> {
   for destination in 0..signage.signs.size {
     invariant every done in found { done < destination }
     invariant every done in 0..destination {
-      if with_additions(signage.signs[done], done, leading) returns after {
+      if with_arrows(signage.signs[done], done, leading) returns after {
         found.has(done) == not lengthens_nothing(signage.streets, signage.signs[done], after)
       }
     }
@@ -353,15 +345,15 @@ pub fn lengthened(signage: Signage, leading: [Addition]) -> Set<Size> {
   found
 }
 
-// Whether an earlier arm has the same destination and junction.
-fn is_repeat(arms: [Addition], at: Size) -> Bool {
-  arms[..at].any(
-    other => other.destination == arms[at].destination and other.junction == arms[at].junction
+// Whether an earlier arrow has the same destination and junction.
+fn is_repeat(arrows: [Arrow], at: Size) -> Bool {
+  arrows[..at].any(
+    other => other.destination == arrows[at].destination and other.junction == arrows[at].junction
   )
 }
 
 // Fails unless each arm could be turned, wherever its trail would lead.
-fn check_turns(all_signs: [Signs], inventory: Inventory, turns: [Addition]) fails Harm {
+fn check_turns(all_signs: [Signs], inventory: Inventory, turns: [Arrow]) fails Harm {
   claim if succeeds {
     are_recorded(all_signs, turns)
       and turn_once(all_signs, turns)
@@ -439,19 +431,19 @@ fn check_places(all_signs: [Signs], room: [Size?], changes: Changes) fails Harm 
   }
 }
 
-// A destination's signs, once the additions are up.
-pub fn with_additions(signs: Signs, destination: Size, additions: [Addition]) -> Signs {
+// A destination's signs, once the arrows are in place.
+pub fn with_arrows(signs: Signs, destination: Size, arrows: [Arrow]) -> Signs {
   claim result.goal == signs.goal
-  claim if not additions.any(arm => arm.destination == destination) { identical(result, signs) }
+  claim if not arrows.any(arrow => arrow.destination == destination) { identical(result, signs) }
   claim every junction: Size {
-    here = additions.filter(arm => arm.destination == destination and arm.junction == junction)
+    here = arrows.filter(arrow => arrow.destination == destination and arrow.junction == junction)
     result.arms.get(junction)
-      == if here.last() is some(arm) { some(arm.leg) } else { signs.arms.get(junction) }
+      == if here.last() is some(arrow) { some(arrow.leg) } else { signs.arms.get(junction) }
   }
 
   var after = signs
-  for arm in additions {
-    if arm.destination == destination { after.arms[arm.junction] = arm.leg }
+  for arrow in arrows {
+    if arrow.destination == destination { after.arms[arrow.junction] = arrow.leg }
   }
 
   after
@@ -461,17 +453,17 @@ pub fn with_additions(signs: Signs, destination: Size, additions: [Addition]) ->
 data Effect { rescues: List<Rescue>, lengthens_a_trail: Bool }
 
 // This protects the trail from every junction, and not only those from starting points.
-fn assess_destination(signage: Signage, destination: Size, additions: [Addition]) -> Effect {
+fn assess_destination(signage: Signage, destination: Size, arrows: [Arrow]) -> Effect {
   require destination < signage.signs.size
   spec map = signage.streets
   spec old_signs = signage.signs[destination]
-  spec new_signs = with_additions(old_signs, destination, additions)
+  spec new_signs = with_arrows(old_signs, destination, arrows)
   claim if succeeds {
-    breaks_nothing(map, old_signs, new_signs) and lead_there(map, new_signs, destination, additions)
+    breaks_nothing(map, old_signs, new_signs) and lead_there(map, new_signs, destination, arrows)
   }
 
   claim if fails Harm.breaks_trail { not breaks_nothing(map, old_signs, new_signs) }
-  claim if fails Harm.leads_nowhere { not lead_there(map, new_signs, destination, additions) }
+  claim if fails Harm.leads_nowhere { not lead_there(map, new_signs, destination, arrows) }
   claim succeeds or fails Harm.breaks_trail or fails Harm.leads_nowhere
   claim if succeeds {
     are_in_order(result.rescues)
@@ -489,7 +481,7 @@ fn assess_destination(signage: Signage, destination: Size, additions: [Addition]
   signs = signage.signs[destination]
   everywhere = List<Size>.filled_by(signage.streets.junction_count(), junction => junction)
   before = trails.fates(signage.streets, signs, everywhere)
-  after = trails.fates(signage.streets, with_additions(signs, destination, additions), everywhere)
+  after = trails.fates(signage.streets, with_arrows(signs, destination, arrows), everywhere)
 
   if everywhere.any(start => before[start] is :arrives(_) and after[start] is not :arrives(_)) {
     fail Harm.breaks_trail
@@ -497,9 +489,9 @@ fn assess_destination(signage: Signage, destination: Size, additions: [Addition]
 
   // A new arm is a new starting point, and visitors will trust it. One that's at the goal can only
   // point away from it.
-  if additions.any(
-    arm => arm.destination == destination
-      and (arm.junction == signs.goal or after[arm.junction] is not :arrives(_))
+  if arrows.any(
+    arrow => arrow.destination == destination
+      and (arrow.junction == signs.goal or after[arrow.junction] is not :arrives(_))
   ) {
     fail Harm.leads_nowhere
   }

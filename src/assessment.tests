@@ -15,14 +15,10 @@ fn fork() -> Signage {
   }
 }
 
-fn east(destination: Size) -> Addition { Addition { destination, junction: 1, leg: 2 } }
-fn north(destination: Size) -> Addition { Addition { destination, junction: 1, leg: 4 } }
+fn east(destination: Size) -> Arrow { Arrow { destination, junction: 1, leg: 2 } }
+fn north(destination: Size) -> Arrow { Arrow { destination, junction: 1, leg: 4 } }
 
-fn assess_arms(
-  signage: Signage,
-  take room: List<Size?>,
-  take arms: List<Addition>,
-) -> List<Rescue> {
+fn assess_arms(signage: Signage, take room: List<Size?>, take arms: List<Arrow>) -> List<Rescue> {
   assess(signage, Inventory { room }, Changes { arms })
 }
 
@@ -46,10 +42,10 @@ test "an arm mustn't begin a broken trail" {
 }
 
 test "an arm mustn't point along a walkway that's somewhere else" {
-  elsewhere = Addition { ..north(0), junction: 0 }
+  elsewhere = Arrow { ..north(0), junction: 0 }
   expect assess_arms(fork(), [9, 9, 9, 9], [elsewhere]) fails Harm.wrong_walkway
 
-  inward = Addition { ..north(0), leg: 5 }
+  inward = Arrow { ..north(0), leg: 5 }
   expect assess_arms(fork(), [9, 9, 9, 9], [inward]) fails Harm.wrong_walkway
 }
 
@@ -77,8 +73,8 @@ test "a longer trail is only the reason if the arms do no other harm, to any des
 
   room = List<Size?>.filled(5, 9)
   (longer, other) = each((0, 1), (1, 0))
-  south = Addition { destination: other, junction: 1, leg: 8 }
-  at_goal = Addition { destination: other, junction: 2, leg: 3 }
+  south = Arrow { destination: other, junction: 1, leg: 8 }
+  at_goal = Arrow { destination: other, junction: 2, leg: 3 }
   expect assess_arms(signage, room, [north(longer), east(other)]) fails Harm.lengthens_trail
   expect assess_arms(signage, room, [north(longer), south]) fails Harm.breaks_trail
   expect assess_arms(signage, room, [north(longer), at_goal]) fails Harm.leads_nowhere
@@ -103,7 +99,7 @@ test "a turn needs a recorded arm with no open report, and no free place" {
 test "a new post goes where there's none, and carries from one arm up to its capacity" {
   inventory = Inventory { room: [0, none, none, none] }
   (small, large) = (NewPost { junction: 1, capacity: 1 }, NewPost { junction: 1, capacity: 2 })
-  arms: List<Addition> = [north(0), east(1)]
+  arms: List<Arrow> = [north(0), east(1)]
   expect assess(fork(), inventory, Changes { arms, posts: [large] }).size == 1
 
   refused: List<(List<NewPost>, Harm)> = [
