@@ -14,7 +14,7 @@ import ./junctions
 pub fn add_routes(edit router: http.Router<Text>) {
   router.read("GET /destinations", list_destinations)
   router.change("POST /destinations", add_destination)
-  router.change("PUT /destinations/:id", replace_destination)
+  router.change("PUT /destinations/:id", correct_destination)
   router.change("DELETE /destinations/:id", delete_destination)
 }
 
@@ -49,16 +49,16 @@ fn add_destination(
     """)))
 }
 
-fn replace_destination(
+fn correct_destination(
   staff: Staff<Text>,
   edit tx: Tx,
   id: Int,
-  new: DestinationFields,
+  fields: DestinationFields,
 ) -> Destination {
-  _ = junctions.find(edit tx, new.junction_id)
+  _ = junctions.find(edit tx, fields.junction_id)
   error.found(tx.execute_one<Destination>("""
     update {access.destinations_for_staff(staff)}
-    set name = {new.name}, junction_id = {new.junction_id} where id = {id} returning *
+    set name = {fields.name}, junction_id = {fields.junction_id} where id = {id} returning *
     """))
 }
 

@@ -22,8 +22,8 @@ pub data Junction is Json, Row { id: Id<Junctions>, name: Text, is_start: Bool }
 
 data NewJunction is Json { name: Name, is_start: Bool = false }
 
-data Correction { name: Name, is_start: Bool? }
-Correction is Json { null_is_none = false }
+data JunctionFields { name: Name, is_start: Bool? }
+JunctionFields is Json { null_is_none = false }
 
 pub fn find(edit tx: Tx, id: Int) -> Junction {
   tx.find<Junction>(access.all_junctions(), id)
@@ -41,10 +41,10 @@ fn add_junction(staff: Staff<Text>, edit tx: Tx, new: NewJunction) -> Created<Ju
     """)))
 }
 
-fn correct_junction(staff: Staff<Text>, edit tx: Tx, id: Int, new: Correction) -> Junction {
+fn correct_junction(staff: Staff<Text>, edit tx: Tx, id: Int, fields: JunctionFields) -> Junction {
   error.found(tx.execute_one<Junction>("""
     update {access.junctions_for_staff(staff)}
-    set name = {new.name}, is_start = coalesce({new.is_start}, is_start)
+    set name = {fields.name}, is_start = coalesce({fields.is_start}, is_start)
     where id = {id} returning *
     """))
 }

@@ -155,17 +155,17 @@ fn with_outskirts(take puzzle: Puzzle, junctions: Size, destinations: Size) -> P
 }
 
 test "the search gives up a greedy choice in a city of the size that README.md describes" {
-  city = with_outskirts(contested_post(), 62_500, 98)
-  found = plan(city.signage(), city.inventory(), Limits { max_arms: 2 })
+  widened = with_outskirts(contested_post(), 62_500, 98)
+  found = plan(widened.signage(), widened.inventory(), Limits { max_arms: 2 })
   expect contested_post().score(found.changes) == 4
 }
 
 // It takes more than the allowance just to look at each destination once.
 test "a town gets its best plan, however much it takes to look at the city around it" (seed: u64) {
   puzzle = random_puzzle(seed, 7)
-  city = with_outskirts(puzzle, 500, 500)
+  widened = with_outskirts(puzzle, 500, 500)
   limits = Limits { max_arms: 2 }
-  found = plan(city.signage(), city.inventory(), limits, allowance: 350_000)
+  found = plan(widened.signage(), widened.inventory(), limits, allowance: 350_000)
 
   var arms = List<Arrow>()
   expect puzzle.rank(found.changes)

@@ -60,10 +60,10 @@ pub fn already_has_post() -> error.Error {
 }
 
 // The database refuses, with 409, a capacity that's too small for the post's arms.
-fn set_post(staff: Staff<Text>, edit tx: Tx, id: Int, new: PostFields) -> Post {
+fn set_post(staff: Staff<Text>, edit tx: Tx, id: Int, fields: PostFields) -> Post {
   _ = junctions.find(edit tx, id)
   row.required(tx.execute_one<Post>("""
-    insert into {access.posts_for_staff(staff)} (junction_id, capacity) values ({id}, {new.capacity})
+    insert into {access.posts_for_staff(staff)} (junction_id, capacity) values ({id}, {fields.capacity})
     on conflict (junction_id) do update set capacity = excluded.capacity returning *
     """))
 }

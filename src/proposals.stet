@@ -6,12 +6,12 @@ import server/http { Created, Staff }
 import server/verbs { Verbs }
 import ./assessment { Changes, Harm, Inventory, NewPost, Rescue }
 import ./arms { Arm, ArrowIds }
-import ./city { City }
+import ./city { City, read_records }
 import ./destinations
 import ./junctions
 import ./planner
 import ./posts { Post, Room }
-import ./skipping { Skipped, Standing }
+import ./skipping { Skipped, OnRecord }
 import ./streets
 import ./trails { Signage }
 import ./walkways { Metres }
@@ -79,14 +79,14 @@ fn propose(staff: Staff<Text>, request: http.Request, wanted: Wanted) -> Proposa
     // With `trust_reports`, no arm that's left has a report.
     heeds_reports = wanted.turn_arms and not wanted.trust_reports
     (
-      city.read_records(edit tx, chosen, wanted.trust_reports),
+      read_records(edit tx, chosen, wanted.trust_reports),
       posts.rooms(edit tx, wanted.trust_reports),
       if heeds_reports { arms.reported(staff, edit tx, chosen) } else { List<Arm>() },
     )
   })
 
   request.compute(() => {
-    town = City(records)
+    city = City(records)
     limits = planner.Limits {
       max_arms: wanted.max_arms,
       turn_arms: wanted.turn_arms,
@@ -94,14 +94,14 @@ fn propose(staff: Staff<Text>, request: http.Request, wanted: Wanted) -> Proposa
       post_capacity: wanted.post_capacity,
     }
 
-    plan = planner.plan(town.signage, inventory_of(town, rooms, reported), limits)
-    change_ids = ChangeIds(town, plan.changes)
+    plan = planner.plan(city.signage, inventory_of(city, rooms, reported), limits)
+    change_ids = ChangeIds(city, plan.changes)
     if change_ids.arms.size + change_ids.turns.size > wanted.max_arms
         or change_ids.posts.size > wanted.max_posts {
       panic("the planner keeps to its limits")
     }
 
-    rescued = assess_ids(town, rooms, reported, change_ids) catch _ {
+    rescued = assess_ids(city, rooms, reported, change_ids) catch _ {
       panic("the planner only proposes changes that are safe")
     }
 
@@ -118,99 +118,99 @@ fn propose(staff: Staff<Text>, request: http.Request, wanted: Wanted) -> Proposa
 // Changes to the signs, by their ids.
 pub data ChangeIds { arms: List<ArrowIds>, turns: List<ArrowIds>, posts: List<Post> }
 
-fn ChangeIds.new(town: City, changes: Changes) -> ChangeIds {
+fn ChangeIds.new(city: City, changes: Changes) -> ChangeIds {
   ChangeIds {
-    arms: changes.arms.map(arm => town.with_ids(arm)),
-    turns: changes.turns.map(arm => town.with_ids(arm)),
+    arms: changes.arms.map(arm => city.with_ids(arm)),
+    turns: changes.turns.map(arm => city.with_ids(arm)),
     posts: changes.posts.map(post => Post {
-      junction_id: town.junctions.ids[post.junction],
+      junction_id: city.junctions.ids[post.junction],
       capacity: post.capacity,
     }),
   }
 }
 
 // This takes the very ids that are sent or saved, so that a slip in making them can't get past it.
-fn assess_ids(town: City, rooms: [Room], reported: [Arm], change_ids: ChangeIds) -> List<Rescued> {
-  spec inventory = inventory_of(town, rooms, reported)
-  spec changes = change_ids.numbered(town)
+fn assess_ids(city: City, rooms: [Room], reported: [Arm], change_ids: ChangeIds) -> List<Rescued> {
+  spec inventory = inventory_of(city, rooms, reported)
+  spec changes = change_ids.numbered(city)
   claim if succeeds {
-    result == describe(town, assessment.assess(town.signage, inventory, changes))
+    result == describe(city, assessment.assess(city.signage, inventory, changes))
   }
 
   claim if fails harm {
-    assessment.assess(town.signage, inventory, changes) fails same and same == harm
+    assessment.assess(city.signage, inventory, changes) fails same and same == harm
   }
 
   describe(
-    town,
-    assessment.assess(town.signage, inventory_of(town, rooms, reported), change_ids.numbered(town)),
+    city,
+    assessment.assess(city.signage, inventory_of(city, rooms, reported), change_ids.numbered(city)),
   )
 }
 
-fn ChangeIds.numbered(self, town: City) -> Changes {
-  claim result.arms == town.all_numbered(@arms), result.turns == town.all_numbered(@turns)
+fn ChangeIds.numbered(self, city: City) -> Changes {
+  claim result.arms == city.all_numbered(@arms), result.turns == city.all_numbered(@turns)
   claim result.posts.size == @posts.size
   claim every at, post in result.posts {
-    town.junctions.ids.get(post.junction) == @posts[at].junction_id
+    city.junctions.ids.get(post.junction) == @posts[at].junction_id
       and post.capacity == @posts[at].capacity
   }
 
   Changes {
-    arms: town.all_numbered(@arms),
-    turns: town.all_numbered(@turns),
+    arms: city.all_numbered(@arms),
+    turns: city.all_numbered(@turns),
     posts: @posts.map(post => NewPost {
-      junction: town.junctions.number(post.junction_id),
+      junction: city.junctions.number(post.junction_id),
       capacity: post.capacity,
     }),
   }
 }
 
-fn inventory_of(town: City, rooms: [Room], reported: [Arm]) -> Inventory {
-  claim result.room == room_by_junction(town, rooms)
-  claim every destination, destination_id in town.destinations.ids {
-    every junction, junction_id in town.junctions.ids {
+fn inventory_of(city: City, rooms: [Room], reported: [Arm]) -> Inventory {
+  claim result.room == room_by_junction(city, rooms)
+  claim every destination, destination_id in city.destinations.ids {
+    every junction, junction_id in city.junctions.ids {
       result.reported.has((destination, junction)) == reported.any(
         arm => arm.destination_id == destination_id and arm.junction_id == junction_id
       )
     }
   }
 
-  numbered = town.all_numbered(reported.map(arm => arm.arrow()))
+  numbered = city.all_numbered(reported.map(arm => arm.arrow()))
   Inventory {
-    room: room_by_junction(town, rooms),
+    room: room_by_junction(city, rooms),
     reported: Set.of(numbered.map(arm => (arm.destination, arm.junction))),
   }
 }
 
-fn room_by_junction(town: City, rooms: [Room]) -> List<Size?> {
-  claim result.size == town.junctions.ids.size
+fn room_by_junction(city: City, rooms: [Room]) -> List<Size?> {
+  claim result.size == city.junctions.ids.size
   claim every junction, free in result {
-    posts = rooms.filter(post => post.junction_id == town.junctions.ids[junction])
+    posts = rooms.filter(post => post.junction_id == city.junctions.ids[junction])
     free == posts.last()?.free
   }
 
-  var room = List<Size?>.filled(town.junctions.ids.size, none)
-  for post in rooms { room[town.junctions.number(post.junction_id)] = post.free }
+  var room = List<Size?>.filled(city.junctions.ids.size, none)
+  for post in rooms { room[city.junctions.number(post.junction_id)] = post.free }
   room
 }
 
-fn describe(town: City, rescues: [Rescue]) -> List<Rescued> {
+fn describe(city: City, rescues: [Rescue]) -> List<Rescued> {
   claim result.size == rescues.size
   claim every at, rescued in result {
-    town.destinations.ids.get(rescues[at].destination) == rescued.destination_id
-      and town.junctions.ids.get(rescues[at].start) == rescued.start_id
+    city.destinations.ids.get(rescues[at].destination) == rescued.destination_id
+      and city.junctions.ids.get(rescues[at].start) == rescued.start_id
       and rescued.metres.units == rescues[at].length
   }
 
   claim every at, rescued in result {
-    (map, goal) = (town.signage.streets, town.signage.signs[rescues[at].destination].goal)
+    (map, goal) = (city.signage.streets, city.signage.signs[rescues[at].destination].goal)
     streets.is_shortest(map.legs, rescues[at].start, goal, rescued.shortest_metres.units)
   }
 
-  shortest = shortest_walks(town.signage, rescues)
+  shortest = shortest_walks(city.signage, rescues)
   List.filled_by(rescues.size, at => Rescued {
-    destination_id: town.destinations.ids[rescues[at].destination],
-    start_id: town.junctions.ids[rescues[at].start],
+    destination_id: city.destinations.ids[rescues[at].destination],
+    start_id: city.junctions.ids[rescues[at].start],
     metres: Metres.units(rescues[at].length),
     shortest_metres: Metres.units(shortest[at] else panic("a rescued trail is itself a walk")),
   })
@@ -324,13 +324,13 @@ fn accept(staff: Staff<Text>, edit tx: Tx, accepted: Acceptance) -> Created<Acce
   chosen = ids.map(id => destinations.find(edit tx, id))
   heeds_reports = accepted.skip_unfit or not sent.turns.is_empty()
   reported = if heeds_reports { arms.reported(staff, edit tx, chosen) } else { List<Arm>() }
-  records = city.read_records(edit tx, chosen)
-  town = City(records)
+  records = read_records(edit tx, chosen)
+  city = City(records)
   rooms = posts.rooms(edit tx)
 
   sifted = if accepted.skip_unfit {
     sent.refuse_mistakes(edit tx)
-    skipping.sift(town, Standing { arms: records.arms, reported, rooms }, sent)
+    skipping.sift(city, OnRecord { arms: records.arms, reported, rooms }, sent)
   } else {
     skipping.keep_all(sent)
   }
@@ -348,7 +348,7 @@ fn accept(staff: Staff<Text>, edit tx: Tx, accepted: Acceptance) -> Created<Acce
     posts: new_posts,
   }
 
-  rescued = assess_ids(town, rooms, reported, change_ids) catch harm { fail refusal(harm) }
+  rescued = assess_ids(city, rooms, reported, change_ids) catch harm { fail refusal(harm) }
   Created(Accepted {
     arms: added,
     turns: turned,

@@ -66,34 +66,34 @@ pub fn skipped<T: Copy + Equal>(verdicts: [Verdict<T>]) -> List<Skipped<T>> {
 }
 
 // What was on record before the request. The arms are those of its destinations.
-pub data Standing { arms: [Arm], reported: [Arm], rooms: [Room] }
+pub data OnRecord { arms: [Arm], reported: [Arm], rooms: [Room] }
 
 // `sent` has no mistakes. Fit isn't judged again, so a place that a harmful arm frees stays free.
-pub fn sift(town: City, standing: Standing, sent: ChangeIds) -> Sifted {
+pub fn sift(city: City, on_record: OnRecord, sent: ChangeIds) -> Sifted {
   claim result.is_about(sent)
 
   // New and turned arms are judged together, and whatever doesn't fit is skipped for that reason.
   claim result.arms + result.turns == skip_harmful(
-    town,
-    fit_arms(sent.arms, standing, sent.posts) + sent.turns.map(turn => fit_turn(turn, standing)),
+    city,
+    fit_arms(sent.arms, on_record, sent.posts) + sent.turns.map(turn => fit_turn(turn, on_record)),
   )
-  claim every at, fitted in fit_arms(sent.arms, standing, sent.posts) {
+  claim every at, fitted in fit_arms(sent.arms, on_record, sent.posts) {
     if fitted.reason is not none { result.arms[at].reason == fitted.reason }
   }
 
   // Staff are never told anything else about an arm that's reported missing.
   claim every arm in result.arms + result.turns {
-    (arm.reason == :arm_is_reported) == is_recorded(standing.reported, arm.sent)
+    (arm.reason == :arm_is_reported) == is_recorded(on_record.reported, arm.sent)
   }
 
   claim every turn in result.turns {
     (turn.reason == :already_turned)
-      == (not is_recorded(standing.reported, turn.sent)
-        and any arm in standing.arms { arm.arrow() == turn.sent })
+      == (not is_recorded(on_record.reported, turn.sent)
+        and any arm in on_record.arms { arm.arrow() == turn.sent })
   }
 
   claim every post in result.posts {
-    if any room in standing.rooms { room.junction_id == post.sent.junction_id } {
+    if any room in on_record.rooms { room.junction_id == post.sent.junction_id } {
       post.reason == :already_has_post
     } else if places_taken(result.arms, post.sent.junction_id) == 0 {
       post.reason == :empty_post
@@ -102,20 +102,20 @@ pub fn sift(town: City, standing: Standing, sent: ChangeIds) -> Sifted {
     }
   }
 
-  new_arms = fit_arms(sent.arms, standing, sent.posts)
-  judged = skip_harmful(town, new_arms + sent.turns.map(turn => fit_turn(turn, standing)))
+  new_arms = fit_arms(sent.arms, on_record, sent.posts)
+  judged = skip_harmful(city, new_arms + sent.turns.map(turn => fit_turn(turn, on_record)))
   Sifted {
     arms: judged[..new_arms.size],
     turns: judged[new_arms.size..],
-    posts: sent.posts.map(post => judge_post(post, standing, judged[..new_arms.size])),
+    posts: sent.posts.map(post => judge_post(post, on_record, judged[..new_arms.size])),
   }
 }
 
 // Judges the new and turned arms that fit, together.
-fn skip_harmful(town: City, fitted: [Verdict<ArrowIds>]) -> List<Verdict<ArrowIds>> {
-  spec map = town.signage.streets
-  spec all_that_fit = town.all_numbered(kept(fitted))
-  spec rest = assessment.leading_there(town.signage, all_that_fit)
+fn skip_harmful(city: City, fitted: [Verdict<ArrowIds>]) -> List<Verdict<ArrowIds>> {
+  spec map = city.signage.streets
+  spec all_that_fit = city.all_numbered(kept(fitted))
+  spec rest = assessment.leading_there(city.signage, all_that_fit)
   claim result.size == fitted.size
   claim every at, verdict in result {
     verdict.sent == fitted[at].sent
@@ -124,8 +124,8 @@ fn skip_harmful(town: City, fitted: [Verdict<ArrowIds>]) -> List<Verdict<ArrowId
 
   claim every at, verdict in result {
     if fitted[at].reason is none
-        and town.numbered(verdict.sent) returns arm
-        and town.signage.signs.get(arm.destination) is some(signs)
+        and city.numbered(verdict.sent) returns arm
+        and city.signage.signs.get(arm.destination) is some(signs)
         and with_arrows(signs, arm.destination, all_that_fit) returns with_all
         and with_arrows(signs, arm.destination, rest) returns with_rest {
       if not assessment.lead_there(map, with_all, arm.destination, [arm]) {
@@ -138,19 +138,19 @@ fn skip_harmful(town: City, fitted: [Verdict<ArrowIds>]) -> List<Verdict<ArrowId
     }
   }
 
-  leading = assessment.leading_there(town.signage, town.all_numbered(kept(fitted)))
-  lengthened = assessment.lengthened(town.signage, leading)
+  leading = assessment.leading_there(city.signage, city.all_numbered(kept(fitted)))
+  lengthened = assessment.lengthened(city.signage, leading)
   fitted.map(verdict => {
     if verdict.reason is not none { return verdict }
-    arm = town.numbered(verdict.sent)
+    arm = city.numbered(verdict.sent)
     if not leading.has(arm) { return Verdict { ..verdict, reason: :leads_nowhere } }
     if lengthened.has(arm.destination) { return Verdict { ..verdict, reason: :lengthens_trail } }
     verdict
   })
 }
 
-fn judge_post(post: Post, standing: Standing, new_arms: [Verdict<ArrowIds>]) -> Verdict<Post> {
-  is_done = standing.rooms.any(room => room.junction_id == post.junction_id)
+fn judge_post(post: Post, on_record: OnRecord, new_arms: [Verdict<ArrowIds>]) -> Verdict<Post> {
+  is_done = on_record.rooms.any(room => room.junction_id == post.junction_id)
   is_used = new_arms.any(arm => arm.reason is none and arm.sent.junction_id == post.junction_id)
   Verdict {
     sent: post,
@@ -158,12 +158,12 @@ fn judge_post(post: Post, standing: Standing, new_arms: [Verdict<ArrowIds>]) -> 
   }
 }
 
-fn fit_turn(turn: ArrowIds, standing: Standing) -> Verdict<ArrowIds> {
-  if has_one_for(standing.reported, turn) {
+fn fit_turn(turn: ArrowIds, on_record: OnRecord) -> Verdict<ArrowIds> {
+  if has_one_for(on_record.reported, turn) {
     return Verdict { sent: turn, reason: :arm_is_reported }
   }
 
-  is_done = standing.arms.any(arm => arm.arrow() == turn)
+  is_done = on_record.arms.any(arm => arm.arrow() == turn)
   Verdict { sent: turn, reason: if is_done { :already_turned } else { none } }
 }
 
@@ -186,34 +186,34 @@ spec fn places_taken(verdicts: [Verdict<ArrowIds>], junction_id: Int) -> Int {
   verdicts.count(arm => arm.reason is none and arm.sent.junction_id == junction_id)
 }
 
-fn fit_arms(sent: [ArrowIds], standing: Standing, new_posts: [Post]) -> List<Verdict<ArrowIds>> {
+fn fit_arms(sent: [ArrowIds], on_record: OnRecord, new_posts: [Post]) -> List<Verdict<ArrowIds>> {
   claim result.map(arm => arm.sent) == sent
 
   // The kept arms overfill no post, and take the place of no other arm.
   claim every junction_id: Int {
-    places_taken(result, junction_id) <= free_places(standing.rooms, new_posts, junction_id)
+    places_taken(result, junction_id) <= free_places(on_record.rooms, new_posts, junction_id)
   }
 
   claim every at, arm in result {
     if arm.reason is none {
-      not is_recorded(standing.arms, arm.sent) and not is_kept(result[..at], arm.sent)
+      not is_recorded(on_record.arms, arm.sent) and not is_kept(result[..at], arm.sent)
     }
   }
 
   // Staff are never told anything else about an arm that's reported missing.
   claim every arm in result {
-    (arm.reason == :arm_is_reported) == is_recorded(standing.reported, arm.sent)
+    (arm.reason == :arm_is_reported) == is_recorded(on_record.reported, arm.sent)
   }
 
   // No other arm is skipped that could have gone up as well, and the reason that's given is true.
   claim every arm in result {
-    is_signed = is_recorded(standing.arms, arm.sent) or is_kept(result, arm.sent)
+    is_signed = is_recorded(on_record.arms, arm.sent) or is_kept(result, arm.sent)
     match arm.reason {
       none | some(:arm_is_reported) => true
       some(:already_signed) => is_signed
       some(:overfills_post) => not is_signed
         and places_taken(result, arm.sent.junction_id)
-          == free_places(standing.rooms, new_posts, arm.sent.junction_id)
+          == free_places(on_record.rooms, new_posts, arm.sent.junction_id)
       else => false
     }
   }
@@ -223,13 +223,13 @@ fn fit_arms(sent: [ArrowIds], standing: Standing, new_posts: [Post]) -> List<Ver
     kept_here =
       verdicts.filter(other => other.reason is none and other.sent.junction_id == arm.junction_id)
     is_signed = kept_here.any(other => other.sent.destination_id == arm.destination_id)
-      or has_one_for(standing.arms, arm)
+      or has_one_for(on_record.arms, arm)
 
-    reason: Reason? = if has_one_for(standing.reported, arm) {
+    reason: Reason? = if has_one_for(on_record.reported, arm) {
       :arm_is_reported
     } else if is_signed {
       :already_signed
-    } else if kept_here.size >= free_places(standing.rooms, new_posts, arm.junction_id) {
+    } else if kept_here.size >= free_places(on_record.rooms, new_posts, arm.junction_id) {
       :overfills_post
     } else {
       none

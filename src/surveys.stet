@@ -3,7 +3,7 @@ import json { Json }
 import server/db
 import server/http { SignedIn }
 import server/verbs { Verbs }
-import ./city { City }
+import ./city { City, read_records }
 import ./destinations
 import ./junctions
 import ./streets
@@ -63,11 +63,11 @@ fn Trail.new(
   }
 }
 
-fn follow(town: City, destination: Size, starts: [Size], assumed: Assumptions) -> List<Trail> {
+fn follow(city: City, destination: Size, starts: [Size], assumed: Assumptions) -> List<Trail> {
   claim result.size == starts.size
   claim every at, trail in result {
-    (map, signs, start) = (town.signage.streets, town.signage.signs[destination], starts[at])
-    trail.start_id == town.junctions.ids[start]
+    (map, signs, start) = (city.signage.streets, city.signage.signs[destination], starts[at])
+    trail.start_id == city.junctions.ids[start]
       and if trail.outcome == :complete {
         trail.metres is some(metres) and trails.arrives_after(map, signs, start, metres.units)
       } else {
@@ -76,7 +76,7 @@ fn follow(town: City, destination: Size, starts: [Size], assumed: Assumptions) -
   }
 
   claim every at, trail in result {
-    (map, goal) = (town.signage.streets, town.signage.signs[destination].goal)
+    (map, goal) = (city.signage.streets, city.signage.signs[destination].goal)
     streets.is_shortest(map.legs, starts[at], goal, trail.shortest_metres?.units)
   }
 
@@ -95,17 +95,17 @@ fn follow(town: City, destination: Size, starts: [Size], assumed: Assumptions) -
     }
   }
 
-  signs = town.signage.signs[destination]
-  fates = trails.fates(town.signage.streets, signs, starts)
-  shortest = town.signage.streets.shortest_walks(signs.goal)
+  signs = city.signage.signs[destination]
+  fates = trails.fates(city.signage.streets, signs, starts)
+  shortest = city.signage.streets.shortest_walks(signs.goal)
   List.filled_by(starts.size, at => {
-    Trail(town.junctions.ids, starts[at], fates[at], shortest[starts[at]], assumed.detour_percent)
+    Trail(city.junctions.ids, starts[at], fates[at], shortest[starts[at]], assumed.detour_percent)
   })
 }
 
-fn follow_all(town: City, destination: Size, assumed: Assumptions) -> List<Trail> {
-  starts = trails.starting_points(town.signage.signs[destination], town.signage.marked_starts)
-  follow(town, destination, starts, assumed)
+fn follow_all(city: City, destination: Size, assumed: Assumptions) -> List<Trail> {
+  starts = trails.starting_points(city.signage.signs[destination], city.signage.marked_starts)
+  follow(city, destination, starts, assumed)
 }
 
 data Filter is http.Query { only_problems: Bool = false }
@@ -119,7 +119,7 @@ fn list_trails(
   filter: Filter,
 ) -> Trails {
   records = db.snapshot(
-    tx => city.read_records(edit tx, [destinations.find(edit tx, id)], assumed.trust_reports)
+    tx => read_records(edit tx, [destinations.find(edit tx, id)], assumed.trust_reports)
   )
   request.compute(() => {
     var found = follow_all(City(records), 0, assumed)
@@ -145,35 +145,35 @@ fn show_trail(
 ) -> Walk {
   records = db.snapshot(tx => {
     _ = junctions.find(edit tx, start_id)
-    city.read_records(edit tx, [destinations.find(edit tx, id)], assumed.trust_reports)
+    read_records(edit tx, [destinations.find(edit tx, id)], assumed.trust_reports)
   })
 
   request.compute(() => {
-    town = City(records)
-    walk_from(town, town.junctions.number(start_id), assumed)
+    city = City(records)
+    walk_from(city, city.junctions.number(start_id), assumed)
   })
 }
 
-// The trail to the town's first destination.
-fn walk_from(town: City, start: Size, assumed: Assumptions) -> Walk {
-  claim result.trail == follow(town, 0, [start], assumed)[0]
+// The trail to the city's first destination.
+fn walk_from(city: City, start: Size, assumed: Assumptions) -> Walk {
+  claim result.trail == follow(city, 0, [start], assumed)[0]
   claim if result.trail.outcome == :complete {
     result.trail.metres is some(metres)
       and metres.units == result.steps.sum(step => step.metres.units)
   }
 
-  steps = trails.route(town.signage.streets, town.signage.signs[0], start).map(number => {
-    leg = town.signage.streets.legs[number]
+  steps = trails.route(city.signage.streets, city.signage.signs[0], start).map(number => {
+    leg = city.signage.streets.legs[number]
     Step {
-      from_id: town.junctions.ids[leg.from],
-      to_id: town.junctions.ids[leg.to],
-      walkway_id: town.walkway_id(number),
+      from_id: city.junctions.ids[leg.from],
+      to_id: city.junctions.ids[leg.to],
+      walkway_id: city.walkway_id(number),
       metres: Metres.units(leg.length),
-      by_arm: town.signage.signs[0].arms.has(leg.from),
+      by_arm: city.signage.signs[0].arms.has(leg.from),
     }
   })
 
-  Walk { trail: follow(town, 0, [start], assumed)[0], steps }
+  Walk { trail: follow(city, 0, [start], assumed)[0], steps }
 }
 
 // How many of a destination's trails end each way. The long detours are among the complete ones.
@@ -190,12 +190,12 @@ data Survey is Json { destinations: List<Tally> }
 
 fn survey_city(_: SignedIn<Text>, request: http.Request, assumed: Assumptions) -> Survey {
   records =
-    db.snapshot(tx => city.read_records(edit tx, destinations.all(edit tx), assumed.trust_reports))
+    db.snapshot(tx => read_records(edit tx, destinations.all(edit tx), assumed.trust_reports))
   request.compute(() => {
-    town = City(records)
+    city = City(records)
     var tallies = List<Tally>()
     for number, destination in records.destinations {
-      found = follow_all(town, number, assumed)
+      found = follow_all(city, number, assumed)
       tallies.push(Tally {
         id: destination.id.value,
         name: destination.name,

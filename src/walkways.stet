@@ -80,13 +80,13 @@ fn add_walkway(staff: Staff<Text>, edit tx: Tx, new: WalkwayFields) -> Created<W
     """)))
 }
 
-fn correct_walkway(staff: Staff<Text>, edit tx: Tx, id: Int, new: WalkwayFields) -> Walkway {
-  new.check_ends(edit tx)
-  to_bearing = new.far_bearing_for(error.found(tx.find<Walkway>(access.all_walkways(), id)))
+fn correct_walkway(staff: Staff<Text>, edit tx: Tx, id: Int, fields: WalkwayFields) -> Walkway {
+  fields.check_ends(edit tx)
+  to_bearing = fields.far_bearing_for(error.found(tx.find<Walkway>(access.all_walkways(), id)))
   row.required(tx.execute_one<Walkway>("""
     update {access.walkways_for_staff(staff)}
-    set from_id = {new.from_id}, to_id = {new.to_id}, metres = {new.metres},
-      from_bearing = {new.from_bearing}, to_bearing = {to_bearing}
+    set from_id = {fields.from_id}, to_id = {fields.to_id}, metres = {fields.metres},
+      from_bearing = {fields.from_bearing}, to_bearing = {to_bearing}
     where id = {id} returning *
     """))
 }

@@ -171,7 +171,7 @@ pub fn Recorded.post_with_id(self, post: NewPost) -> PostIds {
 }
 
 // Every post that should be on record.
-pub fn Recorded.standing_posts(self) -> List<PostIds> {
+pub fn Recorded.expected_posts(self) -> List<PostIds> {
   var found = List<PostIds>()
   for junction, free in @puzzle.room {
     capacity = free + @puzzle.signs.count(signs => signs.arms.has(junction))
@@ -182,7 +182,7 @@ pub fn Recorded.standing_posts(self) -> List<PostIds> {
 }
 
 // Every arm that should be on record, by destination and then junction.
-pub fn Recorded.standing_arms(self) -> List<ArrowIds> {
+pub fn Recorded.expected_arms(self) -> List<ArrowIds> {
   var found = List<ArrowIds>()
   for destination, signs in @puzzle.signs {
     for junction in signs.arms.keys().sorted() {

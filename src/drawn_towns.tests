@@ -7,7 +7,7 @@ import ./assessment { Arrow, Changes, NewPost }
 import ./client {
   PostIds, Rescued, arrows_at, expect_accepted, recorded_arms, recorded_posts, try_accept,
 }
-import ./drawn { Recorded, Step, Trail }
+import ./recording { Recorded, Step, Trail }
 import ./planner { Limits }
 import ./puzzles { is_within, no_reasons, random_city_centre, random_puzzle }
 import ./trails { Signs }
@@ -23,7 +23,7 @@ fn get_trails(path: Str) -> List<Trail> {
 // `all_signs` is what a stranger would see, under the assumptions in `query`.
 fn expect_surveys(
   edit rng: random.Rng,
-  town: Recorded,
+  recorded: Recorded,
   all_signs: [Signs],
   query: Str,
   percent: Int,
@@ -32,11 +32,11 @@ fn expect_surveys(
   expect survey.int_at("destinations.size") == all_signs.size
 
   for destination, signs in all_signs {
-    id = town.destination_ids[destination]
+    id = recorded.destination_ids[destination]
     found = get_trails("/destinations/{id}/trails?{query}")
-    starts = town.starts(signs)
+    starts = recorded.starts(signs)
     expect found.size == starts.size
-    for at, trail in found { town.expect_trail(trail, signs, starts[at], percent) }
+    for at, trail in found { recorded.expect_trail(trail, signs, starts[at], percent) }
 
     expect get_trails("/destinations/{id}/trails?only_problems=true&{query}")
       == found.filter(trail => trail.metres is none or trail.is_long_detour)
@@ -50,10 +50,10 @@ fn expect_surveys(
       .put("long_detours", found.count(trail => trail.is_long_detour))
     expect survey.json_at("destinations.{destination}") == tally.finish()
 
-    start = rng.below(town.junction_ids.size)
-    walk = admin().get("/destinations/{id}/trails/{town.junction_ids[start]}?{query}")
-    town.expect_trail(json.decode<Trail>(walk.json_at("trail")), signs, start, percent)
-    expect json.decode<List<Step>>(walk.json_at("steps")) == town.steps(signs, start)
+    start = rng.below(recorded.junction_ids.size)
+    walk = admin().get("/destinations/{id}/trails/{recorded.junction_ids[start]}?{query}")
+    recorded.expect_trail(json.decode<Trail>(walk.json_at("trail")), signs, start, percent)
+    expect json.decode<List<Step>>(walk.json_at("steps")) == recorded.steps(signs, start)
   }
 }
 
@@ -61,13 +61,14 @@ test "a drawn town's trails are the model's, with and without its reported arms"
   set_time_limit(5m)
   with_server(() => {
     var rng = random.new(seed +% 1)
-    town = drawn.record(edit rng, random_puzzle(seed, 8, 3))
+    recorded = recording.record(edit rng, random_puzzle(seed, 8, 3))
 
     ann = add_volunteer("ann")
-    var unreported = copy town.puzzle.signs
-    for (destination, junction), arm_id in town.arm_ids {
+    var unreported = copy recorded.puzzle.signs
+    for (destination, junction), arm_id in recorded.arm_ids {
       if rng.below(2) == 0 { continue }
-      report_id = drawn.id_of(ann.post("/reports", json.object().put("arm_id", arm_id).finish()))
+      report_id =
+        recording.id_of(ann.post("/reports", json.object().put("arm_id", arm_id).finish()))
       if rng.below(3) == 0 {
         expect admin().post("/reports/{report_id}/dismiss", "").status() == 204
       } else {
@@ -75,11 +76,11 @@ test "a drawn town's trails are the model's, with and without its reported arms"
       }
     }
 
-    expect_surveys(edit rng, town, town.puzzle.signs, "", 150)
+    expect_surveys(edit rng, recorded, recorded.puzzle.signs, "", 150)
     percent = 100 + 50 * rng.below(4)
     expect_surveys(
       edit rng,
-      town,
+      recorded,
       unreported,
       "trust_reports=true&detour_percent={percent}",
       percent,
@@ -99,54 +100,54 @@ fn with_reasons<T: Copy>(sent: [T], reasons: [Text?]) -> List<(T, Str)> {
 
 // Sends the changes, which have to be saved exactly if the model finds no harm in them. With
 // `skip_unfit` only a mistake is refused, and whatever isn't skipped has to be harmless.
-fn try_accepting(edit town: Recorded, sent: Changes, skip_unfit: Bool = false) {
-  arms = sent.arms.map(arm => town.arrow_with_ids(arm))
-  turns = sent.turns.map(arm => town.arrow_with_ids(arm))
-  posts = sent.posts.map(post => town.post_with_id(post))
+fn expect_accepting(edit recorded: Recorded, sent: Changes, skip_unfit: Bool = false) {
+  arms = sent.arms.map(arm => recorded.arrow_with_ids(arm))
+  turns = sent.turns.map(arm => recorded.arrow_with_ids(arm))
+  posts = sent.posts.map(post => recorded.post_with_id(post))
   reply = try_accept(arms, turns, posts, skip_unfit)
 
-  mistake = town.puzzle.status_of_mistake(sent)
+  mistake = recorded.puzzle.status_of_mistake(sent)
   skips = skip_unfit and mistake is none
-  reasons = if skips { town.puzzle.reasons_to_skip(sent) } else { no_reasons(sent) }
+  reasons = if skips { recorded.puzzle.reasons_to_skip(sent) } else { no_reasons(sent) }
   changes = reasons.rest(sent)
-  is_otherwise_safe = town.puzzle.score(changes) is not none
-  is_longer = is_otherwise_safe and town.puzzle.is_lengthened_by(changes)
+  is_otherwise_safe = recorded.puzzle.score(changes) is not none
+  is_longer = is_otherwise_safe and recorded.puzzle.is_lengthened_by(changes)
   if skips or (is_otherwise_safe and not is_longer) {
     expect is_otherwise_safe and not is_longer
     expect_accepted(
       reply,
-      arms: changes.arms.map(arm => town.arrow_with_ids(arm)),
-      turns: changes.turns.map(arm => town.arrow_with_ids(arm)),
-      posts: changes.posts.map(post => town.post_with_id(post)),
+      arms: changes.arms.map(arm => recorded.arrow_with_ids(arm)),
+      turns: changes.turns.map(arm => recorded.arrow_with_ids(arm)),
+      posts: changes.posts.map(post => recorded.post_with_id(post)),
       skipped: with_reasons(arms, reasons.arms),
       skipped_turns: with_reasons(turns, reasons.turns),
       skipped_posts: with_reasons(posts, reasons.posts),
     )
 
     for at, turn in changes.turns {
-      expect reply.int_at("turns.{at}.id") == town.arm_ids[(turn.destination, turn.junction)]
+      expect reply.int_at("turns.{at}.id") == recorded.arm_ids[(turn.destination, turn.junction)]
     }
 
     for at, arm in changes.arms {
-      town.arm_ids[(arm.destination, arm.junction)] = reply.int_at("arms.{at}.id")
+      recorded.arm_ids[(arm.destination, arm.junction)] = reply.int_at("arms.{at}.id")
     }
 
-    expect json.decode<List<Rescued>>(reply.json_at("rescued")) == town.rescued_by(changes)
-    town.puzzle.make(changes)
+    expect json.decode<List<Rescued>>(reply.json_at("rescued")) == recorded.rescued_by(changes)
+    recorded.puzzle.make(changes)
   } else if skip_unfit {
     expect reply.status() == mistake and not reply.contains("lengthens_trail")
   } else {
     expect reply.contains("lengthens_trail") == is_longer
-    expect reply.status() == if town.puzzle.lacks_a_row_for(changes) { 404 } else { 409 }
+    expect reply.status() == if recorded.puzzle.lacks_a_row_for(changes) { 404 } else { 409 }
   }
 
   saved = recorded_arms().sorted_by(arm => (arm.destination_id, arm.junction_id))
-  expect saved == town.standing_arms() and recorded_posts() == town.standing_posts()
+  expect saved == recorded.expected_arms() and recorded_posts() == recorded.expected_posts()
 }
 
-fn find_arrows(town: Recorded, listed: [client.ArrowIds], candidates: [Arrow]) -> List<Arrow> {
+fn find_arrows(recorded: Recorded, listed: [client.ArrowIds], candidates: [Arrow]) -> List<Arrow> {
   listed.map(arm => {
-    candidates.first_where(candidate => town.arrow_with_ids(candidate) == arm)
+    candidates.first_where(candidate => recorded.arrow_with_ids(candidate) == arm)
       else panic("a proposed arm can't go up")
   })
 }
@@ -155,13 +156,18 @@ const two_arms = Limits { max_arms: 2 }
 
 // Asks for two arms, which have to be the best two of the candidates. `query` asks for the rest of
 // the limits.
-fn propose(town: Recorded, query: Str, candidates: [Arrow], limits: Limits = two_arms) -> Changes {
+fn propose(
+  recorded: Recorded,
+  query: Str,
+  candidates: [Arrow],
+  limits: Limits = two_arms,
+) -> Changes {
   reply = admin().get("/proposal?max_arms=2{query}")
   changes = Changes {
-    arms: find_arrows(town, arrows_at(reply, "arms"), candidates),
-    turns: find_arrows(town, arrows_at(reply, "turns"), candidates),
+    arms: find_arrows(recorded, arrows_at(reply, "arms"), candidates),
+    turns: find_arrows(recorded, arrows_at(reply, "turns"), candidates),
     posts: json.decode<List<PostIds>>(reply.json_at("posts")).map(post => NewPost {
-      junction: town.junction_ids.find(post.junction_id) else panic("a post is off the map"),
+      junction: recorded.junction_ids.find(post.junction_id) else panic("a post is off the map"),
       capacity: post.capacity,
     }),
   }
@@ -170,8 +176,8 @@ fn propose(town: Recorded, query: Str, candidates: [Arrow], limits: Limits = two
   expect is_within(changes, limits) and reply.json_at("is_best_possible") == "true"
   expect changes.turns.map(turn => (turn.destination, turn.junction)).is_sorted()
   expect changes.posts.map(post => post.junction).is_sorted()
-  expect town.puzzle.rank(changes) == town.puzzle.best_rank(edit tried, candidates, limits)
-  expect json.decode<List<Rescued>>(reply.json_at("rescued")) == town.rescued_by(changes)
+  expect recorded.puzzle.rank(changes) == recorded.puzzle.best_rank(edit tried, candidates, limits)
+  expect json.decode<List<Rescued>>(reply.json_at("rescued")) == recorded.rescued_by(changes)
   changes
 }
 
@@ -179,24 +185,24 @@ test "a drawn town's proposals are the best, and just the harmless arms are save
   set_time_limit(5m)
   with_server(() => {
     var rng = random.new(seed +% 1)
-    var town = drawn.record(edit rng, random_puzzle(seed, 8, 3))
+    var recorded = recording.record(edit rng, random_puzzle(seed, 8, 3))
 
     only = rng.below(3)
-    candidates = town.puzzle.candidates(two_arms).filter(arm => arm.destination == only)
-    _ = propose(town, "&destination_id={town.destination_ids[only]}", candidates)
+    candidates = recorded.puzzle.candidates(two_arms).filter(arm => arm.destination == only)
+    _ = propose(recorded, "&destination_id={recorded.destination_ids[only]}", candidates)
 
     for _ in 0..2 {
-      proposed = propose(town, "", town.puzzle.candidates(two_arms))
+      proposed = propose(recorded, "", recorded.puzzle.candidates(two_arms))
       if not proposed.arms.is_empty() {
-        try_accepting(edit town, Changes { arms: proposed.arms.reversed() })
+        expect_accepting(edit recorded, Changes { arms: proposed.arms.reversed() })
       }
 
       for _ in 0..3 {
-        try_accepting(edit town, Changes { arms: town.puzzle.random_arms(edit rng) })
+        expect_accepting(edit recorded, Changes { arms: recorded.puzzle.random_arms(edit rng) })
       }
     }
 
-    expect_surveys(edit rng, town, town.puzzle.signs, "", 150)
+    expect_surveys(edit rng, recorded, recorded.puzzle.signs, "", 150)
   })
 }
 
@@ -207,7 +213,7 @@ test "with every kind of work, a proposal is the best and just harmless changes 
   with_server(() => {
     var rng = random.new(seed +% 1)
     puzzle = random_puzzle(seed, 8, 3).with_fewer_posts(edit rng).with_reports(edit rng)
-    var town = drawn.record(edit rng, puzzle)
+    var recorded = recording.record(edit rng, puzzle)
 
     limits = Limits {
       max_arms: 2,
@@ -217,14 +223,14 @@ test "with every kind of work, a proposal is the best and just harmless changes 
     }
 
     query = "&turn_arms=true&max_posts={limits.max_posts}&post_capacity={limits.post_capacity}"
-    proposed = propose(town, query, puzzle.candidates(limits), limits)
-    if not proposed.arrows().is_empty() { try_accepting(edit town, proposed) }
+    proposed = propose(recorded, query, puzzle.candidates(limits), limits)
+    if not proposed.arrows().is_empty() { expect_accepting(edit recorded, proposed) }
 
     // Most drawn changes do harm, so this sends every harmless one and only some of the others.
     for _ in 0..40 {
-      changes = town.puzzle.random_changes(edit rng)
-      if town.puzzle.score(changes) is not none or rng.below(4) == 0 {
-        try_accepting(edit town, changes)
+      changes = recorded.puzzle.random_changes(edit rng)
+      if recorded.puzzle.score(changes) is not none or rng.below(4) == 0 {
+        expect_accepting(edit recorded, changes)
       }
     }
   })
@@ -236,18 +242,18 @@ test "just the changes that don't fit or would do harm are skipped, and the rest
   set_time_limit(5m)
   with_server(() => {
     var rng = random.new(seed +% 1)
-    var town = drawn.record(edit rng, random_puzzle(seed, 8, 3).with_reports(edit rng))
+    var recorded = recording.record(edit rng, random_puzzle(seed, 8, 3).with_reports(edit rng))
 
     for _ in 0..30 {
       // Some arms get rivals for their place, for the same destination or another.
-      var sent = town.puzzle.random_changes(edit rng)
+      var sent = recorded.puzzle.random_changes(edit rng)
       for arm in sent.arrows() {
         for _ in 0..rng.below(3) { sent.arms.push(Arrow { ..arm, destination: rng.below(3) }) }
       }
 
       rng.shuffle(edit sent.arms)
-      if town.puzzle.status_of_mistake(sent) is none or rng.below(4) == 0 {
-        try_accepting(edit town, sent, skip_unfit: true)
+      if recorded.puzzle.status_of_mistake(sent) is none or rng.below(4) == 0 {
+        expect_accepting(edit recorded, sent, skip_unfit: true)
       }
     }
   })
@@ -258,7 +264,7 @@ test "a stale proposal is accepted, whatever colleagues have done meanwhile" (se
   with_server(() => {
     var rng = random.new(seed +% 1)
     puzzle = random_city_centre(seed, 4, 3).with_fewer_posts(edit rng).with_reports(edit rng)
-    var town = drawn.record(edit rng, puzzle)
+    var recorded = recording.record(edit rng, puzzle)
 
     limits = Limits { max_arms: 10, turn_arms: true, max_posts: 5, post_capacity: 2 }
     sent = planner.plan(puzzle.signage(), puzzle.inventory(), limits, 1000).changes
@@ -266,7 +272,7 @@ test "a stale proposal is accepted, whatever colleagues have done meanwhile" (se
 
     for post in sent.posts {
       if rng.below(2) == 0 {
-        town.put_up_post(NewPost { ..post, capacity: 1 + rng.below(2) })
+        recorded.put_up_post(NewPost { ..post, capacity: 1 + rng.below(2) })
       }
     }
 
@@ -275,14 +281,14 @@ test "a stale proposal is accepted, whatever colleagues have done meanwhile" (se
       ways = puzzle.town.ways_from(arm.junction)
       other = Arrow { ..arm, destination: rng.below(3), leg: ways[rng.below(ways.size)].leg }
       match rng.below(4) {
-        0 => town.put_up_arm(arm)
-        1 => town.put_up_arm(other)
+        0 => recorded.put_up_arm(arm)
+        1 => recorded.put_up_arm(other)
         else => {}
       }
     }
 
     // The second time, whatever was saved has been done already.
-    for _ in 0..2 { try_accepting(edit town, sent, skip_unfit: true) }
+    for _ in 0..2 { expect_accepting(edit recorded, sent, skip_unfit: true) }
   })
 }
 
@@ -290,15 +296,17 @@ test "a proposal that trusts reports is the one that staff get once they confirm
   set_time_limit(5m)
   with_server(() => {
     var rng = random.new(seed +% 1)
-    var town = drawn.record(edit rng, random_puzzle(seed, 8, 3))
+    var recorded = recording.record(edit rng, random_puzzle(seed, 8, 3))
 
     // An arm may have no report, dismissed ones, open ones or both.
     volunteers = [add_volunteer("ann"), add_volunteer("bo")]
     var to_confirm = Map<(Size, Size), Int>()
-    for site, arm_id in town.arm_ids {
+    for site, arm_id in recorded.arm_ids {
       for volunteer in volunteers {
         if rng.below(2) == 0 { continue }
-        id = drawn.id_of(volunteer.post("/reports", json.object().put("arm_id", arm_id).finish()))
+        id = recording.id_of(
+          volunteer.post("/reports", json.object().put("arm_id", arm_id).finish())
+        )
         if rng.below(3) == 0 {
           expect admin().post("/reports/{id}/dismiss", "").status() == 204
         } else {
@@ -308,14 +316,14 @@ test "a proposal that trusts reports is the one that staff get once they confirm
     }
 
     // By default the reports change nothing.
-    _ = propose(town, "", town.puzzle.candidates(two_arms))
+    _ = propose(recorded, "", recorded.puzzle.candidates(two_arms))
     for (destination, junction), _ in to_confirm {
-      _ = town.puzzle.signs[destination].arms.swap_remove(junction)
-      town.puzzle.room[junction] += 1
+      _ = recorded.puzzle.signs[destination].arms.swap_remove(junction)
+      recorded.puzzle.room[junction] += 1
     }
 
-    _ = propose(town, "&trust_reports=true", town.puzzle.candidates(two_arms))
-    queries = ["max_arms=3", "destination_id={town.destination_ids[rng.below(3)]}"]
+    _ = propose(recorded, "&trust_reports=true", recorded.puzzle.candidates(two_arms))
+    queries = ["max_arms=3", "destination_id={recorded.destination_ids[rng.below(3)]}"]
     trusting = queries.map(query => admin().get("/proposal?trust_reports=true&{query}").body)
     for _, id in to_confirm {
       expect admin().post("/reports/{id}/confirm", "").status() == 204
