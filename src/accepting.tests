@@ -5,7 +5,7 @@ import tasks
 import server/scenarios
 import ./client {
   add_post, arrow, arrows_at, expect_accepted, is_refused, new_post, record_arm, recorded_arms,
-  recorded_posts, rescues, try_accept,
+  recorded_posts, rescued_metres, try_accept,
 }
 import ./maps {
   add_castle_hill, add_circle, add_old_town, add_street_with_tower, add_town, bridge, castle,
@@ -127,7 +127,7 @@ test "staff may turn a working arm, if that does no harm" {
     expect is_refused(try_accept(turns: [arrow(2, 1, 5)]), "wrong_walkway")
 
     short_cut = try_accept(turns: [arrow(2, 1, 4)])
-    expect short_cut.status() == 201 and rescues(short_cut) == ""
+    expect short_cut.status() == 201 and rescued_metres(short_cut) == ""
     expect is_refused(try_accept(turns: [arrow(2, 1, 2)]), "lengthens_trail")
     expect metres_from_station() == "210.00"
     expect try_accept(turns: [arrow(1, 1, 1)]).status() == 404
@@ -210,7 +210,7 @@ test "when staff race to turn an arm along a long way and a short one, it ends u
 
     expect replies[0].status() == 201 or is_refused(replies[0], "lengthens_trail")
     expect replies[1].status() == 201 and metres_from_station() == "30.00"
-    expect replies.count(reply => reply.status() == 201 and rescues(reply) != "") == 1
+    expect replies.count(reply => reply.status() == 201 and rescued_metres(reply) != "") == 1
   })
 }
 

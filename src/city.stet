@@ -1,10 +1,12 @@
-// Turns the database's rows, which have ids, into streets and signs, which are numbered from 0.
+// Translates between the database's rows, which have ids, and the streets, signs and changes that
+// trails are worked out from, which are numbered from 0.
 import server/db { Tx }
 import ./access
-import ./assessment { Arrow }
+import ./assessment { Arrow, Changes, Inventory, NewPost }
 import ./arms { Arm, ArrowIds }
 import ./destinations { Destination }
 import ./junctions { Junction }
+import ./posts { Post, Room }
 import ./streets { End, Link, Streets }
 import ./trails { Signage, Signs }
 import ./walkways { Walkway }
@@ -184,6 +186,8 @@ fn marked_starts(rows: [Junction]) -> List<Size> {
   starts
 }
 
+// ## Arrows
+
 pub fn City.all_numbered(self, all_ids: [ArrowIds]) -> List<Arrow> {
   claim result.size == all_ids.size
   claim every at, arrow in result {
@@ -215,3 +219,67 @@ pub fn City.with_ids(self, arrow: Arrow) -> ArrowIds {
 }
 
 pub fn City.walkway_id(self, leg: Size) -> Int { @walkways.ids[streets.walkway_of(leg)] }
+
+// ## Changes
+
+pub data ChangeIds { arms: List<ArrowIds>, turns: List<ArrowIds>, posts: List<Post> }
+
+pub fn City.changes_with_ids(self, changes: Changes) -> ChangeIds {
+  ChangeIds {
+    arms: changes.arms.map(arm => @with_ids(arm)),
+    turns: changes.turns.map(turn => @with_ids(turn)),
+    posts: changes.posts.map(post => Post {
+      junction_id: @junctions.ids[post.junction],
+      capacity: post.capacity,
+    }),
+  }
+}
+
+pub fn City.changes_numbered(self, ids: ChangeIds) -> Changes {
+  claim result.arms == @all_numbered(ids.arms), result.turns == @all_numbered(ids.turns)
+  claim result.posts.size == ids.posts.size
+  claim every at, post in result.posts {
+    @junctions.ids.get(post.junction) == ids.posts[at].junction_id
+      and post.capacity == ids.posts[at].capacity
+  }
+
+  Changes {
+    arms: @all_numbered(ids.arms),
+    turns: @all_numbered(ids.turns),
+    posts: ids.posts.map(post => NewPost {
+      junction: @junctions.number(post.junction_id),
+      capacity: post.capacity,
+    }),
+  }
+}
+
+// ## Free places and reports
+
+pub fn City.inventory(self, rooms: [Room], reported: [Arm]) -> Inventory {
+  claim result.room == @room_by_junction(rooms)
+  claim every destination, destination_id in @destinations.ids {
+    every junction, junction_id in @junctions.ids {
+      result.reported.has((destination, junction)) == reported.any(
+        arm => arm.destination_id == destination_id and arm.junction_id == junction_id
+      )
+    }
+  }
+
+  numbered = @all_numbered(reported.map(arm => arm.arrow()))
+  Inventory {
+    room: @room_by_junction(rooms),
+    reported: Set.of(numbered.map(arm => (arm.destination, arm.junction))),
+  }
+}
+
+fn City.room_by_junction(self, rooms: [Room]) -> List<Size?> {
+  claim result.size == @junctions.ids.size
+  claim every junction, free in result {
+    posts = rooms.filter(post => post.junction_id == @junctions.ids[junction])
+    free == posts.last()?.free
+  }
+
+  var room = List<Size?>.filled(@junctions.ids.size, none)
+  for post in rooms { room[@junctions.number(post.junction_id)] = post.free }
+  room
+}

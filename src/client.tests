@@ -74,7 +74,7 @@ pub fn arrows_at(reply: Reply, path: Str) -> List<ArrowIds> {
 }
 
 // Each rescued starting point's id and metres.
-pub fn rescues(reply: Reply) -> Text {
+pub fn rescued_metres(reply: Reply) -> Text {
   json.decode<List<Rescued>>(reply.json_at("rescued"))
     .map(rescued => "{rescued.start_id} at {rescued.metres}")
     .join(", ")

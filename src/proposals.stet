@@ -4,17 +4,15 @@ import json { Json }
 import server/db { Tx }
 import server/http { Created, Staff }
 import server/verbs { Verbs }
-import ./assessment { Changes, Harm, Inventory, NewPost, Rescue }
+import ./assessment { Harm }
 import ./arms { Arm, ArrowIds }
-import ./city { City, read_records }
+import ./city { ChangeIds, City, read_records }
 import ./destinations
 import ./junctions
 import ./planner
-import ./posts { Post, Room }
+import ./posts { Post }
+import ./rescues { Rescued }
 import ./skipping { Skipped, OnRecord }
-import ./streets
-import ./trails { Signage }
-import ./walkways { Metres }
 
 // How long a request to propose or accept may take.
 pub const time_limit = 5m
@@ -44,8 +42,6 @@ data Wanted is http.Query {
   post_capacity: posts.Capacity = 4,
 }
 
-data Rescued is Json { destination_id: Int, start_id: Int, metres: Metres, shortest_metres: Metres }
-
 data Proposal is Json {
   arms: List<ArrowIds>,
   turns: List<ArrowIds>,
@@ -57,7 +53,7 @@ data Proposal is Json {
 fn propose(staff: Staff<Text>, request: http.Request, wanted: Wanted) -> Proposal {
   // What's sent is what passed the check.
   claim if succeeds {
-    any assess_ids(_, _, _, checked) returned rescued {
+    any rescues.assess_ids(_, _, _, checked) returned rescued {
       checked.arms == result.arms
         and checked.turns == result.turns
         and checked.posts == result.posts
@@ -94,14 +90,14 @@ fn propose(staff: Staff<Text>, request: http.Request, wanted: Wanted) -> Proposa
       post_capacity: wanted.post_capacity,
     }
 
-    plan = planner.plan(city.signage, inventory_of(city, rooms, reported), limits)
-    change_ids = ChangeIds(city, plan.changes)
+    plan = planner.plan(city.signage, city.inventory(rooms, reported), limits)
+    change_ids = city.changes_with_ids(plan.changes)
     if change_ids.arms.size + change_ids.turns.size > wanted.max_arms
         or change_ids.posts.size > wanted.max_posts {
       panic("the planner keeps to its limits")
     }
 
-    rescued = assess_ids(city, rooms, reported, change_ids) catch _ {
+    rescued = rescues.assess_ids(city, rooms, reported, change_ids) catch _ {
       panic("the planner only proposes changes that are safe")
     }
 
@@ -113,139 +109,6 @@ fn propose(staff: Staff<Text>, request: http.Request, wanted: Wanted) -> Proposa
       is_best_possible: plan.is_best_possible,
     }
   })
-}
-
-// Changes to the signs, by their ids.
-pub data ChangeIds { arms: List<ArrowIds>, turns: List<ArrowIds>, posts: List<Post> }
-
-fn ChangeIds.new(city: City, changes: Changes) -> ChangeIds {
-  ChangeIds {
-    arms: changes.arms.map(arm => city.with_ids(arm)),
-    turns: changes.turns.map(arm => city.with_ids(arm)),
-    posts: changes.posts.map(post => Post {
-      junction_id: city.junctions.ids[post.junction],
-      capacity: post.capacity,
-    }),
-  }
-}
-
-// This takes the very ids that are sent or saved, so that a slip in making them can't get past it.
-fn assess_ids(city: City, rooms: [Room], reported: [Arm], change_ids: ChangeIds) -> List<Rescued> {
-  spec inventory = inventory_of(city, rooms, reported)
-  spec changes = change_ids.numbered(city)
-  claim if succeeds {
-    result == describe(city, assessment.assess(city.signage, inventory, changes))
-  }
-
-  claim if fails harm {
-    assessment.assess(city.signage, inventory, changes) fails same and same == harm
-  }
-
-  describe(
-    city,
-    assessment.assess(city.signage, inventory_of(city, rooms, reported), change_ids.numbered(city)),
-  )
-}
-
-fn ChangeIds.numbered(self, city: City) -> Changes {
-  claim result.arms == city.all_numbered(@arms), result.turns == city.all_numbered(@turns)
-  claim result.posts.size == @posts.size
-  claim every at, post in result.posts {
-    city.junctions.ids.get(post.junction) == @posts[at].junction_id
-      and post.capacity == @posts[at].capacity
-  }
-
-  Changes {
-    arms: city.all_numbered(@arms),
-    turns: city.all_numbered(@turns),
-    posts: @posts.map(post => NewPost {
-      junction: city.junctions.number(post.junction_id),
-      capacity: post.capacity,
-    }),
-  }
-}
-
-fn inventory_of(city: City, rooms: [Room], reported: [Arm]) -> Inventory {
-  claim result.room == room_by_junction(city, rooms)
-  claim every destination, destination_id in city.destinations.ids {
-    every junction, junction_id in city.junctions.ids {
-      result.reported.has((destination, junction)) == reported.any(
-        arm => arm.destination_id == destination_id and arm.junction_id == junction_id
-      )
-    }
-  }
-
-  numbered = city.all_numbered(reported.map(arm => arm.arrow()))
-  Inventory {
-    room: room_by_junction(city, rooms),
-    reported: Set.of(numbered.map(arm => (arm.destination, arm.junction))),
-  }
-}
-
-fn room_by_junction(city: City, rooms: [Room]) -> List<Size?> {
-  claim result.size == city.junctions.ids.size
-  claim every junction, free in result {
-    posts = rooms.filter(post => post.junction_id == city.junctions.ids[junction])
-    free == posts.last()?.free
-  }
-
-  var room = List<Size?>.filled(city.junctions.ids.size, none)
-  for post in rooms { room[city.junctions.number(post.junction_id)] = post.free }
-  room
-}
-
-fn describe(city: City, rescues: [Rescue]) -> List<Rescued> {
-  claim result.size == rescues.size
-  claim every at, rescued in result {
-    city.destinations.ids.get(rescues[at].destination) == rescued.destination_id
-      and city.junctions.ids.get(rescues[at].start) == rescued.start_id
-      and rescued.metres.units == rescues[at].length
-  }
-
-  claim every at, rescued in result {
-    (map, goal) = (city.signage.streets, city.signage.signs[rescues[at].destination].goal)
-    streets.is_shortest(map.legs, rescues[at].start, goal, rescued.shortest_metres.units)
-  }
-
-  shortest = shortest_walks(city.signage, rescues)
-  List.filled_by(rescues.size, at => Rescued {
-    destination_id: city.destinations.ids[rescues[at].destination],
-    start_id: city.junctions.ids[rescues[at].start],
-    metres: Metres.units(rescues[at].length),
-    shortest_metres: Metres.units(shortest[at] else panic("a rescued trail is itself a walk")),
-  })
-}
-
-// A destination's rescues come together, so this searches the map once for each destination.
-fn shortest_walks(signage: Signage, rescues: [Rescue]) -> List<Int?> {
-  claim result.size == rescues.size
-  claim every at, shortest in result {
-    goal = signage.signs[rescues[at].destination].goal
-    streets.is_shortest(signage.streets.legs, rescues[at].start, goal, shortest)
-  }
-
-  var found = List<Int?>(), walks = List<Int?>(), searched_from: Size? = none
-  for done, rescue in rescues {
-    invariant found.size == done,
-      every at, shortest in found {
-        goal = signage.signs[rescues[at].destination].goal
-        streets.is_shortest(signage.streets.legs, rescues[at].start, goal, shortest)
-      }
-
-    invariant if searched_from is some(goal) {
-      every start, walk in walks { streets.is_shortest(signage.streets.legs, start, goal, walk) }
-    }
-
-    goal = signage.signs[rescue.destination].goal
-    if searched_from != goal {
-      walks = signage.streets.shortest_walks(goal)
-      searched_from = goal
-    }
-
-    found.push(walks[rescue.start])
-  }
-
-  found
 }
 
 type NewPosts = List<Post> where it.size <= most_posts
@@ -277,7 +140,7 @@ fn accept(staff: Staff<Text>, edit tx: Tx, accepted: Acceptance) -> Created<Acce
   // Every change that it saves is among those that passed the check, or else it fails and rolls
   // back.
   claim if succeeds {
-    any assess_ids(_, _, _, checked) returned rescued {
+    any rescues.assess_ids(_, _, _, checked) returned rescued {
       checked.arms == result.value.arms.map(arm => arm.arrow())
         and checked.turns == result.value.turns.map(arm => arm.arrow())
         and checked.posts == result.value.posts
@@ -329,7 +192,7 @@ fn accept(staff: Staff<Text>, edit tx: Tx, accepted: Acceptance) -> Created<Acce
   rooms = posts.rooms(edit tx)
 
   sifted = if accepted.skip_unfit {
-    sent.refuse_mistakes(edit tx)
+    refuse_mistakes(edit tx, sent)
     skipping.sift(city, OnRecord { arms: records.arms, reported, rooms }, sent)
   } else {
     skipping.keep_all(sent)
@@ -348,7 +211,7 @@ fn accept(staff: Staff<Text>, edit tx: Tx, accepted: Acceptance) -> Created<Acce
     posts: new_posts,
   }
 
-  rescued = assess_ids(city, rooms, reported, change_ids) catch harm { fail refusal(harm) }
+  rescued = rescues.assess_ids(city, rooms, reported, change_ids) catch harm { fail refusal(harm) }
   Created(Accepted {
     arms: added,
     turns: turned,
@@ -361,20 +224,20 @@ fn accept(staff: Staff<Text>, edit tx: Tx, accepted: Acceptance) -> Created<Acce
 }
 
 // A mistake refuses the request, even in something that would be skipped, and so never written.
-fn ChangeIds.refuse_mistakes(self, edit tx: Tx) {
-  for at, turn in @turns {
+fn refuse_mistakes(edit tx: Tx, sent: ChangeIds) {
+  for at, turn in sent.turns {
     _ = arms.find_to_turn(edit tx, turn)
-    if @turns[..at].any(other => other.has_same_site(turn)) { fail arms.already_turned() }
+    if sent.turns[..at].any(other => other.has_same_site(turn)) { fail arms.already_turned() }
   }
 
   var posted = Set<Int>()
-  for post in @posts {
+  for post in sent.posts {
     _ = junctions.find(edit tx, post.junction_id)
     if posted.has(post.junction_id) { fail posts.already_has_post() }
     posted.add(post.junction_id)
   }
 
-  for arm in @arms {
+  for arm in sent.arms {
     if not posted.has(arm.junction_id) { _ = posts.find(edit tx, arm.junction_id) }
     arms.check_walkway(edit tx, arm)
   }

@@ -1,7 +1,7 @@
 // Proposing, by examples.
 import keys
 import server/scenarios { Reply }
-import ./client { add_post, arrow, is_refused, new_post, recorded_arms, rescues, try_accept }
+import ./client { add_post, arrow, is_refused, new_post, recorded_arms, rescued_metres, try_accept }
 import ./maps {
   add_castle_hill, add_circle, add_old_town, add_reported_arm, add_town, bridge, castle, for_ferry,
   for_museum, keep_first, keep_second, station_rescued_for,
@@ -149,7 +149,7 @@ test "a dismissed report changes no proposal" {
 fn expect_bridge_is_turned() {
   expect admin().get("/proposal").body == nothing_to_do
   proposal = expect_proposal("?turn_arms=true&max_arms=1", turns: [for_museum])
-  expect rescues(proposal) == "1 at 380.35, 2 at 80.05"
+  expect rescued_metres(proposal) == "1 at 380.35, 2 at 80.05"
   expect proposal.json_at("is_best_possible") == "true"
 
   accepted = try_accept(turns: [for_museum])
@@ -176,7 +176,7 @@ test "a reported arm is only turned once the report is dismissed, and keeps that
     expect is_refused(try_accept(turns: [for_museum]), "arm_is_reported")
 
     trusting = expect_proposal("?turn_arms=true&trust_reports=true", [for_museum])
-    expect rescues(trusting) == "1 at 380.35"
+    expect rescued_metres(trusting) == "1 at 380.35"
 
     expect admin().post("/reports/1/dismiss", "").status() == 204
     expect_bridge_is_turned()
@@ -189,7 +189,7 @@ test "one turn mends a circle" {
   with_server(() => {
     add_circle()
     proposal = expect_proposal("?turn_arms=true", turns: [arrow(4, 1, 5)])
-    expect rescues(proposal) == "1 at 230.00, 2 at 130.00, 3 at 100.00, 4 at 60.00"
+    expect rescued_metres(proposal) == "1 at 230.00, 2 at 130.00, 3 at 100.00, 4 at 60.00"
   })
 }
 
@@ -202,12 +202,12 @@ test "destinations share a new post, as far as it has room" {
 
     proposal =
       expect_proposal("?max_posts=1", [keep_first, for_museum], new_posts: [new_post(bridge, 4)])
-    expect rescues(proposal) == "1 at 380.35, 1 at 380.35"
+    expect rescued_metres(proposal) == "1 at 380.35, 1 at 380.35"
     expect admin().get("/proposal?max_posts=2").body == proposal.body
 
     small = admin().get("/proposal?max_posts=1&post_capacity=1")
     expect small.json_at("posts") == "[{json.encode(new_post(bridge, 1))}]"
-    expect small.int_at("arms.size") == 1 and rescues(small) == "1 at 380.35"
+    expect small.int_at("arms.size") == 1 and rescued_metres(small) == "1 at 380.35"
   })
 }
 
@@ -226,7 +226,7 @@ test "a post that's there is used, though a new one would give a shorter walk" {
     add_post(3, 1)
 
     proposal = expect_proposal("?max_posts=1", [arrow(3, 1, 5)])
-    expect rescues(proposal) == "1 at 222.00"
+    expect rescued_metres(proposal) == "1 at 222.00"
     expect proposal.json_at("rescued.0.shortest_metres") == "200.00"
     expect proposal.json_at("is_best_possible") == "true"
   })
@@ -243,7 +243,7 @@ test "a trail that needs both a turn and a new post gets both or neither" {
     post = new_post(castle, 4)
     query = "?turn_arms=true&max_posts=1&max_arms=2"
     proposal = expect_proposal(query, [keep_second], [keep_first], [post])
-    expect rescues(proposal) == "1 at 420.35, 2 at 120.05"
+    expect rescued_metres(proposal) == "1 at 420.35, 2 at 120.05"
     expect is_refused(try_accept(turns: [keep_first]), "leads_nowhere")
     expect try_accept([keep_second], [keep_first], [post]).status() == 201
   })

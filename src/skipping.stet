@@ -3,9 +3,8 @@ import format { Flat }
 import json { Json }
 import ./assessment { with_arrows }
 import ./arms { Arm, ArrowIds }
-import ./city { City }
+import ./city { ChangeIds, City }
 import ./posts { Post, Room }
-import ./proposals { ChangeIds }
 
 pub type Reason =
   | arm_is_reported

@@ -4,7 +4,7 @@ import tasks
 import server/scenarios
 import ./client {
   acceptance, add_post, arrow, arrows_at, expect_accepted, is_refused, new_post, record_arm,
-  recorded_arms, recorded_posts, rescues, try_accept,
+  recorded_arms, recorded_posts, rescued_metres, try_accept,
 }
 import ./maps {
   add_destination, add_reported_arm, add_street_with_tower, add_town, bridge, castle,
@@ -116,7 +116,7 @@ test "a turn is saved although every new arm is skipped" {
     add_post(bridge, 1, [keep_first.along(2)])
     reply = try_accept([for_museum], turns: [keep_first], skip_unfit: true)
     expect_accepted(reply, turns: [keep_first], skipped: [(for_museum, "overfills_post")])
-    expect recorded_arms() == [keep_first] and rescues(reply) == "1 at 380.35, 2 at 80.05"
+    expect recorded_arms() == [keep_first] and rescued_metres(reply) == "1 at 380.35, 2 at 80.05"
     for at in 0..2 { expect reply.int_at("rescued.{at}.destination_id") == 1 }
   })
 }
@@ -320,7 +320,7 @@ test "a turn and arms that would lengthen a trail together are all skipped, but 
       skipped_turns: [(turn, "lengthens_trail")],
       skipped_posts: [(post, "empty_post")],
     )
-    expect rescues(reply) == "" and metres_from_station(2) == "380.35"
+    expect rescued_metres(reply) == "" and metres_from_station(2) == "380.35"
     expect recorded_arms() == [for_museum, keep_second]
 
     expect_accepted(try_accept([at_park], posts: [post], skip_unfit: true), [at_park], posts: [
@@ -343,7 +343,7 @@ test "an arm at its own destination is skipped, but can be recorded, and then ta
     expect trails.int_at("trails.size") == 1 and trails.int_at("trails.0.start_id") == 1
 
     proposal = admin().get("/proposal")
-    expect arrows_at(proposal, "arms") == [for_museum] and rescues(proposal) == "1 at 380.35"
+    expect arrows_at(proposal, "arms") == [for_museum] and rescued_metres(proposal) == "1 at 380.35"
     full = try_accept([keep_second], skip_unfit: true)
     expect_accepted(full, skipped: [(keep_second, "overfills_post")])
   })
