@@ -1,6 +1,5 @@
 // Staff record the arms that are on each post. This is a record of the street, so an arm is
 // accepted even if it points the wrong way.
-import error
 import json { Json }
 import sql { Row }
 import server/db { Page, Tx }
@@ -11,6 +10,7 @@ import ./access
 import ./destinations
 import ./inputs { Paging }
 import ./posts
+import ./refusals
 import ./walkways
 
 pub fn add_routes(edit router: http.Router<Text>) {
@@ -39,10 +39,8 @@ pub fn ArrowIds.has_same_site(self, other: ArrowIds) -> Bool {
 }
 
 pub fn find(edit tx: Tx, id: Int) -> Arm {
-  tx.find<Arm>(access.all_arms(), id) else fail no_such_arm()
+  tx.find<Arm>(access.all_arms(), id) else fail refusals.of(:no_such_arm)
 }
-
-pub fn no_such_arm() -> error.Error { error.not_found("There's no such arm.") }
 
 // These destinations' arms that have an open report.
 pub fn reported(staff: Staff<Text>, edit tx: Tx, chosen: [destinations.Destination]) -> List<Arm> {
@@ -69,7 +67,7 @@ pub fn put_up(staff: Staff<Text>, edit tx: Tx, arrow: ArrowIds) -> Arm {
     values ({arrow.junction_id}, {arrow.destination_id}, {arrow.walkway_id})
     on conflict (destination_id, junction_id) do nothing returning *
     """)
-    else fail already_signed()
+    else fail refusals.of(:already_signed)
 }
 
 // The junction's arm for the destination. Fails unless it could point along that walkway.
@@ -78,14 +76,14 @@ pub fn find_to_turn(edit tx: Tx, arrow: ArrowIds) -> Arm {
     select * from {access.all_arms()}
     where junction_id = {arrow.junction_id} and destination_id = {arrow.destination_id}
     """)
-    else fail no_such_arm()
+    else fail refusals.of(:no_such_arm)
   check_walkway(edit tx, arrow)
   arm
 }
 
 pub fn turn(staff: Staff<Text>, edit tx: Tx, arrow: ArrowIds) -> Arm {
   arm = find_to_turn(edit tx, arrow)
-  if arm.walkway_id == arrow.walkway_id { fail already_turned() }
+  if arm.walkway_id == arrow.walkway_id { fail refusals.of(:already_turned) }
 
   row.required(tx.execute_one<Arm>("""
     update {access.arms_for_staff(staff)} set walkway_id = {arrow.walkway_id}
@@ -96,20 +94,8 @@ pub fn turn(staff: Staff<Text>, edit tx: Tx, arrow: ArrowIds) -> Arm {
 pub fn check_walkway(edit tx: Tx, arrow: ArrowIds) {
   walkway = walkways.find(edit tx, arrow.walkway_id)
   if arrow.junction_id != walkway.from_id and arrow.junction_id != walkway.to_id {
-    fail wrong_walkway()
+    fail refusals.of(:wrong_walkway)
   }
-}
-
-pub fn already_turned() -> error.Error {
-  error.conflict("That arm points that way already, or is turned twice.", code: "already_turned")
-}
-
-pub fn wrong_walkway() -> error.Error {
-  error.conflict("That walkway doesn't leave that junction.", code: "wrong_walkway")
-}
-
-pub fn already_signed() -> error.Error {
-  error.conflict("That post already has an arm for that destination.", code: "already_signed")
 }
 
 fn add_arm(staff: Staff<Text>, edit tx: Tx, arrow: ArrowIds) -> Created<Arm> {

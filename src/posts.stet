@@ -9,6 +9,7 @@ import server/verbs { Verbs }
 import ./access
 import ./inputs { Paging }
 import ./junctions
+import ./refusals
 
 pub fn add_routes(edit router: http.Router<Text>) {
   router.read("GET /posts", list_posts)
@@ -52,11 +53,7 @@ pub fn put_up(staff: Staff<Text>, edit tx: Tx, new: Post) -> Post {
     values ({new.junction_id}, {new.capacity})
     on conflict (junction_id) do nothing returning *
     """)
-    else fail already_has_post()
-}
-
-pub fn already_has_post() -> error.Error {
-  error.conflict("That junction already has a post, or is given two.", code: "already_has_post")
+    else fail refusals.of(:already_has_post)
 }
 
 // The database refuses, with 409, a capacity that's too small for the post's arms.

@@ -1,16 +1,15 @@
 // Proposes changes to the signs to staff, and records the ones that they accept.
-import error
 import json { Json }
 import server/db { Tx }
 import server/http { Created, Staff }
 import server/verbs { Verbs }
-import ./assessment { Harm }
 import ./arms { Arm, ArrowIds }
 import ./city { ChangeIds, City, read_records }
 import ./destinations
 import ./junctions
 import ./planner
 import ./posts { Post }
+import ./refusals
 import ./rescues { Rescued }
 import ./skipping { Skipped, OnRecord }
 
@@ -211,7 +210,10 @@ fn accept(staff: Staff<Text>, edit tx: Tx, accepted: Acceptance) -> Created<Acce
     posts: new_posts,
   }
 
-  rescued = rescues.assess_ids(city, rooms, reported, change_ids) catch harm { fail refusal(harm) }
+  rescued = rescues.assess_ids(city, rooms, reported, change_ids) catch harm {
+    fail refusals.of(harm)
+  }
+
   Created(Accepted {
     arms: added,
     turns: turned,
@@ -227,37 +229,20 @@ fn accept(staff: Staff<Text>, edit tx: Tx, accepted: Acceptance) -> Created<Acce
 fn refuse_mistakes(edit tx: Tx, sent: ChangeIds) {
   for at, turn in sent.turns {
     _ = arms.find_to_turn(edit tx, turn)
-    if sent.turns[..at].any(other => other.has_same_site(turn)) { fail arms.already_turned() }
+    if sent.turns[..at].any(other => other.has_same_site(turn)) {
+      fail refusals.of(:already_turned)
+    }
   }
 
   var posted = Set<Int>()
   for post in sent.posts {
     _ = junctions.find(edit tx, post.junction_id)
-    if posted.has(post.junction_id) { fail posts.already_has_post() }
+    if posted.has(post.junction_id) { fail refusals.of(:already_has_post) }
     posted.add(post.junction_id)
   }
 
   for arm in sent.arms {
     if not posted.has(arm.junction_id) { _ = posts.find(edit tx, arm.junction_id) }
     arms.check_walkway(edit tx, arm)
-  }
-}
-
-fn refusal(harm: Harm) -> error.Error {
-  match harm {
-    :wrong_walkway => arms.wrong_walkway()
-    :no_such_arm => arms.no_such_arm()
-    :already_turned => arms.already_turned()
-    :arm_is_reported =>
-      error.conflict("An arm with an open report can't be turned.", code: "arm_is_reported")
-    :already_has_post => posts.already_has_post()
-    :empty_post => error.conflict("A new post would carry no arm.", code: "empty_post")
-    :already_signed => arms.already_signed()
-    :overfills_post => error.conflict("A post has no room for these arms.", code: "overfills_post")
-    :breaks_trail => error.conflict("These arms would break a trail.", code: "breaks_trail")
-    :leads_nowhere =>
-      error.conflict("An arm wouldn't lead to its destination.", code: "leads_nowhere")
-    :lengthens_trail =>
-      error.conflict("These arms would make a working trail longer.", code: "lengthens_trail")
   }
 }
