@@ -35,6 +35,10 @@ pub fn read_records(
   }
 }
 
+// What some changes have to fit: their destinations' arms, those of them that have an open report,
+// and each post's free places.
+pub data OnRecord { arms: List<Arm>, reported: List<Arm>, rooms: List<Room> }
+
 // Numbers some rows in order.
 pub type Numbering { pub readonly ids: List<Int>, numbers: Map<Int, Size> }
   claim every number, id in @ids { @numbers.get(id) == number }

@@ -8,6 +8,7 @@ import system
 import server/config
 import server/db { Db, Tx }
 import server/http
+import ./accepting
 import ./access { Role }
 import ./accounts
 import ./arms
@@ -30,6 +31,7 @@ fn add_routes(edit router: http.Router<Text>) {
   surveys.add_routes(edit router)
   reports.add_routes(edit router)
   proposals.add_routes(edit router)
+  accepting.add_routes(edit router)
   router.health("/healthz", () => true)
 }
 
@@ -54,7 +56,7 @@ pub fn main() {
 
   // Accepting walks the map between two statements, for seconds in a very large city. The other
   // transactions on its core are idle for that long too. Each still ends with its request's time.
-  opened.idle_transaction_timeout = proposals.time_limit
+  opened.idle_transaction_timeout = accepting.time_limit
   opened.migrate<database.Migrations>()
 
   // Up to four cores serve requests. They share what's created above, and the database's

@@ -3,7 +3,7 @@ import format { Flat }
 import json { Json }
 import ./assessment { with_arrows }
 import ./arms { Arm, ArrowIds }
-import ./city { ChangeIds, City }
+import ./city { ChangeIds, City, OnRecord }
 import ./posts { Post, Room }
 
 pub type Reason =
@@ -21,27 +21,27 @@ pub type Reason =
 pub data Verdict<T> { sent: T, reason: Reason? = none }
 
 // Each list is in the order sent.
-pub data Sifted {
+pub data Verdicts {
   arms: List<Verdict<ArrowIds>>,
   turns: List<Verdict<ArrowIds>>,
   posts: List<Verdict<Post>>,
 }
 
-pub spec fn Sifted.is_about(self, sent: ChangeIds) -> Bool {
+pub spec fn Verdicts.is_about(self, sent: ChangeIds) -> Bool {
   @arms.map(arm => arm.sent) == sent.arms
     and @turns.map(turn => turn.sent) == sent.turns
     and @posts.map(post => post.sent) == sent.posts
 }
 
-pub fn keep_all(sent: ChangeIds) -> Sifted {
-  Sifted {
-    arms: sent.arms.map(arm => Verdict { sent: arm }),
-    turns: sent.turns.map(turn => Verdict { sent: turn }),
-    posts: sent.posts.map(post => Verdict { sent: post }),
-  }
+// Parts what's kept from what's skipped.
+pub fn Verdicts.split(self) -> (ChangeIds, Skips) {
+  (
+    ChangeIds { arms: kept(@arms), turns: kept(@turns), posts: kept(@posts) },
+    Skips { arms: skipped(@arms), turns: skipped(@turns), posts: skipped(@posts) },
+  )
 }
 
-pub fn kept<T: Copy + Equal>(verdicts: [Verdict<T>]) -> List<T> {
+fn kept<T: Copy + Equal>(verdicts: [Verdict<T>]) -> List<T> {
   claim result.size + skipped(verdicts).size == verdicts.size
   claim every item: T {
     result.count(each => each == item)
@@ -55,6 +55,12 @@ pub data Skipped<T> { sent: Flat<T>, reason: Reason }
 
 pub Skipped<T: Json> is Json
 
+pub data Skips {
+  arms: List<Skipped<ArrowIds>> = [],
+  turns: List<Skipped<ArrowIds>> = [],
+  posts: List<Skipped<Post>> = [],
+}
+
 pub fn skipped<T: Copy + Equal>(verdicts: [Verdict<T>]) -> List<Skipped<T>> {
   claim every item: T, reason: Reason {
     result.count(entry => entry.sent.value == item and entry.reason == reason)
@@ -64,11 +70,8 @@ pub fn skipped<T: Copy + Equal>(verdicts: [Verdict<T>]) -> List<Skipped<T>> {
   verdicts.filter_map(verdict => Skipped { sent: Flat(verdict.sent), reason: try verdict.reason })
 }
 
-// What was on record before the request. The arms are those of its destinations.
-pub data OnRecord { arms: [Arm], reported: [Arm], rooms: [Room] }
-
 // `sent` has no mistakes. Fit isn't judged again, so a place that a harmful arm frees stays free.
-pub fn sift(city: City, on_record: OnRecord, sent: ChangeIds) -> Sifted {
+pub fn sift(city: City, on_record: OnRecord, sent: ChangeIds) -> Verdicts {
   claim result.is_about(sent)
 
   // New and turned arms are judged together, and whatever doesn't fit is skipped for that reason.
@@ -103,7 +106,7 @@ pub fn sift(city: City, on_record: OnRecord, sent: ChangeIds) -> Sifted {
 
   new_arms = fit_arms(sent.arms, on_record, sent.posts)
   judged = skip_harmful(city, new_arms + sent.turns.map(turn => fit_turn(turn, on_record)))
-  Sifted {
+  Verdicts {
     arms: judged[..new_arms.size],
     turns: judged[new_arms.size..],
     posts: sent.posts.map(post => judge_post(post, on_record, judged[..new_arms.size])),
