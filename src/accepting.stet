@@ -65,7 +65,7 @@ fn accept(staff: Staff<Text>, edit tx: Tx, accepted: Acceptance) -> Created<Acce
   }
 
   claim if succeeds {
-    every arms.turn(_, _, _) returned arm { result.value.turns.has(arm) }
+    every arms.turn(_, _, _, _) returned arm { result.value.turns.has(arm) }
   }
 
   claim if succeeds {
@@ -151,8 +151,20 @@ fn Saved.change_ids(self) -> ChangeIds {
 // Fails at the first change that's a mistake, or has been made already. Turns come first, so that
 // they only find the arms that were recorded before.
 fn save(staff: Staff<Text>, edit tx: Tx, changes: ChangeIds) -> Saved {
-  turned = changes.turns.map(turn => arms.turn(staff, edit tx, turn))
-  new_posts = changes.posts.map(post => posts.put_up(staff, edit tx, post))
-  added = changes.arms.map(arm => arms.put_up(staff, edit tx, arm))
+  turned = changes.turns.map(turn => {
+    arm = mistakes.check_turn(edit tx, turn)
+    arms.turn(staff, edit tx, arm, turn.walkway_id)
+  })
+
+  new_posts = changes.posts.map(post => {
+    mistakes.check_post(edit tx, post)
+    posts.put_up(staff, edit tx, post)
+  })
+
+  added = changes.arms.map(arm => {
+    mistakes.check_arm(edit tx, arm, new_posts)
+    arms.put_up(staff, edit tx, arm)
+  })
+
   Saved { arms: added, turns: turned, posts: new_posts }
 }

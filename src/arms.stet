@@ -42,6 +42,15 @@ pub fn find(edit tx: Tx, id: Int) -> Arm {
   tx.find<Arm>(access.all_arms(), id) else fail refusals.of(:no_such_arm)
 }
 
+// The arm at the arrow's site, whichever way it points.
+pub fn find_at_site(edit tx: Tx, arrow: ArrowIds) -> Arm {
+  tx.one<Arm>("""
+    select * from {access.all_arms()}
+    where junction_id = {arrow.junction_id} and destination_id = {arrow.destination_id}
+    """)
+    else fail refusals.of(:no_such_arm)
+}
+
 // These destinations' arms that have an open report.
 pub fn reported(staff: Staff<Text>, edit tx: Tx, chosen: [destinations.Destination]) -> List<Arm> {
   ids = chosen.map(destination => destination.id.value)
@@ -57,38 +66,11 @@ fn list_arms(_: SignedIn<Text>, filter: Filter, paging: Paging) -> Page<Arm> {
   db.page<Arm>(rows, "id", paging.page())
 }
 
-// The database itself refuses, with 409, an arm that overfills its post.
-pub fn put_up(staff: Staff<Text>, edit tx: Tx, arrow: ArrowIds) -> Arm {
+fn add_arm(staff: Staff<Text>, edit tx: Tx, arrow: ArrowIds) -> Created<Arm> {
   _ = posts.find(edit tx, arrow.junction_id)
   _ = destinations.find(edit tx, arrow.destination_id)
   check_walkway(edit tx, arrow)
-  tx.execute_one<Arm>("""
-    insert into {access.arms_for_staff(staff)} (junction_id, destination_id, walkway_id)
-    values ({arrow.junction_id}, {arrow.destination_id}, {arrow.walkway_id})
-    on conflict (destination_id, junction_id) do nothing returning *
-    """)
-    else fail refusals.of(:already_signed)
-}
-
-// The junction's arm for the destination. Fails unless it could point along that walkway.
-pub fn find_to_turn(edit tx: Tx, arrow: ArrowIds) -> Arm {
-  arm = tx.one<Arm>("""
-    select * from {access.all_arms()}
-    where junction_id = {arrow.junction_id} and destination_id = {arrow.destination_id}
-    """)
-    else fail refusals.of(:no_such_arm)
-  check_walkway(edit tx, arrow)
-  arm
-}
-
-pub fn turn(staff: Staff<Text>, edit tx: Tx, arrow: ArrowIds) -> Arm {
-  arm = find_to_turn(edit tx, arrow)
-  if arm.walkway_id == arrow.walkway_id { fail refusals.of(:already_turned) }
-
-  row.required(tx.execute_one<Arm>("""
-    update {access.arms_for_staff(staff)} set walkway_id = {arrow.walkway_id}
-    where id = {arm.id} returning *
-    """))
+  Created(put_up(staff, edit tx, arrow))
 }
 
 pub fn check_walkway(edit tx: Tx, arrow: ArrowIds) {
@@ -98,8 +80,23 @@ pub fn check_walkway(edit tx: Tx, arrow: ArrowIds) {
   }
 }
 
-fn add_arm(staff: Staff<Text>, edit tx: Tx, arrow: ArrowIds) -> Created<Arm> {
-  Created(put_up(staff, edit tx, arrow))
+// The database itself refuses, with 409, an arm that overfills its post.
+pub fn put_up(staff: Staff<Text>, edit tx: Tx, arrow: ArrowIds) -> Arm {
+  tx.execute_one<Arm>("""
+    insert into {access.arms_for_staff(staff)} (junction_id, destination_id, walkway_id)
+    values ({arrow.junction_id}, {arrow.destination_id}, {arrow.walkway_id})
+    on conflict (destination_id, junction_id) do nothing returning *
+    """)
+    else fail refusals.of(:already_signed)
+}
+
+pub fn turn(staff: Staff<Text>, edit tx: Tx, arm: Arm, walkway_id: Int) -> Arm {
+  if arm.walkway_id == walkway_id { fail refusals.of(:already_turned) }
+
+  row.required(tx.execute_one<Arm>("""
+    update {access.arms_for_staff(staff)} set walkway_id = {walkway_id}
+    where id = {arm.id} returning *
+    """))
 }
 
 // The arm is gone, so each open report that says so is right.

@@ -47,7 +47,6 @@ fn list_posts(_: SignedIn<Text>, paging: Paging) -> Page<Post> {
 
 // Unlike `set_post`, this never changes a post that's there.
 pub fn put_up(staff: Staff<Text>, edit tx: Tx, new: Post) -> Post {
-  _ = junctions.find(edit tx, new.junction_id)
   tx.execute_one<Post>("""
     insert into {access.posts_for_staff(staff)} (junction_id, capacity)
     values ({new.junction_id}, {new.capacity})
