@@ -296,55 +296,6 @@ pub fn assess(signage: Signage, inventory: Inventory, changes: Changes) -> List<
   rescues
 }
 
-// The new and turned arms that lead to their destinations, with all of them in place.
-pub fn leading_there(signage: Signage, arrows: [Arrow]) -> List<Arrow> {
-  claim every arrow in result { arrows.has(arrow) }
-  claim every arrow in arrows {
-    after = with_arrows(signage.signs[arrow.destination], arrow.destination, arrows)
-    result.has(arrow) == lead_there(signage.streets, after, arrow.destination, [arrow])
-  }
-
-  arrows.filter(arrow => leads_there(signage, arrows, arrow))
-}
-
-fn leads_there(signage: Signage, arrows: [Arrow], arrow: Arrow) -> Bool {
-  after = with_arrows(signage.signs[arrow.destination], arrow.destination, arrows)
-  arrow.junction != after.goal
-    and trails.fates(signage.streets, after, [arrow.junction]) is [:arrives(_)]
-}
-
-// The destinations with a working trail that would be longer. `leading` comes from `leading_there`.
-pub fn lengthened(signage: Signage, leading: [Arrow]) -> Set<Size> {
-  claim every destination, signs in signage.signs {
-    if with_arrows(signs, destination, leading) returns after {
-      result.has(destination) == not lengthens_nothing(signage.streets, signs, after)
-    }
-  }
-
-  var found = Set<Size>()
-  for destination in 0..signage.signs.size {
-    invariant every done in found { done < destination }
-    invariant every done in 0..destination {
-      if with_arrows(signage.signs[done], done, leading) returns after {
-        found.has(done) == not lengthens_nothing(signage.streets, signage.signs[done], after)
-      }
-    }
-
-    proof same_signs_lengthen_nothing(signage.streets, signage.signs[destination])
-    if not leading.any(arm => arm.destination == destination) { continue }
-
-    // The trail from an arm that leads there meets none that doesn't, so it's still complete
-    // without those. And a working trail either meets one that leads there, or is as it was.
-    effect = assess_destination(signage, destination, leading) catch _ {
-      panic("arms that lead to their destination break no trail")
-    }
-
-    if effect.lengthens_a_trail { found.add(destination) }
-  }
-
-  found
-}
-
 // Whether an earlier arrow has the same destination and junction.
 fn is_repeat(arrows: [Arrow], at: Size) -> Bool {
   arrows[..at].any(
@@ -450,10 +401,10 @@ pub fn with_arrows(signs: Signs, destination: Size, arrows: [Arrow]) -> Signs {
 }
 
 // What new and turned arms would do to one destination's trails.
-data Effect { rescues: List<Rescue>, lengthens_a_trail: Bool }
+pub data Effect { rescues: List<Rescue>, lengthens_a_trail: Bool }
 
 // This protects the trail from every junction, and not only those from starting points.
-fn assess_destination(signage: Signage, destination: Size, arrows: [Arrow]) -> Effect {
+pub fn assess_destination(signage: Signage, destination: Size, arrows: [Arrow]) -> Effect {
   require destination < signage.signs.size
   spec map = signage.streets
   spec old_signs = signage.signs[destination]

@@ -14,7 +14,7 @@ proof fn fates_show_lengths(map: Streets, signs: Signs, fates: [trails.Fate]) {
   }
 }
 
-proof fn same_signs_lengthen_nothing(map: Streets, signs: Signs) {
+pub proof fn same_signs_lengthen_nothing(map: Streets, signs: Signs) {
   claim lengthens_nothing(map, signs, signs)
 
   prove every start: Int, was: Int, now: Int {
