@@ -51,8 +51,8 @@ pub fn plan(
   broken = signage.signs.map(signs => broken_starts(signage, signs))
   var found = Plan {}
   for stage in limits.stages() {
-    var search = Search { signage, inventory, limits: stage, allowance, broken }
-    found = search.improve_on(found)
+    search = Search { signage, inventory, limits: stage, broken }
+    found = search.improve_on(found, allowance)
   }
 
   found
@@ -98,100 +98,124 @@ fn Branch.most_promising(self) -> Site? {
   best.map(((destination, chain)) => Site { destination, junction: chain.last_arm })
 }
 
+// Some sites, and how many starting points arms at those would rescue.
+data Choice { sites: List<Site> = [], rescued: Int = 0 }
+
+// What exploring a branch found. `best` is none if nothing beat the number that it was given. It's
+// settled if the branch has nothing better still, and isn't if the allowance ran out first.
+data Explored { best: Choice?, is_settled: Bool }
+
+// The work that's been done since the greedy answer, which is free.
+data Budget { allowance: Size, spent: Size = 0, has_greedy_answer: Bool = false }
+
+fn Budget.charge(edit self, work: Size) {
+  if @has_greedy_answer { @spent += work }
+}
+
+// The question that's being answered. None of it changes during a search.
 data Search {
   signage: read Signage,
   inventory: read Inventory,
   limits: Limits,
-  allowance: Size,
-  broken: [List<Size>],  // for each destination
-  has_greedy_answer: Bool = false,
-  work: Size = 0,  // since the greedy answer
-  best: List<Site> = [],
-  most_rescued: Int = 0,
-  most_possible: Int = Int.max_value(),  // once a search has settled that
+  broken: [List<Size>],                  // the broken trails' starts, for each destination
+  most_possible: Int = Int.max_value(),  // No plan rescues more, as an earlier search has settled.
 }
 
 // A search that's cut short can do worse for having more to choose from. So this also goes on from
 // the plan that was found within narrower limits, and returns the better of the two.
-fn Search.improve_on(edit self, take narrower: Plan) -> Plan {
-  root = @root()
-  is_settled = @explore(root)
+fn Search.improve_on(self, take narrower: Plan, allowance: Size) -> Plan {
+  var budget = Budget { allowance }
+  root = @root(edit budget)
+  explored = @explore(root, to_beat: 0, edit budget)
 
-  var found = if is_settled { @aim_all() } else { @top_up(root, @aim_all()) }
+  var found = @plan_for(explored.best else Choice {})
+  if not explored.is_settled { found = @top_up(root, found, edit budget) }
   if narrower.rescued > 0 {
-    continued = @top_up(root, Plan { ..narrower, is_best_possible: false })
+    continued = @top_up(root, Plan { ..narrower, is_best_possible: false }, edit budget)
     if not found.is_better(continued) { found = continued }
   }
 
-  if is_settled { @save_posts(found) } else { found }
+  if explored.is_settled { @save_posts(found, budget) } else { found }
 }
 
 // Given that no plan rescues more than `found`, looks for one that rescues as many with fewer
-// posts, until there's none or the allowance runs out.
-fn Search.save_posts(edit self, take found: Plan) -> Plan {
-  @most_possible = found.rescued
-  @work = 0
+// posts, until there's none or the allowance runs out. It gets the whole allowance afresh.
+fn Search.save_posts(self, take found: Plan, earlier: Budget) -> Plan {
+  var budget = Budget { ..earlier, spent: 0 }
+  most_possible = found.rescued
   while not found.changes.posts.is_empty() {
-    if @work > @allowance { return found }
-    @limits.max_posts = found.changes.posts.size - 1
-    @most_rescued = found.rescued - 1
-    is_settled = @explore(@root())
-    if @most_rescued < found.rescued { return Plan { ..found, is_best_possible: is_settled } }
-    found = @aim_all()
+    if budget.spent > budget.allowance { return found }
+    limits = Limits { ..@limits, max_posts: found.changes.posts.size - 1 }
+    thriftier = Search { ..self, limits, most_possible }
+
+    // With a post fewer, a tie is good enough. So it only has to beat one less than was rescued.
+    root = thriftier.root(edit budget)
+    explored = thriftier.explore(root, to_beat: found.rescued - 1, edit budget)
+    tie = explored.best else return Plan { ..found, is_best_possible: explored.is_settled }
+    found = thriftier.plan_for(tie)
   }
 
   Plan { ..found, is_best_possible: true }
 }
 
-fn Search.root(edit self) -> Branch {
+fn Search.root(self, edit budget: Budget) -> Branch {
   var root = Branch {}
-  for destination in 0..@signage.signs.size { root.prospects.push(@look(root, destination)) }
+  for destination in 0..@signage.signs.size {
+    root.prospects.push(@look(root, destination, edit budget))
+  }
+
   root
 }
 
 // Aiming frees the arms that turned out to be needless. Spending those may free others in turn.
-fn Search.top_up(edit self, root: Branch, take found: Plan) -> Plan {
-  @most_rescued = found.rescued
-  loop {
-    kept = found.changes.arrows()
-    if kept.size == @limits.max_arms or not @spend_spare_arms(root, kept) { return found }
-    found = @aim_all()
+fn Search.top_up(self, root: Branch, take found: Plan, edit budget: Budget) -> Plan {
+  while found.changes.arrows().size != @limits.max_arms {
+    better = @spend_spare_arms(root, found, edit budget) else break
+    found = @plan_for(better)
   }
+
+  found
 }
 
-// Returns whether the branch is settled: it has no plan that beats the best one found.
+// Looks for the choice in the branch that rescues the most, among those that beat `to_beat`.
 // allow(may-not-terminate): each call chooses one more site, and there are at most `max_arms`.
-fn Search.explore(edit self, take branch: Branch) -> Bool {
-  if branch.rescued() > @most_rescued {
-    @most_rescued = branch.rescued()
-    @best = branch.chosen
+fn Search.explore(self, take branch: Branch, to_beat: Int, edit budget: Budget) -> Explored {
+  var best: Choice? = none
+  if branch.rescued() > to_beat {
+    best = Choice { sites: branch.chosen, rescued: branch.rescued() }
   }
 
   loop {
     ceiling = min(branch.ceiling(@limits.max_arms), @most_possible)
-    if ceiling <= @most_rescued { return true }
+    if ceiling <= (best?.rescued else to_beat) { return Explored { best, is_settled: true } }
     site = branch.most_promising() else panic("only a chain raises the ceiling")
 
     if branch.prospects[site.destination].as_of == branch.chosen.size {
       var with_site = copy branch
       with_site.chosen.push(site)
-      with_site.prospects[site.destination] = @look(with_site, site.destination)
-      is_settled = @explore(with_site)
-      @has_greedy_answer = true
+      with_site.prospects[site.destination] = @look(with_site, site.destination, edit budget)
+      deeper = @explore(with_site, to_beat: best?.rescued else to_beat, edit budget)
+      if deeper.best is some(better) { best = better }
+      budget.has_greedy_answer = true
 
-      if ceiling <= @most_rescued { return true }
-      if not is_settled or @work >= @allowance { return false }
+      if ceiling <= (best?.rescued else to_beat) { return Explored { best, is_settled: true } }
+      if not deeper.is_settled or budget.spent >= budget.allowance {
+        return Explored { best, is_settled: false }
+      }
+
       branch.ruled_out.push(site)
     }
 
-    branch.prospects[site.destination] = @look(branch, site.destination)
+    branch.prospects[site.destination] = @look(branch, site.destination, edit budget)
   }
 }
 
-// Goes on from the arms that were kept, with no site ruled out, and returns whether that rescued
-// more. Once the allowance is used up, this is one greedy descent, which still rescues someone if
-// any plan in its branch does.
-fn Search.spend_spare_arms(edit self, root: Branch, kept: [Arrow]) -> Bool {
+// Goes on from the plan's arms, with no site ruled out, and returns a choice that rescues more if
+// it finds one. Once the allowance is used up, this is one greedy descent, which still rescues
+// someone if any plan in its branch does.
+fn Search.spend_spare_arms(self, root: Branch, found: Plan, edit budget: Budget) -> Choice? {
+  kept = found.changes.arrows()
+
   // Only the root's prospects are sure not to be too gloomy, now that sites have been freed.
   var branch = Branch {
     chosen: kept.map(arrow => Site { destination: arrow.destination, junction: arrow.junction }),
@@ -199,15 +223,13 @@ fn Search.spend_spare_arms(edit self, root: Branch, kept: [Arrow]) -> Bool {
   }
 
   for destination in Set.of(kept.map(arrow => arrow.destination)) {
-    branch.prospects[destination] = @look(branch, destination)
+    branch.prospects[destination] = @look(branch, destination, edit budget)
   }
 
-  rescued_before = @most_rescued
-  _ = @explore(branch)
-  @most_rescued > rescued_before
+  @explore(branch, to_beat: found.rescued, edit budget).best
 }
 
-fn Search.look(edit self, branch: Branch, destination: Size) -> Prospect {
+fn Search.look(self, branch: Branch, destination: Size, edit budget: Budget) -> Prospect {
   new_posts = @posts_for(branch.chosen.map(site => site.junction))
   var room = copy @inventory.room
   for post in new_posts { room[post.junction] = post.capacity }
@@ -240,10 +262,7 @@ fn Search.look(edit self, branch: Branch, destination: Size) -> Prospect {
     @limits.max_arms - branch.chosen.size,
     @limits.max_posts - new_posts.size,
   )
-  if @has_greedy_answer {
-    @work += found.work + branch.prospects.size + branch.ruled_out.size
-  }
-
+  budget.charge(found.work + branch.prospects.size + branch.ruled_out.size)
   Prospect { outlook: Frozen.of(found), as_of: branch.chosen.size }
 }
 
@@ -257,21 +276,22 @@ fn junctions_for(destination: Size, sites: [Site]) -> List<Size> {
   sites.filter(site => site.destination == destination).map(site => site.junction)
 }
 
-fn Search.aim_all(self) -> Plan {
+fn Search.plan_for(self, choice: Choice) -> Plan {
   var changes = Changes {}
   for destination, signs in @signage.signs {
-    for arm in @aim(destination) {
+    for arm in @aim(destination, choice.sites) {
       if signs.arms.has(arm.junction) { changes.turns.push(arm) } else { changes.arms.push(arm) }
     }
   }
 
   changes.posts = @posts_for(changes.arms.map(arm => arm.junction))
-  Plan { changes, rescued: @most_rescued }
+  Plan { changes, rescued: choice.rescued }
 }
 
-// Points the best plan's arms for a destination, and leaves out any that later ones made needless.
-fn Search.aim(self, destination: Size) -> List<Arrow> {
-  var junctions = junctions_for(destination, @best).sorted()
+// Points a destination's arms at the chosen sites, and leaves out any that later ones made
+// needless.
+fn Search.aim(self, destination: Size, sites: [Site]) -> List<Arrow> {
+  var junctions = junctions_for(destination, sites).sorted()
   if junctions.is_empty() { return [] }
 
   var found = @ways_with(destination, junctions)

@@ -131,16 +131,9 @@ test "of two arms that rescue the same trails, only one is kept" {
   puzzle = contested_post()
   (signage, inventory) = (puzzle.signage(), puzzle.inventory())
   broken: List<List<Size>> = [[0, 3], [0, 3]]
-  search = Search {
-    signage,
-    inventory,
-    limits: Limits { max_arms: 2 },
-    allowance: 0,
-    broken,
-    best: [Site { destination: 0, junction: 1 }, Site { destination: 0, junction: 2 }],
-  }
-
-  expect search.aim(0) == [Arrow { destination: 0, junction: 1, leg: 8 }]
+  search = Search { signage, inventory, limits: Limits { max_arms: 2 }, broken }
+  sites = [Site { destination: 0, junction: 1 }, Site { destination: 0, junction: 2 }]
+  expect search.aim(0, sites) == [Arrow { destination: 0, junction: 1, leg: 8 }]
 }
 
 // Adds junctions with no walkways, and destinations there that nobody can reach.
