@@ -106,7 +106,7 @@ fn expect_accepting(edit recorded: Recorded, sent: Changes, skip_unfit: Bool = f
   posts = sent.posts.map(post => recorded.post_with_id(post))
   reply = try_accept(arms, turns, posts, skip_unfit)
 
-  mistake = recorded.puzzle.status_of_mistake(sent)
+  mistake = recorded.puzzle.status_of_mistake(sent, skip_unfit)
   skips = skip_unfit and mistake is none
   reasons = if skips { recorded.puzzle.reasons_to_skip(sent) } else { no_reasons(sent) }
   changes = reasons.rest(sent)
@@ -134,11 +134,9 @@ fn expect_accepting(edit recorded: Recorded, sent: Changes, skip_unfit: Bool = f
 
     expect json.decode<List<Rescued>>(reply.json_at("rescued")) == recorded.rescued_by(changes)
     recorded.puzzle.make(changes)
-  } else if skip_unfit {
-    expect reply.status() == mistake and not reply.contains("lengthens_trail")
   } else {
-    expect reply.contains("lengthens_trail") == is_longer
-    expect reply.status() == if recorded.puzzle.lacks_a_row_for(changes) { 404 } else { 409 }
+    expect reply.status() == (mistake else 409)
+    expect reply.contains("lengthens_trail") == (is_longer and not skip_unfit)
   }
 
   saved = recorded_arms().sorted_by(arm => (arm.destination_id, arm.junction_id))
@@ -252,7 +250,7 @@ test "just the changes that don't fit or would do harm are skipped, and the rest
       }
 
       rng.shuffle(edit sent.arms)
-      if recorded.puzzle.status_of_mistake(sent) is none or rng.below(4) == 0 {
+      if recorded.puzzle.status_of_mistake(sent, skip_unfit: true) is none or rng.below(4) == 0 {
         expect_accepting(edit recorded, sent, skip_unfit: true)
       }
     }

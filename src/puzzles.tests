@@ -90,7 +90,7 @@ pub fn Puzzle.score(self, changes: Changes) -> Int? {
 
   for arm in changes.arms {
     if room[arm.junction] == 0 or after[arm.destination].arms.has(arm.junction) { return none }
-    if not @town.ways_from(arm.junction).any(way => way.leg == arm.leg) { return none }
+    if not @is_along_a_way(arm) { return none }
     room[arm.junction] -= 1
     after[arm.destination].arms[arm.junction] = arm.leg
   }
@@ -269,64 +269,37 @@ pub fn Puzzle.has_post(self, junction: Size) -> Bool {
   @room[junction] > 0 or @signs.any(signs => signs.arms.has(junction))
 }
 
-// Whether each arm is along one of its junction's ways, and is its destination's only one there.
-fn Puzzle.can_record(self, arms: [Arrow]) -> Bool {
-  arms.all(arm => {
-    @town.ways_from(arm.junction).any(way => way.leg == arm.leg)
-      and not @signs[arm.destination].arms.has(arm.junction)
-      and arms.count(
-        other => (other.destination, other.junction) == (arm.destination, arm.junction)
-      ) == 1
-  })
+// Whether it points along one of the ways that leave its junction.
+pub fn Puzzle.is_along_a_way(self, arrow: Arrow) -> Bool {
+  @town.ways_from(arrow.junction).any(way => way.leg == arrow.leg)
 }
 
-// A turn with no arm or an arm with no post is a 404, unless an earlier one can't be recorded.
-pub fn Puzzle.lacks_a_row_for(self, changes: Changes) -> Bool {
-  var turned = copy @signs
-  for turn in changes.turns {
-    was = turned[turn.destination].arms.get(turn.junction) else return true
-    if was == turn.leg or not @town.ways_from(turn.junction).any(way => way.leg == turn.leg) {
-      return false
-    }
-
-    turned[turn.destination].arms[turn.junction] = turn.leg
+// The status of the first mistake, if there's one. Without `skip_unfit`, a change that's been made
+// already counts as one, but turning an arm twice doesn't yet, unless both turns are the same.
+pub fn Puzzle.status_of_mistake(self, sent: Changes, skip_unfit: Bool) -> Int? {
+  var after = copy @signs, turned = Set<(Size, Size)>(), posted = Set<Size>()
+  for turn in sent.turns {
+    site = (turn.destination, turn.junction)
+    was = after[turn.destination].arms.get(turn.junction) else return 404
+    is_repeat = if skip_unfit { turned.has(site) } else { was == turn.leg }
+    if not @is_along_a_way(turn) or is_repeat { return 409 }
+    turned.add(site)
+    after[turn.destination].arms[turn.junction] = turn.leg
   }
 
-  var posted = copy self
-  for post in changes.posts {
-    if posted.has_post(post.junction) { return false }
-    posted.room[post.junction] = post.capacity
-  }
-
-  no_post = changes.arms.find_where(arm => not posted.has_post(arm.junction))
-  no_post is some(at) and @can_record(changes.arms[..at])
-}
-
-// The status that the first mistake gets, if there's one. These refuse a request even with
-// `skip_unfit`.
-pub fn Puzzle.status_of_mistake(self, changes: Changes) -> Int? {
-  var turned = Set<(Size, Size)>(), posted = Set<Size>()
-  for turn in changes.turns {
-    if not @signs[turn.destination].arms.has(turn.junction) { return 404 }
-    if not @is_along_a_way(turn) or turned.has((turn.destination, turn.junction)) { return 409 }
-    turned.add((turn.destination, turn.junction))
-  }
-
-  for post in changes.posts {
-    if posted.has(post.junction) { return 409 }
+  for post in sent.posts {
+    if posted.has(post.junction) or (not skip_unfit and @has_post(post.junction)) { return 409 }
     posted.add(post.junction)
   }
 
-  for arm in changes.arms {
+  for arm in sent.arms {
     if not @has_post(arm.junction) and not posted.has(arm.junction) { return 404 }
     if not @is_along_a_way(arm) { return 409 }
+    if not skip_unfit and after[arm.destination].arms.has(arm.junction) { return 409 }
+    after[arm.destination].arms[arm.junction] = arm.leg
   }
 
   none
-}
-
-fn Puzzle.is_along_a_way(self, arm: Arrow) -> Bool {
-  @town.ways_from(arm.junction).any(way => way.leg == arm.leg)
 }
 
 // Why each arm, turn and post that was sent is skipped, or none if it's saved.
