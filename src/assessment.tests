@@ -1,4 +1,5 @@
 import random
+import ./harm_model { is_lengthened_by, score }
 import ./puzzles { random_puzzle }
 import ./towns { link }
 
@@ -123,8 +124,8 @@ test "any changes at all are passed or refused as the model says" (seed: u64) {
       Changes { arms: puzzle.random_arms(edit rng) },
       puzzle.random_changes(edit rng),
     ] {
-      match puzzle.score(changes) {
-        some(_) if puzzle.is_lengthened_by(changes) =>
+      match score(puzzle, changes) {
+        some(_) if is_lengthened_by(puzzle, changes) =>
           expect assess(signage, inventory, changes) fails Harm.lengthens_trail
         some(rescued) => expect assess(signage, inventory, changes).size == rescued
         none => expect assess(signage, inventory, changes) fails harm and harm != :lengthens_trail

@@ -3,15 +3,18 @@ import json
 import keys
 import random
 import server/scenarios
+import ./accepting_model { no_reasons, reasons_to_skip, status_of_mistake }
 import ./assessment { Arrow, Changes, NewPost }
 import ./client {
   PostIds, Rescued, arrows_at, expect_accepted, recorded_arms, recorded_posts, try_accept,
 }
-import ./recording { Recorded, Step, Trail }
+import ./harm_model { is_lengthened_by, score }
 import ./planner { Limits }
-import ./puzzles { is_within, no_reasons, random_city_centre, random_puzzle }
-import ./trails { Signs }
+import ./planning_model { best_rank, candidates, is_within, rank }
+import ./puzzles { random_city_centre, random_puzzle }
+import ./recording { Recorded, Step, Trail }
 import ./scenes { add_volunteer, admin, server_keys, with_server }
+import ./trails { Signs }
 
 with scenarios
 with Keys, keys.KeyChecks = server_keys()
@@ -106,12 +109,12 @@ fn expect_accepting(edit recorded: Recorded, sent: Changes, skip_unfit: Bool = f
   posts = sent.posts.map(post => recorded.post_with_id(post))
   reply = try_accept(arms, turns, posts, skip_unfit)
 
-  mistake = recorded.puzzle.status_of_mistake(sent, skip_unfit)
+  mistake = status_of_mistake(recorded.puzzle, sent, skip_unfit)
   skips = skip_unfit and mistake is none
-  reasons = if skips { recorded.puzzle.reasons_to_skip(sent) } else { no_reasons(sent) }
+  reasons = if skips { reasons_to_skip(recorded.puzzle, sent) } else { no_reasons(sent) }
   changes = reasons.rest(sent)
-  is_otherwise_safe = recorded.puzzle.score(changes) is not none
-  is_longer = is_otherwise_safe and recorded.puzzle.is_lengthened_by(changes)
+  is_otherwise_safe = score(recorded.puzzle, changes) is not none
+  is_longer = is_otherwise_safe and is_lengthened_by(recorded.puzzle, changes)
   if skips or (is_otherwise_safe and not is_longer) {
     expect is_otherwise_safe and not is_longer
     expect_accepted(
@@ -143,27 +146,22 @@ fn expect_accepting(edit recorded: Recorded, sent: Changes, skip_unfit: Bool = f
   expect saved == recorded.expected_arms() and recorded_posts() == recorded.expected_posts()
 }
 
-fn find_arrows(recorded: Recorded, listed: [client.ArrowIds], candidates: [Arrow]) -> List<Arrow> {
+fn find_arrows(recorded: Recorded, listed: [client.ArrowIds], allowed: [Arrow]) -> List<Arrow> {
   listed.map(arm => {
-    candidates.first_where(candidate => recorded.arrow_with_ids(candidate) == arm)
+    allowed.first_where(candidate => recorded.arrow_with_ids(candidate) == arm)
       else panic("a proposed arm can't go up")
   })
 }
 
 const two_arms = Limits { max_arms: 2 }
 
-// Asks for two arms, which have to be the best two of the candidates. `query` asks for the rest of
+// Asks for two arms, which have to be the best two of those allowed. `query` asks for the rest of
 // the limits.
-fn propose(
-  recorded: Recorded,
-  query: Str,
-  candidates: [Arrow],
-  limits: Limits = two_arms,
-) -> Changes {
+fn propose(recorded: Recorded, query: Str, allowed: [Arrow], limits: Limits = two_arms) -> Changes {
   reply = admin().get("/proposal?max_arms=2{query}")
   changes = Changes {
-    arms: find_arrows(recorded, arrows_at(reply, "arms"), candidates),
-    turns: find_arrows(recorded, arrows_at(reply, "turns"), candidates),
+    arms: find_arrows(recorded, arrows_at(reply, "arms"), allowed),
+    turns: find_arrows(recorded, arrows_at(reply, "turns"), allowed),
     posts: json.decode<List<PostIds>>(reply.json_at("posts")).map(post => NewPost {
       junction: recorded.junction_ids.find(post.junction_id) else panic("a post is off the map"),
       capacity: post.capacity,
@@ -174,7 +172,7 @@ fn propose(
   expect is_within(changes, limits) and reply.json_at("is_best_possible") == "true"
   expect changes.turns.map(turn => (turn.destination, turn.junction)).is_sorted()
   expect changes.posts.map(post => post.junction).is_sorted()
-  expect recorded.puzzle.rank(changes) == recorded.puzzle.best_rank(edit tried, candidates, limits)
+  expect rank(recorded.puzzle, changes) == best_rank(recorded.puzzle, edit tried, allowed, limits)
   expect json.decode<List<Rescued>>(reply.json_at("rescued")) == recorded.rescued_by(changes)
   changes
 }
@@ -186,11 +184,11 @@ test "a drawn town's proposals are the best, and just the harmless arms are save
     var recorded = recording.record(edit rng, random_puzzle(seed, 8, 3))
 
     only = rng.below(3)
-    candidates = recorded.puzzle.candidates(two_arms).filter(arm => arm.destination == only)
-    _ = propose(recorded, "&destination_id={recorded.destination_ids[only]}", candidates)
+    its_own = candidates(recorded.puzzle, two_arms).filter(arm => arm.destination == only)
+    _ = propose(recorded, "&destination_id={recorded.destination_ids[only]}", its_own)
 
     for _ in 0..2 {
-      proposed = propose(recorded, "", recorded.puzzle.candidates(two_arms))
+      proposed = propose(recorded, "", candidates(recorded.puzzle, two_arms))
       if not proposed.arms.is_empty() {
         expect_accepting(edit recorded, Changes { arms: proposed.arms.reversed() })
       }
@@ -221,13 +219,13 @@ test "with every kind of work, a proposal is the best and just harmless changes 
     }
 
     query = "&turn_arms=true&max_posts={limits.max_posts}&post_capacity={limits.post_capacity}"
-    proposed = propose(recorded, query, puzzle.candidates(limits), limits)
+    proposed = propose(recorded, query, candidates(puzzle, limits), limits)
     if not proposed.arrows().is_empty() { expect_accepting(edit recorded, proposed) }
 
     // Most drawn changes do harm, so this sends every harmless one and only some of the others.
     for _ in 0..40 {
       changes = recorded.puzzle.random_changes(edit rng)
-      if recorded.puzzle.score(changes) is not none or rng.below(4) == 0 {
+      if score(recorded.puzzle, changes) is not none or rng.below(4) == 0 {
         expect_accepting(edit recorded, changes)
       }
     }
@@ -250,7 +248,7 @@ test "just the changes that don't fit or would do harm are skipped, and the rest
       }
 
       rng.shuffle(edit sent.arms)
-      if recorded.puzzle.status_of_mistake(sent, skip_unfit: true) is none or rng.below(4) == 0 {
+      if status_of_mistake(recorded.puzzle, sent, skip_unfit: true) is none or rng.below(4) == 0 {
         expect_accepting(edit recorded, sent, skip_unfit: true)
       }
     }
@@ -314,13 +312,13 @@ test "a proposal that trusts reports is the one that staff get once they confirm
     }
 
     // By default the reports change nothing.
-    _ = propose(recorded, "", recorded.puzzle.candidates(two_arms))
+    _ = propose(recorded, "", candidates(recorded.puzzle, two_arms))
     for (destination, junction), _ in to_confirm {
       _ = recorded.puzzle.signs[destination].arms.swap_remove(junction)
       recorded.puzzle.room[junction] += 1
     }
 
-    _ = propose(recorded, "&trust_reports=true", recorded.puzzle.candidates(two_arms))
+    _ = propose(recorded, "&trust_reports=true", candidates(recorded.puzzle, two_arms))
     queries = ["max_arms=3", "destination_id={recorded.destination_ids[rng.below(3)]}"]
     trusting = queries.map(query => admin().get("/proposal?trust_reports=true&{query}").body)
     for _, id in to_confirm {

@@ -1,5 +1,7 @@
 import random
-import ./puzzles { Puzzle, is_within, random_city_centre, random_puzzle }
+import ./harm_model { score }
+import ./planning_model { best_rank, can_rescue, candidates, changes_for, is_within, rank }
+import ./puzzles { Puzzle, random_city_centre, random_puzzle }
 import ./towns { Town, link }
 import ./trails { Signs }
 import ./streets
@@ -13,9 +15,9 @@ fn expect_best(puzzle: Puzzle, limits: Limits) {
   found = plan(puzzle.signage(), puzzle.inventory(), limits)
   var arms = List<Arrow>()
   expect found.is_best_possible and is_within(found.changes, limits)
-  expect puzzle.rank(found.changes)
-    == puzzle.best_rank(edit arms, puzzle.candidates(limits), limits)
-  expect puzzle.can_rescue(limits) == (found.changes != Changes {})
+  expect rank(puzzle, found.changes)
+    == best_rank(puzzle, edit arms, candidates(puzzle, limits), limits)
+  expect can_rescue(puzzle, limits) == (found.changes != Changes {})
 }
 
 test "in a small town, no other set of arms rescues more" (seed: u64) {
@@ -36,7 +38,7 @@ test "in a small town, no other changes of any kind do better" (seed: u64) {
 // The changes rescue whom the check says, lengthen no trail, and are each needed.
 fn expect_sound(puzzle: Puzzle, found: Changes) {
   rescues = assessment.assess(puzzle.signage(), puzzle.inventory(), found)
-  expect puzzle.score(found) == rescues.size
+  expect score(puzzle, found) == rescues.size
 
   for destination, before in puzzle.signs {
     after = assessment.with_arrows(before, destination, found.arrows())
@@ -52,8 +54,8 @@ fn expect_sound(puzzle: Puzzle, found: Changes) {
   }
 
   for arm in found.arrows() {
-    fewer = puzzle.changes_for(found.arrows().filter(other => other != arm), puzzle.signs.size)
-    expect (puzzle.score(fewer) else 0) < rescues.size
+    fewer = changes_for(puzzle, found.arrows().filter(other => other != arm), puzzle.signs.size)
+    expect (score(puzzle, fewer) else 0) < rescues.size
   }
 }
 
@@ -77,7 +79,7 @@ test "a hurried plan only says that it's the best if a full search agrees" (seed
   full = plan(puzzle.signage(), puzzle.inventory(), Limits { max_arms: 3 })
   expect full.is_best_possible
   if hurried.is_best_possible {
-    expect puzzle.score(hurried.changes) == puzzle.score(full.changes)
+    expect score(puzzle, hurried.changes) == score(puzzle, full.changes)
   }
 }
 
@@ -89,7 +91,7 @@ test "a hurried plan only says that it has the fewest posts if a full search agr
   full = plan(puzzle.signage(), puzzle.inventory(), limits)
   expect full.is_best_possible
   if hurried.is_best_possible {
-    expect puzzle.rank(hurried.changes) == puzzle.rank(full.changes)
+    expect rank(puzzle, hurried.changes) == rank(puzzle, full.changes)
   }
 }
 
@@ -121,10 +123,10 @@ fn contested_post() -> Puzzle {
 test "the search gives up a greedy choice that took another destination's only place" {
   puzzle = contested_post()
   hurried = plan(puzzle.signage(), puzzle.inventory(), Limits { max_arms: 2 }, allowance: 0)
-  expect puzzle.score(hurried.changes) == 2 and not hurried.is_best_possible
+  expect score(puzzle, hurried.changes) == 2 and not hurried.is_best_possible
 
   full = plan(puzzle.signage(), puzzle.inventory(), Limits { max_arms: 2 })
-  expect puzzle.score(full.changes) == 4 and full.is_best_possible
+  expect score(puzzle, full.changes) == 4 and full.is_best_possible
 }
 
 test "of two arms that rescue the same trails, only one is kept" {
@@ -150,7 +152,7 @@ fn with_outskirts(take puzzle: Puzzle, junctions: Size, destinations: Size) -> P
 test "the search gives up a greedy choice in a city of the size that README.md describes" {
   widened = with_outskirts(contested_post(), 62_500, 98)
   found = plan(widened.signage(), widened.inventory(), Limits { max_arms: 2 })
-  expect contested_post().score(found.changes) == 4
+  expect score(contested_post(), found.changes) == 4
 }
 
 // It takes more than the allowance just to look at each destination once.
@@ -161,8 +163,8 @@ test "a town gets its best plan, however much it takes to look at the city aroun
   found = plan(widened.signage(), widened.inventory(), limits, allowance: 350_000)
 
   var arms = List<Arrow>()
-  expect puzzle.rank(found.changes)
-    == puzzle.best_rank(edit arms, puzzle.candidates(limits), limits)
+  expect rank(puzzle, found.changes)
+    == best_rank(puzzle, edit arms, candidates(puzzle, limits), limits)
   expect found.is_best_possible
 }
 
@@ -194,13 +196,13 @@ test "a plan spends the arms that it saves by leaving out needless ones" {
   set_time_limit(120s)
   puzzle = market_town(10)
   found = plan(puzzle.signage(), puzzle.inventory(), Limits { max_arms: 30 }).changes
-  expect (found.arms.size, puzzle.score(found)) == (30, some(45))
+  expect (found.arms.size, score(puzzle, found)) == (30, some(45))
 }
 
 // Returns how many the plan rescues.
 fn expect_well_spent(puzzle: Puzzle, limits: Limits, allowance: Size) -> Int {
   found = plan(puzzle.signage(), puzzle.inventory(), limits, allowance)
-  expect is_within(found.changes, limits) and puzzle.score(found.changes) == found.rescued
+  expect is_within(found.changes, limits) and score(puzzle, found.changes) == found.rescued
   expect_sound(puzzle, found.changes)
 
   var accepted = copy puzzle
@@ -211,7 +213,7 @@ fn expect_well_spent(puzzle: Puzzle, limits: Limits, allowance: Size) -> Int {
     max_posts: limits.max_posts - found.changes.posts.size,
   }
 
-  expect not accepted.can_rescue(spare)
+  expect not can_rescue(accepted, spare)
   expect plan(accepted.signage(), accepted.inventory(), spare).changes == Changes {}
   found.rescued
 }
@@ -237,7 +239,7 @@ test "however soon the search stops, more kinds of work are well spent and never
   allowance = if is_hurried { 0 } else { 20_000 }
   for max_arms in [3, 6, 12, 30] {
     plain = plan(puzzle.signage(), puzzle.inventory(), Limits { max_arms }, allowance)
-    least = puzzle.score(plain.changes) else panic("a plan does no harm")
+    least = score(puzzle, plain.changes) else panic("a plan does no harm")
     for max_posts in [0, 1, 2 + rng.below(4)] {
       limits = random_limits(edit rng, max_arms, max_posts)
       expect expect_well_spent(puzzle, limits, allowance) >= least
