@@ -3,12 +3,8 @@
 import os, sys
 
 sys.path.append(os.path.join(os.path.dirname(__file__), "../test"))
-from harness import call, load, server
+from harness import call, count_broken, load, server
 from sparse import load_city
-
-
-def count_broken():
-    return sum(tally["stops"] + tally["circles"] for tally in call("/survey")["destinations"])
 
 
 with server():

@@ -18,6 +18,10 @@ def call(path, body=None):
     return answer
 
 
+def count_broken():
+    return sum(tally["stops"] + tally["circles"] for tally in call("/survey")["destinations"])
+
+
 def wait_until_up():
     for _ in range(600):
         try:
@@ -35,6 +39,19 @@ def copy(table, rows):
 def load(sql):
     psql = ["psql", "--quiet", "--set=ON_ERROR_STOP=1", os.environ["DATABASE_URL"]]
     subprocess.run(psql, input=sql, text=True, check=True)
+
+
+def load_map(is_start, walkways, goals, posts, capacity, arms):
+    """Each kind of id counts from 1, in the order given. `is_start` has an item for each junction."""
+    print(f"{len(is_start)} junctions, {len(walkways)} walkways, {len(arms)} arms")
+    load("".join([
+        copy("junction (name, is_start)", ((f"J{j}", start) for j, start in enumerate(is_start, 1))),
+        copy("walkway (from_id, to_id, metres, from_bearing, to_bearing)", walkways),
+        copy("destination (name, junction_id)", ((f"D{goal}", goal) for goal in goals)),
+        copy("post (junction_id, capacity)", ((post, capacity) for post in posts)),
+        copy("arm (junction_id, destination_id, walkway_id)", arms),
+        "analyze junction, walkway, destination, post, arm;",
+    ]))
 
 
 @contextlib.contextmanager

@@ -7,7 +7,7 @@ import os, random
 from concurrent.futures import ThreadPoolExecutor
 from decimal import Decimal
 
-from harness import call, copy, load, server
+from harness import call, copy, count_broken, load, load_map, server
 
 SIDE = int(os.environ.get("SIDE", 100))
 DESTINATIONS, CAPACITY = 100, 6
@@ -15,7 +15,7 @@ VOLUNTEERS, REPORTED_ARMS = 20, 16_000
 STAFF = 4
 
 
-def city_sql():
+def load_city():
     rng = random.Random(1)
     junctions = range(1, SIDE * SIDE + 1)
     walkways, exits = [], {junction: [] for junction in junctions}
@@ -42,24 +42,19 @@ def city_sql():
             walkway, _ = min(exits[post], key=lambda exit: blocks_between(exit[1], goals[at]))
             arms.append((post, at + 1, walkway))
 
-    print(f"{len(junctions)} junctions, {len(walkways)} walkways, {len(arms)} arms")
-    return "".join([
-        copy("junction (name, is_start)", ((f"J{j}", rng.random() < 0.02) for j in junctions)),
-        copy("walkway (from_id, to_id, metres, from_bearing, to_bearing)", walkways),
-        copy("destination (name, junction_id)", ((f"D{goal}", goal) for goal in goals)),
-        copy("post (junction_id, capacity)", ((post, CAPACITY) for post in posts)),
-        copy("arm (junction_id, destination_id, walkway_id)", arms),
+    is_start = [rng.random() < 0.02 for _ in junctions]
+    load_map(is_start, walkways, goals, posts, CAPACITY, arms)
+
+
+def load_reports():
+    load("".join([
         copy("account (name, role)", ((f"V{at}", "volunteer") for at in range(VOLUNTEERS))),
         # These are more open reports than Postgres will hash in its default work_mem.
         f"""insert into report (arm_id, junction_id, destination_id, reporter_id, note)
             select arm.id, junction_id, destination_id, account.id, '' from arm, account
             where arm.id <= {REPORTED_ARMS} and account.role = 'volunteer';""",
-        "analyze junction, walkway, destination, post, arm, report;",
-    ])
-
-
-def count_broken():
-    return sum(tally["stops"] + tally["circles"] for tally in call("/survey")["destinations"])
+        "analyze report;",
+    ]))
 
 
 def check_city():
@@ -117,7 +112,8 @@ def check_skipping():
 
 
 with server():
-    load(city_sql())
+    load_city()
+    load_reports()
     check_city()
     check_turns_and_posts()
     check_skipping()

@@ -6,7 +6,7 @@ destination is signed from five junctions nearby, and lacks one arm that a trail
 import heapq, os, random
 from decimal import Decimal
 
-from harness import copy, load
+from harness import load_map
 
 SIDE = int(os.environ.get("SIDE", 360))
 DESTINATIONS, NEARBY, CAPACITY = 200, 300, 20
@@ -62,13 +62,5 @@ def load_city():
         missing.append({"junction_id": gap, "destination_id": destination, "walkway_id": signed.pop(gap)})
         arms += [(junction, destination, walkway) for junction, walkway in signed.items()]
 
-    print(f"{len(ids)} junctions, {len(walkways)} walkways, {len(arms)} arms")
-    load("".join([
-        copy("junction (name, is_start)", ((f"J{j}", False) for j in sorted(ids))),
-        copy("walkway (from_id, to_id, metres, from_bearing, to_bearing)", walkways),
-        copy("destination (name, junction_id)", ((f"D{goal}", goal) for goal in goals)),
-        copy("post (junction_id, capacity)", ((post, CAPACITY) for post in posts)),
-        copy("arm (junction_id, destination_id, walkway_id)", arms),
-        "analyze junction, walkway, destination, post, arm;",
-    ]))
+    load_map([False] * len(ids), walkways, goals, posts, CAPACITY, arms)
     return missing
