@@ -22,7 +22,7 @@
 
 ### The map
 - A database holds one city.
-- A walkway joins two different junctions. It's 0.01 m to 100 km long, in whole centimetres, and a
+- A walkway's two junctions are different. It's 0.01 m to 100 km long, in whole centimetres, and a
   finer length is refused, not rounded.
 - A walkway is straight if its recorded bearings are 180° apart. A null `to_bearing` is the same as
   leaving it out. A `PUT` that changes a curved walkway's `from_id` or `to_id` without giving its
@@ -67,8 +67,8 @@
 - A mistake refuses the whole request, even in something that would be skipped. A mistake is
   whatever gets 400, 404 or 409 `wrong_walkway`, two turns of one arm (409 `already_turned`) or two
   posts for one junction (409 `already_has_post`). A turn gets 404 if its arm wasn't recorded before
-  the request, and the limit of 100 counts what was sent. Mistakes are looked for in the turns, then
-  the posts and then the arms, each in the order sent. The rest depends on `skip_unfit`:
+  the request, and the limit of 100 counts what was sent. An unknown destination is found first. Then
+  come the turns, the posts and the arms, each in the order sent. The rest depends on `skip_unfit`:
   - **Without it,** each of README.md's reasons to skip refuses the request, with 409 and
     the reason as its code. `already_turned`, `already_has_post` and `already_signed` are found
     among the mistakes, so whichever comes first is the answer. A new arm in place of a reported one
